@@ -1,0 +1,84 @@
+// The board of shade bands, and what a person can do to it.
+import ./band { Band }
+import ./color { Tolerance }
+import ./columns { Columns, Place }
+import ./roll { Pair, Roll, fits, is_worst_mismatch, mismatch }
+
+pub type Board { columns: Columns }
+  claim @columns.is_tidy()
+
+pub type Refusal = mismatch(Pair) | not_on_board
+
+pub fn Board.empty(tolerance: Tolerance) -> Board { Board { columns: Columns.empty(tolerance) } }
+
+pub fn Board.tolerance(self) -> Tolerance { @columns.tolerance }
+
+pub fn Board.bands(self) -> [Band] { @columns.bands }
+
+pub fn Board.pile(self) -> [Roll] { @columns.pile }
+
+pub fn Board.rolls(self) -> List<Roll> { @bands().flat_map(band => band.rolls) + @pile() }
+
+pub fn Board.place_of(self, name: Str) -> Place? { (try @columns.locate(name)).0 }
+
+pub fn Board.find(self, name: Str) -> Roll? {
+  (place, position) = try @columns.locate(name)
+  @columns.rolls_at(place)[position]
+}
+
+// Moves a roll, so that `position` others come before it in its new place.
+pub fn Board.move(edit self, name: Str, to: Place, position: Size) {
+  claim @columns.has_same_rolls(old @columns) and @tolerance() == old @tolerance()
+  claim if fails { identical(self, old self) }
+
+  // A move is refused only for a mismatch, and the one that it names is the worst.
+  claim if (old self).find(name) is some(roll) and (old @columns).has(to) {
+    succeeds == (to == :pile or fits(@tolerance(), roll, (old @columns).rolls_at(to)))
+  }
+
+  claim if fails :mismatch(pair) {
+    @find(name) == pair.one
+      and is_worst_mismatch(@tolerance(), pair, pair.one, @columns.rolls_at(to))
+  }
+
+  (from, at) = @columns.locate(name) else fail Refusal.not_on_board
+  if not @columns.has(to) { fail Refusal.not_on_board }
+  if to != :pile
+      and mismatch(@tolerance(), @columns.rolls_at(from)[at], @columns.rolls_at(to)) is some(pair) {
+    fail Refusal.mismatch(pair)
+  }
+
+  roll = @columns.take_out(from, at)
+  @columns.put_in(roll, to, position)
+  @columns.tidy()
+}
+
+// Adds a roll to the pile. If the board has one of that name, this is a new measurement of it,
+// which takes its place for as long as it still matches its band.
+pub fn Board.add(edit self, roll: Roll) {
+  claim @columns.copies(roll) >= 1 and @keeps_others(old self, roll.name)
+
+  if @columns.locate(roll.name) is some((from, at)) {
+    @columns.take_out(from, at)
+    stays = from == :pile or mismatch(@columns.tolerance, roll, @columns.rolls_at(from)) is none
+    @columns.put_in(roll, if stays { from } else { :pile }, at)
+  } else {
+    @columns.put_in(roll, :pile, @columns.pile.size)
+  }
+
+  @columns.tidy()
+}
+
+pub fn Board.remove(edit self, name: Str) {
+  claim @find(name) is none and @keeps_others(old self, name)
+
+  (place, position) = @columns.locate(name) else return
+  @columns.take_out(place, position)
+  @columns.tidy()
+}
+
+spec fn Board.keeps_others(self, before: Board, name: Str) -> Bool {
+  every roll: Roll {
+    roll.name == name or @columns.copies(roll) == before.columns.copies(roll)
+  }
+}

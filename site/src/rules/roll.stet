@@ -1,0 +1,80 @@
+// A roll of fabric, and what it means for rolls to match.
+import ./color { Distance, Lab, Tolerance }
+import ./formulas { Formula }
+
+pub type Meters = Decimal(2)
+pub type Length = Meters where 0 < it <= 100_000, "A length runs from 0.01 to 100,000 m."
+
+// A roll is known by its name, which no other roll on its board has.
+pub data Roll { key name: Text, length: Length, color: Lab }
+
+// Two rolls, and how far apart their colors are.
+pub data Pair { one: Roll, other: Roll, distance: Distance }
+
+pub fn apart(formula: Formula, one: Roll, other: Roll) -> Distance {
+  color.distance(formula, one.color, other.color)
+}
+
+// The rule of the board: any two of these rolls can be sewn into one garment.
+pub spec fn all_match(tolerance: Tolerance, rolls: [Roll]) -> Bool {
+  every one in rolls {
+    every other in rolls { apart(tolerance.formula, one, other) <= tolerance.limit }
+  }
+}
+
+// Pairs `one` with whichever of `rolls` is least like it.
+pub fn farthest(formula: Formula, one: Roll, rolls: [Roll]) -> Pair? {
+  claim (result is none) == rolls.is_empty()
+  claim if result is some(pair) {
+    pair.one == one
+      and rolls.has(pair.other)
+      and pair.distance == apart(formula, one, pair.other)
+      and every other in rolls { apart(formula, one, other) <= pair.distance }
+  }
+
+  other = try rolls.max_by(other => apart(formula, one, other))
+  Pair { one, other, distance: apart(formula, one, other) }
+}
+
+// The two of these rolls that are least alike. A roll that's alone is paired with itself.
+pub fn widest_pair(formula: Formula, rolls: [Roll]) -> Pair? {
+  claim (result is none) == rolls.is_empty()
+  claim if result is some(pair) {
+    rolls.has(pair.one)
+      and rolls.has(pair.other)
+      and pair.distance == apart(formula, pair.one, pair.other)
+      and every one in rolls {
+        every other in rolls { apart(formula, one, other) <= pair.distance }
+      }
+  }
+
+  var widest: Pair? = none
+  for one in rolls {
+    pair = farthest(formula, one, rolls) else continue
+    if widest is some(known) and known.distance >= pair.distance { continue }
+    widest = pair
+  }
+
+  widest
+}
+
+// The worst mismatch that `one` would have among `rolls`, or none if it matches them all.
+pub fn mismatch(tolerance: Tolerance, one: Roll, rolls: [Roll]) -> Pair? {
+  claim (result is none) == fits(tolerance, one, rolls)
+  claim if result is some(pair) { is_worst_mismatch(tolerance, pair, one, rolls) }
+
+  pair = try farthest(tolerance.formula, one, rolls)
+  if pair.distance > tolerance.limit { pair } else { none }
+}
+
+pub spec fn fits(tolerance: Tolerance, one: Roll, rolls: [Roll]) -> Bool {
+  every other in rolls { apart(tolerance.formula, one, other) <= tolerance.limit }
+}
+
+pub spec fn is_worst_mismatch(tolerance: Tolerance, pair: Pair, one: Roll, rolls: [Roll]) -> Bool {
+  pair.one == one
+    and rolls.has(pair.other)
+    and pair.distance == apart(tolerance.formula, one, pair.other)
+    and pair.distance > tolerance.limit
+    and every other in rolls { apart(tolerance.formula, one, other) <= pair.distance }
+}
