@@ -2,12 +2,18 @@
 import ./band { Band }
 import ./color { Tolerance }
 import ./columns { Columns, Place }
-import ./roll { Pair, Roll, fits, is_worst_mismatch, mismatch }
+import ./distances { Distances }
+import ./grouping
+import ./roll { Pair, Roll, all_match, fits, is_worst_mismatch, mismatch, widest_pair }
+import ./sequence
 
 pub type Board { columns: Columns }
   claim @columns.is_tidy()
 
 pub type Refusal = mismatch(Pair) | not_on_board
+
+// An accepted band has a pair that's outside a tolerance which was asked for.
+pub data TooTight { band: Size, pair: Pair }
 
 pub fn Board.empty(tolerance: Tolerance) -> Board { Board { columns: Columns.empty(tolerance) } }
 
@@ -81,4 +87,42 @@ spec fn Board.keeps_others(self, before: Board, name: Str) -> Bool {
   every roll: Roll {
     roll.name == name or @columns.copies(roll) == before.columns.copies(roll)
   }
+}
+
+// Proposes bands afresh at this tolerance, for every roll that isn't in an accepted one.
+pub fn Board.regroup(edit self, tolerance: Tolerance) {
+  claim @columns.has_same_rolls(old @columns)
+  claim if fails { identical(self, old self) } else { @tolerance() == tolerance }
+  claim every band in old @bands() { not band.is_accepted or @bands().has(band) }
+  claim succeeds
+    == every band in old @bands() { not band.is_accepted or all_match(tolerance, band.rolls) }
+
+  for index, band in @columns.bands {
+    if band.is_accepted
+        and widest_pair(tolerance.formula, band.rolls) is some(pair)
+        and pair.distance > tolerance.limit {
+      fail TooTight { band: index, pair }
+    }
+  }
+
+  @columns.loosen(tolerance)
+  proposal = grouping.propose(tolerance, @columns.pile)
+  for names in proposal { @columns.gather(names) }
+  @columns.tidy()
+}
+
+pub fn Board.set_accepted(edit self, index: Size, is_accepted: Bool) {
+  claim @columns.has_same_rolls(old @columns)
+
+  @columns.set_accepted(index, is_accepted)
+  @columns.tidy()
+}
+
+// Puts a band in an order in which neighboring rolls differ little.
+pub fn Board.smooth(edit self, index: Size) {
+  claim @columns.has_same_rolls(old @columns)
+
+  distances = Distances(@tolerance().formula, @bands()[index].rolls)
+  @columns.reorder(index, distances.names(sequence.smoothest(distances, distances.indexes())))
+  @columns.tidy()
 }

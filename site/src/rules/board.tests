@@ -86,3 +86,20 @@ test "a board agrees with plain lists" (steps: List<Step>) {
     expect shown == lists.map(list => list.map(roll => roll.0).join(" "))
   }
 }
+
+test "regrouping leaves an accepted band alone, and won't tighten past it" {
+  var board = three_in_a_band()
+  board.set_accepted(0, true)
+  board.regroup(Tolerance { formula: :cie76, limit: 5 })
+  expect sketch(board) == "x y | a b c /"
+  expect board.regroup(Tolerance { formula: :cie76, limit: 0.49 }) fails TooTight { band: 1, .. }
+  board.set_accepted(1, false)
+  board.regroup(Tolerance { formula: :cie76, limit: 0.25 })
+  expect sketch(board) == "c b / x y a"
+}
+
+test "smoothing a band puts like beside like" {
+  var board = three_in_a_band()
+  board.smooth(0)
+  expect sketch(board) == "a c b / x y"
+}

@@ -2,7 +2,7 @@
 // Other files can't write these fields, so only the functions here have to keep the two claims.
 import ./band { Band }
 import ./color { Tolerance }
-import ./roll { Roll, all_match, fits }
+import ./roll { Roll, all_match, fits, mismatch }
 
 pub type Columns {
   pub readonly tolerance: Tolerance,
@@ -22,11 +22,13 @@ spec fn count_named(bands: [Band], pile: [Roll], name: Str) -> Int {
     + pile.count(roll => roll.name == name)
 }
 
+spec fn count_copies(bands: [Band], pile: [Roll], roll: Roll) -> Int {
+  bands.sum(band => band.rolls.count_of(roll)) + pile.count_of(roll)
+}
+
 pub spec fn Columns.times_named(self, name: Str) -> Int { count_named(@bands, @pile, name) }
 
-pub spec fn Columns.copies(self, roll: Roll) -> Int {
-  @bands.sum(band => band.rolls.count_of(roll)) + @pile.count_of(roll)
-}
+pub spec fn Columns.copies(self, roll: Roll) -> Int { count_copies(@bands, @pile, roll) }
 
 // No roll has been lost, gained or altered.
 pub spec fn Columns.has_same_rolls(self, before: Columns) -> Bool {
@@ -46,6 +48,8 @@ pub fn Columns.has(self, place: Place) -> Bool {
 }
 
 pub fn Columns.rolls_at(self, place: Place) -> [Roll] {
+  require @has(place)
+
   match place {
     :pile => @pile
     :band(index) => @bands[index].rolls
@@ -101,9 +105,74 @@ pub fn Columns.put_in(edit self, roll: Roll, place: Place, position: Size) {
   }
 }
 
+// Makes a band of the rolls in the pile that have these names, in this order. A name is passed over
+// if its roll isn't there, or doesn't match those before it.
+pub fn Columns.gather(edit self, names: [Text]) {
+  claim @has_same_rolls(old self) and @tolerance == old @tolerance
+  claim every band in old @bands { @bands.has(band) }
+
+  var rolls = List<Roll>()
+  for name in names {
+    invariant all_match(@tolerance, rolls)
+    invariant every roll: Roll {
+      @pile.count_of(roll) + rolls.count_of(roll) == (old @pile).count_of(roll)
+    }
+
+    invariant every other: Text {
+      count_named([], @pile, other) + count_named([], rolls, other)
+        == count_named([], old @pile, other)
+    }
+
+    position = @pile.find_where(roll => roll.name == name) else continue
+    if mismatch(@tolerance, @pile[position], rolls) is none { rolls.push(@pile.remove(position)) }
+  }
+
+  @bands.push(Band { rolls })
+}
+
+// Empties every band that hasn't been accepted into the pile, and takes on a new tolerance.
+pub fn Columns.loosen(edit self, tolerance: Tolerance) {
+  proved require every band in @bands { not band.is_accepted or all_match(tolerance, band.rolls) }
+  claim @has_same_rolls(old self) and @tolerance == tolerance
+  claim @bands == (old @bands).filter(band => band.is_accepted)
+
+  var accepted = List<Band>()
+  for at, band in @bands {
+    invariant every roll: Roll {
+      count_copies(accepted, @pile, roll) == count_copies(@bands[..at], old @pile, roll)
+    }
+
+    invariant every name: Text {
+      count_named(accepted, @pile, name) == count_named(@bands[..at], old @pile, name)
+    }
+
+    if band.is_accepted { accepted.push(band) } else { @pile.extend(band.rolls) }
+  }
+
+  @bands = accepted
+  @tolerance = tolerance
+}
+
+pub fn Columns.set_accepted(edit self, index: Size, is_accepted: Bool) {
+  require index < @bands.size
+  claim @has_same_rolls(old self)
+
+  @bands[index].is_accepted = is_accepted
+}
+
+// Puts a band's rolls in the order of these names.
+pub fn Columns.reorder(edit self, index: Size, names: [Text]) {
+  require index < @bands.size
+  claim @has_same_rolls(old self)
+  claim is_permutation(@bands[index].rolls, (old @bands)[index].rolls)
+
+  @bands[index].rolls.sort_by(roll => names.find(roll.name) else names.size)
+}
+
 pub fn Columns.tidy(edit self) {
   claim @is_tidy() and @has_same_rolls(old self) and @tolerance == old @tolerance
   claim every name: Text { @times_named(name) == (old self).times_named(name) }
+  claim every band in old @bands { band.rolls.is_empty() or @bands.has(band) }
 
   @bands.retain(band => not band.rolls.is_empty())
   @bands.sort_by(band => -band.lightness())

@@ -1,6 +1,6 @@
 import ./board { Board }
-import ./color { Lab, Lightness, Tolerance }
-import ./roll { Length, Roll }
+import ./color { Lab, Lightness, Reading, Tolerance }
+import ./roll { Length, Meters, Roll }
 
 // Under this tolerance, two grays are as far apart as their L* readings are.
 pub const within_one = Tolerance { formula: :cie76, limit: 1 }
@@ -20,4 +20,22 @@ pub fn piled(rolls: [Roll]) -> Board {
 // A board in a line, such as "a b | c / d", where d is in the pile.
 pub fn sketch(board: Board) -> Text {
   "{board.bands().map(band => names(band.rolls)).join(" | ")} / {names(board.pile())}".trim()
+}
+
+type Offset = Int where 0 <= it <= 24
+
+// The recipe for a generated roll. All are near one blue, so that some match and some don't.
+pub data Dyeing { l: Offset, a: Offset, b: Offset, length: Offset }
+
+pub fn dyed(recipes: [Dyeing]) -> List<Roll> {
+  List.filled_by(recipes.size, i => {
+    Dyeing { l, a, b, length } = recipes[i]
+    color = Lab {
+      l: Reading.units(4000 + 10 * l),
+      a: Reading.units(5 * a),
+      b: Reading.units(5 * b - 2000),
+    }
+
+    Roll { name: "r{i}", length: Meters.units(1000 + 333 * length), color }
+  })
 }
