@@ -1,0 +1,40 @@
+// Splits a pasted line into cells, and reads the numbers in them.
+import csv
+import unicode
+import ./color { Reading }
+
+// Tabs, semicolons, commas and spaces can all divide a line. Empty cells at its end are dropped.
+pub fn split(line: Str) -> List<Text> {
+  var cells = raw_cells(line).map(cell => Text(unicode.trim(cell)))
+  while cells.last() == "" { cells.pop() }
+  cells
+}
+
+fn raw_cells(line: Str) -> List<Text> {
+  if line.has('\t') { return divided(line, '\t') }
+  if line.has(';') { return divided(line, ';') }
+
+  // In "A1 52,5 41,2 -3,1 -20,4", the commas are decimal marks.
+  words = line.words().map(word => Text(word))
+  ends_in_numbers = words.size >= 3 and words[words.size - 3..].all(word => is_number(word))
+  if ends_in_numbers or not line.has(',') { words } else { divided(line, ',') }
+}
+
+// A line whose quotes aren't valid CSV, such as one with `Twill 60"` in it, is taken literally.
+fn divided(line: Str, separator: csv.Separator) -> List<Text> {
+  rows = csv.rows(line, separator) catch _ { return line.split(separator).map(cell => Text(cell)) }
+  rows.flat_map(row => row)
+}
+
+pub fn is_number(cell: Str) -> Bool { number(cell, :down) is not none }
+
+type Precise = Decimal(12)
+
+// Reads a number to two places. It may have a decimal comma, or a typeset minus sign.
+pub fn number(cell: Str, rounding: Round) -> Reading? {
+  plain = cell.replace(",", ".").replace("−", "-")
+  Reading.from_decimal(try Precise.from_float(try plain.to_float(), :half_even), rounding)
+}
+
+// "1,200" is a thousand times more in some countries than in others.
+pub fn is_ambiguous(cell: Str) -> Bool { cell.cut(',').1?.size == 3 }

@@ -1,0 +1,134 @@
+// Reads rolls from the text that a technician pastes. A line that's in doubt is reported, and never
+// guessed at.
+import ./cells
+import ./color { Axis, Lab, Lightness, Reading }
+import ./roll { Length, Meters, Roll }
+
+pub data Problem { key line: Int, message: Text }
+pub data Pasted { rolls: List<Roll> = [], problems: List<Problem> = [] }
+
+// Why some cells aren't a roll.
+pub data Unreadable { message: Text }
+
+// Which cell of a line holds what, and how many a line may have.
+data Layout { name: Size?, length: Size, l: Size, a: Size, b: Size, width: Size }
+
+const named = Layout { name: 0, length: 1, l: 2, a: 3, b: 4, width: 5 }
+const nameless = Layout { name: none, length: 0, l: 1, a: 2, b: 3, width: 4 }
+
+// A roll that has no name is given one that isn't `taken`.
+pub fn read(text: Str, taken: [Text]) -> Pasted {
+  rows = (text.strip_prefix("\u{feff}") else text).lines().map(line => cells.split(line))
+  is_nameless = rows.count(row => row.size == 4) > rows.count(row => row.size > 4)
+  var layout = if is_nameless { nameless } else { named }
+  var pasted = Pasted {}
+
+  for index, row in rows {
+    if row.is_empty() { continue }
+    if layout_from(row) is some(found) {
+      layout = found
+    } else if pasted.rolls.is_empty()
+        and row.size >= 4
+        and not row.any(cell => cells.is_number(cell)) {
+      // The numbers under this heading could be yards, or L*C*h°, so none of them is read.
+      message = "The heading needs columns called Length (in meters), L*, a* and b*."
+      return Pasted { problems: [Problem { line: index + 1, message }] }
+    } else {
+      pasted.add(layout, row) catch e {
+        pasted.problems.push(Problem { line: index + 1, message: e.message })
+      }
+    }
+  }
+
+  name_the_nameless(edit pasted.rolls, taken)
+  pasted
+}
+
+const length_words = ["length", "len", "m", "meters", "metres", "roll", "in"]
+const name_words = ["roll", "name", "id", "no", "number", "piece", "sample"]
+
+fn layout_from(row: [Text]) -> Layout? {
+  headings = row.map(cell => heading_words(cell))
+  length = try headings.find_where(words => is_made_of(words, length_words) and words != ["roll"])
+  Layout {
+    name: headings.find_where(words => is_made_of(words, name_words)),
+    length,
+    l: try headings.find(["l"]),
+    a: try headings.find(["a"]),
+    b: try headings.find(["b"]),
+    width: row.size,
+  }
+}
+
+fn heading_words(cell: Str) -> List<Text> {
+  var plain = cell.lower_ascii()
+  for mark in ["*", "(", ")", "[", "]", ".", ",", "_", "#"] { plain = plain.replace(mark, " ") }
+  plain.words().map(word => Text(word))
+}
+
+fn is_made_of(words: [Text], known: [Str]) -> Bool {
+  not words.is_empty() and words.all(word => known.has(word))
+}
+
+fn Pasted.add(edit self, layout: Layout, row: [Text]) {
+  if row.size > layout.width
+      or row.size <= max(max(layout.length, layout.l), max(layout.a, layout.b)) {
+    fail Unreadable {
+      message: "It has {row.size.with_noun("value", "values")}, and needs {layout.width}.",
+    }
+  }
+
+  name = if layout.name is some(at) { Text(row.get(at) else "") } else { "" }
+  if name != "" and @rolls.any(roll => roll.name == name) {
+    fail Unreadable { message: "{name} is already listed above." }
+  }
+
+  @rolls.push(read_roll(name, row[layout.length], row[layout.l], row[layout.a], row[layout.b]))
+}
+
+pub fn read_roll(name: Str, length: Str, l: Str, a: Str, b: Str) -> Roll {
+  Roll {
+    name,
+    length: read_length(length),
+    color: Lab { l: read_lightness(l), a: read_axis("a*", a), b: read_axis("b*", b) },
+  }
+}
+
+// A length is rounded down, so that no fabric is counted that isn't there.
+pub fn read_length(cell: Str) -> Length {
+  if cells.is_ambiguous(cell) {
+    fail Unreadable {
+      message: "The length “{cell}” could be read two ways. Write it without the comma.",
+    }
+  }
+
+  meters = read_number("The length", (cell.strip_suffix("m") else cell).trim(), :down)
+  Length.of(Meters.units(meters.units))
+    else fail Unreadable { message: "The length has to be from 0.01 to 100,000 m." }
+}
+
+fn read_lightness(cell: Str) -> Lightness {
+  Lightness.of(read_number("L*", cell, :half_up))
+    else fail Unreadable { message: "L* has to be from 0 to 100." }
+}
+
+fn read_axis(label: Str, cell: Str) -> Axis {
+  Axis.of(read_number(label, cell, :half_up))
+    else fail Unreadable { message: "{label} has to be from -150 to 150." }
+}
+
+fn read_number(label: Str, cell: Str, rounding: Round) -> Reading {
+  if cell.is_empty() { fail Unreadable { message: "{label} is missing." } }
+  cells.number(cell, rounding) else fail Unreadable { message: "{label} “{cell}” isn't a number." }
+}
+
+fn name_the_nameless(edit rolls: List<Roll>, taken: [Text]) {
+  in_use = Set.of(taken + rolls.map(roll => roll.name))
+  var number = 0
+  for edit roll in rolls {
+    while roll.name.is_empty() {
+      number += 1
+      if not in_use.has("Roll {number}") { roll.name = "Roll {number}" }
+    }
+  }
+}

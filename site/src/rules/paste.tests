@@ -1,0 +1,76 @@
+import ./helpers { names }
+
+const a1 = Roll { name: "A1", length: 52.5, color: Lab { l: 41.2, a: -3.1, b: -20.4 } }
+
+fn complaints(text: Str) -> List<Text> {
+  read(text, []).problems.map(problem => "{problem.line}: {problem.message}")
+}
+
+test "a roll is read however its line is divided" {
+  for text in [
+    "A1\t52.5\t41.2\t-3.1\t-20.4\t\t\r\n\r\n",
+    "A1, 52.5, 41.2, -3.1, -20.4",
+    "A1;52,5;41,2;-3,1;-20,4",
+    "  A1  52,5 41,2 -3,1 -20,4",
+    `"A1","52,5",41.2,−3.1,-20.4`,
+    "A1\t52.509 m\t+41.195\t-3.0951\t-20.404",
+    "\u{feff}Roll\tLength (m)\tL*\ta*\tb*\nA1\t52.5\t41.2\t-3.1\t-20.4",
+    "b*,a*,L*,Lot,Roll length,Roll no.,Note\n-20.4,-3.1,41.2,7,52.5,A1,",
+  ] {
+    expect read(text, []) == Pasted { rolls: [a1] }
+  }
+}
+
+test "rolls with no names are numbered, past the names that are taken" {
+  expect names(read("50 40 1 2\n60 41 1 2", ["Roll 1"]).rolls) == "Roll 2 Roll 3"
+  expect names(read(",50,40,1,2\nRoll 1,60,41,1,2", []).rolls) == "Roll 2 Roll 1"
+}
+
+test "each bad line is reported by its number, and the good ones are kept" {
+  text = """
+    101,50,40,1,2
+
+    102,50,40,1
+    103,0,40,1,2
+    104,50,100.01,1,2
+    105,50,40,,2
+    106,50,40,1,blue
+    101,60,41,1,2
+    107;1,200;40;1;2
+    108,50,40,1,2,9
+    109,50,NaN,1,2
+    110,50,40,1,-151
+    Twill 60",50,40,1,2
+    """
+  expect names(read(text, []).rolls) == `101 Twill 60"`
+  expect complaints(text) == [
+    "3: It has 4 values, and needs 5.",
+    "4: The length has to be from 0.01 to 100,000 m.",
+    "5: L* has to be from 0 to 100.",
+    "6: a* is missing.",
+    "7: b* “blue” isn't a number.",
+    "8: 101 is already listed above.",
+    "9: The length “1,200” could be read two ways. Write it without the comma.",
+    "10: It has 6 values, and needs 5.",
+    "11: L* “NaN” isn't a number.",
+    "12: b* has to be from -150 to 150.",
+  ]
+}
+
+test "yards and other color spaces aren't taken for meters and CIELAB" {
+  for heading in ["Roll,Length (yd),L*,a*,b*", "Roll,Length,L*,C*,h", "Roll,Length,dL,da,db"] {
+    expect read("{heading}\nA1,50,40,1,2", []).rolls.is_empty()
+    expect complaints(heading)
+      == ["1: The heading needs columns called Length (in meters), L*, a* and b*."]
+  }
+}
+
+test "any roll's numbers read back exactly" (length: Length, color: Lab) {
+  text = "x\t{length}\t{color.l}\t{color.a}\t{color.b}"
+  expect read(text, []) == Pasted { rolls: [Roll { name: "x", length, color }] }
+}
+
+test "no text makes the reader panic, or gives two rolls one name" (text: Text) {
+  rolls = read(text, []).rolls
+  expect Set.of(rolls.map(roll => roll.name)).size == rolls.size
+}
