@@ -149,6 +149,7 @@ pub fn Columns.loosen(edit self, tolerance: Tolerance) {
     if band.is_accepted { accepted.push(band) } else { @pile.extend(band.rolls) }
   }
 
+  @pile.sort_by(roll => -roll.color.l)
   @bands = accepted
   @tolerance = tolerance
 }

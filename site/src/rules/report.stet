@@ -1,0 +1,78 @@
+// What the page says about a board. It's worked out here, so that the views are plain loops.
+import ./band { letter }
+import ./board { Board }
+import ./color { Distance }
+import ./roll { Meters, Pair, Roll, apart, farthest }
+
+// A length with no needless zeros, as in "1,204.5 m".
+pub fn meters(length: Meters) -> Text {
+  hundredths = length.units % 100
+  fraction = if hundredths == 0 {
+    ""
+  } else if hundredths % 10 == 0 {
+    ".{hundredths / 10}"
+  } else {
+    ".{hundredths.zero_pad(2)}"
+  }
+
+  "{(length.units / 100).with_commas()}{fraction}\u{a0}m"
+}
+
+// How a roll would sit in a band: `worst` pairs it with the other member that's least like it.
+pub data Fit { key band: Size, worst: Pair, is_within: Bool }
+
+// A band that holds only this roll has nothing to compare it with, and is left out.
+pub fn fits_of(board: Board, roll: Roll) -> List<Fit> {
+  var fits = List<Fit>()
+  for index, band in board.bands() {
+    others = band.rolls.filter(other => other.name != roll.name)
+    worst = farthest(board.tolerance().formula, roll, others) else continue
+    fits.push(Fit { band: index, worst, is_within: worst.distance <= board.tolerance().limit })
+  }
+
+  fits
+}
+
+// What could become of a roll in the pile.
+pub type Prospect = joins(Fit) | pairs(Roll) | nowhere(nearest: Fit?)
+
+pub fn prospect(board: Board, roll: Roll) -> Prospect {
+  nearest = copy fits_of(board, roll).min_by(fit => fit.worst.distance)
+  if nearest is some(fit) and fit.is_within { return :joins(fit) }
+
+  tolerance = board.tolerance()
+  partner = board.pile().first_where(other => {
+    other.name != roll.name and apart(tolerance.formula, roll, other) <= tolerance.limit
+  })
+
+  if partner is some(other) { :pairs(other) } else { :nowhere(nearest) }
+}
+
+pub fn Prospect.text(self) -> Text {
+  match self {
+    :joins(fit) => "Fits band {letter(fit.band)}"
+    :pairs(other) => "Could start a band with {other.name}"
+    :nowhere(some(fit)) =>
+      "Fits nowhere. Nearest is {letter(fit.band)}, at ΔE\u{a0}{fit.worst.distance}"
+    :nowhere(none) => "Fits nowhere"
+  }
+}
+
+// In a band, a card has its distance from the card above. In the pile, it has its prospect.
+pub data Card { roll: Roll, step: Distance? = none, prospect: Prospect? = none }
+
+pub fn band_cards(board: Board) -> List<List<Card>> {
+  formula = board.tolerance().formula
+  board.bands().map(band => {
+    List.filled_by(band.rolls.size, i => Card {
+      roll: band.rolls[i],
+      step: if i == 0 { none } else { apart(formula, band.rolls[i - 1], band.rolls[i]) },
+    })
+  })
+}
+
+pub fn pile_cards(board: Board) -> List<Card> {
+  board.pile().map(roll => Card { roll, prospect: prospect(board, roll) })
+}
+
+expect [meters(0), meters(0.05), meters(1204.5)] == ["0\u{a0}m", "0.05\u{a0}m", "1,204.5\u{a0}m"]

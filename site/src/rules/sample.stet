@@ -1,0 +1,16 @@
+// The made-up lot of indigo twill that a first visit shows.
+import ./board { Board }
+import ./color { Tolerance }
+import ./paste
+
+const readings: [u8] = embed "sample.csv"
+
+pub fn text() -> Text { readings.utf8_lossy() }
+
+pub fn board() -> Board {
+  tolerance = Tolerance { formula: :cmc, limit: 1 }
+  var board = Board.empty(tolerance)
+  for roll in paste.read(text(), []).rolls { board.add(roll) }
+  board.regroup(tolerance) catch _ { panic("a new board has no accepted band") }
+  board
+}

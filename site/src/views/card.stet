@@ -1,0 +1,20 @@
+// One roll's card on the board.
+import ../desk
+import ../rules/report { Card, meters }
+
+pub view RollCard(card: Card) {
+  live roll = card.roll
+
+  <div class="roll">
+    <span class="swatch fabric" style.background-color="{desk.lens.show(@roll.color)}"></span>
+    <strong class="name">{@roll.name}</strong>
+    <span class="length">{meters(@roll.length)}</span>
+    <small class="readings">"{@roll.color.l} {@roll.color.a} {@roll.color.b}"</small>
+    if card.step is some(step) {
+      <small class="step" data-tip="ΔE from the roll above">"{step}"</small>
+    }
+    if card.prospect is some(prospect) {
+      <small class="prospect" class.hopeless={prospect is :nowhere(_)}>{prospect.text()}</small>
+    }
+  </div>
+}

@@ -1,0 +1,109 @@
+.shade-board {
+  display: grid;
+  grid-template-columns: minmax(0, 1fr) 13.5rem;
+  gap: 1rem;
+}
+
+.bands {
+  display: flex;
+  gap: 0.6rem;
+  overflow-x: auto;
+}
+
+.bands > .empty { flex: 1 }
+
+aside {
+  display: flex;
+  flex-direction: column;
+  gap: 0.6rem;
+}
+
+section {
+  display: flex;
+  flex-direction: column;
+  border-radius: var(--radius);
+}
+
+.band {
+  flex: 1 0 11.75rem;
+  max-width: 20rem;
+  background: var(--tray);
+}
+
+/* A band's rolls side by side, in their order, as a lab would lay out its swatches. */
+.taper {
+  display: flex;
+  height: 3.25rem;
+  overflow: hidden;
+  border-radius: var(--radius) var(--radius) 0 0;
+}
+
+.taper span { flex: 1 }
+
+header { padding: 0.5rem 0.65rem 0.15rem }
+
+h2 {
+  margin: 0;
+  font-size: 1.2rem;
+}
+
+header p {
+  margin: 0;
+  font-size: 0.8125rem;
+}
+
+.widest { color: var(--muted-foreground) }
+
+.pile {
+  flex: 1;
+  background: light-dark(#dedede, #0b0b0b);
+}
+
+.new-band {
+  position: relative;
+  border: 1.5px dashed var(--input);
+}
+
+.new-band h2 {
+  position: absolute;
+  inset: 0;
+  display: grid;
+  place-content: center;
+  font: 500 0.875rem var(--font-sans);
+  color: var(--muted-foreground);
+}
+
+.cards {
+  position: relative;
+  flex: 1;
+  display: flex;
+  flex-direction: column;
+  gap: 0.4rem;
+  min-height: 3.9rem;
+  max-height: max(26rem, 70dvh);
+  margin: 0;
+  padding: 0.4rem;
+  overflow-y: auto;
+}
+
+.cards :global(.sortable-row) {
+  flex: none;
+  gap: 0;
+  padding: 0;
+  background: var(--ticket);
+  border: 1px solid var(--border);
+  border-radius: 6px;
+}
+
+.cards :global(.sortable-handle) {
+  order: 1;
+  box-sizing: border-box;
+  min-width: 0;
+  width: 1.5rem;
+  padding-inline: 7px;
+  opacity: 0.6;
+}
+
+@media (width < 44rem) {
+  .shade-board { grid-template-columns: minmax(0, 1fr) }
+}

@@ -1,0 +1,91 @@
+// The board: a column for each band, a place to start another, and the unmatched pile.
+import extra/sortable
+import ../desk
+import ../rules/band { Band, letter }
+import ../rules/columns { Place }
+import ../rules/report { Card, meters }
+import ../rules/roll { widest_pair }
+import ./card { RollCard }
+
+// The bands come first, then an empty list that stands for a new band, and then the pile.
+live lists = report.band_cards(desk.board) + [List<Card>(), report.pile_cards(desk.board)]
+live band_count = desk.board.bands().size
+
+live dragging =
+  sortable.board(@lists, card => card.roll.name, card => card.roll.name, on.move: drop(value))
+
+fn drop(move: sortable.Move<Text>) {
+  list = move.to.list
+  place: Place = if list < @band_count {
+    :band(list)
+  } else if list == @band_count {
+    :new_band
+  } else {
+    :pile
+  }
+
+  desk.move(move.id, place, move.to.index) catch _ { return }
+}
+
+pub view ShadeBoard() {
+  <div class="shade-board">
+    <div class="bands">
+      for index, band in desk.board.bands() key index { <BandColumn index={index} band={band}/> }
+      if @band_count == 0 {
+        <p class="empty">"There are no bands. Widen the tolerance, or drag a roll to New band."</p>
+      }
+    </div>
+    <aside>
+      <section class="new-band">
+        <h2>"New band"</h2>
+        <Cards index={@band_count} label="New band"/>
+      </section>
+      <Pile/>
+    </aside>
+  </div>
+}
+
+view BandColumn(index: Size, band: Band) {
+  live tolerance = desk.board.tolerance()
+  live widest = widest_pair(@tolerance.formula, band.rolls)
+
+  <section class="band" id="band-{index}">
+    <div class="taper pinked">
+      for roll in band.rolls {
+        <span class="fabric" style.background-color="{desk.lens.show(roll.color)}"></span>
+      }
+    </div>
+    <header>
+      <h2>"Band {letter(index)}"</h2>
+      <p class="size">"{band.rolls.size.with_noun("roll", "rolls")} · {meters(band.length())}"</p>
+      if @widest is some(pair) and band.rolls.size > 1 {
+        <p class="widest" data-tip="{pair.one.name} and {pair.other.name}">
+          "Widest pair ΔE {pair.distance}"
+        </p>
+      } else {
+        <p class="widest">"No pair yet"</p>
+      }
+    </header>
+    <Cards index={index} label="Band {letter(index)}"/>
+  </section>
+}
+
+view Pile() {
+  live pile = desk.board.pile()
+
+  <section class="pile">
+    <header>
+      <h2>"Unmatched"</h2>
+      <p class="size">
+        "{@pile.size.with_noun("roll", "rolls")} · {meters(@pile.sum(roll => roll.length))}"
+      </p>
+    </header>
+    <Cards index={@band_count + 1} label="Unmatched"/>
+  </section>
+}
+
+view Cards(index: Size, label: Str) {
+  <sortable.Column board={@dragging} index={index} label={label} class="cards">
+    view row(card) { <RollCard card={card}/> }
+  </sortable.Column>
+}

@@ -1,0 +1,55 @@
+import test_tabs { css, open_tab }
+import ../helpers { cards, carry, drag, text_of }
+
+with test_tabs
+
+test "the sample's bands are shown with their sizes, spreads and steps" {
+  tab = open_tab("/")
+  expect cards(tab, "#band-0") == "R-119 R-127 R-129 R-118 R-102 R-123"
+  expect text_of(tab, ".band .size")
+    == "6 rolls · 424.5 m | 5 rolls · 330 m | 5 rolls · 300 m | 7 rolls · 467 m | 4 rolls · 269 m"
+  expect text_of(tab, "#band-1 .widest") == "Widest pair ΔE 0.59"
+  expect text_of(tab, "#band-1 .step") == "0.50 | 0.18 | 0.28 | 0.33"
+  expect text_of(tab, "#band-0 li:first-child :is(.length, .readings)")
+    == "93.5 m | 47.63 -4.56 -24.43"
+}
+
+test "the pile says which rolls fit nowhere, and how near they come" {
+  tab = open_tab("/")
+  expect cards(tab, ".pile") == "R-125 R-130 R-117"
+  expect text_of(tab, ".pile .size") == "3 rolls · 187 m"
+  expect text_of(tab, ".prospect").split_text(" | ").list() == [
+    "Fits nowhere. Nearest is C, at ΔE 1.82",
+    "Fits nowhere. Nearest is D, at ΔE 2.16",
+    "Fits nowhere. Nearest is E, at ΔE 1.59",
+  ]
+}
+
+test "a roll is dragged to another band, to the pile, and to a band of its own" {
+  tab = open_tab("/")
+  drag(tab, "R-123", "#band-1")
+  expect cards(tab, "#band-1") == "R-123 R-116 R-105 R-120 R-128 R-113"
+  expect text_of(tab, "#band-0 .size") == "5 rolls · 361 m"
+
+  drag(tab, "R-115", ".pile")
+  expect text_of(tab, ".pile li:first-child .prospect") == "Fits band C"
+
+  drag(tab, "R-125", ".new-band")
+  expect cards(tab, "#band-1") == "R-125" and tab.count(css(".band")) == 6
+}
+
+test "Escape puts a card back" {
+  tab = open_tab("/")
+  carry(tab, "R-123", "#band-1")
+  tab.press("escape")
+  tab.pointer_up()
+  expect cards(tab, "#band-0") == "R-119 R-127 R-129 R-118 R-102 R-123"
+}
+
+test "a card can be moved by the keyboard" {
+  tab = open_tab("/")
+  tab.press_in("Move R-123", "space")
+  tab.press("right")
+  tab.press("space")
+  expect cards(tab, "#band-1").contains("R-123")
+}
