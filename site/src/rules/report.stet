@@ -1,7 +1,7 @@
 // What the page says about a board. It's worked out here, so that the views are plain loops.
 import ./band { letter }
 import ./board { Board }
-import ./color { Distance }
+import ./color { Distance, Reading }
 import ./roll { Meters, Pair, Roll, apart, farthest }
 
 // A length with no needless zeros, as in "1,204.5 m".
@@ -16,6 +16,24 @@ pub fn meters(length: Meters) -> Text {
   }
 
   "{(length.units / 100).with_commas()}{fraction}\u{a0}m"
+}
+
+// Says how one roll differs from the other, in a dyer's words.
+pub fn difference(pair: Pair) -> Text {
+  (one, other) = (pair.one.color, pair.other.color)
+  changes = [
+    change(one.l - other.l, "lighter", "darker"),
+    change(one.a - other.a, "redder", "greener"),
+    change(one.b - other.b, "yellower", "bluer"),
+  ].filter_map(words => words)
+
+  if changes.is_empty() { return "Their readings are the same." }
+  "{pair.one.name} is {changes.join(", ")}."
+}
+
+fn change(amount: Reading, more: Str, less: Str) -> Text? {
+  if amount == 0 { return none }
+  "{amount.abs()} {if amount > 0 { more } else { less }}"
 }
 
 // How a roll would sit in a band: `worst` pairs it with the other member that's least like it.

@@ -2,10 +2,10 @@
 import ../desk
 import ../rules/report { Card, meters }
 
-pub view RollCard(card: Card) {
+pub view RollCard(card: Card, is_flagged: Bool) {
   live roll = card.roll
 
-  <div class="roll">
+  <div class="roll" class.flagged={is_flagged}>
     <span class="swatch fabric" style.background-color="{desk.lens.show(@roll.color)}"></span>
     <strong class="name">{@roll.name}</strong>
     <span class="length">{meters(@roll.length)}</span>

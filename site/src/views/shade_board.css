@@ -54,6 +54,23 @@ header p {
 
 .widest { color: var(--muted-foreground) }
 
+.verdict {
+  overflow: hidden;
+  font-weight: 600;
+  text-overflow: ellipsis;
+  white-space: nowrap;
+  color: var(--bad);
+}
+
+.welcoming .verdict { color: var(--good) }
+
+.welcoming { background: color-mix(in srgb, var(--good) 14%, var(--tray)) }
+
+.refusing { background: color-mix(in srgb, var(--bad) 6%, var(--tray)) }
+
+/* The steps between neighbors are out of date while a card is in the air. */
+.dragging :global(.step) { visibility: hidden }
+
 .pile {
   flex: 1;
   background: light-dark(#dedede, #0b0b0b);
@@ -93,6 +110,11 @@ header p {
   background: var(--ticket);
   border: 1px solid var(--border);
   border-radius: 6px;
+}
+
+.cards :global(.sortable-row:has(.flagged)) {
+  border-color: var(--bad);
+  box-shadow: 0 0 0 1px var(--bad);
 }
 
 .cards :global(.sortable-handle) {

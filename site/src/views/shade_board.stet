@@ -14,6 +14,17 @@ live band_count = desk.board.bands().size
 live dragging =
   sortable.board(@lists, card => card.roll.name, card => card.roll.name, on.move: drop(value))
 
+// While a card is in the air, each band says whether it would take it.
+live held = desk.board.find(@dragging.planned?.id else "")
+live verdicts = if @held is some(roll) { report.fits_of(desk.board, roll) } else { [] }
+
+// The rolls that are in a held card's way, or else the two that the last refusal named.
+live flagged: List<Text> = if @held is none and desk.refusal is some(refusal) {
+  [refusal.pair.one.name, refusal.pair.other.name]
+} else {
+  @verdicts.filter(fit => not fit.is_within).map(fit => fit.worst.other.name)
+}
+
 fn drop(move: sortable.Move<Text>) {
   list = move.to.list
   place: Place = if list < @band_count {
@@ -24,11 +35,11 @@ fn drop(move: sortable.Move<Text>) {
     :pile
   }
 
-  desk.move(move.id, place, move.to.index) catch _ { return }
+  desk.move(move.id, place, move.to.index)
 }
 
 pub view ShadeBoard() {
-  <div class="shade-board">
+  <div class="shade-board" class.dragging={@held is not none}>
     <div class="bands">
       for index, band in desk.board.bands() key index { <BandColumn index={index} band={band}/> }
       if @band_count == 0 {
@@ -46,10 +57,15 @@ pub view ShadeBoard() {
 }
 
 view BandColumn(index: Size, band: Band) {
-  live tolerance = desk.board.tolerance()
-  live widest = widest_pair(@tolerance.formula, band.rolls)
+  live widest = widest_pair(desk.board.tolerance().formula, band.rolls)
+  live verdict = @verdicts.first_where(fit => fit.band == index)
 
-  <section class="band" id="band-{index}">
+  <section
+    class="band"
+    id="band-{index}"
+    class.welcoming={@verdict?.is_within == true}
+    class.refusing={@verdict?.is_within == false}
+  >
     <div class="taper pinked">
       for roll in band.rolls {
         <span class="fabric" style.background-color="{desk.lens.show(roll.color)}"></span>
@@ -58,7 +74,15 @@ view BandColumn(index: Size, band: Band) {
     <header>
       <h2>"Band {letter(index)}"</h2>
       <p class="size">"{band.rolls.size.with_noun("roll", "rolls")} · {meters(band.length())}"</p>
-      if @widest is some(pair) and band.rolls.size > 1 {
+      if @verdict is some(fit) {
+        <p class="verdict">
+          if fit.is_within {
+            "Fits, at ΔE {fit.worst.distance}"
+          } else {
+            "ΔE {fit.worst.distance} from {fit.worst.other.name}"
+          }
+        </p>
+      } else if @widest is some(pair) and band.rolls.size > 1 {
         <p class="widest" data-tip="{pair.one.name} and {pair.other.name}">
           "Widest pair ΔE {pair.distance}"
         </p>
@@ -86,6 +110,8 @@ view Pile() {
 
 view Cards(index: Size, label: Str) {
   <sortable.Column board={@dragging} index={index} label={label} class="cards">
-    view row(card) { <RollCard card={card}/> }
+    view row(card) {
+      <RollCard card={card} is_flagged={@flagged.has(card.roll.name)}/>
+    }
   </sortable.Column>
 }

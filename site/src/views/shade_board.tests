@@ -53,3 +53,35 @@ test "a card can be moved by the keyboard" {
   tab.press("space")
   expect cards(tab, "#band-1").contains("R-123")
 }
+
+test "while a card is held, each band says whether it fits" {
+  tab = open_tab("/")
+  carry(tab, "R-123", "#band-1")
+  expect text_of(tab, ".verdict").split_text(" | ").list() == [
+    "Fits, at ΔE 1.00",
+    "Fits, at ΔE 0.66",
+    "ΔE 1.62 from R-122",
+    "ΔE 1.98 from R-101",
+    "ΔE 3.20 from R-124",
+  ]
+  expect cards(tab, ".flagged") == "R-122 R-101 R-124"
+  tab.pointer_up()
+  expect tab.count(css(".verdict")) == 0
+}
+
+test "a refused move names the worst mismatch, and changes nothing" {
+  tab = open_tab("/")
+  drag(tab, "R-119", "#band-1")
+  expect text_of(tab, ".refusal :is(strong, p, small)").split_text(" | ").list() == [
+    "R-119 can't join band B",
+    "The worst mismatch is R-119 with R-120, at ΔE 1.43. The tolerance is 1.00.",
+    "R-119 is 2.36 lighter, 0.40 redder, 1.56 yellower.",
+  ]
+  expect tab.name_of(css(".shirt")) == "A shirt from R-120, with a sleeve from R-119"
+  expect cards(tab, ".flagged") == "R-119 R-120"
+  expect cards(tab, "#band-0") == "R-119 R-127 R-129 R-118 R-102 R-123"
+  expect cards(tab, "#band-1") == "R-116 R-105 R-120 R-128 R-113"
+
+  drag(tab, "R-123", "#band-1")
+  expect tab.count(css(".refusal")) == 0
+}
