@@ -1,14 +1,41 @@
 // A board that sorts fabric rolls into shade bands, and says which orders each band can fill.
+import widgets/shortcuts { Command }
 import widgets/tooltips
+import ./desk
 import ./views/refusal { RefusalNotice }
 import ./views/shade_board { ShadeBoard }
+import ./views/top_bar { TopBar }
+
+type Shortcut = undo | redo
+
+const commands: List<Command<Shortcut>> = [
+  Command { id: :undo, label: "Undo", keys: "mod+z" },
+  Command { id: :redo, label: "Redo", keys: "mod+shift+z" },
+]
 
 view Page() {
-  <div class="page">
-    <header class="top">
-      <h1><img src="/favicon.svg" alt=""/>"Fabric Shade Bands"</h1>
-    </header>
-    <main><ShadeBoard/></main>
+  var listener = shortcuts.Listener()
+
+  fn run(shortcut: Shortcut) {
+    match shortcut {
+      :undo => desk.undo()
+      :redo => desk.redo()
+    }
+  }
+
+  <div
+    class="page"
+    on.keydown={if @listener.press(event, commands) is some(shortcut) { run(shortcut) }}
+  >
+    <TopBar/>
+    <main>
+      if desk.is_save_unreadable {
+        <p class="alert warning" role="alert">
+          "The saved board couldn't be read, so this is the sample."
+        </p>
+      }
+      <ShadeBoard/>
+    </main>
     <RefusalNotice/>
     <tooltips.Tooltips/>
   </div>

@@ -126,3 +126,29 @@ pub fn Board.smooth(edit self, index: Size) {
   @columns.reorder(index, distances.names(sequence.smoothest(distances, distances.indexes())))
   @columns.tidy()
 }
+
+pub data Saved { tolerance: Tolerance, bands: List<Band>, pile: List<Roll> }
+
+// Saved text may have been edited by hand, so the board is built up again by its own rules. A roll
+// that doesn't match its band is left in the pile.
+pub Board is StandIn {
+  fn stand_in(self) -> Saved {
+    Saved { tolerance: @tolerance(), bands: @bands(), pile: @pile() }
+  }
+
+  fn from_stand_in(take saved: Saved) -> Board? {
+    var columns = Columns.empty(saved.tolerance)
+    for roll in saved.bands.flat_map(band => band.rolls) + saved.pile {
+      if columns.locate(roll.name) is not none { return none }
+      columns.put_in(roll, :pile, columns.pile.size)
+    }
+
+    for index, band in saved.bands {
+      columns.gather(band.rolls.map(roll => roll.name))
+      columns.set_accepted(index, band.is_accepted)
+    }
+
+    columns.tidy()
+    Board { columns }
+  }
+}

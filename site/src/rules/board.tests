@@ -1,4 +1,4 @@
-import ./helpers { gray, names, piled, sketch }
+import ./helpers { Dyeing, dyed, gray, names, piled, sketch }
 
 fn three_in_a_band() -> Board {
   var board =
@@ -102,4 +102,19 @@ test "smoothing a band puts like beside like" {
   var board = three_in_a_band()
   board.smooth(0)
   expect sketch(board) == "a c b / x y"
+}
+
+test "a board is loaded as it was saved" (recipes: List<Dyeing>) {
+  var board = piled(dyed(recipes))
+  board.regroup(Tolerance { formula: :cmc, limit: 0.6 })
+  if not board.bands().is_empty() { board.set_accepted(board.bands().size - 1, true) }
+  expect Board.from_stand_in(board.stand_in()) == board
+}
+
+test "a saved board that breaks the rules isn't believed" {
+  var saved = three_in_a_band().stand_in()
+  saved.tolerance.limit = 0.4
+  expect Board.from_stand_in(saved).map(board => sketch(board)) == "a c / b x y"
+  saved.pile.push(gray("a", 70))
+  expect Board.from_stand_in(saved) is none
 }

@@ -1,0 +1,45 @@
+import test_tabs { css, open_blank_tab, open_tab, role }
+import ./helpers { cards, drag }
+
+with test_tabs
+
+const band_b = "R-116 R-105 R-120 R-128 R-113"
+
+test "a move is saved, and can be undone and redone" {
+  tab = open_tab("/")
+  drag(tab, "R-123", "#band-1")
+  tab.click("Undo")
+  expect cards(tab, "#band-1") == band_b and tab.is_disabled("Undo")
+  tab.press("ctrl+shift+z")
+  tab.reload()
+  expect cards(tab, "#band-1") == "R-123 {band_b}"
+}
+
+test "a refused move leaves nothing to undo" {
+  tab = open_tab("/")
+  drag(tab, "R-119", "#band-1")
+  expect tab.is_visible(css(".refusal")) and tab.is_disabled("Undo")
+}
+
+test "two tabs share a board, and one can't undo over the other's work" {
+  (one, other) = (open_tab("/"), open_tab("/"))
+  drag(one, "R-123", "#band-1")
+  drag(other, "R-115", "#band-2")
+  expect cards(other, "#band-1") == "R-123 {band_b}"
+  expect cards(one, "#band-2").starts_with("R-115") and one.is_disabled("Undo")
+}
+
+test "work goes on when the browser can't save it" {
+  tab = open_tab("/")
+  tab.set_storage_full(true)
+  drag(tab, "R-123", "#band-1")
+  expect cards(tab, "#band-1") == "R-123 {band_b}"
+  expect tab.has_text(css("body"), "save")
+}
+
+test "a damaged save is reported" {
+  tab = open_blank_tab()
+  tab.store(:local, "shade-bands", `{"board": 7}`)
+  tab.visit("/")
+  expect tab.texts(role(:alert)) == ["The saved board couldn't be read, so this is the sample."]
+}

@@ -1,0 +1,27 @@
+// The page's title, and the commands that apply to all of it.
+import icons { Icon }
+import ../desk
+
+pub view TopBar() {
+  <header>
+    <h1><img src="/favicon.svg" alt=""/>"Fabric Shade Bands"</h1>
+    <button
+      class="ghost icon"
+      aria-label="Undo"
+      data-tip="Undo"
+      disabled={not desk.can_undo}
+      on.click={desk.undo()}
+    >
+      <Icon name={icons.undo_2}/>
+    </button>
+    <button
+      class="ghost icon"
+      aria-label="Redo"
+      data-tip="Redo"
+      disabled={not desk.can_redo}
+      on.click={desk.redo()}
+    >
+      <Icon name={icons.redo_2}/>
+    </button>
+  </header>
+}
