@@ -1,9 +1,11 @@
 // A board that sorts fabric rolls into shade bands, and says which orders each band can fill.
 import widgets/shortcuts { Command }
+import widgets/toasts
 import widgets/tooltips
 import ./desk
 import ./views/refusal { RefusalNotice }
 import ./views/shade_board { ShadeBoard }
+import ./views/toolbar { Toolbar }
 import ./views/top_bar { TopBar }
 
 type Shortcut = undo | redo
@@ -34,9 +36,11 @@ view Page() {
           "The saved board couldn't be read, so this is the sample."
         </p>
       }
+      <Toolbar/>
       <ShadeBoard/>
     </main>
     <RefusalNotice/>
+    <toasts.ToastList/>
     <tooltips.Tooltips/>
   </div>
 }

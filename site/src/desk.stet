@@ -2,7 +2,8 @@
 import storage
 import extra/undo
 import ./rules/band { letter }
-import ./rules/color { Limit }
+import ./rules/board { Board }
+import ./rules/color { Limit, Tolerance }
 import ./rules/columns { Place }
 import ./rules/lens
 import ./rules/project { Project }
@@ -20,16 +21,32 @@ var history = undo.History<Project>.new(max_steps: max_undos)
 // Why the last change wasn't made. It stays until it's closed, or another change is tried.
 pub var refusal: Refusal? = none
 
-pub live board = @store.value.board
+// While the slider is held, the page shows what this limit would give, and nothing is saved.
+pub var trial_limit: Limit? = none
+
+live magnifier = storage.slot("magnified", true, shows_notice: false)
+
+pub live saved_tolerance = @store.value.board.tolerance()
+pub live board = tried(@store.value.board, @trial_limit)
 pub live rolls = @board.rolls()
-pub live lens = lens.magnifying(@rolls)
+pub live is_magnified = @magnifier.value
+pub live lens = if @is_magnified { lens.magnifying(@rolls) } else { lens.plain }
 pub live can_undo = @history.can_undo()
 pub live can_redo = @history.can_redo()
 pub live is_save_unreadable = @store.is_unreadable
 
+fn tried(take board: Board, limit: Limit?) -> Board {
+  tolerance = Tolerance { ..board.tolerance(), limit: limit else return board }
+  if tolerance != board.tolerance() {
+    board.regroup(tolerance) catch _ { return board }
+  }
+
+  board
+}
+
 // Makes a change as one step for Undo. One that fails, or changes nothing, isn't a step.
 fn change<E>(make: fn(edit Project) fails E) fails E {
-  @refusal = none
+  settle()
   var project = copy @store.value
   make(edit project)
   if project == @store.value { return }
@@ -38,21 +55,27 @@ fn change<E>(make: fn(edit Project) fails E) fails E {
 }
 
 pub fn undo() {
-  @refusal = none
+  settle()
   var project = copy @store.value
   if @history.undo(edit project) { @store.set(project) }
 }
 
 pub fn redo() {
-  @refusal = none
+  settle()
   var project = copy @store.value
   if @history.redo(edit project) { @store.set(project) }
 }
 
 // Undo mustn't erase what another tab has done.
 fn forget_history() {
-  @refusal = none
+  settle()
   @history.clear()
+}
+
+// Drops what was only true of the board as it stood.
+fn settle() {
+  @refusal = none
+  @trial_limit = none
 }
 
 pub fn dismiss_refusal() { @refusal = none }
@@ -65,3 +88,25 @@ pub fn move(name: Str, to: Place, position: Size) {
     }
   }
 }
+
+pub fn regroup(tolerance: Tolerance) {
+  change(project => project.board.regroup(tolerance)) catch why {
+    title = "Band {letter(why.band)} is accepted. Reopen it to use this tolerance"
+    @refusal = Refusal { title, pair: why.pair, limit: tolerance.limit }
+  }
+}
+
+// A slider that's let go where it started mustn't undo the moves that were made by hand.
+pub fn set_tolerance(tolerance: Tolerance) {
+  if tolerance == @saved_tolerance { settle() } else { regroup(tolerance) }
+}
+
+pub fn try_limit(limit: Limit?) { @trial_limit = limit }
+
+pub fn set_accepted(band: Size, is_accepted: Bool) {
+  change(project => project.board.set_accepted(band, is_accepted))
+}
+
+pub fn smooth(band: Size) { change(project => project.board.smooth(band)) }
+
+pub fn set_magnified(is_on: Bool) { @magnifier.set(is_on) }

@@ -2,7 +2,6 @@
 import ./band { Band }
 import ./color { Tolerance }
 import ./columns { Columns, Place }
-import ./distances { Distances }
 import ./grouping
 import ./roll { Pair, Roll, all_match, fits, is_worst_mismatch, mismatch, widest_pair }
 import ./sequence
@@ -122,8 +121,8 @@ pub fn Board.set_accepted(edit self, index: Size, is_accepted: Bool) {
 pub fn Board.smooth(edit self, index: Size) {
   claim @columns.has_same_rolls(old @columns)
 
-  distances = Distances(@tolerance().formula, @bands()[index].rolls)
-  @columns.reorder(index, distances.names(sequence.smoothest(distances, distances.indexes())))
+  names = sequence.smoothed(@tolerance().formula, @bands()[index].rolls)
+  @columns.reorder(index, names)
   @columns.tidy()
 }
 

@@ -1,9 +1,21 @@
 // Puts a band in an order in which neighbors differ little, so that a garment which is cut across
 // the end of one roll and the start of the next shows least.
 import ./distances { Distances }
+import ./formulas { Formula }
+import ./roll { Roll }
 
 // A large band tries only this many rolls as its first, to keep the search quick.
 const max_starts = 8
+
+// The names of these rolls in a smoother order, or as they stand if none is found.
+pub fn smoothed(formula: Formula, rolls: [Roll]) -> List<Text> {
+  distances = Distances(formula, rolls)
+  standing: List<Size> = rolls.filter_map(roll => distances.rolls.find(roll))
+  found = smoothest(distances, standing)
+  distances.names(
+    if roughness(distances, found) < roughness(distances, standing) { found } else { standing }
+  )
+}
 
 // Finds a good order, which isn't always the best. It starts from its lighter end.
 pub fn smoothest(distances: Distances, members: [Size]) -> List<Size> {

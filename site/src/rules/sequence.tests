@@ -1,6 +1,5 @@
 import ./color { Lab }
 import ./helpers { Dyeing, dyed }
-import ./roll { Roll }
 
 test "the order follows the whole color, and not just lightness" {
   rolls = [

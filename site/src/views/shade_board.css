@@ -40,7 +40,23 @@ section {
 
 .taper span { flex: 1 }
 
-header { padding: 0.5rem 0.65rem 0.15rem }
+header {
+  position: relative;
+  padding: 0.5rem 0.65rem 0.15rem;
+}
+
+header .badge {
+  position: absolute;
+  inset: 0.65rem 0.5rem auto auto;
+}
+
+footer {
+  display: flex;
+  gap: 0.25rem;
+  padding: 0.1rem 0.4rem 0.4rem;
+}
+
+.accept { flex: 1 }
 
 h2 {
   margin: 0;

@@ -1,5 +1,7 @@
 // The board: a column for each band, a place to start another, and the unmatched pile.
+import icons { Icon }
 import extra/sortable
+import widgets/toasts
 import ../desk
 import ../rules/band { Band, letter }
 import ../rules/columns { Place }
@@ -73,6 +75,7 @@ view BandColumn(index: Size, band: Band) {
     </div>
     <header>
       <h2>"Band {letter(index)}"</h2>
+      if band.is_accepted { <span class="badge success">"Accepted"</span> }
       <p class="size">"{band.rolls.size.with_noun("roll", "rolls")} · {meters(band.length())}"</p>
       if @verdict is some(fit) {
         <p class="verdict">
@@ -91,7 +94,39 @@ view BandColumn(index: Size, band: Band) {
       }
     </header>
     <Cards index={index} label="Band {letter(index)}"/>
+    <BandButtons index={index} band={band}/>
   </section>
+}
+
+view BandButtons(index: Size, band: Band) {
+  fn smooth() {
+    desk.smooth(index)
+    if desk.board.bands()[index] == band { toasts.show("No smoother order was found.") }
+  }
+
+  <footer>
+    <button
+      class="small accept"
+      aria-label="{if band.is_accepted { "Reopen" } else { "Accept" }} band {letter(index)}"
+      data-tip="An accepted band is kept when the others are proposed again"
+      on.click={desk.set_accepted(index, not band.is_accepted)}
+    >
+      if band.is_accepted {
+        <Icon name={icons.lock_open}/> "Reopen"
+      } else {
+        <Icon name={icons.check}/> "Accept"
+      }
+    </button>
+    <button
+      class="small ghost"
+      aria-label="Smooth band {letter(index)}"
+      data-tip="Reorders the rolls so that neighbors differ little"
+      disabled={band.rolls.size < 3}
+      on.click={smooth()}
+    >
+      "Smooth"
+    </button>
+  </footer>
 }
 
 view Pile() {

@@ -1,0 +1,83 @@
+import test_tabs { BrowserTab, css, open_tab }
+import ../helpers { cards, drag, text_of }
+
+with test_tabs
+
+fn set_limit(tab: BrowserTab, limit: Str) {
+  tab.type("Tolerance ΔE", limit)
+  tab.press("enter")
+}
+
+test "a wide tolerance makes one band, and a tight one makes none" {
+  tab = open_tab("/")
+  set_limit(tab, "10")
+  expect text_of(tab, ".size") == "30 rolls · 1,977.5 m | 0 rolls · 0 m"
+  tab.type("Tolerance slider", "0.1")
+  tab.press("tab")
+  expect text_of(tab, ".size") == "30 rolls · 1,977.5 m" and tab.value("Tolerance ΔE") == "0.10"
+}
+
+test "a tolerance that's out of range or isn't a number changes nothing" {
+  tab = open_tab("/")
+  for limit in ["0", "10.01", "wide", ""] { set_limit(tab, limit) }
+  expect tab.count(css(".band")) == 5 and tab.is_disabled("Undo")
+}
+
+test "the board follows the slider, and a slide is one step for Undo" {
+  tab = open_tab("/")
+  width = tab.bounding_box("Tolerance slider").width
+  tab.point_at("Tolerance slider", width * 0.6, 5.0)
+  tab.pointer_down()
+  tab.point_at("Tolerance slider", width, 5.0)
+  expect tab.count(css(".band")) < 4 and tab.is_disabled("Undo")
+  tab.pointer_up()
+  expect tab.value("Tolerance ΔE") == "3.00"
+  tab.click("Undo")
+  expect tab.value("Tolerance ΔE") == "1.00" and tab.is_disabled("Undo")
+}
+
+test "an accepted band is kept, and a tolerance that would break it is refused" {
+  tab = open_tab("/")
+  tab.click("Accept band B")
+  set_limit(tab, "0.58")
+  expect text_of(tab, ".refusal :is(strong, p)").split_text(" | ").list() == [
+    "Band B is accepted. Reopen it to use this tolerance",
+    "The worst mismatch is R-116 with R-128, at ΔE 0.59. The tolerance is 0.58.",
+  ]
+  expect tab.value("Tolerance ΔE") == "1.00"
+
+  set_limit(tab, "10")
+  expect cards(tab, "#band-0") == "R-116 R-105 R-120 R-128 R-113"
+  tab.click("Reopen band A")
+  tab.click("Propose bands")
+  expect tab.count(css(".band")) == 1
+}
+
+test "another formula gives other distances" {
+  tab = open_tab("/")
+  set_limit(tab, "10")
+  tab.type("Formula", "CIE76")
+
+  // R-119 and R-117 differ by 8.77, 0.16 and 1.02.
+  expect text_of(tab, ".widest") == "Widest pair ΔE 8.84"
+}
+
+test "Smooth mends an order that was spoiled by hand, and says so if it can't do better" {
+  tab = open_tab("/")
+  drag(tab, "R-120", "#band-1")
+  expect cards(tab, "#band-1") == "R-120 R-116 R-105 R-128 R-113"
+  tab.click("Smooth band B")
+  expect cards(tab, "#band-1") == "R-116 R-105 R-120 R-128 R-113"
+  expect not tab.is_visible("No smoother order was found.")
+  tab.click("Smooth band B")
+  expect tab.is_visible("No smoother order was found.")
+}
+
+test "swatches show their true color once magnifying is off" {
+  tab = open_tab("/")
+  swatch = css("#band-0 li:first-child .swatch")
+  magnified = tab.attribute(swatch, "style")
+  tab.click(css(".magnify input"))
+  expect tab.attribute(swatch, "style") != magnified
+  expect text_of(tab, ".magnify") == "Magnify differences"
+}
