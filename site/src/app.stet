@@ -3,6 +3,7 @@ import widgets/shortcuts { Command }
 import widgets/toasts
 import widgets/tooltips
 import ./desk
+import ./views/paste_dialog { PasteDialog }
 import ./views/refusal { RefusalNotice }
 import ./views/shade_board { ShadeBoard }
 import ./views/toolbar { Toolbar }
@@ -27,6 +28,12 @@ view Page() {
 
   <div
     class="page"
+    on.paste={
+      if not event.in_text_field and not event.text.is_blank() {
+        event.prevent_default()
+        paste_dialog.open_with(event.text)
+      }
+    }
     on.keydown={if @listener.press(event, commands) is some(shortcut) { run(shortcut) }}
   >
     <TopBar/>
@@ -39,6 +46,7 @@ view Page() {
       <Toolbar/>
       <ShadeBoard/>
     </main>
+    <PasteDialog/>
     <RefusalNotice/>
     <toasts.ToastList/>
     <tooltips.Tooltips/>

@@ -6,8 +6,8 @@ import ./rules/board { Board }
 import ./rules/color { Limit, Tolerance }
 import ./rules/columns { Place }
 import ./rules/lens
-import ./rules/project { Project }
-import ./rules/roll { Pair }
+import ./rules/project { Intake, Project }
+import ./rules/roll { Pair, Roll }
 import ./rules/sample
 
 pub data Refusal { title: Text, pair: Pair, limit: Limit }
@@ -29,6 +29,7 @@ live magnifier = storage.slot("magnified", true, shows_notice: false)
 pub live saved_tolerance = @store.value.board.tolerance()
 pub live board = tried(@store.value.board, @trial_limit)
 pub live rolls = @board.rolls()
+pub live is_sample = sample.is_lot(@rolls)
 pub live is_magnified = @magnifier.value
 pub live lens = if @is_magnified { lens.magnifying(@rolls) } else { lens.plain }
 pub live can_undo = @history.can_undo()
@@ -79,6 +80,8 @@ fn settle() {
 }
 
 pub fn dismiss_refusal() { @refusal = none }
+
+pub fn take_in(rolls: [Roll], intake: Intake) { change(project => project.take_in(rolls, intake)) }
 
 pub fn move(name: Str, to: Place, position: Size) {
   change(project => project.board.move(name, to, position)) catch why {

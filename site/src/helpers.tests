@@ -1,5 +1,5 @@
 // The tests' figures for the sample lot were worked out by a separate program.
-import test_tabs { BrowserTab, css, wait }
+import test_tabs { BrowserTab, css, open_tab, wait }
 
 // The names in a column, such as "#band-0" or ".pile".
 pub fn cards(tab: BrowserTab, column: Str) -> Text { tab.texts(css("{column} .name")).join(" ") }
@@ -20,4 +20,23 @@ pub fn drag(tab: BrowserTab, name: Str, to: Str) {
   carry(tab, name, to)
   tab.pointer_up()
   wait(500ms)
+}
+
+// Under CIE76 at a tolerance of 1, this makes the bands "a b c" and "d e", and leaves x unmatched.
+pub const small_lot = """
+  a 40 60.0 0 0
+  b 30 59.6 0 0
+  c 50 59.2 0 0
+  d 60 50.0 0 0
+  e 25 49.5 0 0
+  x 99 55.0 0 0
+  """
+
+pub fn open_small_lot() -> BrowserTab {
+  tab = open_tab("/")
+  tab.type("Formula", "CIE76")
+  tab.click("Paste rolls")
+  tab.type("Rolls", small_lot)
+  tab.click("Add 6 rolls")
+  tab
 }

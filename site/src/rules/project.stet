@@ -1,6 +1,22 @@
 // Everything that's saved, and that Undo brings back.
 import json { Json }
 import ./board { Board }
+import ./roll { Roll }
 
 pub data Project { board: Board }
 pub Project is Json
+
+// What becomes of the board when rolls are pasted.
+pub table Intake | label: Str {
+  replace        | "Start a new board with them"
+  regroup        | "Add them, and propose bands again"
+  pile           | "Add them to the unmatched pile"
+}
+
+pub fn Project.take_in(edit self, rolls: [Roll], intake: Intake) {
+  tolerance = @board.tolerance()
+  if intake == :replace { @board = Board.empty(tolerance) }
+  for roll in rolls { @board.add(roll) }
+  if intake == :pile { return }
+  @board.regroup(tolerance) catch _ { panic("every band already meets this tolerance") }
+}

@@ -1,6 +1,7 @@
 // The page's title, and the commands that apply to all of it.
 import icons { Icon }
 import ../desk
+import ./paste_dialog
 
 pub view TopBar() {
   <header>
@@ -22,6 +23,10 @@ pub view TopBar() {
       on.click={desk.redo()}
     >
       <Icon name={icons.redo_2}/>
+    </button>
+    <button class="primary" aria-label="Paste rolls" on.click={paste_dialog.open()}>
+      <Icon name={icons.clipboard_paste}/>
+      <span class="wide-only">"Paste rolls"</span>
     </button>
   </header>
 }
