@@ -5,7 +5,7 @@ import widgets/tooltips
 import ./desk
 import ./views/paste_dialog { PasteDialog }
 import ./views/refusal { RefusalNotice }
-import ./views/shade_board { ShadeBoard }
+import ./views/screens { ChosenScreen }
 import ./views/toolbar { Toolbar }
 import ./views/top_bar { TopBar }
 
@@ -44,7 +44,7 @@ view Page() {
         </p>
       }
       <Toolbar/>
-      <ShadeBoard/>
+      <ChosenScreen/>
     </main>
     <PasteDialog/>
     <RefusalNotice/>

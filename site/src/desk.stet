@@ -1,11 +1,13 @@
 // The work on the technician's desk. The views read it, and change it only by the functions here.
 import storage
+import extra/sortable
 import extra/undo
 import ./rules/band { letter }
 import ./rules/board { Board }
 import ./rules/color { Limit, Tolerance }
 import ./rules/columns { Place }
 import ./rules/lens
+import ./rules/plan { Order }
 import ./rules/project { Intake, Project }
 import ./rules/roll { Pair, Roll }
 import ./rules/sample
@@ -29,6 +31,8 @@ live magnifier = storage.slot("magnified", true, shows_notice: false)
 pub live saved_tolerance = @store.value.board.tolerance()
 pub live board = tried(@store.value.board, @trial_limit)
 pub live rolls = @board.rolls()
+pub live outcomes = plan.plan(@board.bands(), @store.value.orders)
+pub live served = @outcomes.count(outcome => outcome.stretch is not none)
 pub live is_sample = sample.is_lot(@rolls)
 pub live is_magnified = @magnifier.value
 pub live lens = if @is_magnified { lens.magnifying(@rolls) } else { lens.plain }
@@ -81,7 +85,13 @@ fn settle() {
 
 pub fn dismiss_refusal() { @refusal = none }
 
-pub fn take_in(rolls: [Roll], intake: Intake) { change(project => project.take_in(rolls, intake)) }
+// The sample's orders go with its rolls, unless they've been changed.
+pub fn take_in(rolls: [Roll], intake: Intake) {
+  change(project => {
+    if intake == :replace and project.orders == sample.orders { project.orders.clear() }
+    project.take_in(rolls, intake)
+  })
+}
 
 pub fn move(name: Str, to: Place, position: Size) {
   change(project => project.board.move(name, to, position)) catch why {
@@ -111,5 +121,17 @@ pub fn set_accepted(band: Size, is_accepted: Bool) {
 }
 
 pub fn smooth(band: Size) { change(project => project.board.smooth(band)) }
+
+pub fn add_order(order: Order) { change(project => project.add_order(order)) }
+
+pub fn update_order(order: Order) { change(project => project.update_order(order)) }
+
+pub fn remove_order(id: Int) {
+  change(project => project.orders.retain(order => order.id != id))
+}
+
+pub fn move_order(move: sortable.Move<Int>) {
+  change(project => move.apply(edit project.orders, order => order.id))
+}
 
 pub fn set_magnified(is_on: Bool) { @magnifier.set(is_on) }

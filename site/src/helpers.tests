@@ -40,3 +40,12 @@ pub fn open_small_lot() -> BrowserTab {
   tab.click("Add 6 rolls")
   tab
 }
+
+pub fn show(tab: BrowserTab, screen: Str) { tab.click(css("[role=tab]", showing: screen)) }
+
+pub fn add_order(tab: BrowserTab, name: Str, garments: Str, each: Str) {
+  tab.type("Order name", name)
+  tab.type("Garments", garments)
+  tab.type("Meters each", each)
+  tab.click("Add order")
+}

@@ -1,9 +1,10 @@
 // Everything that's saved, and that Undo brings back.
 import json { Json }
 import ./board { Board }
+import ./plan { Order }
 import ./roll { Roll }
 
-pub data Project { board: Board }
+pub data Project { board: Board, orders: List<Order> = [] }
 pub Project is Json
 
 // What becomes of the board when rolls are pasted.
@@ -19,4 +20,14 @@ pub fn Project.take_in(edit self, rolls: [Roll], intake: Intake) {
   for roll in rolls { @board.add(roll) }
   if intake == :pile { return }
   @board.regroup(tolerance) catch _ { panic("every band already meets this tolerance") }
+}
+
+// A new order goes last, under an id that no other has.
+pub fn Project.add_order(edit self, order: Order) {
+  id = (@orders.map(other => other.id).max() else 0) + 1
+  @orders.push(Order { ..order, id })
+}
+
+pub fn Project.update_order(edit self, order: Order) {
+  if @orders.find_where(other => other.id == order.id) is some(at) { @orders[at] = order }
 }

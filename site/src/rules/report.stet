@@ -1,7 +1,8 @@
 // What the page says about a board. It's worked out here, so that the views are plain loops.
-import ./band { letter }
+import ./band { Band, letter }
 import ./board { Board }
 import ./color { Distance, Reading }
+import ./plan { Outcome }
 import ./roll { Meters, Pair, Roll, apart, farthest }
 
 // A length with no needless zeros, as in "1,204.5 m".
@@ -91,6 +92,14 @@ pub fn band_cards(board: Board) -> List<List<Card>> {
 
 pub fn pile_cards(board: Board) -> List<Card> {
   board.pile().map(roll => Card { roll, prospect: prospect(board, roll) })
+}
+
+// Says where an order is cut from, or why it can't be.
+pub fn verdict(bands: [Band], outcome: Outcome) -> Text {
+  if outcome.stretch is some(stretch) { return "Cut from band {letter(stretch.band)}" }
+  longest = bands.map(band => band.length()).max() else return "There's no band to cut it from"
+  if outcome.order.need() <= longest { return "No room was found beside the orders above it" }
+  "The longest band is {meters(outcome.order.need() - longest)} short"
 }
 
 expect [meters(0), meters(0.05), meters(1204.5)] == ["0\u{a0}m", "0.05\u{a0}m", "1,204.5\u{a0}m"]

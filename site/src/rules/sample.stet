@@ -2,6 +2,7 @@
 import ./board { Board }
 import ./color { Tolerance }
 import ./paste
+import ./plan { Order }
 import ./project { Project }
 import ./roll { Roll }
 
@@ -9,7 +10,16 @@ const readings: [u8] = embed "sample.csv"
 
 const rolls: List<Roll> = paste.read(readings.utf8_lossy(), []).rolls
 
-pub fn project() -> Project { Project { board: board() } }
+pub const orders: List<Order> = [
+  Order { id: 1, name: "Chore coats", garments: 160, each: 2.6 },
+  Order { id: 2, name: "Work trousers", garments: 260, each: 1.5 },
+  Order { id: 3, name: "Boiler suits", garments: 140, each: 3.4 },
+  Order { id: 4, name: "Overshirts", garments: 150, each: 2.1 },
+  Order { id: 5, name: "Aprons", garments: 150, each: 0.9 },
+  Order { id: 6, name: "Tote bags", garments: 200, each: 0.6 },
+]
+
+pub fn project() -> Project { Project { board: board(), orders } }
 
 fn board() -> Board {
   tolerance = Tolerance { formula: :cmc, limit: 1 }

@@ -2,10 +2,12 @@
 import icons { Icon }
 import ../desk
 import ./paste_dialog
+import ./screens { ScreenTabs }
 
 pub view TopBar() {
   <header>
     <h1><img src="/favicon.svg" alt=""/>"Fabric Shade Bands"</h1>
+    <nav><ScreenTabs/></nav>
     <button
       class="ghost icon"
       aria-label="Undo"

@@ -1,0 +1,31 @@
+// The fields of an order, for adding one or changing one.
+import ../rules/plan { Garments, Order }
+import ../rules/roll { Length }
+
+// A new order has no `initial`, and is given its id when it's added.
+pub view OrderForm(initial: Order?, children: view(), on.save: Order) {
+  var name = initial?.name else ""
+  var garments: Garments? = initial?.garments
+  var each: Length? = initial?.each
+  var problem = ""
+
+  fn submit() {
+    if @name.is_blank() {
+      @problem = "Give the order a name."
+    } else if @garments is some(garments) and @each is some(each) {
+      order = Order { id: initial?.id else 0, name: @name.trim(), garments, each }
+      (@name, @garments, @each, @problem) = ("", none, none, "")
+      on.save(order)
+    } else {
+      @problem = "Say how many garments there are, and how many meters each takes."
+    }
+  }
+
+  <form on.submit={submit()}>
+    <label class="whole">"Order name" <input autocomplete="off" value={edit @name}/></label>
+    <label>"Garments" <input inputmode="numeric" value={edit @garments}/></label>
+    <label>"Meters each" <input inputmode="decimal" value={edit @each}/></label>
+    <div class="buttons">children()</div>
+    if @problem != "" { <p class="whole danger" role="alert">{@problem}</p> }
+  </form>
+}

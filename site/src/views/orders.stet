@@ -1,0 +1,74 @@
+// The garment orders, first to last, and whether each can be cut.
+import icons { Icon }
+import extra/sortable { Sortable }
+import widgets/dialog
+import ../desk
+import ../rules/plan { Order, Outcome }
+import ../rules/report { meters }
+import ./order_form { OrderForm }
+
+pub view Orders() {
+  var editing: Int? = none
+  live edited = desk.outcomes.first_where(outcome => outcome.order.id == @editing)?.order
+
+  fn save(order: Order) {
+    @editing = none
+    desk.update_order(order)
+  }
+
+  <section class="orders" tabindex="-1">
+    <h2>"Orders"</h2>
+    if desk.outcomes.is_empty() {
+      <p class="muted">"Add an order, to see whether one band has enough fabric for it."</p>
+    } else {
+      <p class="muted">"The higher an order is, the sooner it gets fabric. Drag to change that."</p>
+    }
+    <Sortable
+      items={desk.outcomes}
+      id={outcome => outcome.order.id}
+      name={outcome => outcome.order.name}
+      label="Orders"
+      on.move={desk.move_order(value)}
+    >
+      view row(outcome) {
+        <OrderRow outcome={outcome} on.open={@editing = outcome.order.id}/>
+      }
+    </Sortable>
+    <OrderForm key="new" initial={none} on.save={desk.add_order(value)}>
+      <button>"Add order"</button>
+    </OrderForm>
+    if @edited is some(order) {
+      <dialog.Dialog aria-label="Edit order" on.close={@editing = none}>
+        <h2>"Edit order"</h2>
+        <OrderForm key={order.id} initial={order} on.save={save(value)}>
+          <button type="button" on.click={@editing = none}>"Cancel"</button>
+          <button class="primary">"Save"</button>
+        </OrderForm>
+      </dialog.Dialog>
+    }
+  </section>
+}
+
+view OrderRow(outcome: Outcome, on.open) {
+  live order = outcome.order
+
+  <div class="order" class.short={outcome.stretch is none}>
+    <div>
+      <strong>{@order.name}</strong>
+      <span class="need">
+        "{@order.garments.with_commas()} × {meters(@order.each)} = {meters(@order.need())}"
+      </span>
+      <p class="outcome">{report.verdict(desk.board.bands(), outcome)}</p>
+    </div>
+    <button class="ghost icon small" aria-label="Edit {@order.name}" on.click={on.open()}>
+      <Icon name={icons.pencil}/>
+    </button>
+    <button
+      class="ghost icon small"
+      aria-label="Remove {@order.name}"
+      on.click={desk.remove_order(@order.id)}
+    >
+      <Icon name={icons.trash_2}/>
+    </button>
+  </div>
+}

@@ -1,0 +1,80 @@
+import test_tabs { BrowserTab, css, open_tab, role }
+import ../helpers { add_order, drag, open_small_lot, show, text_of }
+
+with test_tabs
+
+// Band A has 120 m, and band B has 85 m.
+fn open_orders() -> BrowserTab {
+  tab = open_small_lot()
+  show(tab, "Cutting plan")
+  add_order(tab, "Coats", "40", "2.5")
+  add_order(tab, "Shirts", "50", "1.8")
+  add_order(tab, "Caps", "170", "0.5")
+  add_order(tab, "Tents", "10", "12.05")
+  tab
+}
+
+test "each order says where it's cut from, or why it can't be" {
+  tab = open_orders()
+  expect text_of(tab, ".need")
+    == "40 × 2.5 m = 100 m | 50 × 1.8 m = 90 m | 170 × 0.5 m = 85 m | 10 × 12.05 m = 120.5 m"
+  expect text_of(tab, ".outcome").split_text(" | ").list() == [
+    "Cut from band A",
+    "No room was found beside the orders above it",
+    "Cut from band B",
+    "The longest band is 0.5 m short",
+  ]
+  expect text_of(tab, "[role=tab] .badge") == "2/4"
+}
+
+test "an order that's moved up takes the fabric" {
+  tab = open_orders()
+  tab.press_in("Move Shirts", "space")
+  tab.press("up")
+  tab.press("space")
+  expect text_of(tab, ".order.short strong") == "Coats | Tents"
+}
+
+test "removing or changing an order frees its fabric" {
+  tab = open_orders()
+  tab.click("Remove Coats")
+  expect text_of(tab, ".order.short strong") == "Tents"
+  tab.click("Undo")
+  tab.click("Edit Coats")
+  tab.type(css("dialog [inputmode=numeric]"), "12")
+  tab.click("Save")
+  tab.reload()
+  show(tab, "Cutting plan")
+  expect text_of(tab, ".order.short strong") == "Tents"
+  expect text_of(tab, ".need").starts_with("12 × 2.5 m = 30 m")
+}
+
+test "an order loses its place when a roll leaves its band" {
+  tab = open_orders()
+  show(tab, "Board")
+  drag(tab, "e", ".pile")
+  show(tab, "Cutting plan")
+  expect text_of(tab, ".order.short strong") == "Shirts | Caps | Tents"
+}
+
+test "an order that's half filled in, or is for no garments, isn't added" {
+  tab = open_small_lot()
+  show(tab, "Cutting plan")
+  add_order(tab, " ", "1", "1")
+  expect tab.texts(role(:alert)) == ["Give the order a name."]
+  add_order(tab, "Caps", "5", "")
+  expect tab.texts(role(:alert))
+    == ["Say how many garments there are, and how many meters each takes."]
+  add_order(tab, "Caps", "0", "1")
+  add_order(tab, "Caps", "5", "-1")
+  expect tab.count(css(".order")) == 0
+}
+
+test "orders that were changed outlast the sample's rolls" {
+  tab = open_tab("/")
+  show(tab, "Cutting plan")
+  tab.click("Remove Aprons")
+  tab.paste(css("h1"), "a 40 60 0 0")
+  tab.click("Add 1 roll")
+  expect tab.count(css(".outcome", text: "There's no band to cut it from")) == 5
+}

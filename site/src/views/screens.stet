@@ -1,0 +1,40 @@
+// The tabs that choose a way of looking at the board, and the one that's chosen.
+import widgets/tabs
+import ../desk
+import ./orders { Orders }
+import ./shade_board { ShadeBoard }
+
+pub table Screen | label: Str {
+  board          | "Board"
+  orders         | "Cutting plan"
+}
+
+var screen = Screen.board
+
+pub view ScreenTabs() {
+  <tabs.Tabs
+    id="screens"
+    aria-label="Views"
+    items={Screen.all}
+    selected={@screen}
+    on.select={@screen = value}
+  >
+    view label(tab) {
+      {tab.label}
+      if tab == :orders and not desk.outcomes.is_empty() {
+        <span class="badge" class.warning={desk.served < desk.outcomes.size} aria-hidden="true">
+          "{desk.served}/{desk.outcomes.size}"
+        </span>
+      }
+    }
+  </tabs.Tabs>
+}
+
+pub view ChosenScreen() {
+  <tabs.Panel id="screens" class="screen">
+    match @screen {
+      :board => <ShadeBoard/>
+      :orders => <div class="planning"><Orders/></div>
+    }
+  </tabs.Panel>
+}
