@@ -22,6 +22,12 @@ body {
   font-variant-numeric: tabular-nums;
 }
 
+/* The look's plain button is too close to the booth's gray to be seen on it. */
+button.raised {
+  background: var(--ticket);
+  border: 1px solid var(--input);
+}
+
 :root:has(:modal) { overflow: hidden }
 
 .fabric {

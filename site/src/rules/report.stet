@@ -102,4 +102,15 @@ pub fn verdict(bands: [Band], outcome: Outcome) -> Text {
   "The longest band is {meters(outcome.order.need() - longest)} short"
 }
 
+// The rolls that an order takes, with the meter marks of any that it only takes part of.
+pub fn cut_list(band: Band, outcome: Outcome) -> Text {
+  parts = outcome.cuts.map(cut => {
+    roll = band.rolls[cut.position]
+    if cut.length() == roll.length { return roll.name }
+    "{roll.name} ({meters(cut.from)} to {meters(cut.to)})"
+  })
+
+  parts.join(", ")
+}
+
 expect [meters(0), meters(0.05), meters(1204.5)] == ["0\u{a0}m", "0.05\u{a0}m", "1,204.5\u{a0}m"]

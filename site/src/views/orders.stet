@@ -35,7 +35,7 @@ pub view Orders() {
       }
     </Sortable>
     <OrderForm key="new" initial={none} on.save={desk.add_order(value)}>
-      <button>"Add order"</button>
+      <button class="raised">"Add order"</button>
     </OrderForm>
     if @edited is some(order) {
       <dialog.Dialog aria-label="Edit order" on.close={@editing = none}>

@@ -25,6 +25,12 @@ textarea {
   tab-size: 10;
 }
 
+fieldset {
+  display: flex;
+  flex-flow: row wrap;
+  gap: 0.4rem 1.1rem;
+}
+
 .problems {
   max-height: 8rem;
   padding: 0.5rem 0.75rem;

@@ -112,9 +112,8 @@ view Problems(problems: [Problem]) {
 }
 
 view Preview(rolls: List<Roll>) {
-  live rows = rolls.map(
-    roll => RollRow(roll, if @taken.has(roll.name) { "Replaces the old readings" } else { "New" })
-  )
+  live rows =
+    rolls.map(roll => RollRow(roll, if @taken.has(roll.name) { "Measured again" } else { "New" }))
   live columns = roll_rows.columns(data_table.column("note", "On the board"))
   live table = data_table.table(@rows, row => row.name, @columns, is_paged: false)
 

@@ -24,7 +24,7 @@ test "the preview shows what was read and what wasn't" {
 test "a later paste adds to the board, and a known name is a new measurement" {
   tab = open_small_lot()
   tab.paste(css("h1"), "x 99 49.8 0 0\ny 10 59.9 0 0")
-  expect text_of(tab, "dialog tbody td:last-child").starts_with("Replaces the old readings | New")
+  expect text_of(tab, "dialog tbody td:last-child").starts_with("Measured again | New")
   tab.click("Add 2 rolls")
   expect cards(tab, "#band-0") == "a y b c" and cards(tab, "#band-1") == "d x e"
 }

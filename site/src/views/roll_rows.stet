@@ -17,10 +17,10 @@ pub fn RollRow.new(roll: Roll, note: Str) -> RollRow {
 pub fn columns(last: Column) -> List<Column> {
   [
     data_table.column("name", "Roll"),
-    data_table.column("length", "Length (m)", numeric: true),
-    data_table.column("l", "L*", numeric: true),
-    data_table.column("a", "a*", numeric: true),
-    data_table.column("b", "b*", numeric: true),
+    data_table.column("length", "Length (m)", width: 120, numeric: true),
+    data_table.column("l", "L*", width: 84, numeric: true),
+    data_table.column("a", "a*", width: 84, numeric: true),
+    data_table.column("b", "b*", width: 84, numeric: true),
     last,
   ]
 }

@@ -1,6 +1,8 @@
 // The tabs that choose a way of looking at the board, and the one that's chosen.
 import widgets/tabs
 import ../desk
+import ./cutting_plan { CuttingPlan }
+import ./order_strip { OrderStrip }
 import ./orders { Orders }
 import ./shade_board { ShadeBoard }
 
@@ -33,8 +35,11 @@ pub view ScreenTabs() {
 pub view ChosenScreen() {
   <tabs.Panel id="screens" class="screen">
     match @screen {
-      :board => <ShadeBoard/>
-      :orders => <div class="planning"><Orders/></div>
+      :board => {
+        <ShadeBoard/>
+        <OrderStrip on.open={@screen = :orders}/>
+      }
+      :orders => <div class="planning"><Orders/><CuttingPlan/></div>
     }
   </tabs.Panel>
 }

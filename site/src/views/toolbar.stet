@@ -48,6 +48,7 @@ pub view Toolbar() {
       for formula in Formula.all { <option value={formula.name}>{formula.label}</option> }
     </select>
     <button
+      class="raised"
       data-tip="Regroups every roll that isn't in an accepted band"
       disabled={desk.rolls.is_empty()}
       on.click={propose_again()}

@@ -1,0 +1,47 @@
+import test_tabs { BrowserTab, css, open_tab }
+import ../helpers { add_order, open_small_lot, text_of }
+
+with test_tabs
+
+// Band A is 40, 30 and 50 m, and band B is 60 and 25 m.
+fn open_plan() -> BrowserTab {
+  tab = open_small_lot()
+  tab.click("Add an order")
+  add_order(tab, "Coats", "36", "2.5")
+  add_order(tab, "Shirts", "20", "1.25")
+  add_order(tab, "Tents", "10", "9")
+  tab
+}
+
+test "two orders take different meters of the roll that they share" {
+  tab = open_plan()
+  expect text_of(tab, ".cuts") == "Coats: a, b, c (0 m to 20 m) | Shirts: c (20 m to 45 m)"
+  expect text_of(tab, ".usage") == "115 m promised, 5 m left | 0 m promised, 85 m left"
+}
+
+test "rolls and orders are drawn to one scale" {
+  tab = open_plan()
+  ribbon = tab.bounding_box(css("#ribbon-0 .ribbon"))
+  for (selector, ends) in [
+    (".ribbon > div", [40, 70, 120, 60, 85][..]),
+    (".stretches > div", [90, 115][..]),
+  ] {
+    boxes = tab.bounding_boxes(css(selector))
+    marks = boxes.map(
+      box => ((box.x + box.width - ribbon.x) / ribbon.width * 120.0).round().to_int_clamped()
+    )
+    expect marks == ends
+  }
+}
+
+test "the board shows which of the sample's orders can be cut" {
+  tab = open_tab("/")
+  expect text_of(tab, ".order-strip h2") == "5 of 6 orders can be cut, each from one band"
+  expect text_of(tab, ".order-strip .short :is(strong, small)")
+    == "Boiler suits, 476 m | The longest band is 9 m short"
+
+  // The orders need 1,852 m in all, and one band of every roll has 1,977.5 m.
+  tab.type("Tolerance ΔE", "10")
+  tab.press("enter")
+  expect text_of(tab, ".order-strip h2") == "6 of 6 orders can be cut, each from one band"
+}

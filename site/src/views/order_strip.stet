@@ -1,0 +1,32 @@
+// The orders in brief, under the board, so that a move's effect on them is seen at once.
+import icons { Icon }
+import ../desk
+import ../rules/report
+
+pub view OrderStrip(on.open) {
+  <section class="order-strip" aria-label="Orders in brief">
+    <header>
+      <h2>
+        if desk.outcomes.is_empty() {
+          "No orders yet"
+        } else {
+          "{desk.served} of {desk.outcomes.size.with_noun("order", "orders")} can be cut, each from one band"
+        }
+      </h2>
+      <button class="link" on.click={on.open()}>
+        if desk.outcomes.is_empty() { "Add an order" } else { "See the cutting plan" }
+      </button>
+    </header>
+    <ul>
+      for outcome in desk.outcomes key outcome.order.id {
+        <li class.short={outcome.stretch is none}>
+          <Icon name={if outcome.stretch is none { icons.circle_alert } else { icons.scissors }}/>
+          <div>
+            <strong>"{outcome.order.name}, {report.meters(outcome.order.need())}"</strong>
+            <small>{report.verdict(desk.board.bands(), outcome)}</small>
+          </div>
+        </li>
+      }
+    </ul>
+  </section>
+}
