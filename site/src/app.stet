@@ -5,6 +5,7 @@ import widgets/tooltips
 import ./desk
 import ./views/paste_dialog { PasteDialog }
 import ./views/refusal { RefusalNotice }
+import ./views/roll_dialog { RollDialog }
 import ./views/screens { ChosenScreen }
 import ./views/toolbar { Toolbar }
 import ./views/top_bar { TopBar }
@@ -47,6 +48,7 @@ view Page() {
       <ChosenScreen/>
     </main>
     <PasteDialog/>
+    <RollDialog/>
     <RefusalNotice/>
     <toasts.ToastList/>
     <tooltips.Tooltips/>

@@ -2,6 +2,7 @@
 import storage
 import extra/sortable
 import extra/undo
+import widgets/toasts
 import ./rules/band { letter }
 import ./rules/board { Board }
 import ./rules/color { Limit, Tolerance }
@@ -92,6 +93,16 @@ pub fn take_in(rolls: [Roll], intake: Intake) {
     project.take_in(rolls, intake)
   })
 }
+
+pub fn correct(roll: Roll) {
+  was_banded = @board.place_of(roll.name) is some(:band(_))
+  change(project => project.board.add(roll))
+  if was_banded and @board.place_of(roll.name) == Place.pile {
+    toasts.show("{roll.name} no longer matches its band, so it's now unmatched.", kind: :warning)
+  }
+}
+
+pub fn remove(name: Str) { change(project => project.board.remove(name)) }
 
 pub fn move(name: Str, to: Place, position: Size) {
   change(project => project.board.move(name, to, position)) catch why {

@@ -52,6 +52,17 @@ pub fn fits_of(board: Board, roll: Roll) -> List<Fit> {
   fits
 }
 
+// The few bands that a roll comes closest to, from light to dark.
+pub fn nearest_fits(board: Board, roll: Roll, count: Size) -> List<Fit> {
+  var fits = fits_of(board, roll).sorted_by(fit => fit.worst.distance)
+  fits.truncate(count)
+  fits.sorted_by(fit => fit.band)
+}
+
+pub fn whereabouts(board: Board, name: Str) -> Text {
+  if board.place_of(name) is some(:band(index)) { "Band {letter(index)}" } else { "Unmatched" }
+}
+
 // What could become of a roll in the pile.
 pub type Prospect = joins(Fit) | pairs(Roll) | nowhere(nearest: Fit?)
 

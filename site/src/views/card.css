@@ -15,8 +15,14 @@
   border-radius: 5px 0 0 5px;
 }
 
+.name:hover { text-decoration: underline }
+
 .name {
+  display: block;
+  justify-self: start;
+  max-width: 100%;
   padding-top: 0.3rem;
+  font-weight: 600;
   overflow: hidden;
   text-overflow: ellipsis;
   white-space: nowrap;

@@ -1,13 +1,14 @@
 // One roll's card on the board.
 import ../desk
 import ../rules/report { Card, meters }
+import ./roll_dialog
 
 pub view RollCard(card: Card, is_flagged: Bool) {
   live roll = card.roll
 
   <div class="roll" class.flagged={is_flagged}>
     <span class="swatch fabric" style.background-color="{desk.lens.show(@roll.color)}"></span>
-    <strong class="name">{@roll.name}</strong>
+    <button class="plain name" on.click={roll_dialog.open(@roll.name)}>{@roll.name}</button>
     <span class="length">{meters(@roll.length)}</span>
     <small class="readings">"{@roll.color.l} {@roll.color.a} {@roll.color.b}"</small>
     if card.step is some(step) {

@@ -4,11 +4,13 @@ import ../desk
 import ./cutting_plan { CuttingPlan }
 import ./order_strip { OrderStrip }
 import ./orders { Orders }
+import ./roll_table { RollTable }
 import ./shade_board { ShadeBoard }
 
 pub table Screen | label: Str {
   board          | "Board"
   orders         | "Cutting plan"
+  rolls          | "Rolls"
 }
 
 var screen = Screen.board
@@ -39,6 +41,7 @@ pub view ChosenScreen() {
         <ShadeBoard/>
         <OrderStrip on.open={@screen = :orders}/>
       }
+      :rolls => <RollTable/>
       :orders => <div class="planning"><Orders/><CuttingPlan/></div>
     }
   </tabs.Panel>
