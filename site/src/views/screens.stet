@@ -6,10 +6,12 @@ import ./order_strip { OrderStrip }
 import ./orders { Orders }
 import ./roll_table { RollTable }
 import ./shade_board { ShadeBoard }
+import ./shade_map { ShadeMap }
 
 pub table Screen | label: Str {
   board          | "Board"
   orders         | "Cutting plan"
+  map            | "Shade map"
   rolls          | "Rolls"
 }
 
@@ -41,6 +43,7 @@ pub view ChosenScreen() {
         <ShadeBoard/>
         <OrderStrip on.open={@screen = :orders}/>
       }
+      :map => <ShadeMap/>
       :rolls => <RollTable/>
       :orders => <div class="planning"><Orders/><CuttingPlan/></div>
     }
