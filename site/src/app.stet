@@ -9,6 +9,7 @@ import ./views/roll_dialog { RollDialog }
 import ./views/screens { ChosenScreen }
 import ./views/toolbar { Toolbar }
 import ./views/top_bar { TopBar }
+import ./views/welcome { SampleHint }
 
 type Shortcut = undo | redo
 
@@ -44,6 +45,7 @@ view Page() {
           "The saved board couldn't be read, so this is the sample."
         </p>
       }
+      if desk.is_sample { <SampleHint/> }
       <Toolbar/>
       <ChosenScreen/>
     </main>

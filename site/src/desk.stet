@@ -94,6 +94,12 @@ pub fn take_in(rolls: [Roll], intake: Intake) {
   })
 }
 
+pub fn load_sample() { change(project => project = sample.project()) }
+
+pub fn clear() {
+  change(project => project = Project { board: Board.empty(project.board.tolerance()) })
+}
+
 pub fn correct(roll: Roll) {
   was_banded = @board.place_of(roll.name) is some(:band(_))
   change(project => project.board.add(roll))

@@ -33,6 +33,10 @@ li {
   overflow-wrap: anywhere;
 }
 
+@media (width < 44rem) {
+  li { flex: 1 1 9rem }
+}
+
 li.short { color: var(--bad) }
 
 strong {

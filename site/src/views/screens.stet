@@ -7,6 +7,7 @@ import ./orders { Orders }
 import ./roll_table { RollTable }
 import ./shade_board { ShadeBoard }
 import ./shade_map { ShadeMap }
+import ./welcome { EmptyBoard }
 
 pub table Screen | label: Str {
   board          | "Board"
@@ -40,7 +41,7 @@ pub view ChosenScreen() {
   <tabs.Panel id="screens" class="screen">
     match @screen {
       :board => {
-        <ShadeBoard/>
+        if desk.rolls.is_empty() { <EmptyBoard/> } else { <ShadeBoard/> }
         <OrderStrip on.open={@screen = :orders}/>
       }
       :map => <ShadeMap/>

@@ -29,3 +29,27 @@ nav :global([role="tablist"]) {
 }
 
 nav :global([role="tab"]) { height: 3.25rem }
+
+@media (width < 56rem) {
+  header {
+    flex-wrap: wrap;
+    gap: 0;
+    padding-top: 0.4rem;
+  }
+
+  h1 {
+    flex: 1;
+    gap: 0.35rem;
+    margin: 0;
+    font-size: 1.1rem;
+  }
+
+  h1 img { width: 1.2rem }
+
+  nav {
+    order: 1;
+    flex-basis: 100%;
+  }
+
+  nav :global([role="tab"]) { height: 2.6rem }
+}

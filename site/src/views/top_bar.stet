@@ -1,6 +1,10 @@
 // The page's title, and the commands that apply to all of it.
+import browser
 import icons { Icon }
+import widgets/menus { Menu, MenuItem }
+import widgets/toasts
 import ../desk
+import ../rules/sheets
 import ./paste_dialog
 import ./screens { ScreenTabs }
 
@@ -26,9 +30,46 @@ pub view TopBar() {
     >
       <Icon name={icons.redo_2}/>
     </button>
+    <MoreMenu/>
     <button class="primary" aria-label="Paste rolls" on.click={paste_dialog.open()}>
       <Icon name={icons.clipboard_paste}/>
       <span class="wide-only">"Paste rolls"</span>
     </button>
   </header>
 }
+
+view MoreMenu() {
+  fn clear() {
+    desk.clear()
+    toasts.show("The rolls and orders are cleared. Undo brings them back.")
+  }
+
+  fn load_sample() {
+    desk.load_sample()
+    toasts.show("This is the sample. Undo brings back what you had.")
+  }
+
+  <Menu class="ghost icon" aria-label="More">
+    view label() { <Icon name={icons.ellipsis}/> }
+    <MenuItem
+      disabled={desk.rolls.is_empty()}
+      on.click={download("shade-bands.csv", sheets.bands(desk.board))}
+    >
+      "Download the bands"
+    </MenuItem>
+    <MenuItem
+      disabled={desk.outcomes.is_empty()}
+      on.click={download("cutting-list.csv", sheets.cuts(desk.board.bands(), desk.outcomes))}
+    >
+      "Download the cutting list"
+    </MenuItem>
+    <hr/>
+    <MenuItem on.click={load_sample()}>"Load the sample"</MenuItem>
+    <MenuItem disabled={desk.rolls.is_empty() and desk.outcomes.is_empty()} on.click={clear()}>
+      "Clear everything"
+    </MenuItem>
+  </Menu>
+}
+
+// The byte-order mark tells Excel that the file is UTF-8.
+fn download(name: Str, text: Str) { Files.download(File(["\u{feff}{text}"], name)) }
