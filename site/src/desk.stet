@@ -17,6 +17,9 @@ pub data Refusal { title: Text, pair: Pair, limit: Limit }
 
 const max_undos = 200
 
+// A larger board takes too long to regroup at each step of the slider, and waits until it's let go.
+const max_rolls_to_try = 200
+
 live store = storage.slot("shade-bands", sample.project(), on.outside_change: forget_history())
 
 var history = undo.History<Project>.new(max_steps: max_undos)
@@ -43,7 +46,7 @@ pub live is_save_unreadable = @store.is_unreadable
 
 fn tried(take board: Board, limit: Limit?) -> Board {
   tolerance = Tolerance { ..board.tolerance(), limit: limit else return board }
-  if tolerance != board.tolerance() {
+  if tolerance != board.tolerance() and board.rolls().size <= max_rolls_to_try {
     board.regroup(tolerance) catch _ { return board }
   }
 

@@ -16,12 +16,15 @@ data Layout { name: Size?, length: Size, l: Size, a: Size, b: Size, width: Size 
 const named = Layout { name: 0, length: 1, l: 2, a: 3, b: 4, width: 5 }
 const nameless = Layout { name: none, length: 0, l: 1, a: 2, b: 3, width: 4 }
 
-// A roll that has no name is given one that isn't `taken`.
+// Proposing bands compares every two rolls, and takes a few seconds for this many.
+const max_rolls = 1000
+
+// A roll that has no name is given one that isn't `taken`. Those names are on the board already.
 pub fn read(text: Str, taken: [Text]) -> Pasted {
   rows = (text.strip_prefix("\u{feff}") else text).lines().map(line => cells.split(line))
   is_nameless = rows.count(row => row.size == 4) > rows.count(row => row.size > 4)
   var layout = if is_nameless { nameless } else { named }
-  var pasted = Pasted {}
+  var pasted = Pasted {}, room = max_rolls - taken.size
 
   for index, row in rows {
     if row.is_empty() { continue }
@@ -34,9 +37,19 @@ pub fn read(text: Str, taken: [Text]) -> Pasted {
       message = "The heading needs columns called Length (in meters), L*, a* and b*."
       return Pasted { problems: [Problem { line: index + 1, message }] }
     } else {
-      pasted.add(layout, row) catch e {
+      roll = read_row(layout, row, pasted.rolls) catch e {
         pasted.problems.push(Problem { line: index + 1, message: e.message })
+        continue
       }
+
+      if not taken.has(roll.name) { room -= 1 }
+      if room < 0 {
+        message = "A board holds {max_rolls.with_commas()} rolls, so reading stopped here."
+        pasted.problems.push(Problem { line: index + 1, message })
+        break
+      }
+
+      pasted.rolls.push(roll)
     }
   }
 
@@ -70,7 +83,7 @@ fn is_made_of(words: [Text], known: [Str]) -> Bool {
   not words.is_empty() and words.all(word => known.has(word))
 }
 
-fn Pasted.add(edit self, layout: Layout, row: [Text]) {
+fn read_row(layout: Layout, row: [Text], above: [Roll]) -> Roll {
   if row.size > layout.width
       or row.size <= max(max(layout.length, layout.l), max(layout.a, layout.b)) {
     fail Unreadable {
@@ -79,11 +92,11 @@ fn Pasted.add(edit self, layout: Layout, row: [Text]) {
   }
 
   name = if layout.name is some(at) { Text(row.get(at) else "") } else { "" }
-  if name != "" and @rolls.any(roll => roll.name == name) {
+  if name != "" and above.any(roll => roll.name == name) {
     fail Unreadable { message: "{name} is already listed above." }
   }
 
-  @rolls.push(read_roll(name, row[layout.length], row[layout.l], row[layout.a], row[layout.b]))
+  read_roll(name, row[layout.length], row[layout.l], row[layout.a], row[layout.b])
 }
 
 pub fn read_roll(name: Str, length: Str, l: Str, a: Str, b: Str) -> Roll {

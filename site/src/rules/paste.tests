@@ -74,3 +74,11 @@ test "no text makes the reader panic, or gives two rolls one name" (text: Text) 
   rolls = read(text, []).rolls
   expect Set.of(rolls.map(roll => roll.name)).size == rolls.size
 }
+
+test "reading stops when the board is full, though a roll that's on it takes no more room" {
+  taken = List.filled_by(999, i => "r{i}")
+  pasted = read("r7 1 2 3 4\nfirst 1 2 3 4\nr8 1 2 3 4\nsecond 1 2 3 4\nthird 1 2 3 4", taken)
+  expect names(pasted.rolls) == "r7 first r8"
+  expect pasted.problems
+    == [Problem { line: 4, message: "A board holds 1,000 rolls, so reading stopped here." }]
+}

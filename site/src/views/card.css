@@ -3,7 +3,7 @@
   flex: 1;
   min-width: 0;
   display: grid;
-  grid-template-columns: 2.25rem minmax(0, 1fr) auto;
+  grid-template-columns: 2.25rem minmax(0, 1fr);
   align-items: baseline;
   gap: 0 0.45rem;
   font-size: 0.8125rem;
@@ -15,21 +15,28 @@
   border-radius: 5px 0 0 5px;
 }
 
-.name:hover { text-decoration: underline }
-
-.name {
-  display: block;
-  justify-self: start;
-  max-width: 100%;
+.title {
+  display: flex;
+  flex-wrap: wrap;
+  align-items: baseline;
+  justify-content: space-between;
+  gap: 0 0.4rem;
   padding-top: 0.3rem;
-  font-weight: 600;
-  overflow: hidden;
-  text-overflow: ellipsis;
-  white-space: nowrap;
 }
 
+/* A long name wraps, since it's often the end that tells two rolls apart. */
+.name {
+  min-width: 0;
+  font-weight: 600;
+  text-align: start;
+  white-space: normal;
+  overflow-wrap: anywhere;
+}
+
+.name:hover { text-decoration: underline }
+
 small {
-  grid-column: 2 / 4;
+  grid-column: 2;
   padding-bottom: 0.3rem;
   font-size: 0.6875rem;
   color: var(--muted-foreground);

@@ -8,9 +8,13 @@ pub view RollCard(card: Card, is_flagged: Bool) {
 
   <div class="roll" class.flagged={is_flagged}>
     <span class="swatch fabric" style.background-color="{desk.lens.show(@roll.color)}"></span>
-    <button class="plain name" on.click={roll_dialog.open(@roll.name)}>{@roll.name}</button>
-    <span class="length">{meters(@roll.length)}</span>
-    <small class="readings">"{@roll.color.l} {@roll.color.a} {@roll.color.b}"</small>
+    <div class="title">
+      <button class="plain name" on.click={roll_dialog.open(@roll.name)}>{@roll.name}</button>
+      <span class="length">{meters(@roll.length)}</span>
+    </div>
+    <small class="readings" data-tip="L*, a* and b*">
+      "{@roll.color.l} {@roll.color.a} {@roll.color.b}"
+    </small>
     if card.step is some(step) {
       <small class="step" data-tip="ΔE from the roll above">"{step}"</small>
     }

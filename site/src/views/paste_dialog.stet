@@ -106,7 +106,7 @@ view Problems(problems: [Problem]) {
   <div class="problems" role="status">
     <strong>"These lines will be left out"</strong>
     <ul>
-      for problem in problems { <li>"Line {problem.line}: {problem.message}"</li> }
+      for problem in problems row_height 21 { <li>"Line {problem.line}: {problem.message}"</li> }
     </ul>
   </div>
 }

@@ -4,15 +4,19 @@
   gap: 1rem;
 }
 
+/* The bands wrap. If they scrolled behind the pile, a hidden one could catch a card meant for it. */
 .bands {
-  display: flex;
-  gap: 0.6rem;
-  overflow-x: auto;
+  display: grid;
+  grid-template-columns: repeat(auto-fill, minmax(11.5rem, 1fr));
+  gap: 0.9rem 0.6rem;
 }
 
-.bands > .empty { flex: 1 }
+.bands > .empty { grid-column: 1 / -1 }
 
 aside {
+  position: sticky;
+  top: 0.75rem;
+  max-height: calc(100dvh - 1.5rem);
   display: flex;
   flex-direction: column;
   gap: 0.6rem;
@@ -24,11 +28,7 @@ section {
   border-radius: var(--radius);
 }
 
-.band {
-  flex: 1 0 11.75rem;
-  max-width: 20rem;
-  background: var(--tray);
-}
+.band { background: var(--tray) }
 
 /* A band's rolls side by side, in their order, as a lab would lay out its swatches. */
 .taper {
@@ -89,6 +89,7 @@ header p {
 
 .pile {
   flex: 1;
+  min-height: 0;
   background: light-dark(#dedede, #0b0b0b);
 }
 
@@ -113,11 +114,14 @@ header p {
   flex-direction: column;
   gap: 0.4rem;
   min-height: 3.9rem;
-  max-height: max(26rem, 70dvh);
+  max-height: max(23.5rem, 100dvh - 24rem);
   margin: 0;
   padding: 0.4rem;
   overflow-y: auto;
+  scrollbar-width: thin;
 }
+
+.pile .cards { max-height: none }
 
 .cards :global(.sortable-row) {
   flex: none;
@@ -144,4 +148,13 @@ header p {
 
 @media (width < 44rem) {
   .shade-board { grid-template-columns: minmax(0, 1fr) }
+
+  .bands:has(.band) {
+    grid-template-columns: none;
+    grid-auto-flow: column;
+    grid-auto-columns: 11.75rem;
+    overflow-x: auto;
+  }
+
+  aside { position: static }
 }

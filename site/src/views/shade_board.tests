@@ -85,3 +85,14 @@ test "a refused move names the worst mismatch, and changes nothing" {
   drag(tab, "R-123", "#band-1")
   expect tab.count(css(".refusal")) == 0
 }
+
+test "a card reaches the pile when there are more bands than fit across the page" {
+  tab = open_tab("/")
+  lot = List.filled_by(24, i => "a-rather-long-name-{i} 50 {90 - i / 2 * 5} 0 0")
+  tab.paste(css("h1"), lot.join("\n"))
+  tab.click("Add 24 rolls")
+  expect tab.count(css(".band")) == 12 and not tab.overflows_horizontally(css("html, .name"))
+  drag(tab, "a-rather-long-name-0", ".pile")
+  drag(tab, "a-rather-long-name-2", ".new-band")
+  expect cards(tab, ".pile") == "a-rather-long-name-0" and tab.count(css(".band")) == 13
+}
