@@ -1,5 +1,6 @@
 // Reads rolls from the text that a technician pastes. A line that's in doubt is reported, and never
 // guessed at.
+import csv
 import ./cells
 import ./color { Axis, Lab, Lightness, Reading }
 import ./roll { Length, Meters, Roll }
@@ -22,6 +23,24 @@ const max_rolls = 1000
 // A roll that has no name is given one that isn't `taken`. Those names are on the board already.
 pub fn read(text: Str, taken: [Text]) -> Pasted {
   rows = (text.strip_prefix("\u{feff}") else text).lines().map(line => cells.split(line))
+  if strange_heading(rows) is some(index) {
+    message = "The heading needs columns called Length (in meters), L*, a* and b*."
+    return Pasted { problems: [Problem { line: index + 1, message }] }
+  }
+
+  var pasted = read_rows(rows, taken)
+  name_the_nameless(edit pasted.rolls, taken)
+  pasted
+}
+
+// The numbers under a heading that isn't understood could be yards, or L*C*h°, so none is read.
+fn strange_heading(rows: [List<Text>]) -> Size? {
+  if rows.any(row => layout_from(row) is not none) { return none }
+  first = try rows.find_where(row => row.size >= 4)
+  if rows[first].any(cell => cells.is_number(cell)) { none } else { first }
+}
+
+fn read_rows(rows: [List<Text>], taken: [Text]) -> Pasted {
   is_nameless = rows.count(row => row.size == 4) > rows.count(row => row.size > 4)
   var layout = if is_nameless { nameless } else { named }
   var pasted = Pasted {}, room = max_rolls - taken.size
@@ -30,45 +49,44 @@ pub fn read(text: Str, taken: [Text]) -> Pasted {
     if row.is_empty() { continue }
     if layout_from(row) is some(found) {
       layout = found
-    } else if pasted.rolls.is_empty()
-        and row.size >= 4
-        and not row.any(cell => cells.is_number(cell)) {
-      // The numbers under this heading could be yards, or L*C*h°, so none of them is read.
-      message = "The heading needs columns called Length (in meters), L*, a* and b*."
-      return Pasted { problems: [Problem { line: index + 1, message }] }
-    } else {
-      roll = read_row(layout, row, pasted.rolls) catch e {
-        pasted.problems.push(Problem { line: index + 1, message: e.message })
-        continue
-      }
-
-      if not taken.has(roll.name) { room -= 1 }
-      if room < 0 {
-        message = "A board holds {max_rolls.with_commas()} rolls, so reading stopped here."
-        pasted.problems.push(Problem { line: index + 1, message })
-        break
-      }
-
-      pasted.rolls.push(roll)
+      continue
     }
+
+    roll = read_row(layout, row, pasted.rolls) catch e {
+      pasted.problems.push(Problem { line: index + 1, message: e.message })
+      continue
+    }
+
+    if not taken.has(roll.name) { room -= 1 }
+    if room < 0 {
+      message = "A board holds {max_rolls.with_commas()} rolls, so reading stopped here."
+      pasted.problems.push(Problem { line: index + 1, message })
+      break
+    }
+
+    pasted.rolls.push(roll)
   }
 
-  name_the_nameless(edit pasted.rolls, taken)
   pasted
 }
 
-const length_words = ["length", "len", "m", "meters", "metres", "roll", "in"]
+const length_words = ["length", "len", "m", "meters", "metres", "roll"]
 const name_words = ["roll", "name", "id", "no", "number", "piece", "sample"]
 
 fn layout_from(row: [Text]) -> Layout? {
   headings = row.map(cell => heading_words(cell))
   length = try headings.find_where(words => is_made_of(words, length_words) and words != ["roll"])
+  (l, a, b) = (try headings.find(["l"]), try headings.find(["a"]), try headings.find(["b"]))
+
+  // If no column is called anything like Roll, the first is taken for the names, if it's free.
+  name = headings.find_where(words => is_made_of(words, name_words))
+  is_first_free = not [length, l, a, b].has(0)
   Layout {
-    name: headings.find_where(words => is_made_of(words, name_words)),
+    name: if name is none and is_first_free { 0 } else { name },
     length,
-    l: try headings.find(["l"]),
-    a: try headings.find(["a"]),
-    b: try headings.find(["b"]),
+    l,
+    a,
+    b,
     width: row.size,
   }
 }
@@ -91,7 +109,7 @@ fn read_row(layout: Layout, row: [Text], above: [Roll]) -> Roll {
     }
   }
 
-  name = if layout.name is some(at) { Text(row.get(at) else "") } else { "" }
+  name = if layout.name is some(at) { csv.unescape_formula(row.get(at) else "") } else { "" }
   if name != "" and above.any(roll => roll.name == name) {
     fail Unreadable { message: "{name} is already listed above." }
   }

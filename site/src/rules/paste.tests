@@ -15,6 +15,7 @@ test "a roll is read however its line is divided" {
     `"A1","52,5",41.2,−3.1,-20.4`,
     "A1\t52.509 m\t+41.195\t-3.0951\t-20.404",
     "\u{feff}Roll\tLength (m)\tL*\ta*\tb*\nA1\t52.5\t41.2\t-3.1\t-20.4",
+    "Barcode,Meters,L,a,b\nA1,52.5,41.2,-3.1,-20.4",
     "b*,a*,L*,Lot,Roll length,Roll no.,Note\n-20.4,-3.1,41.2,7,52.5,A1,",
   ] {
     expect read(text, []) == Pasted { rolls: [a1] }
@@ -58,7 +59,12 @@ test "each bad line is reported by its number, and the good ones are kept" {
 }
 
 test "yards and other color spaces aren't taken for meters and CIELAB" {
-  for heading in ["Roll,Length (yd),L*,a*,b*", "Roll,Length,L*,C*,h", "Roll,Length,dL,da,db"] {
+  for heading in [
+    "Roll,Length (yd),L*,a*,b*",
+    "Roll,Length (in),L*,a*,b*",
+    "Roll,Length,L*,C*,h",
+    "Roll,Length,dL,da,db",
+  ] {
     expect read("{heading}\nA1,50,40,1,2", []).rolls.is_empty()
     expect complaints(heading)
       == ["1: The heading needs columns called Length (in meters), L*, a* and b*."]
@@ -81,4 +87,9 @@ test "reading stops when the board is full, though a roll that's on it takes no 
   expect names(pasted.rolls) == "r7 first r8"
   expect pasted.problems
     == [Problem { line: 4, message: "A board holds 1,000 rolls, so reading stopped here." }]
+}
+
+test "a title above the heading is passed over" {
+  text = "Shade report for dye lot\nRoll,Length,L*,a*,b*\nA1,52.5,41.2,-3.1,-20.4"
+  expect read(text, []).rolls == [a1] and complaints(text).size == 1
 }

@@ -35,3 +35,8 @@ test "the cutting list has each cut, and each order that can't be cut" {
     "Tents|||||The longest band is 1\u{a0}m short",
   ]
 }
+
+test "a name that looks like a formula is defused, and reads back as it was" {
+  board = piled([gray("=1+1", 50)])
+  expect bands(board).contains("'=1+1") and paste.read(bands(board), []).rolls == board.rolls()
+}
