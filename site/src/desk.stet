@@ -60,19 +60,36 @@ fn change<E>(make: fn(edit Project) fails E) fails E {
   make(edit project)
   if project == @store.value { return }
   @history.record(@store.value)
-  @store.set(project)
+  save(project)
 }
 
 pub fn undo() {
   settle()
   var project = copy @store.value
-  if @history.undo(edit project) { @store.set(project) }
+  if @history.undo(edit project) { save(project) }
 }
 
 pub fn redo() {
   settle()
   var project = copy @store.value
-  if @history.redo(edit project) { @store.set(project) }
+  if @history.redo(edit project) { save(project) }
+}
+
+// A tab that was asleep may have missed another's work, which it mustn't write over.
+fn save(project: Project) {
+  seen = copy @store.value
+  was_current = @store.change(saved => {
+    if saved != seen { return false }
+    saved = project
+    true
+  })
+
+  if was_current { return }
+  forget_history()
+  toasts.show(
+    "Another tab had changed the board, so that wasn't done. This is the latest.",
+    kind: :warning,
+  )
 }
 
 // Undo mustn't erase what another tab has done.

@@ -35,6 +35,8 @@ test "work goes on when the browser can't save it" {
   drag(tab, "R-123", "#band-1")
   expect cards(tab, "#band-1") == "R-123 {band_b}"
   expect tab.has_text(css("body"), "save")
+  tab.click("Accept band A")
+  expect tab.is_visible("Reopen band A") and cards(tab, "#band-1") == "R-123 {band_b}"
 }
 
 test "a damaged save is reported" {
@@ -42,4 +44,18 @@ test "a damaged save is reported" {
   tab.store(:local, "shade-bands", `{"board": 7}`)
   tab.visit("/")
   expect tab.texts(role(:alert)) == ["The saved board couldn't be read, so this is the sample."]
+}
+
+test "a tab that missed a change doesn't write over it" {
+  elsewhere = open_tab("/", browser: "other")
+  elsewhere.click("Accept band C")
+  tab = open_tab("/")
+  tab.store(:local, "shade-bands", elsewhere.stored(:local, "shade-bands"), is_heard: false)
+  tab.click("Accept band A")
+  expect tab.is_visible("Reopen band C")
+    and tab.is_visible("Accept band A")
+    and tab.is_disabled("Undo")
+  expect tab.is_visible(
+    "Another tab had changed the board, so that wasn't done. This is the latest."
+  )
 }
