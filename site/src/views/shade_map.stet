@@ -103,11 +103,13 @@ view Thread(band: Band, axes: Axes) {
   <polyline class="thread" points={@points}/>
 }
 
+// A click is only a shortcut, since the board and the table open the same dialog by the keyboard.
 view Dot(roll: Roll, axes: Axes) {
   live place = axes.place(roll)
 
   <circle
     class="dot"
+    role="presentation"
     cx={@place.0}
     cy={@place.1}
     r="9"
