@@ -41,6 +41,11 @@ pub fn plan(bands: [Band], orders: [Order]) -> List<Outcome> {
     }
   }
 
+  // No band is promised more fabric than it has.
+  claim every index, band in bands {
+    result.sum(other => meters_in(other, index)) <= band.length()
+  }
+
   // An order is turned down only if no band has that much left unpromised.
   claim every outcome in result {
     outcome.stretch is not none or every index, band in bands {
@@ -62,7 +67,8 @@ pub fn plan(bands: [Band], orders: [Order]) -> List<Outcome> {
     }
 
     invariant every index in 0..bands.size {
-      used[index] >= 0 and used[index] == outcomes.sum(other => meters_in(other, index))
+      0 <= used[index] <= bands[index].length()
+        and used[index] == outcomes.sum(other => meters_in(other, index))
     }
 
     band = band_for(order.need(), suggested[i], bands, used) else {

@@ -1,5 +1,5 @@
 import test_tabs { css, open_tab }
-import ../helpers { cards, carry, drag, text_of }
+import ../helpers { cards, carry, drag, open_small_lot, text_of }
 
 with test_tabs
 
@@ -95,4 +95,19 @@ test "a card reaches the pile when there are more bands than fit across the page
   drag(tab, "a-rather-long-name-0", ".pile")
   drag(tab, "a-rather-long-name-2", ".new-band")
   expect cards(tab, ".pile") == "a-rather-long-name-0" and tab.count(css(".band")) == 13
+}
+
+// L* 60 is the gray 145, and L* 49.5 is the gray 118.
+test "a card, its band's strip and the refused shirt are painted from the right rolls" {
+  tab = open_small_lot()
+  tab.click(css(".magnify input"))
+  drag(tab, "e", "#band-0")
+  for (selector, gray) in [
+    ("#band-0 li:first-child .swatch", 145),
+    ("#band-1 .taper > :last-child", 118),
+    (".shirt .torso", 145),
+    (".shirt .sleeve", 118),
+  ] {
+    expect tab.attribute(css(selector), "style")?.contains("rgb({gray}, {gray}, {gray})") == true
+  }
 }
