@@ -21,10 +21,11 @@ test "two orders take different meters of the roll that they share" {
 
 test "rolls and orders are drawn to one scale" {
   tab = open_plan()
+  add_order(tab, "Caps", "50", "1")
   ribbon = tab.bounding_box(css("#ribbon-0 .ribbon"))
   for (selector, ends) in [
     (".ribbon > div", [40, 70, 120, 60, 85][..]),
-    (".stretches > div", [90, 115][..]),
+    (".stretches > div", [90, 115, 50][..]),
   ] {
     boxes = tab.bounding_boxes(css(selector))
     marks = boxes.map(

@@ -27,6 +27,20 @@ test "each order says where it's cut from, or why it can't be" {
   expect text_of(tab, "[role=tab] .badge") == "2/4"
 }
 
+test "an order that's exactly as long as a band that's taken isn't called short" {
+  tab = open_orders()
+  add_order(tab, "Sails", "1", "120")
+  expect text_of(tab, "li:last-child .outcome") == "No room was found beside the orders above it"
+}
+
+test "an order that's added after a removal isn't confused with another" {
+  tab = open_orders()
+  tab.click("Remove Coats")
+  add_order(tab, "Bags", "1", "1")
+  tab.click("Remove Bags")
+  expect text_of(tab, ".order strong") == "Shirts | Caps | Tents"
+}
+
 test "an order that's moved up takes the fabric" {
   tab = open_orders()
   tab.press_in("Move Shirts", "space")

@@ -18,6 +18,14 @@ test "a roll's dialog compares it with each band, and offers only the moves that
   expect cards(tab, "#band-2") == "R-106 R-107 R-104 R-108 R-122 R-115"
 }
 
+test "among many bands, the five nearest are shown" {
+  tab = open_tab("/")
+  tab.paste(css("h1"), List.filled_by(16, i => "r{i} 50 {70 - i / 2 * 5} 0 0").join("\n"))
+  tab.click("Add 16 rolls")
+  tab.click("r8")
+  expect text_of(tab, ".fits strong") == "Band C | Band D | Band E | Band F | Band G"
+}
+
 test "a corrected length counts at once, and a reading that no longer matches leaves the band" {
   tab = open_small_lot()
   tab.click("b")

@@ -1,4 +1,4 @@
-import test_tabs { css, open_tab }
+import test_tabs { css, open_tab, wait }
 import ../helpers { cards, carry, drag, open_small_lot, text_of }
 
 with test_tabs
@@ -36,6 +36,15 @@ test "a roll is dragged to another band, to the pile, and to a band of its own" 
 
   drag(tab, "R-125", ".new-band")
   expect cards(tab, "#band-1") == "R-125" and tab.count(css(".band")) == 6
+}
+
+test "a card lands where it's dropped in the column" {
+  tab = open_tab("/")
+  carry(tab, "R-123", "#band-1")
+  tab.point_at(css("#band-1 .cards"), 80.0, 135.0)
+  wait(500ms)
+  tab.pointer_up()
+  expect cards(tab, "#band-1") == "R-116 R-105 R-123 R-120 R-128 R-113"
 }
 
 test "Escape puts a card back" {

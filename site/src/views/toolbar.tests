@@ -36,6 +36,14 @@ test "the board follows the slider, and a slide is one step for Undo" {
   expect tab.value("Tolerance ΔE") == "1.00" and tab.is_disabled("Undo")
 }
 
+test "going back to the same tolerance keeps the moves that were made by hand" {
+  tab = open_tab("/")
+  drag(tab, "R-123", "#band-1")
+  set_limit(tab, "1")
+  tab.fire_event("Tolerance slider", "change")
+  expect cards(tab, "#band-1").starts_with("R-123")
+}
+
 test "an accepted band is kept, and a tolerance that would break it is refused" {
   tab = open_tab("/")
   tab.click("Accept band B")
