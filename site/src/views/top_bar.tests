@@ -22,7 +22,7 @@ test "a cleared board says what to do, works on every tab, and comes back with U
   tab = open_tab("/")
   expect tab.is_visible("paste your own rolls")
   choose(tab, "Clear everything")
-  expect tab.is_visible("There are no rolls on the board") and tab.is_visible("No orders yet")
+  expect tab.is_visible("There are no rolls on the board") and tab.count(css(".order-strip")) == 0
   expect not tab.is_visible("paste your own rolls")
   for screen in ["Cutting plan", "Shade map", "Rolls", "Board"] { show(tab, screen) }
   tab.click("Undo")
