@@ -42,7 +42,9 @@ pub view ChosenScreen() {
     match @screen {
       :board => {
         if desk.rolls.is_empty() { <EmptyBoard/> } else { <ShadeBoard/> }
-        if not desk.rolls.is_empty() or not desk.outcomes.is_empty() { <OrderStrip on.open={@screen = :orders}/> }
+        if not desk.rolls.is_empty() or not desk.outcomes.is_empty() {
+          <OrderStrip on.open={@screen = :orders}/>
+        }
       }
       :map => <ShadeMap/>
       :rolls => <RollTable/>
