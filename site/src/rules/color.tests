@@ -17,6 +17,21 @@ test "CMC takes the worse of its two directions" {
   expect distance(:cmc, Lab { l: 0.9, a: 16.3, b: -2.22 }, Lab { l: 0.7, a: 14.2, b: -1.8 }) == 1.54
 }
 
+test "a distance is never less than its formula gives either way, nor a hundredth more" (
+  formula: Formula,
+  one: Lab,
+  other: Lab,
+) {
+  worse =
+    max(formula.measure(one.point(), other.point()), formula.measure(other.point(), one.point()))
+  expect -1e-8 < F64(distance(formula, one, other)) - worse < 0.01
+}
+
+test "each formula is given the readings in their own places" {
+  (one, other) = (Lab { l: 50, a: 2.5, b: 0 }, Lab { l: 73, a: 25, b: -18 })
+  expect Formula.all.map(formula => distance(formula, one, other)) == [37.93, 27.15, 36.87]
+}
+
 test "every formula gives a real distance for any two colors" (
   formula: Formula,
   one: Lab,
