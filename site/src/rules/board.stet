@@ -1,7 +1,7 @@
 // The board of shade bands, and what a person can do to it.
 import ./band { Band }
 import ./color { Tolerance }
-import ./columns { Columns, Place }
+import ./columns { Columns, Place, inserted, others }
 import ./grouping
 import ./roll { Pair, Roll, all_match, fits, is_worst_mismatch, mismatch, widest_pair }
 import ./sequence
@@ -36,6 +36,11 @@ pub fn Board.move(edit self, name: Str, to: Place, position: Size) {
   claim @columns.has_same_rolls(old @columns) and @tolerance() == old @tolerance()
   claim if fails { identical(self, old self) }
 
+  // An allowed move puts the roll where it was dropped, and disturbs no other.
+  claim if succeeds {
+    (old self).find(name) is some(roll) and @has_placed(old self, roll, to, position)
+  }
+
   // A move is refused only for a mismatch, and the one that it names is the worst.
   claim if (old self).find(name) is some(roll) and (old @columns).has(to) {
     succeeds == (to == :pile or fits(@tolerance(), roll, (old @columns).rolls_at(to)))
@@ -62,12 +67,22 @@ pub fn Board.move(edit self, name: Str, to: Place, position: Size) {
 // which takes its place for as long as it still matches its band.
 pub fn Board.add(edit self, roll: Roll) {
   claim @columns.copies(roll) >= 1 and @keeps_others(old self, roll.name)
+  claim @tolerance() == old @tolerance()
+
+  // A roll that's measured again keeps its place exactly when it matches the rest of its band.
+  claim if (old @columns).locate(roll.name) is some((from, at)) {
+    rest = others((old @columns).rolls_at(from), roll.name)
+    @has_placed(old self, roll, if fits(@tolerance(), roll, rest) { from } else { :pile }, at)
+  } else {
+    @has_placed(old self, roll, :pile, old @pile().size)
+  }
 
   if @columns.locate(roll.name) is some((from, at)) {
     @columns.take_out(from, at)
     stays = from == :pile or mismatch(@columns.tolerance, roll, @columns.rolls_at(from)) is none
     @columns.put_in(roll, if stays { from } else { :pile }, at)
   } else {
+    prove every band in @bands() { others(band.rolls, roll.name) == band.rolls }
     @columns.put_in(roll, :pile, @columns.pile.size)
   }
 
@@ -76,6 +91,8 @@ pub fn Board.add(edit self, roll: Roll) {
 
 pub fn Board.remove(edit self, name: Str) {
   claim @find(name) is none and @keeps_others(old self, name)
+  claim @tolerance() == old @tolerance() and @pile() == others(old @pile(), name)
+  claim every band in old @bands() { @has_band(others(band.rolls, name), band.is_accepted) }
 
   (place, position) = @columns.locate(name) else return
   @columns.take_out(place, position)
@@ -86,6 +103,29 @@ spec fn Board.keeps_others(self, before: Board, name: Str) -> Bool {
   every roll: Roll {
     roll.name == name or @columns.copies(roll) == before.columns.copies(roll)
   }
+}
+
+// The roll is at this position in this place, and every other is where it was, in the same order.
+spec fn Board.has_placed(self, before: Board, roll: Roll, to: Place, position: Size) -> Bool {
+  @pile() == after_placing(before.pile(), roll, to == :pile, position)
+    and (to != :new_band or @has_band([roll], false))
+    and every index, band in before.bands() {
+      @has_band(
+        after_placing(band.rolls, roll, to == Place.band(index), position),
+        band.is_accepted,
+      )
+    }
+}
+
+spec fn after_placing(rolls: [Roll], roll: Roll, is_here: Bool, position: Size) -> [Roll] {
+  rest = others(rolls, roll.name)
+  if is_here { inserted(rest, roll, position) } else { rest }
+}
+
+// A band is known by its rolls, since its letter can change. One that has none left is gone.
+spec fn Board.has_band(self, rolls: [Roll], is_accepted: Bool) -> Bool {
+  rolls.is_empty()
+    or any band in @bands() { band.rolls == rolls and band.is_accepted == is_accepted }
 }
 
 // Proposes bands afresh at this tolerance, for every roll that isn't in an accepted one.

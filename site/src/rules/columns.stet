@@ -41,6 +41,14 @@ pub spec fn Columns.is_tidy(self) -> Bool {
     and every band in @bands { not band.rolls.is_empty() }
 }
 
+pub spec fn others(rolls: [Roll], name: Str) -> [Roll] { rolls.filter(roll => roll.name != name) }
+
+// The roll comes after `position` of these, or last if there aren't that many.
+pub spec fn inserted(rolls: [Roll], roll: Roll, position: Size) -> [Roll] {
+  at = min(position, rolls.size)
+  rolls[..at] + [roll] + rolls[at..]
+}
+
 pub fn Columns.empty(tolerance: Tolerance) -> Columns { Columns { tolerance, bands: [], pile: [] } }
 
 pub fn Columns.has(self, place: Place) -> Bool {
@@ -82,8 +90,10 @@ pub fn Columns.take_out(edit self, place: Place, position: Size) -> ignorable Ro
   }
 
   claim @tolerance == old @tolerance and @bands.size == old @bands.size
-  claim every index, band in @bands {
-    every roll in band.rolls { (old @bands)[index].rolls.has(roll) }
+  claim @pile == others(old @pile, result.name)
+  claim every index, band in old @bands {
+    @bands[index].rolls == others(band.rolls, result.name)
+      and @bands[index].is_accepted == band.is_accepted
   }
 
   if place is :band(index) { @bands[index].rolls.remove(position) } else { @pile.remove(position) }
@@ -97,6 +107,18 @@ pub fn Columns.put_in(edit self, roll: Roll, place: Place, position: Size) {
   }
 
   claim @tolerance == old @tolerance
+  claim @pile == if place == :pile { inserted(old @pile, roll, position) } else { old @pile }
+  claim @bands.size == old @bands.size + Int(place == :new_band)
+  claim if place == :new_band { @bands[old @bands.size] == Band { rolls: [roll] } }
+  claim every index, band in old @bands {
+    @bands[index].is_accepted == band.is_accepted
+      and @bands[index].rolls
+        == if place == Place.band(index) {
+          inserted(band.rolls, roll, position)
+        } else {
+          band.rolls
+        }
+  }
 
   match place {
     :pile => @pile.insert(min(position, @pile.size), roll)
