@@ -3,7 +3,7 @@ import ./band { Band }
 import ./color { Tolerance }
 import ./columns { Columns, Place, inserted, others }
 import ./grouping
-import ./roll { Pair, Roll, all_match, fits, is_worst_mismatch, mismatch, widest_pair }
+import ./roll { Pair, Roll, all_match, fits, is_widest, is_worst_mismatch, mismatch, widest_pair }
 import ./sequence
 
 pub type Board { columns: Columns }
@@ -22,11 +22,25 @@ pub fn Board.bands(self) -> [Band] { @columns.bands }
 
 pub fn Board.pile(self) -> [Roll] { @columns.pile }
 
-pub fn Board.rolls(self) -> List<Roll> { @bands().flat_map(band => band.rolls) + @pile() }
+pub fn Board.rolls(self) -> List<Roll> {
+  claim every roll: Roll { result.count_of(roll) == @columns.copies(roll) }
 
-pub fn Board.place_of(self, name: Str) -> Place? { (try @columns.locate(name)).0 }
+  @bands().flat_map(band => band.rolls) + @pile()
+}
+
+pub fn Board.place_of(self, name: Str) -> Place? {
+  claim (result is none) == (@columns.times_named(name) == 0)
+  claim if result is some(place) {
+    @columns.has(place) and @columns.rolls_at(place).any(roll => roll.name == name)
+  }
+
+  (try @columns.locate(name)).0
+}
 
 pub fn Board.find(self, name: Str) -> Roll? {
+  claim (result is none) == (@columns.times_named(name) == 0)
+  claim if result is some(roll) { roll.name == name and @columns.copies(roll) >= 1 }
+
   (place, position) = try @columns.locate(name)
   @columns.rolls_at(place)[position]
 }
@@ -136,6 +150,17 @@ pub fn Board.regroup(edit self, tolerance: Tolerance) {
   claim succeeds
     == every band in old @bands() { not band.is_accepted or all_match(tolerance, band.rolls) }
 
+  // Only a person accepts a band.
+  claim every band in @bands() { not band.is_accepted or (old @bands()).has(band) }
+
+  // A refusal names an accepted band, and its worst pair, which is outside the tolerance.
+  claim if fails TooTight { band, pair } {
+    band < @bands().size
+      and @bands()[band].is_accepted
+      and is_widest(tolerance.formula, pair, @bands()[band].rolls)
+      and pair.distance > tolerance.limit
+  }
+
   for index, band in @columns.bands {
     if band.is_accepted
         and widest_pair(tolerance.formula, band.rolls) is some(pair)
@@ -152,6 +177,10 @@ pub fn Board.regroup(edit self, tolerance: Tolerance) {
 
 pub fn Board.set_accepted(edit self, index: Size, is_accepted: Bool) {
   claim @columns.has_same_rolls(old @columns)
+  claim @tolerance() == old @tolerance() and @pile() == old @pile()
+  claim every at, band in old @bands() {
+    @has_band(band.rolls, if at == index { is_accepted } else { band.is_accepted })
+  }
 
   @columns.set_accepted(index, is_accepted)
   @columns.tidy()
@@ -160,6 +189,16 @@ pub fn Board.set_accepted(edit self, index: Size, is_accepted: Bool) {
 // Puts a band in an order in which neighboring rolls differ little.
 pub fn Board.smooth(edit self, index: Size) {
   claim @columns.has_same_rolls(old @columns)
+  claim @tolerance() == old @tolerance() and @pile() == old @pile()
+  claim every at, band in old @bands() {
+    if at == index {
+      any smoothed in @bands() {
+        is_permutation(smoothed.rolls, band.rolls) and smoothed.is_accepted == band.is_accepted
+      }
+    } else {
+      @bands().has(band)
+    }
+  }
 
   names = sequence.smoothed(@tolerance().formula, @bands()[index].rolls)
   @columns.reorder(index, names)

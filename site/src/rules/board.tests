@@ -98,6 +98,14 @@ test "regrouping leaves an accepted band alone, and won't tighten past it" {
   expect sketch(board) == "c b / x y a"
 }
 
+test "regrouping makes the bands that were proposed, in their order" (recipes: List<Dyeing>) {
+  tolerance = Tolerance { formula: :cmc, limit: 0.6 }
+  var board = piled(dyed(recipes))
+  board.regroup(tolerance)
+  proposed = grouping.propose(tolerance, dyed(recipes)).map(band => band.join(" "))
+  expect board.bands().map(band => names(band.rolls)).sorted() == proposed.sorted()
+}
+
 test "smoothing a band puts like beside like" {
   var board = three_in_a_band()
   board.smooth(0)

@@ -131,7 +131,9 @@ pub fn Columns.put_in(edit self, roll: Roll, place: Place, position: Size) {
 // if its roll isn't there, or doesn't match those before it.
 pub fn Columns.gather(edit self, names: [Text]) {
   claim @has_same_rolls(old self) and @tolerance == old @tolerance
+  claim @bands.size == old @bands.size + 1 and @bands[..old @bands.size] == old @bands
   claim every band in old @bands { @bands.has(band) }
+  claim not @bands[old @bands.size].is_accepted
 
   var rolls = List<Roll>()
   for name in names {
@@ -196,6 +198,7 @@ pub fn Columns.tidy(edit self) {
   claim @is_tidy() and @has_same_rolls(old self) and @tolerance == old @tolerance
   claim every name: Text { @times_named(name) == (old self).times_named(name) }
   claim every band in old @bands { band.rolls.is_empty() or @bands.has(band) }
+  claim every band in @bands { (old @bands).has(band) }
 
   @bands.retain(band => not band.rolls.is_empty())
   @bands.sort_by(band => -band.lightness())

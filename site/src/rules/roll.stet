@@ -39,14 +39,7 @@ pub fn farthest(formula: Formula, one: Roll, rolls: [Roll]) -> Pair? {
 // The two of these rolls that are least alike. A roll that's alone is paired with itself.
 pub fn widest_pair(formula: Formula, rolls: [Roll]) -> Pair? {
   claim (result is none) == rolls.is_empty()
-  claim if result is some(pair) {
-    rolls.has(pair.one)
-      and rolls.has(pair.other)
-      and pair.distance == apart(formula, pair.one, pair.other)
-      and every one in rolls {
-        every other in rolls { apart(formula, one, other) <= pair.distance }
-      }
-  }
+  claim if result is some(pair) { is_widest(formula, pair, rolls) }
 
   var widest: Pair? = none
   for one in rolls {
@@ -56,6 +49,15 @@ pub fn widest_pair(formula: Formula, rolls: [Roll]) -> Pair? {
   }
 
   widest
+}
+
+pub spec fn is_widest(formula: Formula, pair: Pair, rolls: [Roll]) -> Bool {
+  rolls.has(pair.one)
+    and rolls.has(pair.other)
+    and pair.distance == apart(formula, pair.one, pair.other)
+    and every one in rolls {
+      every other in rolls { apart(formula, one, other) <= pair.distance }
+    }
 }
 
 // The worst mismatch that `one` would have among `rolls`, or none if it matches them all.
