@@ -1,7 +1,10 @@
 // The board of shade bands, and what a person can do to it.
 import ./band { Band }
 import ./color { Tolerance }
-import ./columns { Columns, Place, inserted, others }
+import ./columns {
+  Columns, Place, count_copies, count_named, end_to_end, end_to_end_counts, inserted,
+  is_headed_by_band, is_tidy, others,
+}
 import ./grouping
 import ./roll { Pair, Roll, all_match, fits, is_widest, is_worst_mismatch, mismatch, widest_pair }
 import ./sequence
@@ -25,6 +28,7 @@ pub fn Board.pile(self) -> [Roll] { @columns.pile }
 pub fn Board.rolls(self) -> List<Roll> {
   claim every roll: Roll { result.count_of(roll) == @columns.copies(roll) }
 
+  proof end_to_end_counts(@bands(), @pile())
   @bands().flat_map(band => band.rolls) + @pile()
 }
 
@@ -215,13 +219,52 @@ pub Board is StandIn {
   }
 
   fn from_stand_in(take saved: Saved) -> Board? {
+    // Whatever was saved, it's refused only for a name that's there twice, and no roll is lost.
+    claim (result is not none)
+      == every name: Text { count_named(saved.bands, saved.pile, name) <= 1 }
+    claim if result is some(board) {
+      board.tolerance() == saved.tolerance and every roll: Roll {
+        board.columns.copies(roll) == count_copies(saved.bands, saved.pile, roll)
+      }
+    }
+
+    claim if result is some(board) and saved.keeps_the_rules() {
+      board.bands() == saved.bands and board.pile() == saved.pile
+    }
+
+    spec was = saved
+    spec listed = end_to_end(saved.bands, saved.pile)
+    proof end_to_end_counts(saved.bands, saved.pile)
     var columns = Columns.empty(saved.tolerance)
-    for roll in saved.bands.flat_map(band => band.rolls) + saved.pile {
+    for at, roll in saved.bands.flat_map(band => band.rolls) + saved.pile {
+      invariant columns.tolerance == was.tolerance
+        and columns.bands.is_empty()
+        and columns.pile == listed[..at]
+
+      prove listed[at] == roll
+      prove listed.count(other => other.name == roll.name) > columns.times_named(roll.name)
       if columns.locate(roll.name) is not none { return none }
       columns.put_in(roll, :pile, columns.pile.size)
     }
 
     for index, band in saved.bands {
+      invariant columns.tolerance == was.tolerance and columns.bands.size == index
+      invariant every roll: Roll {
+        columns.copies(roll) == count_copies(was.bands, was.pile, roll)
+      }
+
+      invariant if was.keeps_the_rules() {
+        columns.bands == was.bands[..index]
+          and columns.pile == end_to_end(was.bands[index..], was.pile)
+      }
+
+      prove end_to_end(was.bands[index..], was.pile)
+        == band.rolls + end_to_end(was.bands[index + 1..], was.pile)
+      prove if was.keeps_the_rules() { columns.pile[..band.rolls.size] == band.rolls }
+      prove if was.keeps_the_rules() {
+        is_headed_by_band(columns.pile, band.rolls.map(roll => roll.name), was.tolerance)
+      }
+
       columns.gather(band.rolls.map(roll => roll.name))
       columns.set_accepted(index, band.is_accepted)
     }
@@ -229,4 +272,14 @@ pub Board is StandIn {
     columns.tidy()
     Board { columns }
   }
+}
+
+spec fn Saved.keeps_the_rules(self) -> Bool {
+  is_tidy(@bands) and every band in @bands { all_match(@tolerance, band.rolls) }
+}
+
+// A saved board comes back just as it was: every roll in its place, and every accepted band
+// accepted.
+pub proof fn comes_back_as_saved(board: Board) {
+  claim Board.from_stand_in(board.stand_in()) == board
 }

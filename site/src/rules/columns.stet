@@ -17,13 +17,33 @@ pub type Columns {
 // Where a roll can be put.
 pub type Place = pile | band(Size) | new_band
 
-spec fn count_named(bands: [Band], pile: [Roll], name: Str) -> Int {
+pub spec fn count_named(bands: [Band], pile: [Roll], name: Str) -> Int {
   bands.sum(band => band.rolls.count(roll => roll.name == name))
     + pile.count(roll => roll.name == name)
 }
 
-spec fn count_copies(bands: [Band], pile: [Roll], roll: Roll) -> Int {
+pub spec fn count_copies(bands: [Band], pile: [Roll], roll: Roll) -> Int {
   bands.sum(band => band.rolls.count_of(roll)) + pile.count_of(roll)
+}
+
+// Every roll in one list, band by band and then the pile.
+pub spec fn end_to_end(bands: [Band], pile: [Roll]) -> [Roll] {
+  bands.flat_map(band => band.rolls) + pile
+}
+
+pub proof fn end_to_end_counts(bands: [Band], pile: [Roll]) {
+  claim every roll: Roll {
+    end_to_end(bands, pile).count_of(roll) == count_copies(bands, pile, roll)
+  }
+
+  claim every name: Text {
+    end_to_end(bands, pile).count(roll => roll.name == name) == count_named(bands, pile, name)
+  }
+
+  if not bands.is_empty() {
+    end_to_end_counts(bands[1..], pile)
+    prove end_to_end(bands, pile) == bands[0].rolls + end_to_end(bands[1..], pile)
+  }
 }
 
 pub spec fn Columns.times_named(self, name: Str) -> Int { count_named(@bands, @pile, name) }
@@ -35,10 +55,12 @@ pub spec fn Columns.has_same_rolls(self, before: Columns) -> Bool {
   every roll: Roll { @copies(roll) == before.copies(roll) }
 }
 
+pub spec fn Columns.is_tidy(self) -> Bool { is_tidy(@bands) }
+
 // The bands run from light to dark, and none is empty.
-pub spec fn Columns.is_tidy(self) -> Bool {
-  (every i in 1..@bands.size { @bands[i - 1].lightness() >= @bands[i].lightness() })
-    and every band in @bands { not band.rolls.is_empty() }
+pub spec fn is_tidy(bands: [Band]) -> Bool {
+  (every i in 1..bands.size { bands[i - 1].lightness() >= bands[i].lightness() })
+    and every band in bands { not band.rolls.is_empty() }
 }
 
 pub spec fn others(rolls: [Roll], name: Str) -> [Roll] { rolls.filter(roll => roll.name != name) }
@@ -135,8 +157,16 @@ pub fn Columns.gather(edit self, names: [Text]) {
   claim every band in old @bands { @bands.has(band) }
   claim not @bands[old @bands.size].is_accepted
 
+  // If they head the pile and match, as when a saved board is loaded, none is passed over.
+  spec is_ready = is_headed_by_band(old @pile, names, old @tolerance)
+  claim if is_ready {
+    @bands[old @bands.size].rolls == (old @pile)[..names.size]
+      and @pile == (old @pile)[names.size..]
+  }
+
   var rolls = List<Roll>()
-  for name in names {
+  for at, name in names {
+    invariant if is_ready { rolls == (old @pile)[..at] and @pile == (old @pile)[at..] }
     invariant all_match(@tolerance, rolls)
     invariant every roll: Roll {
       @pile.count_of(roll) + rolls.count_of(roll) == (old @pile).count_of(roll)
@@ -152,6 +182,12 @@ pub fn Columns.gather(edit self, names: [Text]) {
   }
 
   @bands.push(Band { rolls })
+}
+
+pub spec fn is_headed_by_band(pile: [Roll], names: [Text], tolerance: Tolerance) -> Bool {
+  names.size <= pile.size
+    and (every i, name in names { pile[i].name == name })
+    and all_match(tolerance, pile[..names.size])
 }
 
 // Empties every band that hasn't been accepted into the pile, and takes on a new tolerance.
@@ -181,6 +217,8 @@ pub fn Columns.loosen(edit self, tolerance: Tolerance) {
 pub fn Columns.set_accepted(edit self, index: Size, is_accepted: Bool) {
   require index < @bands.size
   claim @has_same_rolls(old self)
+  claim @tolerance == old @tolerance and @pile == old @pile
+  claim @bands == (old @bands).with_item_at(index, Band { ..(old @bands)[index], is_accepted })
 
   @bands[index].is_accepted = is_accepted
 }
@@ -199,6 +237,7 @@ pub fn Columns.tidy(edit self) {
   claim every name: Text { @times_named(name) == (old self).times_named(name) }
   claim every band in old @bands { band.rolls.is_empty() or @bands.has(band) }
   claim every band in @bands { (old @bands).has(band) }
+  claim if (old self).is_tidy() { @bands == old @bands }
 
   @bands.retain(band => not band.rolls.is_empty())
   @bands.sort_by(band => -band.lightness())

@@ -1,0 +1,28 @@
+import ./color { Tolerance }
+import ./helpers { Dyeing, dyed, piled, sketch }
+
+test "a project comes back from its saved text" (recipes: List<Dyeing>, orders: List<Order>) {
+  var board = piled(dyed(recipes))
+  board.regroup(Tolerance { formula: :ciede2000, limit: 0.6 })
+  if not board.bands().is_empty() { board.set_accepted(0, true) }
+  project = Project { board, orders }
+  expect json.try_decode<Project>(json.encode(project)) == project
+}
+
+// People have text like this in their browsers, so don't change it to suit the code.
+const first_release_save = """
+  \{"board":\{"tolerance":\{"formula":"cmc","limit":0.75},
+  "bands":[\{"rolls":[\{"name":"b","length":30.25,"color":\{"l":59.6,"a":0.1,"b":-0.2}},
+  \{"name":"a","length":40,"color":\{"l":60,"a":0,"b":0}}],"is_accepted":true}],
+  "pile":[\{"name":"x","length":99,"color":\{"l":55,"a":0,"b":0}}]},
+  "orders":[\{"id":3,"name":"Coats","garments":10,"each":4.5}]}
+  """
+
+test "what the first release saved is still read" {
+  project = json.decode<Project>(first_release_save)
+  expect sketch(project.board) == "b a / x"
+  expect project.board.tolerance() == Tolerance { formula: :cmc, limit: 0.75 }
+  expect project.board.bands().map(band => (band.length(), band.is_accepted)) == [(70.25, true)]
+  expect project.board.find("b")?.color == color.Lab { l: 59.6, a: 0.1, b: -0.2 }
+  expect project.orders == [Order { id: 3, name: "Coats", garments: 10, each: 4.5 }]
+}
