@@ -8,7 +8,11 @@ pub type Garments = Int where 1 <= it <= 1_000_000, "An order is for 1 to 1,000,
 
 pub data Order { key id: Int, name: Text, garments: Garments, each: Length }
 
-pub fn Order.need(self) -> Meters { @each * @garments }
+pub fn Order.need(self) -> Meters {
+  claim result.units == @garments * @each.units
+
+  @each * @garments
+}
 
 // Part of a band, measured from the start of its first roll.
 pub data Stretch { band: Size, from: Meters, to: Meters }
@@ -35,7 +39,7 @@ pub fn plan(bands: [Band], orders: [Order]) -> List<Outcome> {
     if outcome.stretch is some(stretch) {
       stretch.band < bands.size
         and are_real(outcome.cuts, bands[stretch.band].rolls)
-        and outcome.cuts.sum(cut => cut.length()) == outcome.order.need()
+        and outcome.cuts.sum(cut => cut.to - cut.from) == outcome.order.need()
     } else {
       outcome.cuts.is_empty()
     }
@@ -51,6 +55,11 @@ pub fn plan(bands: [Band], orders: [Order]) -> List<Outcome> {
     outcome.stretch is not none or every index, band in bands {
       band.length() - result.sum(other => meters_in(other, index)) < outcome.order.need()
     }
+  }
+
+  // Nor is it turned down for a later order: the earlier ones alone leave it no room.
+  claim every at, outcome in result {
+    outcome.stretch is not none or has_no_room(bands, result[..at], outcome.order)
   }
 
   suggested = packing.suggest(bands.map(band => band.length()), orders.map(order => order.need()))
@@ -69,6 +78,10 @@ pub fn plan(bands: [Band], orders: [Order]) -> List<Outcome> {
     invariant every index in 0..bands.size {
       0 <= used[index] <= bands[index].length()
         and used[index] == outcomes.sum(other => meters_in(other, index))
+    }
+
+    invariant every at, outcome in outcomes {
+      outcome.stretch is not none or has_no_room(bands, outcomes[..at], outcome.order)
     }
 
     band = band_for(order.need(), suggested[i], bands, used) else {
@@ -111,8 +124,15 @@ spec fn is_sound(outcome: Outcome, bands: [Band], used: [Meters]) -> Bool {
   stretch.band < bands.size
     and stretch.to <= used[stretch.band]
     and are_real(outcome.cuts, bands[stretch.band].rolls)
-    and outcome.cuts.sum(cut => cut.length()) == need
+    and outcome.cuts.sum(cut => cut.to - cut.from) == need
     and every cut in outcome.cuts { is_inside(cut, stretch, bands[stretch.band].rolls) }
+}
+
+spec fn has_no_room(bands: [Band], earlier: [Outcome], order: Order) -> Bool {
+  every index, band in bands {
+    band.rolls.sum(roll => roll.length) - earlier.sum(other => meters_in(other, index))
+      < order.need()
+  }
 }
 
 fn meters_in(outcome: Outcome, band: Size) -> Meters {
@@ -134,14 +154,15 @@ spec fn are_real(cuts: [Cut], rolls: [Roll]) -> Bool {
 
 fn cuts_for(stretch: Stretch, rolls: [Roll]) -> List<Cut> {
   proved require 0 <= stretch.from <= stretch.to <= start_of(rolls, rolls.size)
-  claim are_real(result, rolls) and result.sum(cut => cut.length()) == stretch.to - stretch.from
+  claim are_real(result, rolls)
+    and result.sum(cut => cut.to - cut.from) == stretch.to - stretch.from
   claim every cut in result { is_inside(cut, stretch, rolls) }
 
   var cuts = List<Cut>(), start: Meters = 0
   for position, roll in rolls {
     invariant start == start_of(rolls, position) and are_real(cuts, rolls)
     invariant every cut in cuts { cut.position < position and is_inside(cut, stretch, rolls) }
-    invariant cuts.sum(cut => cut.length()) == max(min(start, stretch.to) - stretch.from, 0)
+    invariant cuts.sum(cut => cut.to - cut.from) == max(min(start, stretch.to) - stretch.from, 0)
 
     from = max(stretch.from - start, 0)
     to = min(stretch.to - start, roll.length)
