@@ -35,7 +35,8 @@ live magnifier = storage.slot("magnified", true, shows_notice: false)
 pub live saved_tolerance = @store.value.board.tolerance()
 pub live board = tried(@store.value.board, @trial_limit)
 pub live rolls = @board.rolls()
-pub live outcomes = plan.plan(@board.bands(), @store.value.orders)
+pub live orders = @store.value.orders
+pub live outcomes = plan.plan(@board.bands(), @orders)
 pub live served = @outcomes.count(outcome => outcome.stretch is not none)
 pub live is_sample = sample.is_lot(@rolls)
 pub live is_magnified = @magnifier.value

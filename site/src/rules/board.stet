@@ -49,6 +49,19 @@ pub fn Board.find(self, name: Str) -> Roll? {
   @columns.rolls_at(place)[position]
 }
 
+// A name is enough to tell a roll in a band from every other.
+pub proof fn Board.names_differ(self) {
+  claim every i, band in @bands() {
+    every j, other_band in @bands() {
+      every m, one in band.rolls {
+        every n, other in other_band.rolls { (i == j and m == n) or one.name != other.name }
+      }
+    }
+  } by {
+    @columns.name_has_one_place(i, m, j, n)
+  }
+}
+
 // Moves a roll, so that `position` others come before it in its new place.
 pub fn Board.move(edit self, name: Str, to: Place, position: Size) {
   claim @columns.has_same_rolls(old @columns) and @tolerance() == old @tolerance()

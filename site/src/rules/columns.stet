@@ -50,6 +50,17 @@ pub spec fn Columns.times_named(self, name: Str) -> Int { count_named(@bands, @p
 
 pub spec fn Columns.copies(self, roll: Roll) -> Int { count_copies(@bands, @pile, roll) }
 
+pub proof fn Columns.name_has_one_place(self, i: Size, m: Size, j: Size, n: Size) {
+  require i < @bands.size and m < @bands[i].rolls.size
+  require j < @bands.size and n < @bands[j].rolls.size
+  claim (i == j and m == n) or @bands[i].rolls[m].name != @bands[j].rolls[n].name
+
+  name = @bands[i].rolls[m].name
+  prove @times_named(name) <= 1
+  prove @bands[i].rolls.count(roll => roll.name == name) == 1
+  prove i == j or @bands[j].rolls.count(roll => roll.name == name) == 0
+}
+
 // No roll has been lost, gained or altered.
 pub spec fn Columns.has_same_rolls(self, before: Columns) -> Bool {
   every roll: Roll { @copies(roll) == before.copies(roll) }

@@ -1,10 +1,10 @@
 // The two spreadsheets that go to the warehouse and the cutting room.
-import csv
+import csv { Csv }
 import ./band { Band, letter }
 import ./board { Board }
-import ./plan { Outcome }
+import ./plan { Order, Outcome }
 import ./report
-import ./roll { Roll }
+import ./roll { Meters, Roll }
 
 // The page can read this one back in, as rolls.
 pub fn bands(board: Board) -> Text {
@@ -22,26 +22,97 @@ fn roll_row(band: Str, position: Str, roll: Roll) -> List<Text> {
   [band, position, roll.name, "{roll.length}", "{roll.color.l}", "{roll.color.a}", "{roll.color.b}"]
 }
 
-pub fn cuts(bands: [Band], outcomes: [Outcome]) -> Text {
-  var sheet = csv.Writer.for_people(',')
-  sheet.write_row(["Order", "Band", "Roll", "From (m)", "To (m)", "Note"])
-  for outcome in outcomes {
-    stretch = outcome.stretch else {
-      sheet.write_row([outcome.order.name, "", "", "", "", report.verdict(bands, outcome)])
-      continue
-    }
+// A line of the cutting list. An order that can't be cut has one line, which has only a note.
+data CutLine {
+  order: Text,
+  band: Text = "",
+  roll: Text = "",
+  from: Meters? = none,
+  to: Meters? = none,
+  note: Text = "",
+}
 
-    for cut in outcome.cuts {
-      roll = bands[stretch.band].rolls[cut.position]
-      sheet.write_row([
-        outcome.order.name,
-        letter(stretch.band),
-        roll.name,
-        "{cut.from}",
-        "{cut.to}",
-        "",
-      ])
+CutLine is Csv {
+  order as "Order"
+  band as "Band"
+  roll as "Roll"
+  from as "From (m)"
+  to as "To (m)"
+  note as "Note"
+}
+
+pub fn cuts(board: Board, orders: [Order]) -> Text {
+  as_csv(cut_lines(board, orders).flat_map(lines => lines))
+}
+
+// The lines of each order. The claims use only what the cutting room sees: names, letters and
+// meter marks.
+fn cut_lines(board: Board, orders: [Order]) -> List<List<CutLine>> {
+  claim result.size == orders.size
+  claim every i, lines in result {
+    every line in lines { line.order == orders[i].name }
+  }
+
+  // No length of fabric is on two lines, whether of two orders or of one.
+  claim every i, lines in result {
+    every j, other_lines in result {
+      every m, one in lines {
+        every n, other in other_lines { (i == j and m == n) or not overlap(one, other) }
+      }
     }
+  }
+
+  // An order that the plan serves gets just what it needs, from rolls of the band that's named.
+  claim every i, outcome in plan.plan(board.bands(), orders) {
+    if outcome.stretch is some(stretch) {
+      (every line in result[i] {
+        line.band == letter(stretch.band) and is_cut_from(line, board.bands()[stretch.band].rolls)
+      }) and result[i].sum(line => meters_on(line)) == orders[i].need()
+    } else {
+      result[i].size == 1
+        and result[i][0] == CutLine { order: orders[i].name, note: result[i][0].note }
+    }
+  }
+
+  proof board.names_differ()
+  plan.plan(board.bands(), orders).map(outcome => lines_of(board.bands(), outcome))
+}
+
+fn lines_of(bands: [Band], outcome: Outcome) -> List<CutLine> {
+  order = outcome.order.name
+  stretch = outcome.stretch else return [CutLine { order, note: report.verdict(bands, outcome) }]
+  outcome.cuts.map(cut => CutLine {
+    order,
+    band: letter(stretch.band),
+    roll: bands[stretch.band].rolls[cut.position].name,
+    from: cut.from,
+    to: cut.to,
+  })
+}
+
+spec fn overlap(one: CutLine, other: CutLine) -> Bool {
+  one.roll == other.roll
+    and one.from is some(one_from)
+    and one.to is some(one_to)
+    and other.from is some(other_from)
+    and other.to is some(other_to)
+    and one_from < other_to
+    and other_from < one_to
+}
+
+spec fn is_cut_from(line: CutLine, rolls: [Roll]) -> Bool {
+  line.from is some(from)
+    and line.to is some(to)
+    and any roll in rolls { roll.name == line.roll and 0 <= from < to <= roll.length }
+}
+
+spec fn meters_on(line: CutLine) -> Meters { (line.to else 0) - (line.from else 0) }
+
+fn as_csv<Line: Csv>(lines: [Line]) -> Text {
+  var sheet = csv.Writer.for_people(',')
+  sheet.write_header<Line>()
+  for line in lines {
+    sheet.write_record(line) catch _ { panic("each field of a line fits in a cell") }
   }
 
   sheet.take_text()

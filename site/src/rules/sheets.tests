@@ -1,6 +1,5 @@
-import ./helpers { gray, piled, within_one }
+import ./helpers { Dyeing, dyed, gray, piled, within_one }
 import ./paste
-import ./plan { Order }
 import ./sample
 
 fn small_board() -> Board {
@@ -28,12 +27,62 @@ test "the cutting list has each cut, and each order that can't be cut" {
     Order { id: 1, name: "Coats", garments: 10, each: 4.5 },
     Order { id: 2, name: "Tents", garments: 1, each: 91 },
   ]
-  rows = csv.rows(cuts(board.bands(), plan.plan(board.bands(), orders)), ',')
+  rows = csv.rows(cuts(board, orders), ',')
   expect rows[1..].map(row => row.join("|")) == [
     "Coats|A|a|0.00|40.00|",
     "Coats|A|b, left|0.00|5.00|",
     "Tents|||||The longest band is 1\u{a0}m short",
   ]
+}
+
+// Band A has 90 m, and band B has 55 m.
+fn two_bands() -> Board {
+  var board = piled([
+    gray("a", 60, length: 40),
+    gray("b", 59.5),
+    gray("c", 50, length: 30),
+    gray("d", 49.5, length: 25),
+  ])
+  board.regroup(within_one)
+  board
+}
+
+test "the cutting list starts an order where the last one ended, and names each one's band" {
+  orders = [
+    Order { id: 1, name: "Coats", garments: 20, each: 3.05 },
+    Order { id: 2, name: "Caps", garments: 70, each: 0.5 },
+    Order { id: 3, name: "Bags", garments: 1, each: 29 },
+    Order { id: 4, name: "Ties", garments: 8, each: 2.25 },
+  ]
+  expect csv.rows(cuts(two_bands(), orders), ',').map(row => row.join("|")) == [
+    "Order|Band|Roll|From (m)|To (m)|Note",
+    "Coats|A|a|0.00|40.00|",
+    "Coats|A|b|0.00|21.00|",
+    "Caps|B|c|0.00|30.00|",
+    "Caps|B|d|0.00|5.00|",
+    "Bags|A|b|21.00|50.00|",
+    "Ties|B|d|5.00|23.00|",
+  ]
+}
+
+const unescaping = csv.RecordOptions { unescape_formulas: true }
+
+test "the cutting list's text says just what its lines do" (
+  recipes: List<Dyeing>,
+  wanted: List<Order>,
+) {
+  var board = piled(dyed(recipes))
+  board.regroup(within_one)
+  orders = sample.orders.map(order => Order { ..order, garments: order.garments / 10 }) + wanted
+  expect csv.decode<CutLine>(cuts(board, orders), ',', unescaping)
+    == cut_lines(board, orders).flat_map(lines => lines)
+}
+
+test "a spreadsheet can't take the cutting list's 007 for roll 7, or its 3-4 for a date" {
+  var board = piled([gray("007", 50.2), gray("7", 50.1), gray("3-4", 50)])
+  board.regroup(within_one)
+  rows = csv.rows(cuts(board, [Order { id: 1, name: "Coats", garments: 50, each: 3 }]), ',')
+  expect rows[1..].map(row => row[2]) == ["'007", "7", "'3-4"]
 }
 
 test "a name that looks like a formula is defused, and reads back as it was" {

@@ -59,7 +59,7 @@ view MoreMenu() {
     </MenuItem>
     <MenuItem
       disabled={desk.outcomes.is_empty()}
-      on.click={download("cutting-list.csv", sheets.cuts(desk.board.bands(), desk.outcomes))}
+      on.click={download("cutting-list.csv", sheets.cuts(desk.board, desk.orders))}
     >
       "Download the cutting list"
     </MenuItem>

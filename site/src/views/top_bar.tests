@@ -1,5 +1,6 @@
+import csv
 import test_tabs { BrowserTab, css, open_tab }
-import ../helpers { show }
+import ../helpers { add_order, open_small_lot, show, text_of }
 
 with test_tabs
 
@@ -15,6 +16,28 @@ test "both lists can be downloaded" {
   expect tab.downloads().map(file => (file.name, Text(file.text().lines()[1]))) == [
     ("shade-bands.csv", `"A","1","R-119","93.50","47.63","-4.56","-24.43"`),
     ("cutting-list.csv", "Chore coats,A,R-119,0.00,93.50,"),
+  ]
+}
+
+test "the cutting list that's downloaded is the plan that's on the screen" {
+  tab = open_small_lot()
+  show(tab, "Cutting plan")
+  add_order(tab, "Coats", "36", "2.5")
+  add_order(tab, "Shirts", "20", "1.25")
+  add_order(tab, "Caps", "130", "0.5")
+  add_order(tab, "Tents", "10", "9")
+  expect text_of(tab, ".cuts")
+    == "Coats: a, b, c (0 m to 20 m) | Shirts: c (20 m to 45 m) | Caps: d, e (0 m to 5 m)"
+
+  choose(tab, "Download the cutting list")
+  expect csv.rows(tab.downloads()[0].text(), ',')[1..].map(row => row.join("|")) == [
+    "Coats|A|a|0.00|40.00|",
+    "Coats|A|b|0.00|30.00|",
+    "Coats|A|c|0.00|20.00|",
+    "Shirts|A|c|20.00|45.00|",
+    "Caps|B|d|0.00|60.00|",
+    "Caps|B|e|0.00|5.00|",
+    "Tents|||||No room was found beside the orders above it",
   ]
 }
 
