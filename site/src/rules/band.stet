@@ -34,7 +34,7 @@ pub proof fn letters_differ(one: Size, other: Size) {
 }
 
 // A is 1, Z is 26 and AA is 27.
-spec fn number_of(letters: [u8]) -> Int {
+pub spec fn number_of(letters: [u8]) -> Int {
   last = letters.last() else return 0
   26 * number_of(letters[..letters.size - 1]) + Int(last) - Int('A') + 1
 }

@@ -1,25 +1,84 @@
 // The two spreadsheets that go to the warehouse and the cutting room.
 import csv { Csv }
-import ./band { Band, letter }
+import ./band { Band, letter, number_of }
 import ./board { Board }
+import ./color { Axis, Lab, Lightness }
+import ./columns { end_to_end }
 import ./plan { Order, Outcome }
 import ./report
-import ./roll { Meters, Roll }
+import ./roll { Length, Meters, Roll, apart }
 
-// The page can read this one back in, as rolls.
-pub fn bands(board: Board) -> Text {
-  var sheet = csv.Writer.for_people(',')
-  sheet.write_row(["Band", "Position", "Roll", "Length (m)", "L*", "a*", "b*"])
-  for index, band in board.bands() {
-    for at, roll in band.rolls { sheet.write_row(roll_row(letter(index), "{at + 1}", roll)) }
-  }
-
-  for roll in board.pile() { sheet.write_row(roll_row("Unmatched", "", roll)) }
-  sheet.take_text()
+// A line of the list of bands. A roll in the pile has no position.
+data RollLine {
+  band: Text,
+  position: Int?,
+  roll: Text,
+  length: Length,
+  l: Lightness,
+  a: Axis,
+  b: Axis,
 }
 
-fn roll_row(band: Str, position: Str, roll: Roll) -> List<Text> {
-  [band, position, roll.name, "{roll.length}", "{roll.color.l}", "{roll.color.a}", "{roll.color.b}"]
+RollLine is Csv {
+  band as "Band"
+  position as "Position"
+  roll as "Roll"
+  length as "Length (m)"
+  l as "L*"
+  a as "a*"
+  b as "b*"
+}
+
+// The page can read this one back in, as rolls.
+pub fn bands(board: Board) -> Text { as_csv(roll_lines(board)) }
+
+fn roll_lines(board: Board) -> List<RollLine> {
+  // Every roll is listed once, with its own length and readings.
+  claim result.map(line => roll_on(line)) == end_to_end(board.bands(), board.pile())
+
+  // A roll is listed under the letter of its band, at its position there, or else as unmatched.
+  claim every line in result { is_true_of(board, line) }
+
+  // So two rolls that are listed under one letter can be sewn together.
+  claim every one in result {
+    every other in result {
+      one.band != other.band
+        or one.position is none
+        or other.position is none
+        or apart(board.tolerance().formula, roll_on(one), roll_on(other)) <= board.tolerance().limit
+    }
+  }
+
+  var lines = List<RollLine>()
+  for index, band in board.bands() {
+    invariant lines.map(line => roll_on(line)) == end_to_end(board.bands()[..index], [])
+    invariant every line in lines { is_true_of(board, line) }
+
+    for at, roll in band.rolls {
+      invariant lines.map(line => roll_on(line))
+        == end_to_end(board.bands()[..index], band.rolls[..at])
+      invariant every line in lines { is_true_of(board, line) }
+
+      lines.push(roll_line(letter(index), at + 1, roll))
+    }
+  }
+
+  lines + board.pile().map(roll => roll_line("Unmatched", none, roll))
+}
+
+fn roll_line(band: Str, position: Int?, roll: Roll) -> RollLine {
+  Lab { l, a, b } = roll.color
+  RollLine { band, position, roll: roll.name, length: roll.length, l, a, b }
+}
+
+spec fn roll_on(line: RollLine) -> Roll {
+  Roll { name: line.roll, length: line.length, color: Lab { l: line.l, a: line.a, b: line.b } }
+}
+
+spec fn is_true_of(board: Board, line: RollLine) -> Bool {
+  position = line.position else return line.band == "Unmatched" and board.pile().has(roll_on(line))
+  board.bands().get(number_of(line.band) - 1) is some(band)
+    and band.rolls.get(position - 1) == roll_on(line)
 }
 
 // A line of the cutting list. An order that can't be cut has one line, which has only a note.

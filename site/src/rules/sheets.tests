@@ -47,6 +47,11 @@ fn two_bands() -> Board {
   board
 }
 
+test "the list of bands gives each band its own letter, and counts from 1 in each" {
+  expect csv.rows(bands(two_bands()), ',').map(row => row[..3].join("|"))
+    == ["Band|Position|Roll", "A|1|a", "A|2|b", "B|1|c", "B|2|d"]
+}
+
 test "the cutting list starts an order where the last one ended, and names each one's band" {
   orders = [
     Order { id: 1, name: "Coats", garments: 20, each: 3.05 },
