@@ -2,8 +2,9 @@
 import ./band { Band, letter }
 import ./board { Board }
 import ./color { Distance, Reading }
+import ./columns { others }
 import ./plan { Outcome }
-import ./roll { Meters, Pair, Roll, apart, farthest }
+import ./roll { Meters, Pair, Roll, apart, farthest, fits, is_worst_mismatch }
 
 // A length with no needless zeros, as in "1,204.5 m".
 pub fn meters(length: Meters) -> Text {
@@ -42,21 +43,42 @@ pub data Fit { key band: Size, worst: Pair, is_within: Bool }
 
 // A band that holds only this roll has nothing to compare it with, and is left out.
 pub fn fits_of(board: Board, roll: Roll) -> List<Fit> {
-  var fits = List<Fit>()
-  for index, band in board.bands() {
-    others = band.rolls.filter(other => other.name != roll.name)
-    worst = farthest(board.tolerance().formula, roll, others) else continue
-    fits.push(Fit { band: index, worst, is_within: worst.distance <= board.tolerance().limit })
+  claim every fit in result { is_true_of(board, roll, fit) }
+  claim every index, band in board.bands() {
+    others(band.rolls, roll.name).is_empty() or any fit in result { fit.band == index }
   }
 
-  fits
+  var found = List<Fit>()
+  for index, band in board.bands() {
+    invariant every fit in found { is_true_of(board, roll, fit) }
+    invariant every earlier in 0..index {
+      others(board.bands()[earlier].rolls, roll.name).is_empty()
+        or any fit in found { fit.band == earlier }
+    }
+
+    rest = band.rolls.filter(other => other.name != roll.name)
+    worst = farthest(board.tolerance().formula, roll, rest) else continue
+    found.push(Fit { band: index, worst, is_within: worst.distance <= board.tolerance().limit })
+  }
+
+  found
+}
+
+// A roll is said to fit just when it matches the rest of the band. If not, the worst is named.
+spec fn is_true_of(board: Board, roll: Roll, fit: Fit) -> Bool {
+  band = board.bands().get(fit.band) else return false
+  rest = others(band.rolls, roll.name)
+  not rest.is_empty()
+    and fit.is_within == fits(board.tolerance(), roll, rest)
+    and fit.is_within == (fit.worst.distance <= board.tolerance().limit)
+    and (fit.is_within or is_worst_mismatch(board.tolerance(), fit.worst, roll, rest))
 }
 
 // The few bands that a roll comes closest to, from light to dark.
 pub fn nearest_fits(board: Board, roll: Roll, count: Size) -> List<Fit> {
-  var fits = fits_of(board, roll).sorted_by(fit => fit.worst.distance)
-  fits.truncate(count)
-  fits.sorted_by(fit => fit.band)
+  var nearest = fits_of(board, roll).sorted_by(fit => fit.worst.distance)
+  nearest.truncate(count)
+  nearest.sorted_by(fit => fit.band)
 }
 
 pub fn whereabouts(board: Board, name: Str) -> Text {
@@ -67,6 +89,18 @@ pub fn whereabouts(board: Board, name: Str) -> Text {
 pub type Prospect = joins(Fit) | pairs(Roll) | nowhere(nearest: Fit?)
 
 pub fn prospect(board: Board, roll: Roll) -> Prospect {
+  // A roll is said to fit nowhere exactly when it fits no band, and matches no other unmatched
+  // roll.
+  spec fits_a_band = any band in board.bands() {
+    rest = others(band.rolls, roll.name)
+    not rest.is_empty() and fits(board.tolerance(), roll, rest)
+  }
+
+  spec has_partner = any other in board.pile() { is_partner(board, roll, other) }
+  claim (result is :nowhere(_)) == not (fits_a_band or has_partner)
+  claim if result is :joins(fit) { fit.is_within and is_true_of(board, roll, fit) }
+  claim if result is :pairs(other) { board.pile().has(other) and is_partner(board, roll, other) }
+
   nearest = copy fits_of(board, roll).min_by(fit => fit.worst.distance)
   if nearest is some(fit) and fit.is_within { return :joins(fit) }
 
@@ -76,6 +110,10 @@ pub fn prospect(board: Board, roll: Roll) -> Prospect {
   })
 
   if partner is some(other) { :pairs(other) } else { :nowhere(nearest) }
+}
+
+spec fn is_partner(board: Board, roll: Roll, other: Roll) -> Bool {
+  other.name != roll.name and fits(board.tolerance(), roll, [other])
 }
 
 pub fn Prospect.text(self) -> Text {

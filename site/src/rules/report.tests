@@ -1,0 +1,26 @@
+import ./color { Lab }
+import ./helpers { gray, piled }
+
+fn told(one: Lab, other: Lab) -> Text {
+  difference(Pair {
+    one: Roll { name: "p", length: 1, color: one },
+    other: Roll { name: "q", length: 1, color: other },
+    distance: 0,
+  })
+}
+
+test "a difference is told in the right direction on each axis" {
+  (one, other) = (Lab { l: 40, a: 1, b: -2 }, Lab { l: 40.5, a: 0.75, b: -1 })
+  expect told(one, other) == "p is 0.50 darker, 0.25 redder, 1.00 bluer."
+  expect told(other, one) == "p is 0.50 lighter, 0.25 greener, 1.00 yellower."
+  expect told(one, Lab { ..one, b: -3 }) == "p is 1.00 yellower."
+  expect told(one, one) == "Their readings are the same."
+}
+
+test "an unmatched roll at exactly the tolerance fits, and a hundredth past it doesn't" {
+  var board = piled([gray("a", 50), gray("x", 51), gray("y", 48.99), gray("z", 52)])
+  expect prospect(piled([gray("a", 50)]), gray("a", 50)).text() == "Fits nowhere"
+  board.move("a", :new_band, 0)
+  expect pile_cards(board).map(card => card.prospect?.text() else "")
+    == ["Fits band A", "Fits nowhere. Nearest is A, at ΔE\u{a0}1.01", "Could start a band with x"]
+}
