@@ -32,6 +32,9 @@ pub fn Board.rolls(self) -> List<Roll> {
   @bands().flat_map(band => band.rolls) + @pile()
 }
 
+// A roll with this name, this length and these readings is on the board.
+pub spec fn Board.has(self, roll: Roll) -> Bool { @columns.copies(roll) >= 1 }
+
 pub fn Board.place_of(self, name: Str) -> Place? {
   claim (result is none) == (@columns.times_named(name) == 0)
   claim if result is some(place) {
@@ -43,7 +46,7 @@ pub fn Board.place_of(self, name: Str) -> Place? {
 
 pub fn Board.find(self, name: Str) -> Roll? {
   claim (result is none) == (@columns.times_named(name) == 0)
-  claim if result is some(roll) { roll.name == name and @columns.copies(roll) >= 1 }
+  claim if result is some(roll) { roll.name == name and @has(roll) }
 
   (place, position) = try @columns.locate(name)
   @columns.rolls_at(place)[position]
@@ -97,7 +100,7 @@ pub fn Board.move(edit self, name: Str, to: Place, position: Size) {
 // Adds a roll to the pile. If the board has one of that name, this is a new measurement of it,
 // which takes its place for as long as it still matches its band.
 pub fn Board.add(edit self, roll: Roll) {
-  claim @columns.copies(roll) >= 1 and @keeps_others(old self, roll.name)
+  claim @has(roll) and @keeps_others(old self, roll.name)
   claim @tolerance() == old @tolerance()
 
   // A roll that's measured again keeps its place exactly when it matches the rest of its band.

@@ -15,15 +15,47 @@ pub table Intake | label: Str {
 }
 
 pub fn Project.take_in(edit self, rolls: [Roll], intake: Intake) {
+  claim @orders == old @orders and @board.tolerance() == old @board.tolerance()
+
+  // Each pasted roll is on the board, by its last measurement.
+  claim every at, roll in rolls { is_named(rolls[at + 1..], roll.name) or @board.has(roll) }
+
+  // The others are kept as they were, unless this starts a new board.
+  claim every roll: Roll {
+    is_named(rolls, roll.name)
+      or @board.has(roll) == (intake != :replace and (old @board).has(roll))
+  }
+
   tolerance = @board.tolerance()
   if intake == :replace { @board = Board.empty(tolerance) }
-  for roll in rolls { @board.add(roll) }
+  for done, pasted in rolls {
+    invariant @board.tolerance() == tolerance
+    invariant every at in 0..done {
+      is_named(rolls[at + 1..], rolls[at].name) or @board.has(rolls[at])
+    }
+
+    invariant every roll: Roll {
+      is_named(rolls, roll.name)
+        or @board.has(roll) == (intake != :replace and (old @board).has(roll))
+    }
+
+    @board.add(pasted)
+  }
+
   if intake == :pile { return }
   @board.regroup(tolerance) catch _ { panic("every band already meets this tolerance") }
 }
 
+spec fn is_named(rolls: [Roll], name: Str) -> Bool {
+  any roll in rolls { roll.name == name }
+}
+
 // A new order goes last, under an id that no other has.
 pub fn Project.add_order(edit self, order: Order) {
+  claim @orders.last() is some(added)
+    and @orders == old @orders + [Order { ..order, id: added.id }]
+    and every other in old @orders { other.id != added.id }
+
   id = (@orders.map(other => other.id).max() else 0) + 1
   @orders.push(Order { ..order, id })
 }

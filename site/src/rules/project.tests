@@ -1,5 +1,5 @@
 import ./color { Tolerance }
-import ./helpers { Dyeing, dyed, piled, sketch }
+import ./helpers { Dyeing, dyed, gray, piled, sketch }
 
 test "a project comes back from its saved text" (recipes: List<Dyeing>, orders: List<Order>) {
   var board = piled(dyed(recipes))
@@ -25,4 +25,21 @@ test "what the first release saved is still read" {
   expect project.board.bands().map(band => (band.length(), band.is_accepted)) == [(70.25, true)]
   expect project.board.find("b")?.color == color.Lab { l: 59.6, a: 0.1, b: -0.2 }
   expect project.orders == [Order { id: 3, name: "Coats", garments: 10, each: 4.5 }]
+}
+
+test "a paste leaves an accepted band alone, apart from a roll that no longer matches it" {
+  var project = Project { board: piled([]) }
+  project.take_in([gray("a", 50.4), gray("b", 50.2), gray("c", 50)], :regroup)
+  project.board.set_accepted(0, true)
+  project.take_in([gray("b", 51.1), gray("y", 50.3)], :regroup)
+  expect sketch(project.board) == "b y | a c /"
+}
+
+test "changing an order changes that one, and one that has gone isn't brought back" {
+  coats = Order { id: 0, name: "Coats", garments: 1, each: 1 }
+  var project = Project { board: piled([]) }
+  for _ in 0..3 { project.add_order(coats) }
+  project.update_order(Order { ..project.orders[1], garments: 7 })
+  project.update_order(Order { ..coats, id: 9, garments: 8 })
+  expect project.orders.map(order => order.garments) == [1, 7, 1]
 }
