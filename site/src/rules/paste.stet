@@ -35,9 +35,23 @@ pub fn read(text: Str, taken: [Text]) -> Pasted {
 
 // The numbers under a heading that isn't understood could be yards, or L*C*h°, so none is read.
 fn strange_heading(rows: [List<Text>]) -> Size? {
+  for index, row in rows {
+    if not looks_like_heading(row) or layout_from(row) is not none { continue }
+
+    // A title can name L* too, but then a heading follows it.
+    next = rows[index + 1..].first_where(below => not below.is_empty()) else return index
+    if layout_from(next) is none { return index }
+  }
+
   if rows.any(row => layout_from(row) is not none) { return none }
   first = try rows.find_where(row => row.size >= 4)
   if rows[first].any(cell => cells.is_number(cell)) { none } else { first }
+}
+
+fn looks_like_heading(row: [Text]) -> Bool {
+  row.size >= 4
+    and not row.any(cell => cells.is_number(cell))
+    and row.any(cell => heading_words(cell) == ["l"] or heading_words(cell) == ["dl"])
 }
 
 fn read_rows(rows: [List<Text>], taken: [Text]) -> Pasted {
@@ -127,13 +141,14 @@ pub fn read_roll(name: Str, length: Str, l: Str, a: Str, b: Str) -> Roll {
 
 // A length is rounded down, so that no fabric is counted that isn't there.
 pub fn read_length(cell: Str) -> Length {
-  if cells.is_ambiguous(cell) {
+  number = (cell.strip_suffix("m") else cell).trim()
+  if cells.is_ambiguous(number) {
     fail Unreadable {
       message: "The length “{cell}” could be read two ways. Write it without the comma.",
     }
   }
 
-  meters = read_number("The length", (cell.strip_suffix("m") else cell).trim(), :down)
+  meters = read_number("The length", number, :down)
   Length.of(Meters.units(meters.units))
     else fail Unreadable { message: "The length has to be from 0.01 to 100,000 m." }
 }

@@ -71,6 +71,24 @@ test "yards and other color spaces aren't taken for meters and CIELAB" {
   }
 }
 
+test "yards aren't taken for meters under a title, or under an earlier heading" {
+  for above in ["Shade report for lot 7", "Roll,Length,L*,a*,b*"] {
+    for heading in ["Roll,Length (yd),L*,a*,b*", "Roll,Length,L*,C*,h", "Roll,Length,dL,da,db"] {
+      text = "{above}\n{heading}\nA1,50,40,1,2"
+      expect read(text, []).rolls.is_empty()
+      expect complaints(text)
+        == ["2: The heading needs columns called Length (in meters), L*, a* and b*."]
+    }
+  }
+}
+
+test "a unit after a length doesn't change how its comma is read" {
+  for unit in ["", "m", " m"] {
+    expect read_length("52,5{unit}") == 52.5 and read_length("52,50{unit}") == 52.5
+    expect read_length("1,200{unit}") fails Unreadable { .. }
+  }
+}
+
 test "any roll's numbers read back exactly" (length: Length, color: Lab) {
   text = "x\t{length}\t{color.l}\t{color.a}\t{color.b}"
   expect read(text, []) == Pasted { rolls: [Roll { name: "x", length, color }] }
@@ -90,6 +108,8 @@ test "reading stops when the board is full, though a roll that's on it takes no 
 }
 
 test "a title above the heading is passed over" {
-  text = "Shade report for dye lot\nRoll,Length,L*,a*,b*\nA1,52.5,41.2,-3.1,-20.4"
-  expect read(text, []).rolls == [a1] and complaints(text).size == 1
+  for title in ["Shade report for dye lot", "Readings in L* a* b*\n"] {
+    text = "{title}\nRoll,Length,L*,a*,b*\nA1,52.5,41.2,-3.1,-20.4"
+    expect read(text, []).rolls == [a1] and complaints(text).size == 1
+  }
 }
