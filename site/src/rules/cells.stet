@@ -12,12 +12,20 @@ pub fn split(line: Str) -> List<Text> {
 
 fn raw_cells(line: Str) -> List<Text> {
   if line.has('\t') { return divided(line, '\t') }
-  if line.has(';') { return divided(line, ';') }
+
+  // In "A;1,52.5,41.2,-3.1,-20.4", the semicolon is part of a name.
+  if line.has(';') {
+    by_commas = divided(line, ',')
+    return if ends_in_numbers(by_commas, 4) { by_commas } else { divided(line, ';') }
+  }
 
   // In "A1 52,5 41,2 -3,1 -20,4", the commas are decimal marks.
   words = line.words().map(word => Text(word))
-  ends_in_numbers = words.size >= 3 and words[words.size - 3..].all(word => is_number(word))
-  if ends_in_numbers or not line.has(',') { words } else { divided(line, ',') }
+  if ends_in_numbers(words, 3) or not line.has(',') { words } else { divided(line, ',') }
+}
+
+fn ends_in_numbers(cells: [Text], count: Size) -> Bool {
+  cells.size >= count and cells[cells.size - count..].all(cell => is_number(cell))
 }
 
 // A line whose quotes aren't valid CSV, such as one with `Twill 60"` in it, is taken literally.

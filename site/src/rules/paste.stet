@@ -1,6 +1,7 @@
 // Reads rolls from the text that a technician pastes. A line that's in doubt is reported, and never
 // guessed at.
 import csv
+import unicode
 import ./cells
 import ./color { Axis, Lab, Lightness, Reading }
 import ./roll { Length, Meters, Roll }
@@ -123,13 +124,17 @@ fn read_row(layout: Layout, row: [Text], above: [Roll]) -> Roll {
     }
   }
 
-  name = if layout.name is some(at) { csv.unescape_formula(row.get(at) else "") } else { "" }
+  name = if layout.name is some(at) { read_name(row.get(at) else "") } else { "" }
   if name != "" and above.any(roll => roll.name == name) {
     fail Unreadable { message: "{name} is already listed above." }
   }
 
   read_roll(name, row[layout.length], row[layout.l], row[layout.a], row[layout.b])
 }
+
+// The ' that keeps a spreadsheet from changing a name isn't part of it, and nor is a space after
+// it.
+fn read_name(cell: Str) -> Text { unicode.trim(csv.unescape_formula(cell)) }
 
 pub fn read_roll(name: Str, length: Str, l: Str, a: Str, b: Str) -> Roll {
   Roll {

@@ -22,6 +22,10 @@ test "a roll is read however its line is divided" {
   }
 }
 
+test "a space after a spreadsheet's ' doesn't make a second roll of the same name" {
+  expect complaints("a0,50,40,1,2\n' a0,50,40,1,2") == ["2: a0 is already listed above."]
+}
+
 test "rolls with no names are numbered, past the names that are taken" {
   expect names(read("50 40 1 2\n60 41 1 2", ["Roll 1"]).rolls) == "Roll 2 Roll 3"
   expect names(read(",50,40,1,2\nRoll 1,60,41,1,2", []).rolls) == "Roll 2 Roll 1"

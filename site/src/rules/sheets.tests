@@ -21,6 +21,20 @@ test "the list of bands can be pasted back in" {
   expect paste.read(bands(board), []) == paste.Pasted { rolls: board.rolls() }
 }
 
+test "a name with a semicolon in it comes back from the list of bands" {
+  board = piled([gray("lot 4; end", 50)])
+  expect paste.read(bands(board), []) == paste.Pasted { rolls: board.rolls() }
+}
+
+const name_parts = ["a", "0", "7", " ", ";", ",", `"`, "'", "=", "-", "é"]
+type NamePart = Size where it < name_parts.size
+
+test "any name that can be pasted comes back from the list of bands" (parts: List<NamePart>) {
+  name = parts.map(part => name_parts[part]).join("")
+  rolls = paste.read("{name}\t50\t40\t1\t-2", []).rolls
+  expect paste.read(bands(piled(rolls)), []) == paste.Pasted { rolls }
+}
+
 test "the cutting list has each cut, and each order that can't be cut" {
   board = small_board()
   orders = [
