@@ -56,3 +56,15 @@ test "an order is served whenever any arrangement has room for it" (
     if has_room { served.push(need) }
   }
 }
+
+test "orders that fill three bands to the last meter are all served" (needs: [Small; 8]) {
+  lengths = [0, 1, 2].map(band => List.filled_by(8, i => needs[i] * Int(i % 3 == band)).sum())
+  expect chosen(lengths.map(n => Meters(n)), needs.map(n => Meters(n)))
+    .all(band => band is not none)
+}
+
+// A band has room for one order of 51 m. Trying every arrangement of 21 of them would take years.
+test "a hopeless search gives up, and drops neither an earlier order nor a later one" {
+  found = chosen(List.filled(20, 100), List.filled(21, 51) + [49])
+  expect found.find(none) == 20 and found.count(band => band is none) == 1
+}

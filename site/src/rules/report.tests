@@ -1,5 +1,6 @@
 import ./color { Lab }
 import ./helpers { gray, piled }
+import ./plan { Order }
 
 fn told(one: Lab, other: Lab) -> Text {
   difference(Pair {
@@ -23,4 +24,17 @@ test "an unmatched roll at exactly the tolerance fits, and a hundredth past it d
   board.move("a", :new_band, 0)
   expect pile_cards(board).map(card => card.prospect?.text() else "")
     == ["Fits band A", "Fits nowhere. Nearest is A, at ΔE\u{a0}1.01", "Could start a band with x"]
+}
+
+test "a cut's meter marks are shown unless it takes the whole roll" {
+  band = Band { rolls: ["a", "b", "c", "d", "e"].map(name => gray(name, 50, length: 10)) }
+  needs: List<roll.Length> = [2.5, 5.25, 27.25, 15]
+  orders = List.filled_by(4, id => Order { id, name: "", garments: 1, each: needs[id] })
+  lists = plan.plan([band], orders).map(outcome => cut_list(band, outcome).replace("\u{a0}", " "))
+  expect lists == [
+    "a (0 m to 2.5 m)",
+    "a (2.5 m to 7.75 m)",
+    "a (7.75 m to 10 m), b, c, d (0 m to 5 m)",
+    "d (5 m to 10 m), e",
+  ]
 }

@@ -18,3 +18,10 @@ test "an order has each roll once, and is no rougher than light to dark" (recipe
   expect order.sorted() == distances.indexes()
   expect roughness(distances, order) <= roughness(distances, distances.indexes())
 }
+
+test "smoothing changes an order only for a smoother one" (recipes: List<Dyeing>) {
+  distances = Distances(:cmc, dyed(recipes))
+  dark_first = smoothest(distances, distances.indexes()).reversed()
+  names = smoothed(:cmc, dark_first.map(i => distances.rolls[i]))
+  expect names == distances.names(dark_first)
+}
