@@ -46,3 +46,12 @@ test "the board shows which of the sample's orders can be cut" {
   tab.press("enter")
   expect text_of(tab, ".order-strip h2") == "6 of 6 orders can be cut, each from one band"
 }
+
+test "each ribbon has its own band's letter, rolls, orders and totals" {
+  tab = open_plan()
+  add_order(tab, "Caps", "130", "0.5")
+  expect text_of(tab, "#ribbon-0 :is(h3, span)") == "Band A | a | b | c | Coats | Shirts"
+  expect text_of(tab, "#ribbon-1 :is(h3, span)") == "Band B | d | e | Caps"
+  expect text_of(tab, "#ribbon-1 :is(.usage, .cuts)")
+    == "65 m promised, 20 m left | Caps: d, e (0 m to 5 m)"
+}

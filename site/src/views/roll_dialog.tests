@@ -86,3 +86,12 @@ test "the dialog closes for good if another tab removes its roll" {
   other.click("Undo")
   expect one.count(css("dialog[open]")) == 0 and one.is_visible("R-115")
 }
+
+test "correcting a roll's length leaves each of its readings as it was" {
+  tab = open_tab("/")
+  tab.click("R-119")
+  tab.type("Length (m)", "90")
+  tab.click("Save readings")
+  expect text_of(tab, "#band-0 li:first-child :is(.name, .length, .readings)")
+    == "R-119 | 90 m | 47.63 -4.56 -24.43"
+}

@@ -74,6 +74,8 @@ test "while a card is held, each band says whether it fits" {
     "ΔE 3.20 from R-124",
   ]
   expect cards(tab, ".flagged") == "R-122 R-101 R-124"
+  expect text_of(tab, ".welcoming h2") == "Band A | Band B"
+  expect text_of(tab, ".refusing h2") == "Band C | Band D | Band E"
   tab.pointer_up()
   expect tab.count(css(".verdict")) == 0
 }
@@ -119,4 +121,21 @@ test "a card, its band's strip and the refused shirt are painted from the right 
   ] {
     expect tab.attribute(css(selector), "style")?.contains("rgb({gray}, {gray}, {gray})") == true
   }
+}
+
+test "the columns are lettered from the lightest, and only an accepted one is marked" {
+  tab = open_small_lot()
+  tab.click("Accept band B")
+  expect text_of(tab, ".band :is(h2, .badge)") == "Band A | Band B | Accepted"
+  drag(tab, "x", ".new-band")
+  expect text_of(tab, ".band :is(h2, .badge)") == "Band A | Band B | Band C | Accepted"
+}
+
+test "a refusal names the band that refused, and can be closed" {
+  tab = open_small_lot()
+  drag(tab, "x", "#band-0")
+  expect text_of(tab, ".refusal :is(strong, p)").split_text(" | ").list()
+    == ["x can't join band A", "The worst mismatch is x with a, at ΔE 5.00. The tolerance is 1.00."]
+  tab.click(css(".refusal button"))
+  expect tab.count(css(".refusal, .flagged")) == 0
 }

@@ -1,5 +1,5 @@
 import test_tabs { css, open_tab, role }
-import ../helpers { show, text_of }
+import ../helpers { open_small_lot, show, text_of }
 
 with test_tabs
 
@@ -20,4 +20,10 @@ test "the map puts each roll at its readings, and joins those of a band" {
   tab.pointer_down()
   tab.pointer_up()
   expect tab.is_visible(role(:dialog, "x"))
+}
+
+test "each band is marked with its own letter" {
+  tab = open_small_lot()
+  show(tab, "Shade map")
+  expect text_of(tab, "#plot-b :is(.letter, .stray)") == "A | B | x"
 }

@@ -1,5 +1,5 @@
 import test_tabs { BrowserTab, css, open_tab }
-import ../helpers { cards, drag, text_of }
+import ../helpers { cards, drag, open_small_lot, text_of }
 
 with test_tabs
 
@@ -88,4 +88,51 @@ test "swatches show their true color once magnifying is off" {
   tab.click(css(".magnify input"))
   expect tab.attribute(swatch, "style") != magnified
   expect text_of(tab, ".magnify") == "Magnify differences"
+}
+
+// Holds the slider at this fraction of its width, without letting go.
+fn slide_to(tab: BrowserTab, fraction: F64) {
+  width = tab.bounding_box("Tolerance slider").width
+  tab.point_at("Tolerance slider", width * 0.6, 5.0)
+  tab.pointer_down()
+  tab.point_at("Tolerance slider", width * fraction, 5.0)
+}
+
+// At 0.10 there are no bands, so a plan that lagged behind would cut from bands that aren't there.
+test "the orders follow the slider too" {
+  tab = open_tab("/")
+  slide_to(tab, 0.0)
+  expect tab.count(css(".band")) == 0
+  expect text_of(tab, ".order-strip h2") == "0 of 6 orders can be cut, each from one band"
+}
+
+test "sliding past what an accepted band allows leaves the board and the tolerance as they were" {
+  tab = open_tab("/")
+  tab.click("Accept band D")
+  before = cards(tab, ".shade-board")
+  slide_to(tab, 0.0)
+  expect cards(tab, ".shade-board") == before
+  tab.pointer_up()
+  expect text_of(tab, ".refusal strong") == "Band D is accepted. Reopen it to use this tolerance"
+  expect cards(tab, ".shade-board") == before and tab.value("Tolerance ΔE") == "1.00"
+}
+
+test "proposing again, and clearing the board, keep the tolerance and the formula" {
+  tab = open_small_lot()
+  set_limit(tab, "0.45")
+  drag(tab, "x", ".new-band")
+  tab.click("Propose bands")
+  expect cards(tab, ".bands") == "b c"
+  tab.click("More")
+  tab.click("Clear everything")
+  expect tab.value("Tolerance ΔE") == "0.45" and tab.value("Formula") == "cie76"
+}
+
+test "Smooth reorders the band that it's under, and no other" {
+  tab = open_tab("/")
+  drag(tab, "R-120", "#band-1")
+  drag(tab, "R-104", "#band-2")
+  tab.click("Smooth band C")
+  expect cards(tab, "#band-1") == "R-120 R-116 R-105 R-128 R-113"
+  expect cards(tab, "#band-2") == "R-106 R-107 R-104 R-108 R-122"
 }

@@ -1,6 +1,6 @@
 import csv
 import test_tabs { BrowserTab, css, open_tab }
-import ../helpers { add_order, open_small_lot, show, text_of }
+import ../helpers { add_order, cards, open_small_lot, show, text_of }
 
 with test_tabs
 
@@ -58,4 +58,12 @@ test "the sample can be loaded again" {
   tab.reload()
   tab.click("Try the sample")
   expect tab.count(css(".band")) == 5
+}
+
+test "the menu's sample takes the place of a board, until Ctrl+Z" {
+  tab = open_small_lot()
+  choose(tab, "Load the sample")
+  expect tab.count(css(".roll")) == 30
+  tab.press("ctrl+z")
+  expect cards(tab, ".shade-board") == "a b c d e x"
 }
