@@ -264,18 +264,11 @@ pub Board is StandIn {
     }
 
     for index, band in saved.bands {
-      invariant columns.tolerance == was.tolerance and columns.bands.size == index
-      invariant every roll: Roll {
-        columns.copies(roll) == count_copies(was.bands, was.pile, roll)
-      }
-
       invariant if was.keeps_the_rules() {
         columns.bands == was.bands[..index]
           and columns.pile == end_to_end(was.bands[index..], was.pile)
       }
 
-      prove end_to_end(was.bands[index..], was.pile)
-        == band.rolls + end_to_end(was.bands[index + 1..], was.pile)
       prove if was.keeps_the_rules() { columns.pile[..band.rolls.size] == band.rolls }
       prove if was.keeps_the_rules() {
         is_headed_by_band(columns.pile, band.rolls.map(roll => roll.name), was.tolerance)

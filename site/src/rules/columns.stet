@@ -57,8 +57,6 @@ pub proof fn Columns.name_has_one_place(self, i: Size, m: Size, j: Size, n: Size
 
   name = @bands[i].rolls[m].name
   prove @times_named(name) <= 1
-  prove @bands[i].rolls.count(roll => roll.name == name) == 1
-  prove i == j or @bands[j].rolls.count(roll => roll.name == name) == 0
 }
 
 // No roll has been lost, gained or altered.

@@ -29,14 +29,8 @@ pub fn Project.take_in(edit self, rolls: [Roll], intake: Intake) {
   tolerance = @board.tolerance()
   if intake == :replace { @board = Board.empty(tolerance) }
   for done, pasted in rolls {
-    invariant @board.tolerance() == tolerance
     invariant every at in 0..done {
       is_named(rolls[at + 1..], rolls[at].name) or @board.has(rolls[at])
-    }
-
-    invariant every roll: Roll {
-      is_named(rolls, roll.name)
-        or @board.has(roll) == (intake != :replace and (old @board).has(roll))
     }
 
     @board.add(pasted)

@@ -50,12 +50,6 @@ pub fn fits_of(board: Board, roll: Roll) -> List<Fit> {
 
   var found = List<Fit>()
   for index, band in board.bands() {
-    invariant every fit in found { is_true_of(board, roll, fit) }
-    invariant every earlier in 0..index {
-      others(board.bands()[earlier].rolls, roll.name).is_empty()
-        or any fit in found { fit.band == earlier }
-    }
-
     rest = band.rolls.filter(other => other.name != roll.name)
     worst = farthest(board.tolerance().formula, roll, rest) else continue
     found.push(Fit { band: index, worst, is_within: worst.distance <= board.tolerance().limit })

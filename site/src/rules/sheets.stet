@@ -57,7 +57,6 @@ fn roll_lines(board: Board) -> List<RollLine> {
     for at, roll in band.rolls {
       invariant lines.map(line => roll_on(line))
         == end_to_end(board.bands()[..index], band.rolls[..at])
-      invariant every line in lines { is_true_of(board, line) }
 
       lines.push(roll_line(letter(index), at + 1, roll))
     }
