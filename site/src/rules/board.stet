@@ -80,6 +80,7 @@ pub fn Board.move(edit self, name: Str, to: Place, position: Size) {
     succeeds == (to == :pile or fits(@tolerance(), roll, (old @columns).rolls_at(to)))
   }
 
+  claim (fails :not_on_board) == ((old self).find(name) is none or not (old @columns).has(to))
   claim if fails :mismatch(pair) {
     @find(name) == pair.one
       and is_worst_mismatch(@tolerance(), pair, pair.one, @columns.rolls_at(to))
