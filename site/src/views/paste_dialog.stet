@@ -89,6 +89,11 @@ view Source() {
       wrap="off"
       autofocus
       value={edit @text}
+      on.paste={
+        // Excel copies a picture of the cells with their text, which the drop zone mustn't take.
+        are_pictures = event.files.all(file => Files.content_type(file).starts_with("image/"))
+        if are_pictures and not event.text.is_blank() { event.stop_propagation() }
+      }
     ></textarea>
     <uploads.FileButton
       class="small"
