@@ -43,3 +43,12 @@ test "changing an order changes that one, and one that has gone isn't brought ba
   project.update_order(Order { ..coats, id: 9, garments: 8 })
   expect project.orders.map(order => order.garments) == [1, 7, 1]
 }
+
+// Each is more than 1 from the others' old readings, as after the instrument was calibrated.
+test "an accepted band whose rolls are all measured again stays whole if they still match" {
+  var project = Project { board: piled([]) }
+  project.take_in([gray("a", 60), gray("b", 59.6), gray("c", 59.2)], :regroup)
+  project.board.set_accepted(0, true)
+  project.take_in([gray("a", 62), gray("b", 61.6), gray("c", 61.2)], :regroup)
+  expect sketch(project.board) == "a b c /" and project.board.bands()[0].is_accepted
+}

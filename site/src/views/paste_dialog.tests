@@ -65,3 +65,12 @@ test "a file is read if it's text" {
   tab.drop_files(css(".source"), ["lot.csv"])
   expect tab.is_enabled("Add 1 roll")
 }
+
+test "a paste says which rolls it took out of an accepted band" {
+  tab = open_small_lot()
+  tab.click("Accept band A")
+  tab.paste(css("h1"), "a 40 65 0 0\nb 30 59.7 0 0\ne 25 40 0 0")
+  tab.click("Add 3 rolls")
+  expect cards(tab, "#band-0") == "b c"
+  expect tab.is_visible("1 roll left an accepted band, which it no longer matches: a.")
+}
