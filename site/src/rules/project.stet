@@ -2,7 +2,7 @@
 import json { Json }
 import ./board { Board }
 import ./plan { Order }
-import ./roll { Roll }
+import ./roll { Roll, all_match, latest }
 
 pub data Project { board: Board, orders: List<Order> = [] }
 pub Project is Json
@@ -24,6 +24,17 @@ pub fn Project.take_in(edit self, rolls: [Roll], intake: Intake) {
   claim every roll: Roll {
     is_named(rolls, roll.name)
       or @board.has(roll) == (intake != :replace and (old @board).has(roll))
+  }
+
+  // A band that isn't proposed again stays whole, if it still matches by the new readings.
+  claim every band in (old @board).bands() {
+    measured = band.rolls.map(roll => latest(roll, rolls))
+    is_kept = intake == :pile or (intake == :regroup and band.is_accepted)
+    if is_kept and all_match(@board.tolerance(), measured) {
+      any kept in @board.bands() {
+        kept.rolls == measured and kept.is_accepted == band.is_accepted
+      }
+    }
   }
 
   tolerance = @board.tolerance()

@@ -1,5 +1,6 @@
 import ./color { Tolerance }
 import ./helpers { Dyeing, dyed, gray, piled, sketch }
+import ./roll { mismatch }
 
 test "a project comes back from its saved text" (recipes: List<Dyeing>, orders: List<Order>) {
   var board = piled(dyed(recipes))
@@ -51,4 +52,27 @@ test "an accepted band whose rolls are all measured again stays whole if they st
   project.board.set_accepted(0, true)
   project.take_in([gray("a", 62), gray("b", 61.6), gray("c", 61.2)], :regroup)
   expect sketch(project.board) == "a b c /" and project.board.bands()[0].is_accepted
+}
+
+test "a roll leaves its band only for a new color that doesn't match those who stay" (
+  first: [Dyeing; 8],
+  again: List<Dyeing>,
+) {
+  var before = Project { board: piled([]) }
+  before.take_in(dyed(first), :regroup)
+  var after = copy before, backward = copy before
+  after.take_in(dyed(again), :pile)
+  backward.take_in(dyed(again).reversed(), :pile)
+  expect after.board.bands() == backward.board.bands()
+
+  for band in before.board.bands() {
+    now = band.rolls.filter_map(roll => after.board.find(roll.name))
+    stayed = now.filter(roll => not after.board.pile().has(roll))
+    expect after.board.bands().any(kept => kept.rolls == stayed)
+    for at, roll in now {
+      if stayed.has(roll) { continue }
+      expect roll.color != band.rolls[at].color
+      expect mismatch(after.board.tolerance(), roll, stayed) is not none
+    }
+  }
 }

@@ -11,6 +11,11 @@ pub data Roll { key name: Text, length: Length, color: Lab }
 // Two rolls, and how far apart their colors are.
 pub data Pair { one: Roll, other: Roll, distance: Distance }
 
+// The roll by the last of these measurements that has its name, or as it is if none has.
+pub fn latest(roll: Roll, measured: [Roll]) -> Roll {
+  measured.last_where(other => other.name == roll.name) else roll
+}
+
 pub fn apart(formula: Formula, one: Roll, other: Roll) -> Distance {
   color.distance(formula, one.color, other.color)
 }
