@@ -16,6 +16,7 @@ import ./rules/sample
 pub data Refusal { title: Text, pair: Pair, limit: Limit }
 
 const max_undos = 200
+const max_names_told = 12
 
 // A larger board takes too long to regroup at each step of the slider, and waits until it's let go.
 const max_rolls_to_try = 200
@@ -109,10 +110,26 @@ pub fn dismiss_refusal() { @refusal = none }
 
 // The sample's orders go with its rolls, unless they've been changed.
 pub fn take_in(rolls: [Roll], intake: Intake) {
+  were_accepted = accepted_names()
   change(project => {
     if intake == :replace and project.orders == sample.orders { project.orders.clear() }
     project.take_in(rolls, intake)
   })
+
+  are_accepted = accepted_names()
+  left = were_accepted.filter(name => not are_accepted.has(name))
+  if intake == :replace or left.is_empty() { return }
+  count = left.size.with_noun(
+    "roll left an accepted band, which it no longer matches",
+    "rolls left accepted bands, which they no longer match",
+  )
+  names = if left.size > max_names_told { left[..max_names_told] + ["…"] } else { left }
+  toasts.show("{count}: {names.join(", ")}.", kind: :warning)
+}
+
+fn accepted_names() -> List<Text> {
+  accepted = @board.bands().filter(band => band.is_accepted)
+  accepted.flat_map(band => band.rolls).map(roll => roll.name)
 }
 
 pub fn load_sample() { change(project => project = sample.project()) }

@@ -6,7 +6,10 @@ import ./columns {
   is_headed_by_band, is_tidy, others,
 }
 import ./grouping
-import ./roll { Pair, Roll, all_match, fits, is_widest, is_worst_mismatch, mismatch, widest_pair }
+import ./roll {
+  Pair, Roll, all_match, fits, is_named, is_widest, is_worst_mismatch, latest, mismatch,
+  widest_pair,
+}
 import ./sequence
 
 pub type Board { columns: Columns }
@@ -121,6 +124,37 @@ pub fn Board.add(edit self, roll: Roll) {
     @columns.put_in(roll, :pile, @columns.pile.size)
   }
 
+  @columns.tidy()
+}
+
+// As `add`, for rolls that were measured together.
+pub fn Board.add_all(edit self, rolls: [Roll]) {
+  claim @tolerance() == old @tolerance()
+  claim every at, roll in rolls { is_named(rolls[at + 1..], roll.name) or @has(roll) }
+  claim every roll: Roll {
+    is_named(rolls, roll.name) or @has(roll) == (old self).has(roll)
+  }
+
+  claim every band in old @bands() {
+    measured = band.rolls.map(roll => latest(roll, rolls))
+    not all_match(@tolerance(), measured) or @bands().has(Band { ..band, rolls: measured })
+  }
+
+  for done, roll in rolls {
+    invariant @columns.bands == old @bands()
+    invariant every at in 0..done { @columns.times_named(rolls[at].name) >= 1 }
+
+    if @columns.locate(roll.name) is none { @columns.put_in(roll, :pile, @columns.pile.size) }
+  }
+
+  prove every at, roll in rolls {
+    is_named(rolls[at + 1..], roll.name)
+      or (@columns.locate(roll.name) is some((place, position))
+        and @columns.copies(@columns.rolls_at(place)[position]) >= 1
+        and latest(@columns.rolls_at(place)[position], rolls) == roll)
+  }
+
+  @columns.measure_again(rolls)
   @columns.tidy()
 }
 

@@ -2,7 +2,7 @@
 // Other files can't write these fields, so only the functions here have to keep the two claims.
 import ./band { Band }
 import ./color { Tolerance }
-import ./roll { Roll, all_match, fits, mismatch }
+import ./roll { Roll, all_match, fits, is_named, latest, measured_again, mismatch, stay_and_leave }
 
 pub type Columns {
   pub readonly tolerance: Tolerance,
@@ -156,6 +156,48 @@ pub fn Columns.put_in(edit self, roll: Roll, place: Place, position: Size) {
     :band(index) => @bands[index].rolls.insert(min(position, @bands[index].rolls.size), roll)
     :new_band => @bands.push(Band { rolls: [roll] })
   }
+}
+
+// Gives every roll its latest measurement at once, so that none is judged by a reading that has
+// been replaced. Those that no longer match their bands go to the pile.
+pub fn Columns.measure_again(edit self, rolls: [Roll]) {
+  claim @tolerance == old @tolerance and @bands.size == old @bands.size
+  claim every roll: Roll {
+    (old self).copies(roll) == 0 or @copies(latest(roll, rolls)) >= 1
+  }
+
+  claim every roll: Roll {
+    is_named(rolls, roll.name) or @copies(roll) == (old self).copies(roll)
+  }
+
+  claim every index, band in old @bands {
+    measured = band.rolls.map(roll => latest(roll, rolls))
+    not all_match(@tolerance, measured) or @bands[index] == Band { ..band, rolls: measured }
+  }
+
+  var bands = List<Band>(), pile = measured_again(@pile, rolls)
+  for at, band in @bands {
+    invariant every name: Text {
+      count_named(bands, pile, name) == count_named(@bands[..at], @pile, name)
+    }
+
+    invariant every roll: Roll {
+      count_copies(@bands[..at], @pile, roll) == 0
+        or count_copies(bands, pile, latest(roll, rolls)) >= 1
+    }
+
+    invariant every roll: Roll {
+      is_named(rolls, roll.name)
+        or count_copies(bands, pile, roll) == count_copies(@bands[..at], @pile, roll)
+    }
+
+    (staying, leaving) = stay_and_leave(@tolerance, band.rolls, measured_again(band.rolls, rolls))
+    bands.push(Band { ..band, rolls: staying })
+    pile.extend(leaving)
+  }
+
+  @bands = bands
+  @pile = pile
 }
 
 // Makes a band of the rolls in the pile that have these names, in this order. A name is passed over

@@ -2,7 +2,7 @@
 import json { Json }
 import ./board { Board }
 import ./plan { Order }
-import ./roll { Roll, all_match, latest }
+import ./roll { Roll, all_match, is_named, latest }
 
 pub data Project { board: Board, orders: List<Order> = [] }
 pub Project is Json
@@ -39,20 +39,9 @@ pub fn Project.take_in(edit self, rolls: [Roll], intake: Intake) {
 
   tolerance = @board.tolerance()
   if intake == :replace { @board = Board.empty(tolerance) }
-  for done, pasted in rolls {
-    invariant every at in 0..done {
-      is_named(rolls[at + 1..], rolls[at].name) or @board.has(rolls[at])
-    }
-
-    @board.add(pasted)
-  }
-
+  @board.add_all(rolls)
   if intake == :pile { return }
   @board.regroup(tolerance) catch _ { panic("every band already meets this tolerance") }
-}
-
-spec fn is_named(rolls: [Roll], name: Str) -> Bool {
-  any roll in rolls { roll.name == name }
 }
 
 // A new order goes last, under an id that no other has.

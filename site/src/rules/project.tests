@@ -76,3 +76,10 @@ test "a roll leaves its band only for a new color that doesn't match those who s
     }
   }
 }
+
+test "when a whole band is measured again, the odd roll leaves, even if it's the first" {
+  var project = Project { board: piled([]) }
+  project.take_in([gray("a", 60), gray("b", 59.6), gray("c", 59.2)], :regroup)
+  project.take_in([gray("a", 65), gray("b", 61.6), gray("c", 61.2)], :pile)
+  expect sketch(project.board) == "b c / a"
+}

@@ -16,6 +16,10 @@ pub fn latest(roll: Roll, measured: [Roll]) -> Roll {
   measured.last_where(other => other.name == roll.name) else roll
 }
 
+pub spec fn is_named(rolls: [Roll], name: Str) -> Bool {
+  any roll in rolls { roll.name == name }
+}
+
 pub fn apart(formula: Formula, one: Roll, other: Roll) -> Distance {
   color.distance(formula, one.color, other.color)
 }
@@ -84,4 +88,44 @@ pub spec fn is_worst_mismatch(tolerance: Tolerance, pair: Pair, one: Roll, rolls
     and pair.distance == apart(tolerance.formula, one, pair.other)
     and pair.distance > tolerance.limit
     and every other in rolls { apart(tolerance.formula, one, other) <= pair.distance }
+}
+
+pub fn measured_again(rolls: [Roll], measured: [Roll]) -> List<Roll> {
+  claim result == rolls.map(roll => latest(roll, measured))
+  claim every name: Text {
+    result.count(roll => roll.name == name) == rolls.count(roll => roll.name == name)
+  }
+
+  claim every roll: Roll { not rolls.has(roll) or result.has(latest(roll, measured)) }
+  claim every roll: Roll {
+    is_named(measured, roll.name) or result.count_of(roll) == rolls.count_of(roll)
+  }
+
+  rolls.map(roll => latest(roll, measured))
+}
+
+// Divides a band that's been measured again into the rolls that stay and those that leave. The ones
+// whose color is as it was come first, and then those that clash with the fewest others.
+pub fn stay_and_leave(
+  tolerance: Tolerance,
+  before: [Roll],
+  now: [Roll],
+) -> (List<Roll>, List<Roll>) {
+  claim all_match(tolerance, result.0) and is_permutation(result.0 + result.1, now)
+  claim if all_match(tolerance, now) { result.0 == now }
+
+  if now.all(roll => mismatch(tolerance, roll, now) is none) { return (now, []) }
+  ranks = now.map(roll => {
+    if before.any(was => was.name == roll.name and was.color == roll.color) { return (-1, roll) }
+    (now.count(other => apart(tolerance.formula, roll, other) > tolerance.limit), roll)
+  })
+
+  var staying = List<Roll>()
+  for (_, roll) in ranks.sorted_by(rank => rank.0) {
+    invariant all_match(tolerance, staying)
+
+    if mismatch(tolerance, roll, staying) is none { staying.push(roll) }
+  }
+
+  (now.filter(roll => staying.has(roll)), now.filter(roll => not staying.has(roll)))
 }
