@@ -117,3 +117,7 @@ test "a title above the heading is passed over" {
     expect read(text, []).rolls == [a1] and complaints(text).size == 1
   }
 }
+
+test "a column that counts the lines isn't taken for the rolls' names" {
+  expect read("No.,Roll,Length,L*,a*,b*\n1,A1,52.5,41.2,-3.1,-20.4", []) == Pasted { rolls: [a1] }
+}
