@@ -121,3 +121,21 @@ test "a title above the heading is passed over" {
 test "a column that counts the lines isn't taken for the rolls' names" {
   expect read("No.,Roll,Length,L*,a*,b*\n1,A1,52.5,41.2,-3.1,-20.4", []) == Pasted { rolls: [a1] }
 }
+
+test "the likeliest column gives a roll its name, whichever side of the others it's on" {
+  likeliest_first: List<List<Text>> = [
+    ["Roll", "Roll no.", "Roll ID", "Roll code", "Piece number"],
+    ["ID", "Sample no.", "Name", "Barcode"],
+    ["No.", "Number", "#"],
+  ]
+  for rank, headings in likeliest_first {
+    for own in headings {
+      for other in likeliest_first[rank + 1..].flat_map(less_likely => less_likely) {
+        for (top, row) in [("{own},{other}", "A1,7"), ("{other},{own}", "7,A1")] {
+          text = "{top},Length,L*,a*,b*\n{row},52.5,41.2,-3.1,-20.4"
+          expect read(text, []) == Pasted { rolls: [a1] }
+        }
+      }
+    }
+  }
+}
