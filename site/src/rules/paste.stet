@@ -86,7 +86,7 @@ fn read_rows(rows: [List<Text>], taken: [Text]) -> Pasted {
 }
 
 const length_words = ["length", "len", "m", "meters", "metres", "roll"]
-const name_words = ["roll", "name", "id", "no", "number", "piece", "sample"]
+const name_words = ["roll", "name", "id", "no", "number", "piece", "sample", "barcode"]
 
 fn layout_from(row: [Text]) -> Layout? {
   headings = row.map(cell => heading_words(cell))
@@ -94,7 +94,7 @@ fn layout_from(row: [Text]) -> Layout? {
   (l, a, b) = (try headings.find(["l"]), try headings.find(["a"]), try headings.find(["b"]))
 
   // If no column is called anything like Roll, the first is taken for the names, if it's free.
-  name = headings.find_where(words => is_made_of(words, name_words))
+  name = name_column(headings)
   is_first_free = not [length, l, a, b].has(0)
   Layout {
     name: if name is none and is_first_free { 0 } else { name },
@@ -104,6 +104,21 @@ fn layout_from(row: [Text]) -> Layout? {
     b,
     width: row.size,
   }
+}
+
+// The likeliest comes first, since "Name" may be the color's, and "No." may only count the lines.
+fn name_column(headings: [List<Text>]) -> Size? {
+  own = headings.find_where(words => {
+    is_made_of(words, name_words + ["code"]) and (words.has("roll") or words.has("piece"))
+  })
+
+  if own is not none { return own }
+  other = headings.find_where(words => {
+    is_made_of(words, name_words) and not is_made_of(words, ["no", "number"])
+  })
+
+  if other is not none { return other }
+  headings.find_where(words => is_made_of(words, name_words))
 }
 
 fn heading_words(cell: Str) -> List<Text> {
