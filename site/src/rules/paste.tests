@@ -139,3 +139,8 @@ test "the likeliest column gives a roll its name, whichever side of the others i
     }
   }
 }
+
+test "a comma after a whole number divides the line, and isn't a decimal mark" {
+  expect names(read("A1, 52, 41, -3, -20", []).rolls) == "A1"
+  expect complaints("A1, 52.5, 41, -3, -20").is_empty()
+}
