@@ -98,6 +98,20 @@ test "any roll's numbers read back exactly" (length: Length, color: Lab) {
   expect read(text, []) == Pasted { rolls: [Roll { name: "x", length, color }] }
 }
 
+type Places = Size where it <= 2
+
+test "a roll reads back however it's divided, and however many decimals each number has" (
+  places: [Places; 4],
+) {
+  numbers = List.filled_by(4, i => [52.25, 41.25, -3.25, -20.25][i].to_fixed(places[i]))
+  plain = read_roll("A1", numbers[0], numbers[1], numbers[2], numbers[3])
+  for divider in ["\t", ",", ", ", ",  ", " , ", ";", "; ", " ", "  "] {
+    line = "A1{divider}{numbers.join(divider)}"
+    expect read(line, []) == Pasted { rolls: [plain] }
+    if not divider.has(',') { expect read(line.replace(".", ","), []).rolls == [plain] }
+  }
+}
+
 test "no text makes the reader panic, or gives two rolls one name" (text: Text) {
   rolls = read(text, []).rolls
   expect Set.of(rolls.map(roll => roll.name)).size == rolls.size
