@@ -40,6 +40,7 @@ type Precise = Decimal(12)
 
 // Reads a number to two places. It may have a decimal comma, or a typeset minus sign.
 pub fn number(cell: Str, rounding: Round) -> Reading? {
+  if cell.ends_with(",") { return none }
   plain = cell.replace(",", ".").replace("−", "-")
   Reading.from_decimal(try Precise.from_float(try plain.to_float(), :half_even), rounding)
 }
