@@ -158,3 +158,13 @@ test "a comma after a whole number divides the line, and isn't a decimal mark" {
   expect names(read("A1, 52, 41, -3, -20", []).rolls) == "A1"
   expect complaints("A1, 52.5, 41, -3, -20").is_empty()
 }
+
+test "a line that's short of its heading isn't read from the wrong columns" {
+  expect complaints("Roll No. Length L* a* b* dE\nA1 50 41 30 20 0.4")
+    == ["2: It has 6 values, and needs 7."]
+  expect read("Roll Length (m) L* a* b* dE\nA1 52.5 41.2 -3.1 -20.4 0.4", []).rolls == [a1]
+}
+
+test "a numbered roll whose last reading is blank isn't taken for one with no name" {
+  expect complaints("101\t50\t40\t1\t") == ["1: b* is missing."]
+}
