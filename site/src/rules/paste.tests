@@ -168,3 +168,25 @@ test "a line that's short of its heading isn't read from the wrong columns" {
 test "a numbered roll whose last reading is blank isn't taken for one with no name" {
   expect complaints("101\t50\t40\t1\t") == ["1: b* is missing."]
 }
+
+// Each of these values would be valid in any column, so only its place can tell what it is.
+test "a line that has lost a value is reported, or else read just as it would have been" {
+  values = ["11", "12", "13", "14", "15", "16", "17"]
+  for heading in ["Roll Length L* a* b* dE Note", "Lot Roll Width b* a* L* Length", ""] {
+    whole = if heading == "" { values[..5] } else { values }
+    for divider in ["\t", ",", ";", " "] {
+      top = heading.replace(" ", divider)
+      right = read("{top}\n{whole.join(divider)}", []).rolls[0]
+      for lost in 0..whole.size {
+        (before, after) = (whole[..lost], whole[lost + 1..])
+        for rest in [before + [""] + after, before + after] {
+          // With no heading, and no gap to show, four numbers are a roll that has no name.
+          if heading == "" and (divider == " " or rest.size == 4) { continue }
+          pasted = read("{top}\n{rest.join(divider)}", [])
+          expect pasted.rolls.size + pasted.problems.size == 1
+          expect pasted.rolls.all(roll => roll.length == right.length and roll.color == right.color)
+        }
+      }
+    }
+  }
+}
