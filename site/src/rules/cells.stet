@@ -3,11 +3,13 @@ import csv
 import unicode
 import ./color { Reading }
 
-// Tabs, semicolons, commas and spaces can all divide a line. Empty cells at its end are dropped.
-pub fn split(line: Str) -> List<Text> {
-  var cells = raw_cells(line).map(cell => Text(unicode.trim(cell)))
-  while cells.last() == "" { cells.pop() }
-  cells
+// Tabs, semicolons, commas and spaces can all divide a line.
+pub fn split(line: Str) -> List<Text> { raw_cells(line).map(cell => Text(unicode.trim(cell))) }
+
+// The cells without the empty ones at their end.
+pub fn filled(cells: [Text]) -> [Text] {
+  last = cells.find_last_where(cell => cell != "") else return []
+  cells[..last + 1]
 }
 
 fn raw_cells(line: Str) -> List<Text> {
@@ -20,8 +22,22 @@ fn raw_cells(line: Str) -> List<Text> {
   }
 
   // In "A1 52,5 41,2 -3,1 -20,4", the commas are decimal marks.
-  words = line.words().map(word => Text(word))
+  words = spaced(line)
   if ends_in_numbers(words, 3) or not line.has(',') { words } else { divided(line, ',') }
+}
+
+// A word in brackets belongs to the one before it, as in "Length (m)".
+fn spaced(line: Str) -> List<Text> {
+  var cells = List<Text>()
+  for word in line.words() {
+    if word.starts_with("(") and word.ends_with(")") and cells.pop() is some(before) {
+      cells.push("{before} {word}")
+    } else {
+      cells.push(word)
+    }
+  }
+
+  cells
 }
 
 fn ends_in_numbers(cells: [Text], count: Size) -> Bool {

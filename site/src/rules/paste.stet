@@ -12,7 +12,7 @@ pub data Pasted { rolls: List<Roll> = [], problems: List<Problem> = [] }
 // Why some cells aren't a roll.
 pub data Unreadable { message: Text }
 
-// Which cell of a line holds what, and how many a line may have.
+// Which cell of a line holds what, and how many a line has to have.
 data Layout { name: Size?, length: Size, l: Size, a: Size, b: Size, width: Size }
 
 const named = Layout { name: 0, length: 1, l: 2, a: 3, b: 4, width: 5 }
@@ -24,7 +24,7 @@ const max_rolls = 1000
 // A roll that has no name is given one that isn't `taken`. Those names are on the board already.
 pub fn read(text: Str, taken: [Text]) -> Pasted {
   rows = (text.strip_prefix("\u{feff}") else text).lines().map(line => cells.split(line))
-  if strange_heading(rows) is some(index) {
+  if strange_heading(rows.map(row => cells.filled(row).list())) is some(index) {
     message = "The heading needs columns called Length (in meters), L*, a* and b*."
     return Pasted { problems: [Problem { line: index + 1, message }] }
   }
@@ -56,12 +56,13 @@ fn looks_like_heading(row: [Text]) -> Bool {
 }
 
 fn read_rows(rows: [List<Text>], taken: [Text]) -> Pasted {
-  is_nameless = rows.count(row => row.size == 4) > rows.count(row => row.size > 4)
+  full_rows = rows.filter(row => cells.filled(row).size >= 4)
+  is_nameless = full_rows.count(row => row.size == 4) > full_rows.count(row => row.size > 4)
   var layout = if is_nameless { nameless } else { named }
   var pasted = Pasted {}, room = max_rolls - taken.size
 
   for index, row in rows {
-    if row.is_empty() { continue }
+    if cells.filled(row).is_empty() { continue }
     if layout_from(row) is some(found) {
       layout = found
       continue
@@ -102,7 +103,7 @@ fn layout_from(row: [Text]) -> Layout? {
     l,
     a,
     b,
-    width: row.size,
+    width: cells.filled(row).size,
   }
 }
 
@@ -132,14 +133,15 @@ fn is_made_of(words: [Text], known: [Str]) -> Bool {
 }
 
 fn read_row(layout: Layout, row: [Text], above: [Roll]) -> Roll {
-  if row.size > layout.width
-      or row.size <= max(max(layout.length, layout.l), max(layout.a, layout.b)) {
+  // There's no telling which value a short line lacks, unless it has an empty cell in its place.
+  count = cells.filled(row).size
+  if count > layout.width or row.size < layout.width {
     fail Unreadable {
-      message: "It has {row.size.with_noun("value", "values")}, and needs {layout.width}.",
+      message: "It has {count.with_noun("value", "values")}, and needs {layout.width}.",
     }
   }
 
-  name = if layout.name is some(at) { read_name(row.get(at) else "") } else { "" }
+  name = if layout.name is some(at) { read_name(row[at]) } else { "" }
   if name != "" and above.any(roll => roll.name == name) {
     fail Unreadable { message: "{name} is already listed above." }
   }
