@@ -190,3 +190,19 @@ test "a line that has lost a value is reported, or else read just as it would ha
     }
   }
 }
+
+test "a report's own way of giving yards or differences is noticed too" {
+  for text in [
+    "Shade report for lot 7\nRoll,Yards,L* (D65),a* (D65),b* (D65)\nA1,50,40,1,2",
+    "Shade report for lot 7\nRoll,Length,ΔL*,Δa*,Δb*\nA1,50,0.4,1,2",
+    "Roll,Length,L*,a*,b*\n,(yd),,,\nA1,50,40,1,2",
+    "Roll,Length,Unit,L*,a*,b*\nA1,50,yd,40,1,2",
+  ] {
+    expect read(text, []).rolls.is_empty() and complaints(text).size == 1
+  }
+}
+
+test "a standard's readings aren't taken for each roll's" {
+  expect complaints("Roll,Length,L*,a*,b*,L*,a*,b*\nA1,50,40,1,2,45,3,4")
+    == ["1: The heading has two lengths, or two sets of readings. Keep only the roll's own."]
+}
