@@ -206,3 +206,50 @@ test "a standard's readings aren't taken for each roll's" {
   expect complaints("Roll,Length,L*,a*,b*,L*,a*,b*\nA1,50,40,1,2,45,3,4")
     == ["1: The heading has two lengths, or two sets of readings. Keep only the roll's own."]
 }
+
+const titles: List<Text> = [
+  "",
+  "Shade report",
+  "Shade report for lot 7",
+  "Roll length report\tby Ann\nLot 7",
+]
+
+test "nothing is read under a heading that isn't plainly meters and CIELAB, wherever it stands" {
+  for heading in [
+    "Roll,Yards,L* (D65),a* (D65),b* (D65)",
+    "Roll,Length,ΔL*,Δa*,Δb*",
+    "Roll,Length,X,Y,Z",
+    "Tag,CIE L,CIE a,CIE b,Qty",
+    "Roll,Length,Length,L*,a*,b*",
+    "Roll,Length,L,a,b,L*,a*,b*",
+    "Roll,Length,L*,a*,b*\n,ft,,,",
+    "Lengths are in yards.\nRoll,Length,L*,a*,b*",
+  ] {
+    row = List.filled(heading.lines().map(line => cells.split(line).size).max() else 0, "40")
+      .join(",")
+    for above in titles + ["Roll,Length,L*,a*,b*\nA0,50,40,1,2"] {
+      for divider in [",", "\t", ";"] {
+        pasted = read("{above}\n{heading}\n{row}".replace(",", divider), [])
+        expect pasted.rolls.is_empty() and pasted.problems.size == 1
+      }
+    }
+  }
+
+  for title in titles {
+    expect read("{title}\nRolle,Menge,X,Y,Z\nA1,50,40,1,2", []).rolls.is_empty()
+  }
+}
+
+test "titles, notes and other columns don't stop a good paste" {
+  for title in titles + ["Shade report for dye lot\nStandard,42.2,-4.6,-25.1"] {
+    for sheet in [
+      "Roll,Length,L*,a*,b*\nSecond batch from the dyehouse\nA1,52.5,41.2,-3.1,-20.4",
+      "Roll,Length,L*,a*,b*\nA0,n/a,n/a,n/a,n/a\nA1,52.5,41.2,-3.1,-20.4\nAll lengths in meters",
+      "Roll,Length,L*,a*,b*,L*,C*,h\nA1,52.5,41.2,-3.1,-20.4,41.2,20.6,261",
+      "Roll,Length,Unit,L*,a*,b*,Note\nA1,52.5,m,41.2,-3.1,-20.4,slub at 3 ft",
+      "Roll,Length (yd),Length (m),L*,a*,b*\nA1,57.4,52.5,41.2,-3.1,-20.4\nTotal 57.4 yards",
+    ] {
+      expect read("{title}\n{sheet}", []).rolls == [a1]
+    }
+  }
+}
