@@ -253,3 +253,9 @@ test "titles, notes and other columns don't stop a good paste" {
     }
   }
 }
+
+test "beside readings with decimal commas, a point may divide a length's thousands" {
+  expect complaints("A1;1.200;41,2;-3,1;-20,4")
+    == ["1: The length “1.200” could be read two ways. Write it without the point."]
+  expect read("A1;52.500;41.2;-3.1;-20.4", []).rolls == [a1]
+}
