@@ -259,3 +259,17 @@ test "beside readings with decimal commas, a point may divide a length's thousan
     == ["1: The length “1.200” could be read two ways. Write it without the point."]
   expect read("A1;52.500;41.2;-3.1;-20.4", []).rolls == [a1]
 }
+
+type LongRoll = Int where 1000 <= it <= 100_000
+
+test "a length with its thousands marked is read right or refused, in any country's style" (
+  meters: LongRoll,
+) {
+  for (thousands, decimal) in [(",", "."), (".", ","), (" ", ","), ("'", ".")] {
+    for ending in ["", " m", "{decimal}00"] {
+      length = meters.with_commas().replace(",", thousands) + ending
+      pasted = read("A1\t{length}\t41{decimal}2\t-3\t-20", [])
+      expect pasted.problems.size == 1 or pasted.rolls[0].length == Meters(meters)
+    }
+  }
+}
