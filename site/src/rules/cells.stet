@@ -61,5 +61,5 @@ pub fn number(cell: Str, rounding: Round) -> Reading? {
   Reading.from_decimal(try Precise.from_float(try plain.to_float(), :half_even), rounding)
 }
 
-// "1,200" is a thousand times more in some countries than in others.
-pub fn is_ambiguous(cell: Str) -> Bool { cell.cut(',').1?.size == 3 }
+// "1,200" and "1.200" are each a thousand times more in some countries than in others.
+pub fn may_mark_thousands(cell: Str, mark: Str) -> Bool { cell.cut_text(mark).1?.size == 3 }

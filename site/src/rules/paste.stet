@@ -215,17 +215,19 @@ fn read_name(cell: Str) -> Text { unicode.trim(csv.unescape_formula(cell)) }
 pub fn read_roll(name: Str, length: Str, l: Str, a: Str, b: Str) -> Roll {
   Roll {
     name,
-    length: read_length(length),
+    length: read_length(length, has_decimal_commas: [l, a, b].any(cell => cell.has(','))),
     color: Lab { l: read_lightness(l), a: read_axis("a*", a), b: read_axis("b*", b) },
   }
 }
 
 // A length is rounded down, so that no fabric is counted that isn't there.
-pub fn read_length(cell: Str) -> Length {
+pub fn read_length(cell: Str, has_decimal_commas: Bool = false) -> Length {
   number = (cell.strip_suffix("m") else cell).trim()
-  if cells.is_ambiguous(number) {
+  has_comma = cells.may_mark_thousands(number, ",")
+  if has_comma or (has_decimal_commas and cells.may_mark_thousands(number, ".")) {
+    mark = if has_comma { "comma" } else { "point" }
     fail Unreadable {
-      message: "The length “{cell}” could be read two ways. Write it without the comma.",
+      message: "The length “{cell}” could be read two ways. Write it without the {mark}.",
     }
   }
 
