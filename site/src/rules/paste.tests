@@ -273,3 +273,10 @@ test "a length with its thousands marked is read right or refused, in any countr
     }
   }
 }
+
+test "lines are read and numbered alike however they end" {
+  for ending in ["\n", "\r\n", "\r"] {
+    text = ["Roll,Length,L*,a*,b*", "A1,52.5,41.2,-3.1,-20.4", "A2,50", ""].join(ending)
+    expect read(text, []).rolls == [a1] and complaints(text) == ["3: It has 2 values, and needs 5."]
+  }
+}
