@@ -31,7 +31,8 @@ const max_rolls = 1000
 
 // A roll that has no name is given one that isn't `taken`. Those names are on the board already.
 pub fn read(text: Str, taken: [Text]) -> Pasted {
-  rows = (text.strip_prefix("\u{feff}") else text).lines().map(line => cells.split(line))
+  plain = (text.strip_prefix("\u{feff}") else text).replace("\r\n", "\n").replace("\r", "\n")
+  rows = plain.lines().map(line => cells.split(line))
   if doubt_about(rows.map(row => cells.filled(row).list())) is some(problem) {
     return Pasted { problems: [problem] }
   }
