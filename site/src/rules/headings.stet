@@ -1,0 +1,132 @@
+// Works out which column of a paste holds what, and notices a paste that isn't safe to read.
+import ./cells
+
+// Which cell of a line holds what, and how many a line has to have.
+pub data Layout {
+  name: Size?,
+  length: Size,
+  l: Size,
+  a: Size,
+  b: Size,
+  width: Size,
+  says_meters: Bool = false,
+}
+
+pub const named = Layout { name: 0, length: 1, l: 2, a: 3, b: 4, width: 5 }
+pub const nameless = Layout { name: none, length: 0, l: 1, a: 2, b: 3, width: 4 }
+
+const length_words = ["length", "len", "m", "meters", "metres", "roll"]
+const other_units = ["yd", "yds", "yard", "yards", "ft", "feet"]
+const name_words = ["roll", "name", "id", "no", "number", "piece", "sample", "barcode"]
+
+pub fn layout_from(row: [Text]) -> Layout? {
+  headings = row.map(cell => heading_words(cell))
+  length = try headings.find_where(words => is_length(words))
+  (l, a, b) = (try headings.find(["l"]), try headings.find(["a"]), try headings.find(["b"]))
+
+  // If no column is called anything like Roll, the first is taken for the names, if it's free.
+  name = name_column(headings)
+  is_first_free = not [length, l, a, b].has(0)
+  Layout {
+    name: if name is none and is_first_free { 0 } else { name },
+    length,
+    l,
+    a,
+    b,
+    width: cells.filled(row).size,
+    says_meters: headings[length].any(word => word is "m" | "meters" | "metres"),
+  }
+}
+
+fn is_length(words: [Text]) -> Bool { is_made_of(words, length_words) and words != ["roll"] }
+
+// The likeliest comes first, since "Name" may be the color's, and "No." may only count the lines.
+fn name_column(headings: [List<Text>]) -> Size? {
+  own = headings.find_where(words => {
+    is_made_of(words, name_words + ["code"]) and (words.has("roll") or words.has("piece"))
+  })
+
+  if own is not none { return own }
+  other = headings.find_where(words => {
+    is_made_of(words, name_words) and not is_made_of(words, ["no", "number"])
+  })
+
+  if other is not none { return other }
+  headings.find_where(words => is_made_of(words, name_words))
+}
+
+fn heading_words(cell: Str) -> List<Text> {
+  var plain = cell.lower_ascii()
+  for mark in ["*", "(", ")", "[", "]", ".", ",", "_", "#"] { plain = plain.replace(mark, " ") }
+  plain.words().map(word => Text(word))
+}
+
+fn is_made_of(words: [Text], known: [Str]) -> Bool {
+  not words.is_empty() and words.all(word => known.has(word))
+}
+
+pub table Doubt | message: Str {
+  strange | "The heading needs columns called Length (in meters), L*, a* and b*."
+  repeated | "The heading has two lengths, or two sets of readings. Keep only the roll's own."
+  not_meters | "It gives yards or feet. The lengths have to be in meters, under “Length (m)”."
+}
+
+// Finds a row that suggests that the numbers aren't each roll's own meters and CIELAB.
+pub fn doubt_about(rows: [List<Text>]) -> (Size, Doubt)? {
+  if strange_heading(rows) is some(index) { return (index, Doubt.strange) }
+  if rows.find_where(row => repeats_columns(row)) is some(index) { return (index, Doubt.repeated) }
+
+  layouts = rows.filter_map(row => layout_from(row))
+  if not layouts.is_empty() and layouts.all(layout => layout.says_meters) { return none }
+  (try rows.find_where(row => gives_other_unit(row)), Doubt.not_meters)
+}
+
+// The numbers under a heading that isn't understood could be yards, or L*C*h°.
+fn strange_heading(rows: [List<Text>]) -> Size? {
+  for index, row in rows {
+    if not looks_like_heading(row) or layout_from(row) is not none { continue }
+
+    // A title can name L* too, but then a heading follows it before any roll does.
+    next = rows[index + 1..].first_where(below => {
+      looks_like_roll(below) or layout_from(below) is not none
+    })
+
+    if layout_from(next else return index) is none { return index }
+  }
+
+  // Above the first roll, even a line of unknown words may be a heading.
+  top = rows[..(rows.find_where(row => looks_like_roll(row)) else rows.size)]
+  if top.any(row => layout_from(row) is not none) { return none }
+  top.find_last_where(row => is_all_words(row))
+}
+
+fn is_all_words(row: [Text]) -> Bool {
+  row.size >= 4 and not row.any(cell => cells.is_number(cell))
+}
+
+fn looks_like_heading(row: [Text]) -> Bool {
+  if not is_all_words(row) { return false }
+  headings = row.map(cell => heading_words(cell))
+  headings.any(words => words.any(word => word is "l" | "dl" | "Δl"))
+    or (name_column(headings) is not none and headings.any(words => is_length(words)))
+}
+
+// One of its four numbers may be spoiled, or have a unit.
+fn looks_like_roll(row: [Text]) -> Bool {
+  row.count(cell => cells.is_number(cell)) >= if row.size > 4 { 3 } else { 4 }
+}
+
+// L* alone may come twice, as it does before C* and h°.
+fn repeats_columns(row: [Text]) -> Bool {
+  if layout_from(row) is none { return false }
+  headings = row.map(cell => heading_words(cell))
+  headings.count(words => is_length(words)) > 1
+    or ["l", "a", "b"].all(axis => headings.count(words => words == [axis]) > 1)
+}
+
+// On a roll's line a unit has a cell to itself, since a name or a note can say anything.
+fn gives_other_unit(row: [Text]) -> Bool {
+  phrases = row.map(cell => heading_words(cell))
+  if looks_like_roll(row) { return phrases.any(words => is_made_of(words, other_units)) }
+  layout_from(row) is none and phrases.any(words => words.any(word => other_units.has(word)))
+}
