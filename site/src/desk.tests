@@ -1,4 +1,4 @@
-import test_tabs { css, open_blank_tab, open_tab, role }
+import test_tabs { BrowserTab, css, open_blank_tab, open_tab, role }
 import ./helpers { cards, drag }
 
 with test_tabs
@@ -46,16 +46,31 @@ test "a damaged save is reported" {
   expect tab.texts(role(:alert)) == ["The saved board couldn't be read, so this is the sample."]
 }
 
-test "a tab that missed a change doesn't write over it" {
+const overtaken = "Another tab had changed the board, so that wasn't done. This is the latest."
+
+// A tab that hasn't heard that another has accepted band C.
+fn open_stale_tab() -> BrowserTab {
   elsewhere = open_tab("/", browser: "other")
   elsewhere.click("Accept band C")
   tab = open_tab("/")
   tab.store(:local, "shade-bands", elsewhere.stored(:local, "shade-bands"), is_heard: false)
+  tab
+}
+
+test "a tab that missed a change doesn't write over it" {
+  tab = open_stale_tab()
   tab.click("Accept band A")
   expect tab.is_visible("Reopen band C")
     and tab.is_visible("Accept band A")
     and tab.is_disabled("Undo")
-  expect tab.is_visible(
-    "Another tab had changed the board, so that wasn't done. This is the latest."
-  )
+  expect tab.is_visible(overtaken)
+}
+
+test "a paste that wasn't saved isn't said to be added, and can be sent again" {
+  tab = open_stale_tab()
+  tab.paste(css("h1"), "p 10 57 1 -9")
+  tab.click("Add 1 roll")
+  expect tab.is_visible(overtaken) and not tab.is_visible("Added 1 roll.")
+  tab.click("Add 1 roll")
+  expect tab.is_visible("Added 1 roll.") and cards(tab, ".pile") == "p"
 }
