@@ -1,5 +1,5 @@
 import test_tabs { BrowserTab, css, open_blank_tab, open_tab, role }
-import ./helpers { cards, drag }
+import ./helpers { cards, drag, show, text_of }
 
 with test_tabs
 
@@ -49,10 +49,10 @@ test "a damaged save is reported" {
 const overtaken = "Another tab had changed the board, so that wasn't done. This is the latest."
 
 // A tab that hasn't heard that another has accepted band C.
-fn open_stale_tab() -> BrowserTab {
-  elsewhere = open_tab("/", browser: "other")
+fn open_stale_tab(browser: Str = "tab") -> BrowserTab {
+  elsewhere = open_tab("/", browser: "{browser}, elsewhere")
   elsewhere.click("Accept band C")
-  tab = open_tab("/")
+  tab = open_tab("/", browser: browser)
   tab.store(:local, "shade-bands", elsewhere.stored(:local, "shade-bands"), is_heard: false)
   tab
 }
@@ -73,4 +73,39 @@ test "a paste that wasn't saved isn't said to be added, and can be sent again" {
   expect tab.is_visible(overtaken) and not tab.is_visible("Added 1 roll.")
   tab.click("Add 1 roll")
   expect tab.is_visible("Added 1 roll.") and cards(tab, ".pile") == "p"
+}
+
+// These are the changes that say something afterward, or that put away what was typed.
+type Attempt = clear | sample | correct | add_order | edit_order
+
+test "a change that wasn't saved says only that, and keeps what was typed" {
+  for attempt in Attempt.all {
+    tab = open_stale_tab(attempt.name)
+    match attempt {
+      :clear | :sample => {
+        tab.click("More")
+        tab.click(if attempt == :clear { "Clear everything" } else { "Load the sample" })
+      }
+      :correct => {
+        tab.click("R-119")
+        tab.type("L*", "70")
+        tab.click("Save readings")
+        expect tab.value("L*") == "70"
+      }
+      :add_order => {
+        show(tab, "Cutting plan")
+        helpers.add_order(tab, "Caps", "5", "1")
+        expect tab.value("Order name") == "Caps"
+      }
+      :edit_order => {
+        show(tab, "Cutting plan")
+        tab.click("Edit Aprons")
+        tab.type(css("dialog [inputmode=numeric]"), "12")
+        tab.click("Save")
+        expect tab.value(css("dialog [inputmode=numeric]")) == "12"
+      }
+    }
+
+    expect text_of(tab, ".toast") == overtaken
+  }
 }
