@@ -55,12 +55,18 @@ fn tried(take board: Board, limit: Limit?) -> Board {
   board
 }
 
-// Makes a change as one step for Undo. One that fails, or changes nothing, isn't a step.
-fn change<E>(make: fn(edit Project) fails E) fails E {
+// Makes a change as one step for Undo. One that fails, or changes nothing, isn't a step. Returns
+// false if another tab got there first, so that the caller doesn't act as if it had been made.
+fn change<E>(make: fn(edit Project) fails E) -> Bool fails E {
   settle()
   var project = copy @store.value
   make(edit project)
-  if project == @store.value { return }
+  if project == @store.value {
+    @store.read_again()
+    if project != @store.value { give_way() }
+    return project == @store.value
+  }
+
   @history.record(@store.value)
   save(project)
 }
@@ -68,17 +74,17 @@ fn change<E>(make: fn(edit Project) fails E) fails E {
 pub fn undo() {
   settle()
   var project = copy @store.value
-  if @history.undo(edit project) { save(project) }
+  if @history.undo(edit project) { _ = save(project) }
 }
 
 pub fn redo() {
   settle()
   var project = copy @store.value
-  if @history.redo(edit project) { save(project) }
+  if @history.redo(edit project) { _ = save(project) }
 }
 
 // A tab that was asleep may have missed another's work, which it mustn't write over.
-fn save(project: Project) {
+fn save(project: Project) -> Bool {
   seen = copy @store.value
   was_current = @store.change(saved => {
     if saved != seen { return false }
@@ -86,7 +92,11 @@ fn save(project: Project) {
     true
   })
 
-  if was_current { return }
+  if not was_current { give_way() }
+  was_current
+}
+
+fn give_way() {
   forget_history()
   toasts.show(
     "Another tab had changed the board, so that wasn't done. This is the latest.",
@@ -109,16 +119,26 @@ fn settle() {
 pub fn dismiss_refusal() { @refusal = none }
 
 // The sample's orders go with its rolls, unless they've been changed.
-pub fn take_in(rolls: [Roll], intake: Intake) {
+pub fn take_in(rolls: [Roll], intake: Intake) -> Bool {
   were_accepted = accepted_names()
-  change(project => {
+  is_saved = change(project => {
     if intake == :replace and project.orders == sample.orders { project.orders.clear() }
     project.take_in(rolls, intake)
   })
 
+  if is_saved and intake != :replace { warn_of_leavers(were_accepted) }
+  is_saved
+}
+
+fn accepted_names() -> List<Text> {
+  accepted = @board.bands().filter(band => band.is_accepted)
+  accepted.flat_map(band => band.rolls).map(roll => roll.name)
+}
+
+fn warn_of_leavers(were_accepted: [Text]) {
   are_accepted = accepted_names()
   left = were_accepted.filter(name => not are_accepted.has(name))
-  if intake == :replace or left.is_empty() { return }
+  if left.is_empty() { return }
   count = left.size.with_noun(
     "roll left an accepted band, which it no longer matches",
     "rolls left accepted bands, which they no longer match",
@@ -127,29 +147,26 @@ pub fn take_in(rolls: [Roll], intake: Intake) {
   toasts.show("{count}: {names.join(", ")}.", kind: :warning)
 }
 
-fn accepted_names() -> List<Text> {
-  accepted = @board.bands().filter(band => band.is_accepted)
-  accepted.flat_map(band => band.rolls).map(roll => roll.name)
-}
+pub fn load_sample() -> Bool { change(project => project = sample.project()) }
 
-pub fn load_sample() { change(project => project = sample.project()) }
-
-pub fn clear() {
+pub fn clear() -> Bool {
   change(project => project = Project { board: Board.empty(project.board.tolerance()) })
 }
 
-pub fn correct(roll: Roll) {
+pub fn correct(roll: Roll) -> Bool {
   was_banded = @board.place_of(roll.name) is some(:band(_))
-  change(project => project.board.add(roll))
-  if was_banded and @board.place_of(roll.name) == Place.pile {
+  is_saved = change(project => project.board.add(roll))
+  if is_saved and was_banded and @board.place_of(roll.name) == Place.pile {
     toasts.show("{roll.name} no longer matches its band, so it's now unmatched.", kind: :warning)
   }
+
+  is_saved
 }
 
-pub fn remove(name: Str) { change(project => project.board.remove(name)) }
+pub fn remove(name: Str) { _ = change(project => project.board.remove(name)) }
 
 pub fn move(name: Str, to: Place, position: Size) {
-  change(project => project.board.move(name, to, position)) catch why {
+  _ = change(project => project.board.move(name, to, position)) catch why {
     if why is :mismatch(pair) and to is :band(index) {
       title = "{name} can't join band {letter(index)}"
       @refusal = Refusal { title, pair, limit: @board.tolerance().limit }
@@ -157,36 +174,37 @@ pub fn move(name: Str, to: Place, position: Size) {
   }
 }
 
-pub fn regroup(tolerance: Tolerance) {
+pub fn regroup(tolerance: Tolerance) -> Bool {
   change(project => project.board.regroup(tolerance)) catch why {
     title = "Band {letter(why.band)} is accepted. Reopen it to use this tolerance"
     @refusal = Refusal { title, pair: why.pair, limit: tolerance.limit }
+    false
   }
 }
 
 // A slider that's let go where it started mustn't undo the moves that were made by hand.
 pub fn set_tolerance(tolerance: Tolerance) {
-  if tolerance == @saved_tolerance { settle() } else { regroup(tolerance) }
+  if tolerance == @saved_tolerance { settle() } else { _ = regroup(tolerance) }
 }
 
 pub fn try_limit(limit: Limit?) { @trial_limit = limit }
 
 pub fn set_accepted(band: Size, is_accepted: Bool) {
-  change(project => project.board.set_accepted(band, is_accepted))
+  _ = change(project => project.board.set_accepted(band, is_accepted))
 }
 
-pub fn smooth(band: Size) { change(project => project.board.smooth(band)) }
+pub fn smooth(band: Size) -> Bool { change(project => project.board.smooth(band)) }
 
-pub fn add_order(order: Order) { change(project => project.add_order(order)) }
+pub fn add_order(order: Order) -> Bool { change(project => project.add_order(order)) }
 
-pub fn update_order(order: Order) { change(project => project.update_order(order)) }
+pub fn update_order(order: Order) -> Bool { change(project => project.update_order(order)) }
 
 pub fn remove_order(id: Int) {
-  change(project => project.orders.retain(order => order.id != id))
+  _ = change(project => project.orders.retain(order => order.id != id))
 }
 
 pub fn move_order(move: sortable.Move<Int>) {
-  change(project => move.apply(edit project.orders, order => order.id))
+  _ = change(project => move.apply(edit project.orders, order => order.id))
 }
 
 pub fn set_magnified(is_on: Bool) { @magnifier.set(is_on) }

@@ -35,6 +35,7 @@ test "work goes on when the browser can't save it" {
   drag(tab, "R-123", "#band-1")
   expect cards(tab, "#band-1") == "R-123 {band_b}"
   expect tab.has_text(css("body"), "save")
+  tab.click("Smooth band C")
   tab.click("Accept band A")
   expect tab.is_visible("Reopen band A") and cards(tab, "#band-1") == "R-123 {band_b}"
 }
@@ -106,6 +107,6 @@ test "a change that wasn't saved says only that, and keeps what was typed" {
       }
     }
 
-    expect text_of(tab, ".toast") == overtaken
+    expect text_of(tab, ".toast") == "{overtaken} ×"
   }
 }

@@ -1,9 +1,10 @@
 // The fields of an order, for adding one or changing one.
+import ../desk
 import ../rules/plan { Garments, Order }
 import ../rules/roll { Length }
 
 // A new order has no `initial`, and is given its id when it's added.
-pub view OrderForm(initial: Order?, children: view(), on.save: Order) {
+pub view OrderForm(initial: Order?, children: view(), on.saved) {
   var name = initial?.name else ""
   var garments: Garments? = initial?.garments
   var each: Length? = initial?.each
@@ -14,8 +15,10 @@ pub view OrderForm(initial: Order?, children: view(), on.save: Order) {
       @problem = "Give the order a name."
     } else if @garments is some(garments) and @each is some(each) {
       order = Order { id: initial?.id else 0, name: @name.trim(), garments, each }
+      is_saved = if initial is none { desk.add_order(order) } else { desk.update_order(order) }
+      if not is_saved { return }
       (@name, @garments, @each, @problem) = ("", none, none, "")
-      on.save(order)
+      on.saved()
     } else {
       @problem = "Say how many garments there are, and how many meters each takes."
     }

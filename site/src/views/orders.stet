@@ -11,11 +11,6 @@ pub view Orders() {
   var editing: Int? = none
   live edited = desk.outcomes.first_where(outcome => outcome.order.id == @editing)?.order
 
-  fn save(order: Order) {
-    @editing = none
-    desk.update_order(order)
-  }
-
   <section class="orders" tabindex="-1">
     <h2>"Orders"</h2>
     if desk.outcomes.is_empty() {
@@ -34,13 +29,13 @@ pub view Orders() {
         <OrderRow outcome={outcome} on.open={@editing = outcome.order.id}/>
       }
     </Sortable>
-    <OrderForm key="new" initial={none} on.save={desk.add_order(value)}>
+    <OrderForm key="new" initial={none}>
       <button class="raised">"Add order"</button>
     </OrderForm>
     if @edited is some(order) {
       <dialog.Dialog aria-label="Edit order" on.close={@editing = none}>
         <h2>"Edit order"</h2>
-        <OrderForm key={order.id} initial={order} on.save={save(value)}>
+        <OrderForm key={order.id} initial={order} on.saved={@editing = none}>
           <button type="button" on.click={@editing = none}>"Cancel"</button>
           <button class="primary">"Save"</button>
         </OrderForm>

@@ -50,8 +50,7 @@ action read_file(file: File) {
 
 fn submit() {
   rolls = copy @pasted.rolls
-  if rolls.is_empty() { return }
-  desk.take_in(rolls, @intake)
+  if rolls.is_empty() or not desk.take_in(rolls, @intake) { return }
   toasts.show("Added {rolls.size.with_noun("roll", "rolls")}.", kind: :success)
   (@text, @is_open) = ("", false)
 }

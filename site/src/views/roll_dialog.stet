@@ -105,8 +105,7 @@ view Readings(roll: Roll) {
       return
     }
 
-    close()
-    desk.correct(measured)
+    if desk.correct(measured) { close() }
   }
 
   fn remove() {

@@ -40,13 +40,11 @@ pub view TopBar() {
 
 view MoreMenu() {
   fn clear() {
-    desk.clear()
-    toasts.show("The rolls and orders are cleared. Undo brings them back.")
+    if desk.clear() { toasts.show("The rolls and orders are cleared. Undo brings them back.") }
   }
 
   fn load_sample() {
-    desk.load_sample()
-    toasts.show("This is the sample. Undo brings back what you had.")
+    if desk.load_sample() { toasts.show("This is the sample. Undo brings back what you had.") }
   }
 
   <Menu class="ghost icon" aria-label="More">
