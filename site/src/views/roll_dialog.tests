@@ -95,3 +95,15 @@ test "correcting a roll's length leaves each of its readings as it was" {
   expect text_of(tab, "#band-0 li:first-child :is(.name, .length, .readings)")
     == "R-119 | 90 m | 47.63 -4.56 -24.43"
 }
+
+test "a dialog that was left open doesn't take back another tab's correction" {
+  (one, other) = (open_small_lot(), open_tab("/"))
+  one.click("b")
+  other.click("b")
+  other.type("Length (m)", "5")
+  other.click("Save readings")
+  one.type("L*", "59.5")
+  one.click("Save readings")
+  expect text_of(other, "#band-0 li:nth-child(2) :is(.length, .readings)")
+    == "5 m | 59.50 0.00 0.00"
+}
