@@ -92,3 +92,20 @@ test "orders that were changed outlast the sample's rolls" {
   tab.click("Add 1 roll")
   expect tab.count(css(".outcome", text: "There's no band to cut it from")) == 5
 }
+
+test "an order's dialog follows another tab's change, and closes for good if the order goes" {
+  (one, other) = (open_orders(), open_tab("/"))
+  show(other, "Cutting plan")
+  one.click("Edit Tents")
+  other.click("Edit Tents")
+  other.type(css("dialog [inputmode=numeric]"), "3")
+  other.click("Save")
+  one.type(css("dialog [inputmode=decimal]"), "2")
+  one.click("Save")
+  expect text_of(other, "li:last-child .need") == "3 × 2 m = 6 m"
+
+  one.click("Edit Tents")
+  other.click("Remove Tents")
+  add_order(other, "Sails", "1", "1")
+  expect one.count(css("dialog[open]")) == 0
+}

@@ -74,3 +74,21 @@ test "a paste says which rolls it took out of an accepted band" {
   expect cards(tab, "#band-0") == "b c"
   expect tab.is_visible("1 roll left an accepted band, which it no longer matches: a.")
 }
+
+test "a paste that was begun over the sample doesn't replace what another tab has put there" {
+  one = open_tab("/")
+  one.paste(css("h1"), "z 5 30 0 0")
+  other = open_small_lot()
+  one.click("Add 1 roll")
+  expect cards(other, ".shade-board") == "a b c d e x z"
+}
+
+test "a new board is started when that's chosen, and the choice isn't kept for the next paste" {
+  tab = open_small_lot()
+  tab.paste(css("h1"), "z 5 30 0 0")
+  tab.click("Start a new board with them")
+  tab.click("Add 1 roll")
+  tab.paste(css("h1"), "y 5 20 0 0")
+  tab.click("Add 1 roll")
+  expect cards(tab, ".shade-board") == "z y"
+}
