@@ -11,6 +11,13 @@ pub view Orders() {
   var editing: Int? = none
   live edited = desk.outcomes.first_where(outcome => outcome.order.id == @editing)?.order
 
+  // If another tab removes the order, a later one may be given its id.
+  task close_when_gone {
+    run while @editing is not none and @edited is none
+
+    @editing = none
+  }
+
   <section class="orders" tabindex="-1">
     <h2>"Orders"</h2>
     if desk.outcomes.is_empty() {
@@ -35,7 +42,12 @@ pub view Orders() {
     if @edited is some(order) {
       <dialog.Dialog aria-label="Edit order" on.close={@editing = none}>
         <h2>"Edit order"</h2>
-        <OrderForm key={order.id} initial={order} on.saved={@editing = none}>
+        // The fields start over if another tab changes the order.
+        <OrderForm
+          key={(order.id, order.name, order.garments, order.each)}
+          initial={order}
+          on.saved={@editing = none}
+        >
           <button type="button" on.click={@editing = none}>"Cancel"</button>
           <button class="primary">"Save"</button>
         </OrderForm>

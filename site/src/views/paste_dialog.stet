@@ -14,17 +14,20 @@ const example =
   "Roll\tLength\tL*\ta*\tb*\nR-101\t79.5\t42.20\t-4.68\t-25.13\nR-102\t54\t46.54\t-4.15\t-24.44"
 
 var is_open = false
-var intake = Intake.replace
+var chosen: Intake? = none
 var file_problem = ""
 
 // The text outlasts the dialog, so that a stray click doesn't lose it.
 var text = ""
 
+// Until a choice is made, only the sample is replaced, whatever another tab does meanwhile.
+live usual: Intake = if desk.rolls.is_empty() or desk.is_sample { :replace } else { :regroup }
+live intake = @chosen else @usual
 live taken = if @intake == :replace { [] } else { desk.rolls.map(roll => roll.name) }
 live pasted = paste.read(@text, @taken)
 
 pub fn open() {
-  @intake = if desk.rolls.is_empty() or desk.is_sample { :replace } else { :regroup }
+  @chosen = none
   @file_problem = ""
   @is_open = true
 }
@@ -140,7 +143,7 @@ view IntakeChoice() {
   <fieldset aria-label="What to do with them">
     for choice in Intake.all {
       <label>
-        <input type="radio" name="intake" checked={@intake == choice} on.change={@intake = choice}/>
+        <input type="radio" name="intake" checked={@intake == choice} on.change={@chosen = choice}/>
         {choice.label}
       </label>
     }

@@ -38,7 +38,8 @@ pub view RollDialog() {
         <button class="ghost" autofocus on.click={close()}>"Close"</button>
       </header>
       <Moves roll={roll}/>
-      <Readings key={name} roll={roll}/>
+      // The fields start over if another tab changes the roll.
+      <Readings key={(name, roll.length, roll.color)} roll={roll}/>
     </dialog.Dialog>
   }
 }
