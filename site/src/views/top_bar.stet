@@ -40,11 +40,15 @@ pub view TopBar() {
 
 view MoreMenu() {
   fn clear() {
-    if desk.clear() { toasts.show("The rolls and orders are cleared. Undo brings them back.") }
+    if desk.clear() {
+      toasts.show("The rolls and orders are cleared. Undo brings them back.")
+    }
   }
 
   fn load_sample() {
-    if desk.load_sample() { toasts.show("This is the sample. Undo brings back what you had.") }
+    if desk.load_sample() {
+      toasts.show("This is the sample. Undo brings back what you had.")
+    }
   }
 
   <Menu class="ghost icon" aria-label="More">

@@ -67,3 +67,15 @@ test "the menu's sample takes the place of a board, until Ctrl+Z" {
   tab.press("ctrl+z")
   expect cards(tab, ".shade-board") == "a b c d e x"
 }
+
+test "trying the sample says that Undo brings back the orders that it replaced" {
+  tab = open_tab("/")
+  choose(tab, "Clear everything")
+  show(tab, "Cutting plan")
+  add_order(tab, "Caps", "5", "1")
+  show(tab, "Board")
+  tab.click("Try the sample")
+  expect tab.is_visible("This is the sample. Undo brings back what you had.")
+  tab.click("Undo")
+  expect text_of(tab, ".order-strip strong") == "Caps, 5 m"
+}
