@@ -147,10 +147,16 @@ fn warn_of_leavers(were_accepted: [Text]) {
   toasts.show("{count}: {names.join(", ")}.", kind: :warning)
 }
 
-pub fn load_sample() -> Bool { change(project => project = sample.project()) }
+pub fn load_sample() {
+  if change(project => project = sample.project()) {
+    toasts.show("This is the sample. Undo brings back what you had.")
+  }
+}
 
-pub fn clear() -> Bool {
-  change(project => project = Project { board: Board.empty(project.board.tolerance()) })
+pub fn clear() {
+  if change(project => project = Project { board: Board.empty(project.board.tolerance()) }) {
+    toasts.show("The rolls and orders are cleared. Undo brings them back.")
+  }
 }
 
 pub fn correct(roll: Roll) -> Bool {

@@ -2,7 +2,6 @@
 import browser
 import icons { Icon }
 import widgets/menus { Menu, MenuItem }
-import widgets/toasts
 import ../desk
 import ../rules/sheets
 import ./paste_dialog
@@ -39,18 +38,6 @@ pub view TopBar() {
 }
 
 view MoreMenu() {
-  fn clear() {
-    if desk.clear() {
-      toasts.show("The rolls and orders are cleared. Undo brings them back.")
-    }
-  }
-
-  fn load_sample() {
-    if desk.load_sample() {
-      toasts.show("This is the sample. Undo brings back what you had.")
-    }
-  }
-
   <Menu class="ghost icon" aria-label="More">
     view label() { <Icon name={icons.ellipsis}/> }
     <MenuItem
@@ -66,8 +53,8 @@ view MoreMenu() {
       "Download the cutting list"
     </MenuItem>
     <hr/>
-    <MenuItem on.click={load_sample()}>"Load the sample"</MenuItem>
-    <MenuItem disabled={desk.rolls.is_empty() and desk.outcomes.is_empty()} on.click={clear()}>
+    <MenuItem on.click={desk.load_sample()}>"Load the sample"</MenuItem>
+    <MenuItem disabled={desk.rolls.is_empty() and desk.outcomes.is_empty()} on.click={desk.clear()}>
       "Clear everything"
     </MenuItem>
   </Menu>

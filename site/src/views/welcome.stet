@@ -20,7 +20,7 @@ pub view EmptyBoard() {
     </p>
     <div class="row">
       <button class="primary" on.click={paste_dialog.open()}>"Paste your rolls"</button>
-      <button class="raised" on.click={_ = desk.load_sample()}>"Try the sample"</button>
+      <button class="raised" on.click={desk.load_sample()}>"Try the sample"</button>
     </div>
   </section>
 }
