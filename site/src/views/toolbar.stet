@@ -14,7 +14,9 @@ pub view Toolbar() {
 
   fn propose_again() {
     before = copy desk.board
-    if desk.regroup(@tolerance) and desk.board == before { toasts.show("The bands are already as proposed.") }
+    if desk.regroup(@tolerance) and desk.board == before {
+      toasts.show("The bands are already as proposed.")
+    }
   }
 
   <div class="toolbar">

@@ -1,4 +1,4 @@
-import test_tabs { BrowserTab, css, open_tab }
+import test_tabs { BrowserTab, css, open_tab, wait }
 import ../helpers { cards, drag, open_small_lot, text_of }
 
 with test_tabs
@@ -135,4 +135,24 @@ test "Smooth reorders the band that it's under, and no other" {
   tab.click("Smooth band C")
   expect cards(tab, "#band-1") == "R-120 R-116 R-105 R-128 R-113"
   expect cards(tab, "#band-2") == "R-106 R-107 R-104 R-108 R-122"
+}
+
+// Drags the thumb from one limit to another, by way of 2.50, and lets go.
+fn slide(tab: BrowserTab, from: F64, to: F64) {
+  track = tab.bounding_box("Tolerance slider").width - 16.0
+  for step, limit in [from, 2.5, to] {
+    tab.point_at("Tolerance slider", 8.0 + track * (limit - 0.1) / 2.9, 5.0)
+    if step == 0 { tab.pointer_down() }
+  }
+
+  tab.pointer_up()
+  wait(100ms)
+}
+
+// The slider moves in steps of 0.05, so its thumb shows 0.58 at 0.60.
+test "a slider that's let go where it started leaves a typed tolerance showing" {
+  tab = open_tab("/")
+  set_limit(tab, "0.58")
+  slide(tab, 0.6, 0.6)
+  expect tab.value("Tolerance ΔE") == "0.58" and tab.count(css(".band")) == 7
 }
