@@ -156,3 +156,18 @@ test "a slider that's let go where it started leaves a typed tolerance showing" 
   slide(tab, 0.6, 0.6)
   expect tab.value("Tolerance ΔE") == "0.58" and tab.count(css(".band")) == 7
 }
+
+test "once the slider is let go, what shows is what's saved" {
+  set_time_limit(120s)
+  tab = open_tab("/")
+  for (typed, thumb) in [("1", 1.0), ("0.58", 0.6), ("1.42", 1.4)] {
+    for to in [thumb, 0.8] {
+      set_limit(tab, typed)
+      slide(tab, thumb, to)
+      shown = (tab.value("Tolerance ΔE"), text_of(tab, ".shade-board :is(h2, .name)"))
+      tab.reload()
+      expect shown == (tab.value("Tolerance ΔE"), text_of(tab, ".shade-board :is(h2, .name)"))
+      expect shown.0.to_float() == if to == thumb { typed.to_float() } else { to }
+    }
+  }
+}
