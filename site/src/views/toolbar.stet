@@ -8,6 +8,14 @@ import ../rules/formulas { Formula }
 // Few mills allow more than this, so the slider stops here unless more has been typed.
 const usual_max_limit = 3
 
+// If the thumb has moved, a change follows at once. If it's back where it started, none comes.
+action let_go() {
+  restart if running
+
+  _ = await Window.next_frame()
+  desk.try_limit(none)
+}
+
 pub view Toolbar() {
   live tolerance = desk.saved_tolerance
   live limit: Limit = desk.trial_limit else @tolerance.limit
@@ -31,6 +39,8 @@ pub view Toolbar() {
         value={@limit}
         on.input={desk.try_limit(value)}
         on.change={desk.set_tolerance(Tolerance { ..@tolerance, limit: value })}
+        on.pointerup={let_go()}
+        on.pointercancel={let_go()}
         on.blur={desk.try_limit(none)}
       />
       <input

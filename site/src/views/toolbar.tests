@@ -1,4 +1,4 @@
-import test_tabs { BrowserTab, css, open_tab, wait }
+import test_tabs { BrowserTab, css, open_blank_tab, open_tab, wait }
 import ../helpers { cards, drag, open_small_lot, text_of }
 
 with test_tabs
@@ -170,4 +170,17 @@ test "once the slider is let go, what shows is what's saved" {
       expect shown.0.to_float() == if to == thumb { typed.to_float() } else { to }
     }
   }
+}
+
+test "a slide by a finger is saved too" {
+  tab = open_blank_tab()
+  tab.add_touch_screen()
+  tab.visit("/")
+  width = tab.bounding_box("Tolerance slider").width
+  tab.finger_down("Tolerance slider", width * 0.33, 5.0)
+  for fraction in [0.6, 0.8, 1.0] { tab.finger_move("Tolerance slider", width * fraction, 5.0) }
+  tab.finger_up()
+  wait(100ms)
+  tab.reload()
+  expect tab.value("Tolerance ΔE") == "3.00"
 }
