@@ -100,7 +100,9 @@ view BandColumn(index: Size, band: Band) {
 
 view BandButtons(index: Size, band: Band) {
   fn smooth() {
-    if desk.smooth(index) and desk.board.bands()[index] == band { toasts.show("No smoother order was found.") }
+    if desk.smooth(index) and desk.board.bands()[index] == band {
+      toasts.show("No smoother order was found.")
+    }
   }
 
   <footer>

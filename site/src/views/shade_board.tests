@@ -139,3 +139,14 @@ test "a refusal names the band that refused, and can be closed" {
   tab.click(css(".refusal button"))
   expect tab.count(css(".refusal, .flagged")) == 0
 }
+
+test "the keyboard can find out which rolls are a band's widest pair" {
+  tab = open_small_lot()
+  tab.focus("Move a")
+  for _ in 0..3 {
+    if not tab.is_focused(css("#band-0 .widest")) { tab.press("shift+tab") }
+  }
+
+  wait(1s)
+  expect tab.is_visible("a and c")
+}
