@@ -86,7 +86,7 @@ view BandColumn(index: Size, band: Band) {
           }
         </p>
       } else if @widest is some(pair) and band.rolls.size > 1 {
-        <p class="widest" data-tip="{pair.one.name} and {pair.other.name}">
+        <p class="widest" tabindex="0" data-tip="{pair.one.name} and {pair.other.name}">
           "Widest pair ΔE {pair.distance}"
         </p>
       } else {
