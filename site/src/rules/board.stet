@@ -304,7 +304,9 @@ pub Board is StandIn {
           and columns.pile == end_to_end(was.bands[index..], was.pile)
       }
 
+      // This band's rolls are the next in the pile,
       prove if was.keeps_the_rules() { columns.pile[..band.rolls.size] == band.rolls }
+      // so `gather` passes over none of them.
       prove if was.keeps_the_rules() {
         is_headed_by_band(columns.pile, band.rolls.map(roll => roll.name), was.tolerance)
       }

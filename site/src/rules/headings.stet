@@ -87,11 +87,10 @@ fn strange_heading(rows: [List<Text>]) -> Size? {
     if not looks_like_heading(row) or layout_from(row) is not none { continue }
 
     // A title can name L* too, but then a heading follows it before any roll does.
-    next = rows[index + 1..].first_where(below => {
-      looks_like_roll(below) or layout_from(below) is not none
-    })
-
-    if layout_from(next else return index) is none { return index }
+    below = rows[index + 1..]
+    next = below.find_where(other => looks_like_roll(other) or layout_from(other) is not none)
+      else return index
+    if layout_from(below[next]) is none { return index }
   }
 
   // Above the first roll, even a line of unknown words may be a heading.
