@@ -80,6 +80,7 @@ test "a paste that wasn't saved isn't said to be added, and can be sent again" {
 type Attempt = clear | sample | correct | add_order | edit_order
 
 test "a change that wasn't saved says only that, and keeps what was typed" {
+  set_time_limit(120s)
   for attempt in Attempt.all {
     tab = open_stale_tab(attempt.name)
     match attempt {

@@ -306,6 +306,7 @@ pub Board is StandIn {
 
       // This band's rolls are the next in the pile,
       prove if was.keeps_the_rules() { columns.pile[..band.rolls.size] == band.rolls }
+
       // so `gather` passes over none of them.
       prove if was.keeps_the_rules() {
         is_headed_by_band(columns.pile, band.rolls.map(roll => roll.name), was.tolerance)

@@ -66,9 +66,9 @@ fn is_made_of(words: [Text], known: [Str]) -> Bool {
 }
 
 pub table Doubt | message: Str {
-  strange | "The heading needs columns called Length (in meters), L*, a* and b*."
-  repeated | "The heading has two lengths, or two sets of readings. Keep only the roll's own."
-  not_meters | "It gives yards or feet. The lengths have to be in meters, under “Length (m)”."
+  strange       | "The heading needs columns called Length (in meters), L*, a* and b*."
+  repeated      | "The heading has two lengths, or two sets of readings. Keep only the roll's own."
+  not_meters    | "It gives yards or feet. The lengths have to be in meters, under “Length (m)”."
 }
 
 // Finds a row that suggests that the numbers aren't each roll's own meters and CIELAB.
