@@ -1,0 +1,90 @@
+// Letters get written on the rolls, so every part of the page has to agree on them.
+import csv
+import test_tabs { BrowserTab, css, open_blank_tab }
+import ../helpers { add_order, drag, open_small_lot, show, text_of }
+
+with test_tabs
+
+const columns = ".band :is(h2, .name)"
+
+fn add_two(tab: BrowserTab, lines: Str) {
+  tab.paste(css("h1"), lines)
+  tab.click("Add 2 rolls")
+}
+
+fn open_with_lighter_band() -> BrowserTab {
+  tab = open_small_lot()
+  tab.click("Accept band A")
+  show(tab, "Cutting plan")
+  add_order(tab, "Coats", "40", "2.5")
+  show(tab, "Board")
+  add_two(tab, "p 10 70 0 0\nq 10 70.2 0 0")
+  tab
+}
+
+test "an accepted band keeps its letter when a lighter one comes, until it's reopened" {
+  tab = open_with_lighter_band()
+  tab.reload()
+  expect text_of(tab, columns) == "Band B | q | p | Band A | a | b | c | Band C | d | e"
+  drag(tab, "x", "#band-1")
+  expect text_of(tab, ".refusal :is(strong, p)").split_text(" | ").list()
+    == ["x can't join band A", "The worst mismatch is x with a, at ΔE 5.00. The tolerance is 1.00."]
+  tab.click("Reopen band A")
+  expect text_of(tab, ".band h2") == "Band A | Band B | Band C"
+  tab.click("Undo")
+  expect text_of(tab, ".band h2") == "Band B | Band A | Band C"
+}
+
+test "the plan and both downloads use the letter that a band has kept" {
+  tab = open_with_lighter_band()
+  show(tab, "Cutting plan")
+  expect text_of(tab, ".outcome") == "Cut from band A"
+  expect text_of(tab, ".cutting-plan :is(h3, .cuts)")
+    == "Band B | Band A | Coats: a, b, c (0 m to 30 m) | Band C"
+
+  for item in ["Download the bands", "Download the cutting list"] {
+    tab.click("More")
+    tab.click(item)
+  }
+
+  sheets = tab.downloads().map(file => csv.rows(file.text().replace("\u{feff}", ""), ','))
+  expect sheets[0][1..].map(row => "{row[0]} {row[2]}")
+    == ["B q", "B p", "A a", "A b", "A c", "C d", "C e", "Unmatched x"]
+  expect sheets[1][1..].map(row => "{row[1]} {row[2]}") == ["A a", "A b", "A c"]
+}
+
+// People have text like this in their browsers, so don't change it to suit the code.
+const saved_without_letters = """
+  \{"board":\{"tolerance":\{"formula":"cie76","limit":1.00},"bands":[
+  \{"rolls":[\{"name":"a","length":40.00,"color":\{"l":60.00,"a":0.00,"b":0.00}},
+  \{"name":"b","length":30.00,"color":\{"l":59.60,"a":0.00,"b":0.00}},
+  \{"name":"c","length":50.00,"color":\{"l":59.20,"a":0.00,"b":0.00}}],"is_accepted":false},
+  \{"rolls":[\{"name":"d","length":60.00,"color":\{"l":50.00,"a":0.00,"b":0.00}},
+  \{"name":"e","length":25.00,"color":\{"l":49.50,"a":0.00,"b":0.00}}],"is_accepted":true}],
+  "pile":[\{"name":"x","length":99.00,"color":\{"l":55.00,"a":0.00,"b":0.00}}]},"orders":[]}
+  """
+
+fn expect_b_to_outlast_a(tab: BrowserTab) {
+  expect text_of(tab, ".band :is(h2, .badge)") == "Band A | Band B | Accepted"
+  for name in ["a", "b", "c"] {
+    tab.click(name)
+    tab.click("Remove roll")
+  }
+
+  expect text_of(tab, columns) == "Band B | d | e"
+  add_two(tab, "y 10 30 0 0\nz 10 30.2 0 0")
+  expect text_of(tab, columns) == "Band B | d | e | Band A | z | y"
+}
+
+test "an accepted band keeps its letter when a lighter one goes, and a darker one takes that" {
+  tab = open_small_lot()
+  tab.click("Accept band B")
+  expect_b_to_outlast_a(tab)
+}
+
+test "a board that was saved without letters opens with those that it showed, and keeps them" {
+  tab = open_blank_tab()
+  tab.store(:local, "shade-bands", saved_without_letters)
+  tab.visit("/")
+  expect_b_to_outlast_a(tab)
+}
