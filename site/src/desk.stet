@@ -3,7 +3,6 @@ import storage
 import extra/sortable
 import extra/undo
 import widgets/toasts
-import ./rules/band { letter }
 import ./rules/board { Board }
 import ./rules/color { Limit, Tolerance }
 import ./rules/columns { Place }
@@ -35,6 +34,7 @@ live magnifier = storage.slot("magnified", true, shows_notice: false)
 
 pub live saved_tolerance = @store.value.board.tolerance()
 pub live board = tried(@store.value.board, @trial_limit)
+pub live letters = @board.letters()
 pub live rolls = @board.rolls()
 pub live orders = @store.value.orders
 pub live outcomes = plan.plan(@board.bands(), @orders)
@@ -131,7 +131,7 @@ pub fn take_in(rolls: [Roll], intake: Intake) -> Bool {
 }
 
 fn accepted_names() -> List<Text> {
-  accepted = @board.bands().filter(band => band.is_accepted)
+  accepted = @board.bands().filter(band => band.is_accepted())
   accepted.flat_map(band => band.rolls).map(roll => roll.name)
 }
 
@@ -174,7 +174,7 @@ pub fn remove(name: Str) { _ = change(project => project.board.remove(name)) }
 pub fn move(name: Str, to: Place, position: Size) {
   _ = change(project => project.board.move(name, to, position)) catch why {
     if why is :mismatch(pair) and to is :band(index) {
-      title = "{name} can't join band {letter(index)}"
+      title = "{name} can't join band {@letters[index]}"
       @refusal = Refusal { title, pair, limit: @board.tolerance().limit }
     }
   }
@@ -182,7 +182,7 @@ pub fn move(name: Str, to: Place, position: Size) {
 
 pub fn regroup(tolerance: Tolerance) -> Bool {
   change(project => project.board.regroup(tolerance)) catch why {
-    title = "Band {letter(why.band)} is accepted. Reopen it to use this tolerance"
+    title = "Band {@letters[why.band]} is accepted. Reopen it to use this tolerance"
     @refusal = Refusal { title, pair: why.pair, limit: tolerance.limit }
     false
   }

@@ -65,13 +65,13 @@ test "whatever is done, accepted bands keep their letters and the rest take the 
   project.take_in(List.filled_by(6, i => shaded(i, [2, 3, 7, 8, 12, 13][i])), :regroup)
   for step in [Step.accept(1)] + steps {
     take_step(edit project, edit marks, step)
-    accepted = project.board.bands().filter(band => band.is_accepted).flat_map(band => band.rolls)
+    accepted = project.board.bands().filter(band => band.is_accepted()).flat_map(band => band.rolls)
     marks.retain((name, _) => accepted.any(roll => roll.name == name))
 
     listed = listed_letters(project.board)
     var free = "A B C D E F G H".words().filter(letter => not marks.values().has(letter))
     for band in project.board.bands() {
-      next = if band.is_accepted { "" } else { free.remove(0) }
+      next = if band.is_accepted() { "" } else { free.remove(0) }
       for roll in band.rolls {
         expect listed.get(roll.name) == (marks.get(roll.name) else next)
       }

@@ -1,5 +1,5 @@
 // The board of shade bands, and what a person can do to it.
-import ./band { Band }
+import ./band { Band, Letter, is_kept, keep_different_letters, lettering }
 import ./color { Tolerance }
 import ./columns {
   Columns, Place, count_copies, count_named, end_to_end, end_to_end_counts, inserted,
@@ -25,6 +25,15 @@ pub fn Board.empty(tolerance: Tolerance) -> Board { Board { columns: Columns.emp
 pub fn Board.tolerance(self) -> Tolerance { @columns.tolerance }
 
 pub fn Board.bands(self) -> [Band] { @columns.bands }
+
+pub fn Board.letters(self) -> List<Text> {
+  // No two bands share a letter.
+  claim result.size == @bands().size and every i, one in result {
+    every j, other in result { i == j or one != other }
+  }
+
+  band.letters(@bands())
+}
 
 pub fn Board.pile(self) -> [Roll] { @columns.pile }
 
@@ -140,6 +149,10 @@ pub fn Board.add_all(edit self, rolls: [Roll]) {
     not all_match(@tolerance(), measured) or @bands().has(Band { ..band, rolls: measured })
   }
 
+  claim every band in @bands() {
+    any was in old @bands() { band.is_remnant_of(was) }
+  }
+
   for done, roll in rolls {
     invariant @columns.bands == old @bands()
     invariant every at in 0..done { @columns.times_named(rolls[at].name) >= 1 }
@@ -161,7 +174,7 @@ pub fn Board.add_all(edit self, rolls: [Roll]) {
 pub fn Board.remove(edit self, name: Str) {
   claim @find(name) is none and @keeps_others(old self, name)
   claim @tolerance() == old @tolerance() and @pile() == others(old @pile(), name)
-  claim every band in old @bands() { @has_band(others(band.rolls, name), band.is_accepted) }
+  claim every band in old @bands() { @has_band(others(band.rolls, name), band.kept_letter) }
 
   (place, position) = @columns.locate(name) else return
   @columns.take_out(place, position)
@@ -177,11 +190,11 @@ spec fn Board.keeps_others(self, before: Board, name: Str) -> Bool {
 // The roll is at this position in this place, and every other is where it was, in the same order.
 spec fn Board.has_placed(self, before: Board, roll: Roll, to: Place, position: Size) -> Bool {
   @pile() == after_placing(before.pile(), roll, to == :pile, position)
-    and (to != :new_band or @has_band([roll], false))
+    and (to != :new_band or @has_band([roll], none))
     and every index, band in before.bands() {
       @has_band(
         after_placing(band.rolls, roll, to == Place.band(index), position),
-        band.is_accepted,
+        band.kept_letter,
       )
     }
 }
@@ -191,33 +204,33 @@ spec fn after_placing(rolls: [Roll], roll: Roll, is_here: Bool, position: Size) 
   if is_here { inserted(rest, roll, position) } else { rest }
 }
 
-// A band is known by its rolls, since its letter can change. One that has none left is gone.
-spec fn Board.has_band(self, rolls: [Roll], is_accepted: Bool) -> Bool {
+// A band is known by its rolls, since its place can change. One that has none left is gone.
+spec fn Board.has_band(self, rolls: [Roll], kept_letter: Letter?) -> Bool {
   rolls.is_empty()
-    or any band in @bands() { band.rolls == rolls and band.is_accepted == is_accepted }
+    or any band in @bands() { band.rolls == rolls and band.kept_letter == kept_letter }
 }
 
 // Proposes bands afresh at this tolerance, for every roll that isn't in an accepted one.
 pub fn Board.regroup(edit self, tolerance: Tolerance) {
   claim @columns.has_same_rolls(old @columns)
   claim if fails { identical(self, old self) } else { @tolerance() == tolerance }
-  claim every band in old @bands() { not band.is_accepted or @bands().has(band) }
+  claim every band in old @bands() { not band.is_accepted() or @bands().has(band) }
   claim succeeds
-    == every band in old @bands() { not band.is_accepted or all_match(tolerance, band.rolls) }
+    == every band in old @bands() { not band.is_accepted() or all_match(tolerance, band.rolls) }
 
   // Only a person accepts a band.
-  claim every band in @bands() { not band.is_accepted or (old @bands()).has(band) }
+  claim every band in @bands() { not band.is_accepted() or (old @bands()).has(band) }
 
   // A refusal names an accepted band, and its worst pair, which is outside the tolerance.
   claim if fails TooTight { band, pair } {
     band < @bands().size
-      and @bands()[band].is_accepted
+      and @bands()[band].is_accepted()
       and is_widest(tolerance.formula, pair, @bands()[band].rolls)
       and pair.distance > tolerance.limit
   }
 
   for index, band in @columns.bands {
-    if band.is_accepted
+    if band.is_accepted()
         and widest_pair(tolerance.formula, band.rolls) is some(pair)
         and pair.distance > tolerance.limit {
       fail TooTight { band: index, pair }
@@ -231,13 +244,17 @@ pub fn Board.regroup(edit self, tolerance: Tolerance) {
 }
 
 pub fn Board.set_accepted(edit self, index: Size, is_accepted: Bool) {
+  require index < @bands().size
   claim @columns.has_same_rolls(old @columns)
   claim @tolerance() == old @tolerance() and @pile() == old @pile()
+
+  // A band is accepted under the letter that it was showing.
+  spec kept = if is_accepted { some(lettering(old @bands())[index]) } else { none }
   claim every at, band in old @bands() {
-    @has_band(band.rolls, if at == index { is_accepted } else { band.is_accepted })
+    @has_band(band.rolls, if at == index { kept } else { band.kept_letter })
   }
 
-  @columns.set_accepted(index, is_accepted)
+  @columns.set_kept_letter(index, if is_accepted { lettering(@bands())[index] } else { none })
   @columns.tidy()
 }
 
@@ -248,7 +265,7 @@ pub fn Board.smooth(edit self, index: Size) {
   claim every at, band in old @bands() {
     if at == index {
       any smoothed in @bands() {
-        is_permutation(smoothed.rolls, band.rolls) and smoothed.is_accepted == band.is_accepted
+        is_permutation(smoothed.rolls, band.rolls) and smoothed.kept_letter == band.kept_letter
       }
     } else {
       @bands().has(band)
@@ -260,34 +277,48 @@ pub fn Board.smooth(edit self, index: Size) {
   @columns.tidy()
 }
 
-pub data Saved { tolerance: Tolerance, bands: List<Band>, pile: List<Roll> }
+pub data Saved { tolerance: Tolerance, bands: List<SavedBand>, pile: List<Roll> }
+pub data SavedBand { rolls: List<Roll>, is_accepted: Bool = false, letter: Letter? = none }
+
+// A save that has no letters is from when each band was lettered by its place.
+fn Saved.read_bands(self) -> List<Band> {
+  List.filled_by(@bands.size, index => {
+    SavedBand { rolls, is_accepted, letter } = @bands[index]
+    Band { rolls, kept_letter: if is_accepted { letter else index } else { none } }
+  })
+}
 
 // Saved text may have been edited by hand, so the board is built up again by its own rules. A roll
-// that doesn't match its band is left in the pile.
+// that doesn't match its band is left in the pile, and a band whose letter is taken is reopened.
 pub Board is StandIn {
   fn stand_in(self) -> Saved {
-    Saved { tolerance: @tolerance(), bands: @bands(), pile: @pile() }
+    bands = @bands().map(band => {
+      SavedBand { rolls: band.rolls, is_accepted: band.is_accepted(), letter: band.kept_letter }
+    })
+
+    Saved { tolerance: @tolerance(), bands, pile: @pile() }
   }
 
   fn from_stand_in(take saved: Saved) -> Board? {
     // Whatever was saved, it's refused only for a name that's there twice, and no roll is lost.
     claim (result is not none)
-      == every name: Text { count_named(saved.bands, saved.pile, name) <= 1 }
+      == every name: Text { count_named(saved.read_bands(), saved.pile, name) <= 1 }
     claim if result is some(board) {
       board.tolerance() == saved.tolerance and every roll: Roll {
-        board.columns.copies(roll) == count_copies(saved.bands, saved.pile, roll)
+        board.columns.copies(roll) == count_copies(saved.read_bands(), saved.pile, roll)
       }
     }
 
     claim if result is some(board) and saved.keeps_the_rules() {
-      board.bands() == saved.bands and board.pile() == saved.pile
+      board.bands() == saved.read_bands() and board.pile() == saved.pile
     }
 
+    bands = saved.read_bands()
     spec was = saved
-    spec listed = end_to_end(saved.bands, saved.pile)
-    proof end_to_end_counts(saved.bands, saved.pile)
+    spec listed = end_to_end(bands, saved.pile)
+    proof end_to_end_counts(bands, saved.pile)
     var columns = Columns.empty(saved.tolerance)
-    for at, roll in saved.bands.flat_map(band => band.rolls) + saved.pile {
+    for at, roll in bands.flat_map(band => band.rolls) + saved.pile {
       invariant columns.tolerance == was.tolerance
         and columns.bands.is_empty()
         and columns.pile == listed[..at]
@@ -298,10 +329,9 @@ pub Board is StandIn {
       columns.put_in(roll, :pile, columns.pile.size)
     }
 
-    for index, band in saved.bands {
+    for index, band in bands {
       invariant if was.keeps_the_rules() {
-        columns.bands == was.bands[..index]
-          and columns.pile == end_to_end(was.bands[index..], was.pile)
+        columns.bands == bands[..index] and columns.pile == end_to_end(bands[index..], was.pile)
       }
 
       // This band's rolls are the next in the pile,
@@ -313,7 +343,21 @@ pub Board is StandIn {
       }
 
       columns.gather(band.rolls.map(roll => roll.name))
-      columns.set_accepted(index, band.is_accepted)
+
+      // No band before it has its letter.
+      prove if was.keeps_the_rules() and band.kept_letter is some(letter) {
+        bands[..index + 1].count(other => other.kept_letter == letter) <= 1
+          and not is_kept(bands[..index], letter)
+          and not is_kept(columns.bands, letter)
+      }
+
+      if band.kept_letter is some(letter) and not is_kept(columns.bands, letter) {
+        columns.set_kept_letter(index, letter)
+      }
+
+      prove if was.keeps_the_rules() {
+        columns.bands[index] == band and columns.bands[..index] == bands[..index]
+      }
     }
 
     columns.tidy()
@@ -322,11 +366,14 @@ pub Board is StandIn {
 }
 
 spec fn Saved.keeps_the_rules(self) -> Bool {
-  is_tidy(@bands) and every band in @bands { all_match(@tolerance, band.rolls) }
+  bands = @read_bands()
+  is_tidy(bands)
+    and keep_different_letters(bands)
+    and every band in bands { all_match(@tolerance, band.rolls) }
 }
 
 // A saved board comes back just as it was: every roll in its place, and every accepted band
-// accepted.
+// accepted under its letter.
 pub proof fn comes_back_as_saved(board: Board) {
   claim Board.from_stand_in(board.stand_in()) == board
 }

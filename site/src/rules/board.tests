@@ -126,3 +126,13 @@ test "a saved board that breaks the rules isn't believed" {
   saved.pile.push(gray("a", 70))
   expect Board.from_stand_in(saved) is none
 }
+
+test "of two saved bands that have one letter, the second is reopened" {
+  var board = three_in_a_band()
+  board.move("x", :new_band, 0)
+  var saved = board.stand_in()
+  for edit band in saved.bands { band = SavedBand { ..band, is_accepted: true, letter: 26 } }
+  loaded = Board.from_stand_in(saved) else panic("no name is there twice")
+  expect sketch(loaded) == "x | a b c / y" and loaded.letters() == ["AA", "A"]
+  expect loaded.bands().map(band => band.is_accepted()) == [true, false]
+}

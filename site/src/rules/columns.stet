@@ -1,6 +1,6 @@
 // The bands and the pile, with the few small changes that the board makes all its others from.
-// Other files can't write these fields, so only the functions here have to keep the two claims.
-import ./band { Band }
+// Other files can't write these fields, so only the functions here have to keep the claims.
+import ./band { Band, Letter, keep_different_letters }
 import ./color { Tolerance }
 import ./roll { Roll, all_match, fits, is_named, latest, measured_again, mismatch, stay_and_leave }
 
@@ -13,6 +13,8 @@ pub type Columns {
   claim every band in @bands { all_match(@tolerance, band.rolls) }
   // No roll is in two places, or twice in one.
   claim every name: Text { count_named(@bands, @pile, name) <= 1 }
+  // No two accepted bands have one letter.
+  claim keep_different_letters(@bands)
 
 // Where a roll can be put.
 pub type Place = pile | band(Size) | new_band
@@ -124,7 +126,24 @@ pub fn Columns.take_out(edit self, place: Place, position: Size) -> ignorable Ro
   claim @pile == others(old @pile, result.name)
   claim every index, band in old @bands {
     @bands[index].rolls == others(band.rolls, result.name)
-      and @bands[index].is_accepted == band.is_accepted
+      and @bands[index].kept_letter == band.kept_letter
+  }
+
+  spec name = @rolls_at(place)[position].name
+  prove @times_named(name) == 1
+  prove every index, band in @bands {
+    band.rolls.count(roll => roll.name == name) == Int(place == Place.band(index))
+  }
+
+  prove every index, band in @bands {
+    place == Place.band(index) or others(band.rolls, name) == band.rolls
+  }
+
+  prove if place is :band(index) {
+    rolls = @bands[index].rolls
+    rolls[..position].count(roll => roll.name == name) == 0
+      and rolls[position + 1..].count(roll => roll.name == name) == 0
+      and others(rolls, name) == rolls[..position] + rolls[position + 1..]
   }
 
   if place is :band(index) { @bands[index].rolls.remove(position) } else { @pile.remove(position) }
@@ -142,7 +161,7 @@ pub fn Columns.put_in(edit self, roll: Roll, place: Place, position: Size) {
   claim @bands.size == old @bands.size + Int(place == :new_band)
   claim if place == :new_band { @bands[old @bands.size] == Band { rolls: [roll] } }
   claim every index, band in old @bands {
-    @bands[index].is_accepted == band.is_accepted
+    @bands[index].kept_letter == band.kept_letter
       and @bands[index].rolls
         == if place == Place.band(index) {
           inserted(band.rolls, roll, position)
@@ -175,6 +194,9 @@ pub fn Columns.measure_again(edit self, rolls: [Roll]) {
     not all_match(@tolerance, measured) or @bands[index] == Band { ..band, rolls: measured }
   }
 
+  // Whichever rolls leave a band, it keeps its letter and gains none.
+  claim every index, band in old @bands { @bands[index].is_remnant_of(band) }
+
   var bands = List<Band>(), pile = measured_again(@pile, rolls)
   for at, band in @bands {
     invariant every name: Text {
@@ -191,6 +213,13 @@ pub fn Columns.measure_again(edit self, rolls: [Roll]) {
         or count_copies(bands, pile, roll) == count_copies(@bands[..at], @pile, roll)
     }
 
+    invariant every letter: Letter {
+      bands.count(band => band.kept_letter == letter)
+        == @bands[..at].count(band => band.kept_letter == letter)
+    }
+
+    invariant bands.size == at and every index, kept in bands { kept.is_remnant_of(@bands[index]) }
+
     (staying, leaving) = stay_and_leave(@tolerance, band.rolls, measured_again(band.rolls, rolls))
     bands.push(Band { ..band, rolls: staying })
     pile.extend(leaving)
@@ -206,7 +235,7 @@ pub fn Columns.gather(edit self, names: [Text]) {
   claim @has_same_rolls(old self) and @tolerance == old @tolerance
   claim @bands.size == old @bands.size + 1 and @bands[..old @bands.size] == old @bands
   claim every band in old @bands { @bands.has(band) }
-  claim not @bands[old @bands.size].is_accepted
+  claim not @bands[old @bands.size].is_accepted()
 
   // If they head the pile and match, as when a saved board is loaded, none is passed over.
   spec is_ready = is_headed_by_band(old @pile, names, old @tolerance)
@@ -243,9 +272,9 @@ pub spec fn is_headed_by_band(pile: [Roll], names: [Text], tolerance: Tolerance)
 
 // Empties every band that hasn't been accepted into the pile, and takes on a new tolerance.
 pub fn Columns.loosen(edit self, tolerance: Tolerance) {
-  proved require every band in @bands { not band.is_accepted or all_match(tolerance, band.rolls) }
+  proved require every band in @bands { not band.is_accepted() or all_match(tolerance, band.rolls) }
   claim @has_same_rolls(old self) and @tolerance == tolerance
-  claim @bands == (old @bands).filter(band => band.is_accepted)
+  claim @bands == (old @bands).filter(band => band.is_accepted())
 
   var accepted = List<Band>()
   for at, band in @bands {
@@ -257,7 +286,7 @@ pub fn Columns.loosen(edit self, tolerance: Tolerance) {
       count_named(accepted, @pile, name) == count_named(@bands[..at], old @pile, name)
     }
 
-    if band.is_accepted { accepted.push(band) } else { @pile.extend(band.rolls) }
+    if band.is_accepted() { accepted.push(band) } else { @pile.extend(band.rolls) }
   }
 
   @pile.sort_by(roll => -roll.color.l)
@@ -265,13 +294,17 @@ pub fn Columns.loosen(edit self, tolerance: Tolerance) {
   @tolerance = tolerance
 }
 
-pub fn Columns.set_accepted(edit self, index: Size, is_accepted: Bool) {
+// Accepts a band under a letter, or with none reopens it.
+pub fn Columns.set_kept_letter(edit self, index: Size, kept_letter: Letter?) {
   require index < @bands.size
+  proved require kept_letter is none
+    or every at, band in @bands { at == index or band.kept_letter != kept_letter }
+
   claim @has_same_rolls(old self)
   claim @tolerance == old @tolerance and @pile == old @pile
-  claim @bands == (old @bands).with_item_at(index, Band { ..(old @bands)[index], is_accepted })
+  claim @bands == (old @bands).with_item_at(index, Band { ..(old @bands)[index], kept_letter })
 
-  @bands[index].is_accepted = is_accepted
+  @bands[index].kept_letter = kept_letter
 }
 
 // Puts a band's rolls in the order of these names.

@@ -29,12 +29,17 @@ pub fn Project.take_in(edit self, rolls: [Roll], intake: Intake) {
   // A band that isn't proposed again stays whole, if it still matches by the new readings.
   claim every band in (old @board).bands() {
     measured = band.rolls.map(roll => latest(roll, rolls))
-    is_kept = intake == :pile or (intake == :regroup and band.is_accepted)
+    is_kept = intake == :pile or (intake == :regroup and band.is_accepted())
     if is_kept and all_match(@board.tolerance(), measured) {
       any kept in @board.bands() {
-        kept.rolls == measured and kept.is_accepted == band.is_accepted
+        kept.rolls == measured and kept.kept_letter == band.kept_letter
       }
     }
+  }
+
+  // Even one that loses rolls keeps its letter, and no other roll comes under that.
+  claim every band in @board.bands() {
+    not band.is_accepted() or any was in (old @board).bands() { band.is_remnant_of(was) }
   }
 
   tolerance = @board.tolerance()

@@ -23,7 +23,7 @@ test "what the first release saved is still read" {
   project = json.decode<Project>(first_release_save)
   expect sketch(project.board) == "b a / x"
   expect project.board.tolerance() == Tolerance { formula: :cmc, limit: 0.75 }
-  expect project.board.bands().map(band => (band.length(), band.is_accepted)) == [(70.25, true)]
+  expect project.board.bands().map(band => (band.length(), band.is_accepted())) == [(70.25, true)]
   expect project.board.find("b")?.color == color.Lab { l: 59.6, a: 0.1, b: -0.2 }
   expect project.orders == [Order { id: 3, name: "Coats", garments: 10, each: 4.5 }]
 }
@@ -51,7 +51,7 @@ test "an accepted band whose rolls are all measured again stays whole if they st
   project.take_in([gray("a", 60), gray("b", 59.6), gray("c", 59.2)], :regroup)
   project.board.set_accepted(0, true)
   project.take_in([gray("a", 62), gray("b", 61.6), gray("c", 61.2)], :regroup)
-  expect sketch(project.board) == "a b c /" and project.board.bands()[0].is_accepted
+  expect sketch(project.board) == "a b c /" and project.board.bands()[0].is_accepted()
 }
 
 test "a roll leaves its band only for a new color that doesn't match those who stay" (

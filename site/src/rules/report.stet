@@ -1,5 +1,5 @@
 // What the page says about a board. It's worked out here, so that the views are plain loops.
-import ./band { Band, letter }
+import ./band { Band, letters }
 import ./board { Board }
 import ./color { Distance, Reading }
 import ./columns { others }
@@ -39,7 +39,7 @@ fn change(amount: Reading, more: Str, less: Str) -> Text? {
 }
 
 // How a roll would sit in a band: `worst` pairs it with the other member that's least like it.
-pub data Fit { key band: Size, worst: Pair, is_within: Bool }
+pub data Fit { key band: Size, letter: Text, worst: Pair, is_within: Bool }
 
 // A band that holds only this roll has nothing to compare it with, and is left out.
 pub fn fits_of(board: Board, roll: Roll) -> List<Fit> {
@@ -48,11 +48,13 @@ pub fn fits_of(board: Board, roll: Roll) -> List<Fit> {
     others(band.rolls, roll.name).is_empty() or any fit in result { fit.band == index }
   }
 
+  shown = board.letters()
   var found = List<Fit>()
   for index, band in board.bands() {
     rest = band.rolls.filter(other => other.name != roll.name)
     worst = farthest(board.tolerance().formula, roll, rest) else continue
-    found.push(Fit { band: index, worst, is_within: worst.distance <= board.tolerance().limit })
+    is_within = worst.distance <= board.tolerance().limit
+    found.push(Fit { band: index, letter: shown[index], worst, is_within })
   }
 
   found
@@ -63,6 +65,7 @@ spec fn is_true_of(board: Board, roll: Roll, fit: Fit) -> Bool {
   band = board.bands().get(fit.band) else return false
   rest = others(band.rolls, roll.name)
   not rest.is_empty()
+    and fit.letter == board.letters()[fit.band]
     and fit.is_within == fits(board.tolerance(), roll, rest)
     and fit.is_within == (fit.worst.distance <= board.tolerance().limit)
     and (fit.is_within or is_worst_mismatch(board.tolerance(), fit.worst, roll, rest))
@@ -76,7 +79,11 @@ pub fn nearest_fits(board: Board, roll: Roll, count: Size) -> List<Fit> {
 }
 
 pub fn whereabouts(board: Board, name: Str) -> Text {
-  if board.place_of(name) is some(:band(index)) { "Band {letter(index)}" } else { "Unmatched" }
+  if board.place_of(name) is some(:band(index)) {
+    "Band {board.letters()[index]}"
+  } else {
+    "Unmatched"
+  }
 }
 
 // What could become of a roll in the pile.
@@ -112,10 +119,9 @@ spec fn is_partner(board: Board, roll: Roll, other: Roll) -> Bool {
 
 pub fn Prospect.text(self) -> Text {
   match self {
-    :joins(fit) => "Fits band {letter(fit.band)}"
+    :joins(fit) => "Fits band {fit.letter}"
     :pairs(other) => "Could start a band with {other.name}"
-    :nowhere(some(fit)) =>
-      "Fits nowhere. Nearest is {letter(fit.band)}, at ΔE\u{a0}{fit.worst.distance}"
+    :nowhere(some(fit)) => "Fits nowhere. Nearest is {fit.letter}, at ΔE\u{a0}{fit.worst.distance}"
     :nowhere(none) => "Fits nowhere"
   }
 }
@@ -139,7 +145,7 @@ pub fn pile_cards(board: Board) -> List<Card> {
 
 // Says where an order is cut from, or why it can't be.
 pub fn verdict(bands: [Band], outcome: Outcome) -> Text {
-  if outcome.stretch is some(stretch) { return "Cut from band {letter(stretch.band)}" }
+  if outcome.stretch is some(stretch) { return "Cut from band {letters(bands)[stretch.band]}" }
   longest = bands.map(band => band.length()).max() else return "There's no band to cut it from"
   if outcome.order.need() <= longest { return "No room was found beside the orders above it" }
   "The longest band is {meters(outcome.order.need() - longest)} short"

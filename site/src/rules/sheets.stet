@@ -1,12 +1,12 @@
 // The two spreadsheets that go to the warehouse and the cutting room.
 import csv { Csv }
-import ./band { Band, letter, number_of }
+import ./band { Band, letters }
 import ./board { Board }
 import ./color { Axis, Lab, Lightness }
 import ./columns { end_to_end }
 import ./plan { Order, Outcome }
 import ./report
-import ./roll { Length, Meters, Roll, apart }
+import ./roll { Length, Meters, Roll, all_match, apart }
 
 // A line of the list of bands. A roll in the pile has no position.
 data RollLine {
@@ -49,6 +49,7 @@ fn roll_lines(board: Board) -> List<RollLine> {
     }
   }
 
+  shown = board.letters()
   var lines = List<RollLine>()
   for index, band in board.bands() {
     invariant lines.map(line => roll_on(line)) == end_to_end(board.bands()[..index], [])
@@ -58,7 +59,7 @@ fn roll_lines(board: Board) -> List<RollLine> {
       invariant lines.map(line => roll_on(line))
         == end_to_end(board.bands()[..index], band.rolls[..at])
 
-      lines.push(roll_line(letter(index), at + 1, roll))
+      lines.push(roll_line(shown[index], at + 1, roll))
     }
   }
 
@@ -76,8 +77,9 @@ spec fn roll_on(line: RollLine) -> Roll {
 
 spec fn is_true_of(board: Board, line: RollLine) -> Bool {
   position = line.position else return line.band == "Unmatched" and board.pile().has(roll_on(line))
-  board.bands().get(number_of(line.band) - 1) is some(band)
-    and band.rolls.get(position - 1) == roll_on(line)
+  any index, band in board.bands() {
+    line.band == board.letters()[index] and band.rolls.get(position - 1) == roll_on(line)
+  }
 }
 
 // A line of the cutting list. An order that can't be cut has one line, which has only a note.
@@ -124,11 +126,21 @@ fn cut_lines(board: Board, orders: [Order]) -> List<List<CutLine>> {
   claim every i, outcome in plan.plan(board.bands(), orders) {
     if outcome.stretch is some(stretch) {
       (every line in result[i] {
-        line.band == letter(stretch.band) and is_cut_from(line, board.bands()[stretch.band].rolls)
+        line.band == board.letters()[stretch.band]
+          and is_cut_from(line, board.bands()[stretch.band].rolls)
       }) and result[i].sum(line => meters_on(line)) == orders[i].need()
     } else {
       result[i].size == 1
         and result[i][0] == CutLine { order: orders[i].name, note: result[i][0].note }
+    }
+  }
+
+  // Two rolls that are cut under one letter can be sewn together, even if it's for two orders.
+  claim every lines in result {
+    every other_lines in result {
+      every one in lines {
+        every other in other_lines { one.band != other.band or can_be_sewn(board, one, other) }
+      }
     }
   }
 
@@ -139,9 +151,10 @@ fn cut_lines(board: Board, orders: [Order]) -> List<List<CutLine>> {
 fn lines_of(bands: [Band], outcome: Outcome) -> List<CutLine> {
   order = outcome.order.name
   stretch = outcome.stretch else return [CutLine { order, note: report.verdict(bands, outcome) }]
+  shown = letters(bands)
   outcome.cuts.map(cut => CutLine {
     order,
-    band: letter(stretch.band),
+    band: shown[stretch.band],
     roll: bands[stretch.band].rolls[cut.position].name,
     from: cut.from,
     to: cut.to,
@@ -162,6 +175,15 @@ spec fn is_cut_from(line: CutLine, rolls: [Roll]) -> Bool {
   line.from is some(from)
     and line.to is some(to)
     and any roll in rolls { roll.name == line.roll and 0 <= from < to <= roll.length }
+}
+
+// A line that has only a note names no roll.
+spec fn can_be_sewn(board: Board, one: CutLine, other: CutLine) -> Bool {
+  one.from is none or other.from is none or any band in board.bands() {
+    is_cut_from(one, band.rolls)
+      and is_cut_from(other, band.rolls)
+      and all_match(board.tolerance(), band.rolls)
+  }
 }
 
 spec fn meters_on(line: CutLine) -> Meters { (line.to else 0) - (line.from else 0) }

@@ -1,6 +1,6 @@
 // Draws each band as a ribbon of rolls, to one scale, above the stretches that orders are cut from.
 import ../desk
-import ../rules/band { Band, letter }
+import ../rules/band { Band }
 import ../rules/plan { Outcome }
 import ../rules/report { meters }
 import ../rules/roll { Meters }
@@ -11,18 +11,20 @@ fn percent(length: Meters, whole: Meters) -> F64 { 100.0 * F64(length) / F64(who
 
 pub view CuttingPlan() {
   <section class="cutting-plan" aria-label="Cuts">
-    for index, band in desk.board.bands() key index { <Ribbon index={index} band={band}/> }
+    for index, band in desk.board.bands() key index {
+      <Ribbon index={index} letter={desk.letters[index]} band={band}/>
+    }
     if desk.board.bands().is_empty() { <p class="empty">"There's no band to cut from yet."</p> }
   </section>
 }
 
-view Ribbon(index: Size, band: Band) {
+view Ribbon(index: Size, letter: Str, band: Band) {
   live outcomes = desk.outcomes.filter(outcome => outcome.stretch?.band == index)
   live promised = plan.promised(desk.outcomes, index)
 
   <article id="ribbon-{index}">
     <header>
-      <h3>"Band {letter(index)}"</h3>
+      <h3>"Band {letter}"</h3>
       <p class="usage">"{meters(@promised)} promised, {meters(band.length() - @promised)} left"</p>
     </header>
     <div class="ribbon" aria-hidden="true">

@@ -88,3 +88,22 @@ test "a board that was saved without letters opens with those that it showed, an
   tab.visit("/")
   expect_b_to_outlast_a(tab)
 }
+
+test "the cards, the roll's dialog, the map, the table and a tolerance's refusal use it too" {
+  tab = open_with_lighter_band()
+  tab.click("b")
+  tab.click("Move to unmatched")
+  expect text_of(tab, ".prospect").split_text(" | ").list().sorted()
+    == ["Fits band A", "Fits nowhere. Nearest is A, at ΔE 5.00"]
+  tab.click("b")
+  expect text_of(tab, ".fits strong") == "Band B | Band A | Band C"
+  tab.click("Move to A")
+  tab.type("Tolerance ΔE", "0.5")
+  tab.press("enter")
+  expect text_of(tab, ".refusal strong") == "Band A is accepted. Reopen it to use this tolerance"
+  show(tab, "Shade map")
+  expect text_of(tab, "#plot-a .letter") == "B | A | C"
+  show(tab, "Rolls")
+  expect text_of(tab, "tbody tr:has(.fabric) td:last-child")
+    == "Band B | Band B | Band A | Band A | Band A | Band C | Band C | Unmatched"
+}

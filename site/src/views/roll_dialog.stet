@@ -1,7 +1,6 @@
 // One roll up close: how it would look in each band, and its readings to correct.
 import widgets/dialog
 import ../desk
-import ../rules/band { letter }
 import ../rules/columns { Place }
 import ../rules/paste
 import ../rules/report { Fit, meters }
@@ -81,12 +80,12 @@ view Moves(roll: Roll) {
 view Fitting(fit: Fit, is_home: Bool, on.move) {
   <li>
     <Shirt body={fit.worst.other} sleeve={fit.worst.one}/>
-    <strong>"Band {letter(fit.band)}"</strong>
+    <strong>"Band {fit.letter}"</strong>
     <small>"ΔE {fit.worst.distance} from {fit.worst.other.name}"</small>
     if is_home {
       <span class="badge success">"It's here"</span>
     } else if fit.is_within {
-      <button class="small primary" on.click={on.move()}>"Move to {letter(fit.band)}"</button>
+      <button class="small primary" on.click={on.move()}>"Move to {fit.letter}"</button>
     } else {
       <span class="badge danger">"Too far"</span>
     }

@@ -3,7 +3,7 @@ import icons { Icon }
 import extra/sortable
 import widgets/toasts
 import ../desk
-import ../rules/band { Band, letter }
+import ../rules/band { Band }
 import ../rules/columns { Place }
 import ../rules/report { Card, meters }
 import ../rules/roll { widest_pair }
@@ -43,7 +43,9 @@ fn drop(move: sortable.Move<Text>) {
 pub view ShadeBoard() {
   <div class="shade-board" class.dragging={@held is not none}>
     <div class="bands">
-      for index, band in desk.board.bands() key index { <BandColumn index={index} band={band}/> }
+      for index, band in desk.board.bands() key index {
+        <BandColumn index={index} letter={desk.letters[index]} band={band}/>
+      }
       if @band_count == 0 {
         <p class="empty">"There are no bands. Widen the tolerance, or drag a roll to New band."</p>
       }
@@ -58,7 +60,7 @@ pub view ShadeBoard() {
   </div>
 }
 
-view BandColumn(index: Size, band: Band) {
+view BandColumn(index: Size, letter: Str, band: Band) {
   live widest = widest_pair(desk.board.tolerance().formula, band.rolls)
   live verdict = @verdicts.first_where(fit => fit.band == index)
 
@@ -74,8 +76,8 @@ view BandColumn(index: Size, band: Band) {
       }
     </div>
     <header>
-      <h2>"Band {letter(index)}"</h2>
-      if band.is_accepted { <span class="badge success">"Accepted"</span> }
+      <h2>"Band {letter}"</h2>
+      if band.is_accepted() { <span class="badge success">"Accepted"</span> }
       <p class="size">"{band.rolls.size.with_noun("roll", "rolls")} · {meters(band.length())}"</p>
       if @verdict is some(fit) {
         <p class="verdict">
@@ -93,12 +95,12 @@ view BandColumn(index: Size, band: Band) {
         <p class="widest">"No pair yet"</p>
       }
     </header>
-    <Cards index={index} label="Band {letter(index)}"/>
-    <BandButtons index={index} band={band}/>
+    <Cards index={index} label="Band {letter}"/>
+    <BandButtons index={index} letter={letter} band={band}/>
   </section>
 }
 
-view BandButtons(index: Size, band: Band) {
+view BandButtons(index: Size, letter: Str, band: Band) {
   fn smooth() {
     if desk.smooth(index) and desk.board.bands()[index] == band {
       toasts.show("No smoother order was found.")
@@ -108,11 +110,11 @@ view BandButtons(index: Size, band: Band) {
   <footer>
     <button
       class="small accept"
-      aria-label="{if band.is_accepted { "Reopen" } else { "Accept" }} band {letter(index)}"
+      aria-label="{if band.is_accepted() { "Reopen" } else { "Accept" }} band {letter}"
       data-tip="An accepted band is kept when the others are proposed again"
-      on.click={desk.set_accepted(index, not band.is_accepted)}
+      on.click={desk.set_accepted(index, not band.is_accepted())}
     >
-      if band.is_accepted {
+      if band.is_accepted() {
         <Icon name={icons.lock_open}/> "Reopen"
       } else {
         <Icon name={icons.check}/> "Accept"
@@ -120,7 +122,7 @@ view BandButtons(index: Size, band: Band) {
     </button>
     <button
       class="small ghost"
-      aria-label="Smooth band {letter(index)}"
+      aria-label="Smooth band {letter}"
       data-tip="Reorders the rolls so that neighbors differ little"
       disabled={band.rolls.size < 3}
       on.click={smooth()}

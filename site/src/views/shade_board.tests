@@ -123,12 +123,12 @@ test "a card, its band's strip and the refused shirt are painted from the right 
   }
 }
 
-test "the columns are lettered from the lightest, and only an accepted one is marked" {
+test "only an accepted column is marked, and a band that's made by hand doesn't take its letter" {
   tab = open_small_lot()
   tab.click("Accept band B")
   expect text_of(tab, ".band :is(h2, .badge)") == "Band A | Band B | Accepted"
   drag(tab, "x", ".new-band")
-  expect text_of(tab, ".band :is(h2, .badge)") == "Band A | Band B | Band C | Accepted"
+  expect text_of(tab, ".band :is(h2, .badge)") == "Band A | Band C | Band B | Accepted"
 }
 
 test "a refusal names the band that refused, and can be closed" {

@@ -1,6 +1,6 @@
 // Plots the rolls by their readings, to show why the bands fall as they do.
 import ../desk
-import ../rules/band { Band, letter }
+import ../rules/band { Band }
 import ../rules/color { Lab, Reading }
 import ../rules/report { meters }
 import ../rules/roll { Roll }
@@ -63,7 +63,7 @@ view Plot(hue: Hue) {
     for index, band in desk.board.bands() key index {
       (x, y) = band.rolls.map(roll => @axes.place(roll)).min_by(place => place.1.to_int_clamped())
         else continue
-      <text class="letter tint-{index % tints}" x={x} y={y - 19.0}>{letter(index)}</text>
+      <text class="letter tint-{index % tints}" x={x} y={y - 19.0}>{desk.letters[index]}</text>
     }
     for roll in desk.board.pile() {
       (x, y) = @axes.place(roll)

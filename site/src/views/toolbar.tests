@@ -56,7 +56,7 @@ test "an accepted band is kept, and a tolerance that would break it is refused" 
 
   set_limit(tab, "10")
   expect cards(tab, "#band-0") == "R-116 R-105 R-120 R-128 R-113"
-  tab.click("Reopen band A")
+  tab.click("Reopen band B")
   tab.click("Propose bands")
   expect tab.count(css(".band")) == 1
 }
