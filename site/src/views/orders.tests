@@ -109,3 +109,26 @@ test "an order's dialog follows another tab's change, and closes for good if the
   add_order(other, "Sails", "1", "1")
   expect one.count(css("dialog[open]")) == 0
 }
+
+test "a new board drops the sample's untouched orders, and keeps those that were added or edited" {
+  tab = open_tab("/")
+  show(tab, "Cutting plan")
+  add_order(tab, "Mine", "100", "2")
+  tab.click("Edit Aprons")
+  tab.type(css("dialog [inputmode=numeric]"), "50")
+  tab.click("Save")
+  tab.click("Remove Tote bags")
+  before = text_of(tab, ".order")
+
+  tab.paste(css("h1"), "a 250 60 0 0\nb 250 60.2 0 0")
+  tab.click("Add 2 rolls")
+  expect text_of(tab, ".order :is(strong, .need, .outcome)").split_text(" | ").list() == [
+    "Aprons", "50 × 0.9 m = 45 m", "Cut from band A",
+    "Mine", "100 × 2 m = 200 m", "Cut from band A",
+  ]
+
+  tab.click("Undo")
+  expect text_of(tab, ".order") == before and tab.count(css(".order")) == 6
+  show(tab, "Board")
+  expect tab.count(css(".roll")) == 30
+}
