@@ -118,14 +118,9 @@ fn settle() {
 
 pub fn dismiss_refusal() { @refusal = none }
 
-// The sample's orders go with its rolls, unless they've been changed.
 pub fn take_in(rolls: [Roll], intake: Intake) -> Bool {
   were_accepted = accepted_names()
-  is_saved = change(project => {
-    if intake == :replace and project.orders == sample.orders { project.orders.clear() }
-    project.take_in(rolls, intake)
-  })
-
+  is_saved = change(project => project.take_in(rolls, intake))
   if is_saved and intake != :replace { warn_of_leavers(were_accepted) }
   is_saved
 }

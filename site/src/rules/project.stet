@@ -3,6 +3,7 @@ import json { Json }
 import ./board { Board }
 import ./plan { Order }
 import ./roll { Roll, all_match, is_named, latest }
+import ./sample
 
 pub data Project { board: Board, orders: List<Order> = [] }
 pub Project is Json
@@ -15,7 +16,10 @@ pub table Intake | label: Str {
 }
 
 pub fn Project.take_in(edit self, rolls: [Roll], intake: Intake) {
-  claim @orders == old @orders and @board.tolerance() == old @board.tolerance()
+  claim @board.tolerance() == old @board.tolerance()
+
+  // A new board has none of the sample's orders. Every other order stays, in its order.
+  claim @orders == (old @orders).filter(order => intake != :replace or not sample.orders.has(order))
 
   // Each pasted roll is on the board, by its last measurement.
   claim every at, roll in rolls { is_named(rolls[at + 1..], roll.name) or @board.has(roll) }
@@ -43,6 +47,7 @@ pub fn Project.take_in(edit self, rolls: [Roll], intake: Intake) {
   }
 
   tolerance = @board.tolerance()
+  if intake == :replace and @orders == sample.orders { @orders.clear() }
   if intake == :replace { @board = Board.empty(tolerance) }
   @board.add_all(rolls)
   if intake == :pile { return }
@@ -54,6 +59,9 @@ pub fn Project.add_order(edit self, order: Order) {
   claim @orders.last() is some(added)
     and @orders == old @orders + [Order { ..order, id: added.id }]
     and every other in old @orders { other.id != added.id }
+
+  // It's never taken for one of the sample's, however like one it is.
+  claim @orders.last() is some(added) and every other in sample.orders { other.id != added.id }
 
   id = (@orders.map(other => other.id).max() else 0) + 1
   @orders.push(Order { ..order, id })
