@@ -47,8 +47,11 @@ pub fn Project.take_in(edit self, rolls: [Roll], intake: Intake) {
   }
 
   tolerance = @board.tolerance()
-  if intake == :replace and @orders == sample.orders { @orders.clear() }
-  if intake == :replace { @board = Board.empty(tolerance) }
+  if intake == :replace {
+    @board = Board.empty(tolerance)
+    @orders.retain(order => not sample.orders.has(order))
+  }
+
   @board.add_all(rolls)
   if intake == :pile { return }
   @board.regroup(tolerance) catch _ { panic("every band already meets this tolerance") }
@@ -63,7 +66,7 @@ pub fn Project.add_order(edit self, order: Order) {
   // It's never taken for one of the sample's, however like one it is.
   claim @orders.last() is some(added) and every other in sample.orders { other.id != added.id }
 
-  id = (@orders.map(other => other.id).max() else 0) + 1
+  id = ((@orders + sample.orders).map(other => other.id).max() else 0) + 1
   @orders.push(Order { ..order, id })
 }
 

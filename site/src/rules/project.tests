@@ -41,7 +41,7 @@ test "changing an order changes that one, and one that has gone isn't brought ba
   var project = Project { board: piled([]) }
   for _ in 0..3 { project.add_order(coats) }
   project.update_order(Order { ..project.orders[1], garments: 7 })
-  project.update_order(Order { ..coats, id: 9, garments: 8 })
+  project.update_order(Order { ..coats, id: 99, garments: 8 })
   expect project.orders.map(order => order.garments) == [1, 7, 1]
 }
 
@@ -82,4 +82,14 @@ test "when a whole band is measured again, the odd roll leaves, even if it's the
   project.take_in([gray("a", 60), gray("b", 59.6), gray("c", 59.2)], :regroup)
   project.take_in([gray("a", 65), gray("b", 61.6), gray("c", 61.2)], :pile)
   expect sketch(project.board) == "b c / a"
+}
+
+test "an order that a person added outlasts the sample's, even if it's just like one" {
+  var project = sample.project()
+  tote_bags = project.orders.pop() else panic("the sample has orders")
+  project.add_order(tote_bags)
+  project.take_in([gray("a", 60)], :regroup)
+  expect project.orders.size == 6
+  project.take_in([gray("a", 60)], :replace)
+  expect project.orders.map(order => order.name) == ["Tote bags"]
 }

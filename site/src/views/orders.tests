@@ -84,13 +84,14 @@ test "an order that's half filled in, or is for no garments, isn't added" {
   expect tab.count(css(".order")) == 0
 }
 
-test "orders that were changed outlast the sample's rolls" {
+test "removing one of the sample's orders doesn't keep the others" {
   tab = open_tab("/")
   show(tab, "Cutting plan")
   tab.click("Remove Aprons")
+  add_order(tab, "Caps", "5", "1")
   tab.paste(css("h1"), "a 40 60 0 0")
   tab.click("Add 1 roll")
-  expect tab.count(css(".outcome", text: "There's no band to cut it from")) == 5
+  expect text_of(tab, ".order :is(strong, .outcome)") == "Caps | There's no band to cut it from"
 }
 
 test "an order's dialog follows another tab's change, and closes for good if the order goes" {
