@@ -1,4 +1,4 @@
-import test_tabs { css, open_tab }
+import test_tabs { BrowserTab, css, open_tab }
 import ../helpers { cards, open_small_lot, small_lot, text_of }
 
 with test_tabs
@@ -91,4 +91,56 @@ test "a new board is started when that's chosen, and the choice isn't kept for t
   tab.paste(css("h1"), "y 5 20 0 0")
   tab.click("Add 1 roll")
   expect cards(tab, ".shade-board") == "z y"
+}
+
+fn problems(tab: BrowserTab) -> List<Text> { tab.texts(css(".problems li")) }
+
+test "a name that differs only in capitals is left out, and the page says from which" {
+  tab = open_small_lot()
+  tab.paste(css("h1"), "A 35 60 0 0\nf 20 49.8 0 0\nF 20 49.8 0 0")
+  third = "Line 3: F differs only in capitals from f, which is listed above."
+  expect problems(tab)
+    == ["Line 1: A differs only in capitals from a, which is on the board.", third]
+
+  tab.click("Start a new board with them")
+  expect problems(tab) == [third] and tab.is_enabled("Add 2 rolls")
+
+  tab.click("Add them, and propose bands again")
+  tab.click("Add 1 roll")
+  expect cards(tab, ".shade-board") == "a b c d f e x"
+  expect text_of(tab, "#band-0 .length") == "40 m | 30 m | 50 m"
+}
+
+test "a total isn't a roll, whether it's named so or has no name" {
+  tab = open_tab("/")
+  lines = """
+    Roll,Length,L*,a*,b*
+    R1,50,41,-3,-20
+    R2,60,41.2,-3,-20
+    TOTAL:,110,41.1,-3,-20
+    ,110,41.1,-3,-20
+    Total-7,30,41,-3,-20
+    """
+  tab.paste(css("h1"), lines)
+  expect problems(tab) == [
+    "Line 4: “TOTAL:” sums up other lines, and isn't a roll.",
+    "Line 5: It has no name, though other rolls in this paste do.",
+  ]
+  tab.click("Add 3 rolls")
+  expect tab.texts(css(".name")).sorted() == ["R1", "R2", "Total-7"]
+  expect text_of(tab, ".band .size") == "3 rolls · 140 m"
+}
+
+test "nameless lines that are pasted twice don't double the meters" {
+  tab = open_tab("/")
+  tab.paste(css("h1"), "40 60 0 0\n30 60.2 0 0")
+  tab.click("Add 2 rolls")
+  tab.paste(css("h1"), "40 60 0 0\n30 60.2 0 0\n30 60.4 0 0\n30 60.4 0 0")
+  expect problems(tab) == [
+    "Line 1: It has the same length and readings as Roll 1. A name would let it in.",
+    "Line 2: It has the same length and readings as Roll 2. A name would let it in.",
+  ]
+  tab.click("Add 2 rolls")
+  expect tab.texts(css(".name")).sorted() == ["Roll 1", "Roll 2", "Roll 3", "Roll 4"]
+  expect text_of(tab, ".band .size") == "4 rolls · 130 m"
 }
