@@ -16,8 +16,9 @@ pub data Unreadable { message: Text }
 // Proposing bands compares every two rolls, and takes a few seconds for this many.
 const max_rolls = 1000
 
-// A roll that has no name is given one that isn't `taken`. Those names are on the board already.
-pub fn read(text: Str, taken: [Text]) -> Pasted {
+// `board` has the rolls that these will join. One that has no name is given one that's free.
+pub fn read(text: Str, board: [Roll]) -> Pasted {
+  taken = board.map(roll => roll.name)
   plain = (text.strip_prefix("\u{feff}") else text).replace("\r\n", "\n").replace("\r", "\n")
   rows = plain.lines().map(line => cells.split(line))
   if headings.doubt_about(rows.map(row => cells.filled(row).list())) is some((index, doubt)) {

@@ -1,4 +1,4 @@
-import ./helpers { names }
+import ./helpers { gray, names }
 
 const a1 = Roll { name: "A1", length: 52.5, color: Lab { l: 41.2, a: -3.1, b: -20.4 } }
 
@@ -27,7 +27,7 @@ test "a space after a spreadsheet's ' doesn't make a second roll of the same nam
 }
 
 test "rolls with no names are numbered, past the names that are taken" {
-  expect names(read("50 40 1 2\n60 41 1 2", ["Roll 1"]).rolls) == "Roll 2 Roll 3"
+  expect names(read("50 40 1 2\n60 41 1 2", [gray("Roll 1", 50)]).rolls) == "Roll 2 Roll 3"
   expect names(read(",50,40,1,2\nRoll 1,60,41,1,2", []).rolls) == "Roll 2 Roll 1"
 }
 
@@ -118,7 +118,7 @@ test "no text makes the reader panic, or gives two rolls one name" (text: Text) 
 }
 
 test "reading stops when the board is full, though a roll that's on it takes no more room" {
-  taken = List.filled_by(999, i => "r{i}")
+  taken = List.filled_by(999, i => gray("r{i}", 50))
   pasted = read("r7 1 2 3 4\nfirst 1 2 3 4\nr8 1 2 3 4\nsecond 1 2 3 4\nthird 1 2 3 4", taken)
   expect names(pasted.rolls) == "r7 first r8"
   expect pasted.problems
@@ -278,5 +278,66 @@ test "lines are read and numbered alike however they end" {
   for ending in ["\n", "\r\n", "\r"] {
     text = ["Roll,Length,L*,a*,b*", "A1,52.5,41.2,-3.1,-20.4", "A2,50", ""].join(ending)
     expect read(text, []).rolls == [a1] and complaints(text) == ["3: It has 2 values, and needs 5."]
+  }
+}
+
+// The spellings in one row are the same name, apart from capitals.
+table Name | spellings: List<Text> {
+  blank    | [""]
+  plain    | ["R-1", "r-1"]
+  accented | ["Été", "été", "ÉTÉ"]
+  numbered | ["roll 1", "Roll 1", "ROLL 1"]
+  unlike   | ["R1"]
+  longer   | ["Total-7", "total-7"]
+  total    | ["Total", "TOTAL", "total"]
+  summary  | ["Totals:", "subtotal", "SUM:", "Average", "Mean:"]
+}
+
+type Choice = Size where it <= 4
+data Drawn { name: Name, spelling: Choice, is_long: Bool, is_light: Bool }
+
+fn Drawn.roll(self) -> Roll {
+  name = @name.spellings[@spelling % @name.spellings.size]
+  gray(name, if @is_light { 60 } else { 40 }, length: if @is_long { 80 } else { 30 })
+}
+
+fn Drawn.is_summary(self) -> Bool { @name is :total | :summary }
+
+// This follows the owner's rules a line at a time.
+fn is_left_out(line: Drawn, above: [Drawn], paste: [Drawn], board: [Drawn]) -> Bool {
+  if line.is_summary() { return true }
+  if line.name == :blank {
+    return paste.any(other => other.name != :blank and not other.is_summary())
+      or board.any(other => other.is_long == line.is_long and other.is_light == line.is_light)
+  }
+
+  if above.any(other => other.roll().name == line.roll().name) { return true }
+  if board.any(other => other.roll().name == line.roll().name) { return false }
+  (above + board).any(other => other.name == line.name)
+}
+
+// A board from an earlier release can have a Total on it, or both R-1 and r-1.
+test "each line is read or reported, and no fabric is counted twice" (
+  saved: List<Drawn>,
+  drawn: List<Drawn>,
+  has_names: Bool,
+) {
+  board = saved.filter(line => line.name != :blank)
+  paste = drawn.filter(line => has_names or line.name == :blank or line.is_summary())
+  var kept = List<Drawn>(), reported = List<Int>(), text = ""
+  for index, line in paste {
+    text += "{line.roll().name},{line.roll().length},{line.roll().color.l},0,0\n"
+    if is_left_out(line, kept, paste, board) { reported.push(index + 1) } else { kept.push(line) }
+  }
+
+  pasted = read(text, board.map(line => line.roll()))
+  expect pasted.problems.map(problem => problem.line) == reported and pasted.rolls.size == kept.size
+  for at, roll in pasted.rolls {
+    if kept[at].name == :blank {
+      expect roll == Roll { ..kept[at].roll(), name: roll.name }
+      expect board.all(line => not line.roll().name.equals_no_case_ascii(roll.name))
+    } else {
+      expect roll == kept[at].roll()
+    }
   }
 }

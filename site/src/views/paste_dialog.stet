@@ -23,8 +23,8 @@ var text = ""
 // Until a choice is made, only the sample is replaced, whatever another tab does meanwhile.
 live usual: Intake = if desk.rolls.is_empty() or desk.is_sample { :replace } else { :regroup }
 live intake = @chosen else @usual
-live taken = if @intake == :replace { [] } else { desk.rolls.map(roll => roll.name) }
-live pasted = paste.read(@text, @taken)
+live staying: List<Roll> = if @intake == :replace { [] } else { desk.rolls }
+live pasted = paste.read(@text, @staying)
 
 pub fn open() {
   @chosen = none
@@ -119,6 +119,7 @@ view Problems(problems: [Problem]) {
 }
 
 view Preview(rolls: List<Roll>) {
+  live taken = @staying.map(roll => roll.name)
   live rows =
     rolls.map(roll => RollRow(roll, if @taken.has(roll.name) { "Measured again" } else { "New" }))
   live columns = roll_rows.columns(data_table.column("note", "On the board"))
