@@ -111,7 +111,7 @@ fn looks_like_heading(row: [Text]) -> Bool {
 }
 
 // One of its four numbers may be spoiled, or have a unit.
-fn looks_like_roll(row: [Text]) -> Bool {
+pub fn looks_like_roll(row: [Text]) -> Bool {
   row.count(cell => cells.is_number(cell)) >= if row.size > 4 { 3 } else { 4 }
 }
 

@@ -1,5 +1,5 @@
 // Reads rolls from the text that a technician pastes. A line that's in doubt is reported, and never
-// guessed at.
+// guessed at. So is one that may count the same fabric twice.
 import csv
 import unicode
 import ./cells
@@ -16,52 +16,102 @@ pub data Unreadable { message: Text }
 // Proposing bands compares every two rolls, and takes a few seconds for this many.
 const max_rolls = 1000
 
+const summary_words = ["total", "totals", "subtotal", "sum", "average", "mean"]
+
+// A line that's neither blank nor a heading, and the layout that it stands under.
+data Line { number: Int, row: List<Text>, layout: Layout }
+
 // `board` has the rolls that these will join. One that has no name is given one that's free.
 pub fn read(text: Str, board: [Roll]) -> Pasted {
-  taken = board.map(roll => roll.name)
   plain = (text.strip_prefix("\u{feff}") else text).replace("\r\n", "\n").replace("\r", "\n")
   rows = plain.lines().map(line => cells.split(line))
   if headings.doubt_about(rows.map(row => cells.filled(row).list())) is some((index, doubt)) {
     return Pasted { problems: [Problem { line: index + 1, message: doubt.message }] }
   }
 
-  var pasted = read_rows(rows, taken)
-  name_the_nameless(edit pasted.rolls, taken)
+  var pasted = read_lines(laid_out(rows), board)
+  name_the_nameless(edit pasted.rolls, board)
   pasted
 }
 
-fn read_rows(rows: [List<Text>], taken: [Text]) -> Pasted {
-  full_rows = rows.filter(row => cells.filled(row).size >= 4)
-  is_nameless = full_rows.count(row => row.size == 4) > full_rows.count(row => row.size > 4)
-  var layout = if is_nameless { headings.nameless } else { headings.named }
-  var pasted = Pasted {}, room = max_rolls - taken.size
-
+fn laid_out(rows: [List<Text>]) -> List<Line> {
+  var lines = List<Line>(), layout = layout_without_heading(rows)
   for index, row in rows {
     if cells.filled(row).is_empty() { continue }
     if layout_from(row) is some(found) {
       layout = found
+    } else {
+      lines.push(Line { number: index + 1, row, layout })
+    }
+  }
+
+  lines
+}
+
+// Five numbers may be a numbered roll, or a nameless one and a stray value, so most lines decide.
+// But one roll with a word for its name is enough.
+fn layout_without_heading(rows: [List<Text>]) -> Layout {
+  full_rows = rows.filter(row => cells.filled(row).size >= 4 and not is_summary(read_name(row[0])))
+  is_nameless = full_rows.count(row => row.size == 4) > full_rows.count(row => row.size > 4)
+    and not full_rows.any(row => has_word_for_name(row))
+  if is_nameless { headings.nameless } else { headings.named }
+}
+
+fn has_word_for_name(row: [Text]) -> Bool {
+  [name, length, l, a, b] = cells.filled(row) else return false
+  _ = read_roll(name, length, l, a, b) catch _ { return false }
+  name != "" and not cells.is_number(name)
+}
+
+fn read_lines(lines: [Line], board: [Roll]) -> Pasted {
+  taken = Set.of(board.map(roll => roll.name))
+  spelled_on_board = Map.of(board, roll => (without_capitals(roll.name), roll.name))
+  var spelled_above = Map<Text, Text>()
+  has_names = lines.any(line => line.is_named_roll())
+  var pasted = Pasted {}, room = max_rolls - board.size
+
+  for line in lines {
+    roll = read_line(line, pasted.rolls) catch e {
+      pasted.problems.push(Problem { line: line.number, message: e.message })
       continue
     }
 
-    roll = read_row(layout, row, pasted.rolls) catch e {
-      pasted.problems.push(Problem { line: index + 1, message: e.message })
+    doubt = if roll.name == "" {
+      doubt_about_nameless(roll, has_names, board)
+    } else if taken.has(roll.name) {
+      none
+    } else {
+      doubt_about_new_name(roll.name, spelled_on_board, spelled_above)
+    }
+
+    if doubt is some(message) {
+      pasted.problems.push(Problem { line: line.number, message })
       continue
     }
 
     if not taken.has(roll.name) { room -= 1 }
     if room < 0 {
       message = "A board holds {max_rolls.with_commas()} rolls, so reading stopped here."
-      pasted.problems.push(Problem { line: index + 1, message })
+      pasted.problems.push(Problem { line: line.number, message })
       break
     }
 
+    spelled_above[without_capitals(roll.name)] = roll.name
     pasted.rolls.push(roll)
   }
 
   pasted
 }
 
-fn read_row(layout: Layout, row: [Text], above: [Roll]) -> Roll {
+fn read_line(line: Line, above: [Roll]) -> Roll {
+  (row, layout, name) = (line.row, line.layout, line.name())
+
+  // Among rolls that have no names, a total still begins with its own.
+  label = if layout.name is none { read_name(row[0]) } else { name }
+  if is_summary(label) {
+    fail Unreadable { message: "“{label}” sums up other lines, and isn't a roll." }
+  }
+
   // There's no telling which value a short line lacks, unless it has an empty cell in its place.
   count = cells.filled(row).size
   if count > layout.width or row.size < layout.width {
@@ -70,12 +120,50 @@ fn read_row(layout: Layout, row: [Text], above: [Roll]) -> Roll {
     }
   }
 
-  name = if layout.name is some(at) { read_name(row[at]) } else { "" }
   if name != "" and above.any(roll => roll.name == name) {
     fail Unreadable { message: "{name} is already listed above." }
   }
 
   read_roll(name, row[layout.length], row[layout.l], row[layout.a], row[layout.b])
+}
+
+// It's empty if the line has none.
+fn Line.name(self) -> Text {
+  if @layout.name is some(at) and @row.get(at) is some(cell) { read_name(cell) } else { "" }
+}
+
+// A roll counts even if it's left out, as for a spoiled reading, but a title or a total doesn't.
+fn Line.is_named_roll(self) -> Bool {
+  @name() != ""
+    and not is_summary(@name())
+    and @row.size >= @layout.width
+    and headings.looks_like_roll(@row)
+}
+
+fn is_summary(name: Str) -> Bool {
+  summary_words.has(without_capitals(name.strip_suffix(":") else name))
+}
+
+fn without_capitals(name: Str) -> Text { unicode.fold_full(name) }
+
+// Says why a roll that has no name may be fabric that's counted already.
+fn doubt_about_nameless(roll: Roll, has_names: Bool, board: [Roll]) -> Text? {
+  if has_names {
+    return "It has no name, though other rolls in this paste do."
+  }
+
+  twin = try board.first_where(other => other.length == roll.length and other.color == roll.color)
+  "It has the same length and readings as {twin.name}. A name would let it in."
+}
+
+// Each map has the way that a name is spelled, under that name without its capitals.
+fn doubt_about_new_name(name: Str, on_board: Map<Text, Text>, above: Map<Text, Text>) -> Text? {
+  plain = without_capitals(name)
+  if on_board.get(plain) is some(other) {
+    return "{name} differs only in capitals from {other}, which is on the board."
+  }
+
+  "{name} differs only in capitals from {try above.get(plain)}, which is listed above."
 }
 
 // The ' that keeps a spreadsheet from changing a name isn't part of it, and nor is a space after
@@ -121,13 +209,13 @@ fn read_number(label: Str, cell: Str, rounding: Round) -> Reading {
   cells.number(cell, rounding) else fail Unreadable { message: "{label} “{cell}” isn't a number." }
 }
 
-fn name_the_nameless(edit rolls: List<Roll>, taken: [Text]) {
-  in_use = Set.of(taken + rolls.map(roll => roll.name))
+fn name_the_nameless(edit rolls: List<Roll>, board: [Roll]) {
+  in_use = Set.of((board + rolls).map(roll => without_capitals(roll.name)))
   var number = 0
   for edit roll in rolls {
     while roll.name.is_empty() {
       number += 1
-      if not in_use.has("Roll {number}") { roll.name = "Roll {number}" }
+      if not in_use.has("roll {number}") { roll.name = "Roll {number}" }
     }
   }
 }

@@ -28,7 +28,7 @@ test "a space after a spreadsheet's ' doesn't make a second roll of the same nam
 
 test "rolls with no names are numbered, past the names that are taken" {
   expect names(read("50 40 1 2\n60 41 1 2", [gray("Roll 1", 50)]).rolls) == "Roll 2 Roll 3"
-  expect names(read(",50,40,1,2\nRoll 1,60,41,1,2", []).rolls) == "Roll 2 Roll 1"
+  expect names(read(",50,40,1,2", [gray("ROLL 1", 50)]).rolls) == "Roll 2"
 }
 
 test "each bad line is reported by its number, and the good ones are kept" {
@@ -340,4 +340,36 @@ test "each line is read or reported, and no fabric is counted twice" (
       expect roll == kept[at].roll()
     }
   }
+}
+
+test "a nameless line is left out beside a roll with a name, even one that's left out itself" {
+  nameless = "1: It has no name, though other rolls in this paste do."
+  expect complaints(",50,40,1,2\nRoll 1,60,41,1,2") == [nameless]
+  expect complaints(",50,40,1,2\nA1,60,41,1,blue") == [nameless, "2: b* “blue” isn't a number."]
+  expect complaints("50 40 1 2\nRoll,Length,L*,a*,b*\nA1,60,41,1,2").size == 1
+  expect names(read("Lot 7,,,,\nRoll,Length,L*,a*,b*\n,50,40,1,2", []).rolls) == "Roll 1"
+}
+
+test "a name lets a line in, however many of the others have none" {
+  pasted = read("x 50 40 0 0\n50 41 0 0\n50 42 0 0", [gray("Roll 1", 40)])
+  expect pasted.rolls == [gray("x", 40)] and pasted.problems.size == 2
+}
+
+test "a stray number doesn't turn a nameless roll's length into its name" {
+  expect complaints("50 40 1 2 7\n50 41 1 2\n50 42 1 2") == ["1: It has 5 values, and needs 4."]
+}
+
+test "totals don't keep out the nameless rolls above them" {
+  text = "50 40 0 0\nSum: 50 40 0 0\nMEAN 50 40 0 0"
+  expect read(text, []).rolls == [gray("Roll 1", 40)]
+  expect complaints(text) == [
+    "2: “Sum:” sums up other lines, and isn't a roll.",
+    "3: “MEAN” sums up other lines, and isn't a roll.",
+  ]
+}
+
+test "a line that's left out takes no room on the board" {
+  board = List.filled_by(999, i => gray("r{i}", 50))
+  pasted = read("R7 1 2 3 4\nTotal 1 2 3 4\nlast 1 2 3 4", board)
+  expect names(pasted.rolls) == "last" and pasted.problems.size == 2
 }
