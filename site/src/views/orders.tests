@@ -133,3 +133,47 @@ test "a new board drops the sample's untouched orders, and keeps those that were
   show(tab, "Board")
   expect tab.count(css(".roll")) == 30
 }
+
+test "a point or a comma in Meters each is the decimal mark, in a new order and an edited one" {
+  tab = open_small_lot()
+  show(tab, "Cutting plan")
+  for (typed, need) in [
+    ("1,250", "40 × 1.25 m = 50 m"),
+    ("1.371", "40 × 1.38 m = 55.2 m"),
+    ("1.250", "40 × 1.25 m = 50 m"),
+    ("1,25", "40 × 1.25 m = 50 m"),
+  ] {
+    add_order(tab, "Coats", "40", typed)
+    add_order(tab, "Caps", "40", "9")
+    tab.click("Edit Caps")
+    tab.type(css("dialog [inputmode=decimal]"), typed)
+    tab.click("Save")
+    expect text_of(tab, ".need") == "{need} | {need}"
+    tab.click("Remove Coats")
+    tab.click("Remove Caps")
+  }
+}
+
+test "Meters each says why it's refused, and keeps what was typed" {
+  tab = open_small_lot()
+  show(tab, "Cutting plan")
+  for (typed, reason) in [
+    ("1,200.5", "Meters each can have only one point or comma, as its decimal mark."),
+    ("0", "Meters each has to be from 0.01 to 100000."),
+    ("x", "Meters each has to be a number, such as 1.25."),
+  ] {
+    add_order(tab, "Coats", "40", typed)
+    expect tab.texts(role(:alert)) == [reason] and tab.value("Meters each") == typed
+  }
+
+  expect tab.count(css(".order")) == 0
+}
+
+test "an order of over 1,000 m each is the same after it's opened and saved" {
+  tab = open_small_lot()
+  show(tab, "Cutting plan")
+  add_order(tab, "Sails", "1", "1250")
+  tab.click("Edit Sails")
+  tab.click("Save")
+  expect text_of(tab, ".need") == "1 × 1,250 m = 1,250 m" and tab.count(css("dialog[open]")) == 0
+}
