@@ -1,4 +1,4 @@
-import test_tabs { BrowserTab, css, open_tab, role }
+import test_tabs { BrowserTab, css, open_blank_tab, open_tab, role }
 import ../helpers { add_order, drag, open_small_lot, show, text_of }
 
 with test_tabs
@@ -176,4 +176,21 @@ test "an order of over 1,000 m each is the same after it's opened and saved" {
   tab.click("Edit Sails")
   tab.click("Save")
   expect text_of(tab, ".need") == "1 × 1,250 m = 1,250 m" and tab.count(css("dialog[open]")) == 0
+}
+
+test "either mark and any number of decimals give enough fabric, in any browser's language" {
+  set_time_limit(120s)
+  for language in ["en-US", "de-DE", "fr-FR", "ar-EG"] {
+    tab = open_blank_tab(browser: language)
+    tab.set_language(language)
+    tab.visit("/")
+    show(tab, "Cutting plan")
+    for mark in [".", ","] {
+      for (decimals, each) in [("5", "2.5"), ("05", "2.05"), ("500", "2.5"), ("5001", "2.51")] {
+        add_order(tab, "Coats", "1", "2{mark}{decimals}")
+        expect text_of(tab, "li:nth-child(7) .need") == "1 × {each} m = {each} m"
+        tab.click("Remove Coats")
+      }
+    }
+  }
 }
