@@ -2,6 +2,7 @@
 import browser
 import icons { Icon }
 import widgets/menus { Menu, MenuItem }
+import widgets/toasts
 import ../desk
 import ../rules/sheets
 import ./paste_dialog
@@ -46,10 +47,7 @@ view MoreMenu() {
     >
       "Download the bands"
     </MenuItem>
-    <MenuItem
-      disabled={desk.outcomes.is_empty()}
-      on.click={download("cutting-list.csv", sheets.cuts(desk.board, desk.orders))}
-    >
+    <MenuItem disabled={desk.outcomes.is_empty()} on.click={download_cuts()}>
       "Download the cutting list"
     </MenuItem>
     <hr/>
@@ -58,6 +56,16 @@ view MoreMenu() {
       "Clear everything"
     </MenuItem>
   </Menu>
+}
+
+// A download locks no order, so two lists can promise the same fabric.
+fn download_cuts() {
+  download("cutting-list.csv", sheets.cuts(desk.board, desk.orders))
+  toasts.show(
+    "This cutting list replaces every earlier list, which mustn't be cut from.",
+    kind: :warning,
+    duration: 15s,
+  )
 }
 
 // The byte-order mark tells Excel that the file is UTF-8.

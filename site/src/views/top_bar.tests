@@ -1,5 +1,5 @@
 import csv
-import test_tabs { BrowserTab, css, open_tab }
+import test_tabs { BrowserTab, css, open_tab, wait }
 import ../helpers { add_order, cards, open_small_lot, show, text_of }
 
 with test_tabs
@@ -39,6 +39,26 @@ test "the cutting list that's downloaded is the plan that's on the screen" {
     "Caps|B|e|0.00|5.00|",
     "Tents|||||No room was found beside the orders above it",
   ]
+}
+
+test "each download of the cutting list says that it replaces every earlier one" {
+  notice = "This cutting list replaces every earlier list, which mustn't be cut from."
+  tab = open_small_lot()
+  show(tab, "Cutting plan")
+  add_order(tab, "Coats", "40", "2.5")
+  choose(tab, "Download the bands")
+  for count in 1..=2 {
+    expect not tab.is_visible(notice)
+    choose(tab, "Download the cutting list")
+    expect tab.is_visible(notice)
+    expect tab.downloads()[count].text().replace("\u{feff}", "").lines() == [
+      "Order,Band,Roll,From (m),To (m),Note",
+      "Coats,A,a,0.00,40.00,",
+      "Coats,A,b,0.00,30.00,",
+      "Coats,A,c,0.00,30.00,",
+    ]
+    wait(20s)
+  }
 }
 
 test "a cleared board says what to do, works on every tab, and comes back with Undo" {
