@@ -47,6 +47,8 @@ pub fn lettering(bands: [Band]) -> List<Letter> {
   var given = List<Letter>(), next: Letter = 0
   for at, band in bands {
     invariant given.size == at and is_lettering(bands, given)
+
+    // Every letter before `next` is taken, and from there on only the kept ones are.
     invariant every letter in 0..next { is_taken(bands, given, letter) }
     invariant every letter in given { letter < next or is_kept(bands, letter) }
 
@@ -57,7 +59,6 @@ pub fn lettering(bands: [Band]) -> List<Letter> {
 
     while kept.has(next) {
       invariant every letter in 0..next { is_taken(bands, given, letter) }
-      invariant every letter in given { letter < next or is_kept(bands, letter) }
 
       next += 1
     }

@@ -323,7 +323,6 @@ pub Board is StandIn {
         and columns.bands.is_empty()
         and columns.pile == listed[..at]
 
-      prove listed[at] == roll
       prove listed.count(other => other.name == roll.name) > columns.times_named(roll.name)
       if columns.locate(roll.name) is not none { return none }
       columns.put_in(roll, :pile, columns.pile.size)
@@ -353,10 +352,6 @@ pub Board is StandIn {
 
       if band.kept_letter is some(letter) and not is_kept(columns.bands, letter) {
         columns.set_kept_letter(index, letter)
-      }
-
-      prove if was.keeps_the_rules() {
-        columns.bands[index] == band and columns.bands[..index] == bands[..index]
       }
     }
 

@@ -129,6 +129,7 @@ pub fn Columns.take_out(edit self, place: Place, position: Size) -> ignorable Ro
       and @bands[index].kept_letter == band.kept_letter
   }
 
+  // No other roll has its name, so taking it out leaves just the `others`.
   spec name = @rolls_at(place)[position].name
   prove @times_named(name) == 1
   prove every index, band in @bands {
@@ -213,6 +214,7 @@ pub fn Columns.measure_again(edit self, rolls: [Roll]) {
         or count_copies(bands, pile, roll) == count_copies(@bands[..at], @pile, roll)
     }
 
+    // No letter comes to be kept twice.
     invariant every letter: Letter {
       bands.count(band => band.kept_letter == letter)
         == @bands[..at].count(band => band.kept_letter == letter)
