@@ -282,6 +282,10 @@ pub data SavedBand { rolls: List<Roll>, is_accepted: Bool = false, letter: Lette
 
 // A save that has no letters is from when each band was lettered by its place.
 fn Saved.read_bands(self) -> List<Band> {
+  claim result.size == @bands.size and every at, band in @bands {
+    result[at].rolls == band.rolls and result[at].is_accepted() == band.is_accepted
+  }
+
   List.filled_by(@bands.size, index => {
     SavedBand { rolls, is_accepted, letter } = @bands[index]
     Band { rolls, kept_letter: if is_accepted { letter else index } else { none } }

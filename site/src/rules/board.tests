@@ -1,4 +1,4 @@
-import ./helpers { Dyeing, dyed, gray, names, piled, sketch }
+import ./helpers { Dyeing, dyed, gray, names, piled, sketch, within_one }
 
 fn three_in_a_band() -> Board {
   var board =
@@ -125,6 +125,17 @@ test "a saved board that breaks the rules isn't believed" {
   expect Board.from_stand_in(saved).map(board => sketch(board)) == "a c / b x y"
   saved.pile.push(gray("a", 70))
   expect Board.from_stand_in(saved) is none
+}
+
+test "a save that has no letters is lettered from the left, whichever bands were accepted" (
+  are_accepted: [Bool; 5],
+) {
+  bands = List.filled_by(5, i => {
+    SavedBand { rolls: [gray("{i}", color.Reading(90 - 10 * i))], is_accepted: are_accepted[i] }
+  })
+
+  loaded = Board.from_stand_in(Saved { tolerance: within_one, bands, pile: [] })
+  expect loaded?.letters() == ["A", "B", "C", "D", "E"]
 }
 
 test "of two saved bands that have one letter, the second is reopened" {
