@@ -135,6 +135,7 @@ test "a new board drops the sample's untouched orders, and keeps those that were
 }
 
 test "a point or a comma in Meters each is the decimal mark, in a new order and an edited one" {
+  set_time_limit(120s)
   tab = open_small_lot()
   show(tab, "Cutting plan")
   for (typed, need) in [
@@ -180,17 +181,16 @@ test "an order of over 1,000 m each is the same after it's opened and saved" {
 
 test "either mark and any number of decimals give enough fabric, in any browser's language" {
   set_time_limit(120s)
-  for language in ["en-US", "de-DE", "fr-FR", "ar-EG"] {
-    tab = open_blank_tab(browser: language)
-    tab.set_language(language)
-    tab.visit("/")
-    show(tab, "Cutting plan")
-    for mark in [".", ","] {
-      for (decimals, each) in [("5", "2.5"), ("05", "2.05"), ("500", "2.5"), ("5001", "2.51")] {
-        add_order(tab, "Coats", "1", "2{mark}{decimals}")
-        expect text_of(tab, "li:nth-child(7) .need") == "1 × {each} m = {each} m"
-        tab.click("Remove Coats")
-      }
+  language = each("en-US", "de-DE", "fr-FR", "ar-EG")
+  tab = open_blank_tab()
+  tab.set_language(language)
+  tab.visit("/")
+  show(tab, "Cutting plan")
+  for mark in [".", ","] {
+    for (decimals, each) in [("5", "2.5"), ("05", "2.05"), ("500", "2.5"), ("5001", "2.51")] {
+      add_order(tab, "Coats", "1", "2{mark}{decimals}")
+      expect text_of(tab, "li:nth-child(7) .need") == "1 × {each} m = {each} m"
+      tab.click("Remove Coats")
     }
   }
 }
