@@ -37,8 +37,8 @@ pub live board = tried(@store.value.board, @trial_limit)
 pub live letters = @board.letters()
 pub live rolls = @board.rolls()
 pub live orders = @store.value.orders
-pub live outcomes = plan.plan(@board.bands(), @orders)
-pub live served = @outcomes.count(outcome => outcome.stretch is not none)
+pub live outcomes = plan.plan(@board, @orders)
+pub live served = @outcomes.count(outcome => outcome.band is not none)
 pub live is_sample = sample.is_lot(@rolls)
 pub live is_magnified = @magnifier.value
 pub live lens = if @is_magnified { lens.magnifying(@rolls) } else { lens.plain }

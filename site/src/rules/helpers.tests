@@ -1,5 +1,7 @@
 import ./board { Board }
 import ./color { Lab, Lightness, Reading, Tolerance }
+import ./piece { Piece }
+import ./report { meters }
 import ./roll { Length, Meters, Roll }
 
 // Under this tolerance, two grays are as far apart as their L* readings are.
@@ -15,6 +17,28 @@ pub fn piled(rolls: [Roll]) -> Board {
   var board = Board.empty(within_one)
   for roll in rolls { board.add(roll) }
   board
+}
+
+// A band for each list of lengths, from light to dark. Its rolls are named a, b, c and so on.
+pub fn banded(lengths: [List<Length>]) -> Board {
+  var board = Board.empty(within_one)
+  for index, band in lengths {
+    for at, length in band {
+      name = "{Char(u8('a') + u8(board.rolls().size))}"
+      board.add(gray(name, Reading(90 - 2 * index), length: length))
+      board.move(name, if at == 0 { :new_band } else { :band(index) }, at) catch _ {
+        panic("a band's rolls are all one gray")
+      }
+    }
+  }
+
+  board
+}
+
+// Some pieces in a line, such as "a 0-40, b 2.5-30".
+pub fn marks(pieces: [Piece]) -> Text {
+  parts = pieces.map(piece => "{piece.roll} {meters(piece.from)}-{meters(piece.to)}")
+  parts.join(", ").replace("\u{a0}m", "")
 }
 
 // A board in a line, such as "a b | c / d", where d is in the pile.

@@ -1,8 +1,10 @@
 // The cutting plan. A band is treated as one long ribbon, its rolls end to end, and each order that
-// fits is promised a stretch of one ribbon.
+// fits is promised the next meters of one ribbon.
 import ./band { Band }
+import ./board { Board }
 import ./packing
-import ./roll { Length, Meters, Roll }
+import ./piece { Piece, are_apart, divide, share_fabric, total }
+import ./roll { Length, Meters }
 
 pub type Garments = Int where 1 <= it <= 1_000_000, "An order is for 1 to 1,000,000 garments."
 
@@ -14,118 +16,74 @@ pub fn Order.need(self) -> Meters {
   @each * @garments
 }
 
-// Part of a band, measured from the start of its first roll.
-pub data Stretch { band: Size, from: Meters, to: Meters }
-
-// Part of the roll at `position` in a band, measured from the start of that roll.
-pub data Cut { position: Size, from: Meters, to: Meters }
-
-pub fn Cut.length(self) -> Meters { @to - @from }
-
-// An order that can't be cut from one band has no stretch and no cuts.
-pub data Outcome { order: Order, stretch: Stretch?, cuts: List<Cut> }
+// An order that can't be cut from one band has no band and no pieces.
+pub data Outcome { order: Order, band: Size?, pieces: List<Piece> }
 
 // Gives each order its outcome. Where they compete for fabric, the earlier one gets it.
-pub fn plan(bands: [Band], orders: [Order]) -> List<Outcome> {
+pub fn plan(board: Board, orders: [Order]) -> List<Outcome> {
   claim result.size == orders.size and every i, outcome in result { outcome.order == orders[i] }
 
   // No length of fabric is promised to two orders.
   claim every i, one in result {
-    every j, other in result { i == j or not share_fabric(one, other) }
+    every j, other in result { i == j or not share_fabric(one.pieces, other.pieces) }
   }
 
   // An order gets exactly what it needs, from rolls of one band that are long enough, or nothing.
-  claim every outcome in result {
-    if outcome.stretch is some(stretch) {
-      stretch.band < bands.size
-        and are_real(outcome.cuts, bands[stretch.band].rolls)
-        and outcome.cuts.sum(cut => cut.to - cut.from) == outcome.order.need()
-    } else {
-      outcome.cuts.is_empty()
-    }
-  }
+  claim every outcome in result { is_sound(outcome, board.bands()) }
 
   // No band is promised more fabric than it has.
-  claim every index, band in bands {
+  claim every index, band in board.bands() {
     result.sum(other => meters_in(other, index)) <= band.length()
   }
 
   // An order is turned down only if no band has that much left unpromised.
   claim every outcome in result {
-    outcome.stretch is not none or every index, band in bands {
-      band.length() - result.sum(other => meters_in(other, index)) < outcome.order.need()
-    }
+    outcome.band is not none or has_no_room(board.bands(), result, outcome.order)
   }
 
   // Nor is it turned down for a later order: the earlier ones alone leave it no room.
   claim every at, outcome in result {
-    outcome.stretch is not none or has_no_room(bands, result[..at], outcome.order)
+    outcome.band is not none or has_no_room(board.bands(), result[..at], outcome.order)
   }
 
-  suggested = packing.suggest(bands.map(band => band.length()), orders.map(order => order.need()))
-  var used: List<Meters> = List.filled(bands.size, 0)
+  var free = board.bands().map(band => {
+    band.rolls.map(roll => Piece { roll: roll.name, from: 0, to: roll.length })
+  })
+
+  suggested = packing.suggest(free.map(total), orders.map(order => order.need()))
   var outcomes = List<Outcome>()
   for i, order in orders {
-    invariant used.size == bands.size and outcomes.size == i
-    invariant every at, outcome in outcomes {
-      outcome.order == orders[at] and is_sound(outcome, bands, used)
-    }
-
-    invariant every j, one in outcomes {
-      every k, other in outcomes { j == k or not share_fabric(one, other) }
-    }
-
-    invariant every index in 0..bands.size {
-      0 <= used[index] <= bands[index].length()
-        and used[index] == outcomes.sum(other => meters_in(other, index))
-    }
-
-    invariant every at, outcome in outcomes {
-      outcome.stretch is not none or has_no_room(bands, outcomes[..at], outcome.order)
-    }
-
-    band = band_for(order.need(), suggested[i], bands, used) else {
-      outcomes.push(Outcome { order, stretch: none, cuts: [] })
+    band = band_for(order.need(), suggested[i], free) else {
+      outcomes.push(Outcome { order, band: none, pieces: [] })
       continue
     }
 
-    stretch = Stretch { band, from: used[band], to: used[band] + order.need() }
-    outcomes.push(Outcome { order, stretch, cuts: cuts_for(stretch, bands[band].rolls) })
-    used[band] = stretch.to
+    (pieces, rest) = divide(free[band], order.need())
+    outcomes.push(Outcome { order, band, pieces })
+    free[band] = rest
   }
 
   outcomes
 }
 
 // The band that was suggested if it has room, or else any that has.
-fn band_for(need: Meters, suggested: Size?, bands: [Band], used: [Meters]) -> Size? {
-  proved require used.size == bands.size
+fn band_for(need: Meters, suggested: Size?, free: [List<Piece>]) -> Size? {
   claim if result is some(band) {
-    band < bands.size and used[band] + need <= bands[band].length()
+    band < free.size and need <= total(free[band])
   } else {
-    every index, band in bands { used[index] + need > band.length() }
+    every pieces in free { need > total(pieces) }
   }
 
-  if suggested is some(index) and used[index] + need <= bands[index].length() { return index }
-  for index, band in bands {
-    if used[index] + need <= band.length() { return index }
-  }
-
-  none
+  if suggested is some(index) and need <= total(free[index]) { return index }
+  free.find_where(pieces => need <= total(pieces))
 }
 
-// What stays true of an outcome while later orders are planned, as `used` grows.
-spec fn is_sound(outcome: Outcome, bands: [Band], used: [Meters]) -> Bool {
-  need = outcome.order.need()
-  stretch = outcome.stretch
-    else return outcome.cuts.is_empty()
-      and every index, band in bands { used[index] + need > band.length() }
-
-  stretch.band < bands.size
-    and stretch.to <= used[stretch.band]
-    and are_real(outcome.cuts, bands[stretch.band].rolls)
-    and outcome.cuts.sum(cut => cut.to - cut.from) == need
-    and every cut in outcome.cuts { is_inside(cut, stretch, bands[stretch.band].rolls) }
+spec fn is_sound(outcome: Outcome, bands: [Band]) -> Bool {
+  band = outcome.band else return outcome.pieces.is_empty()
+  band < bands.size
+    and are_apart(outcome.pieces)
+    and outcome.pieces.sum(piece => piece.to - piece.from) == outcome.order.need()
+    and every piece in outcome.pieces { piece.is_on(bands[band].rolls) }
 }
 
 spec fn has_no_room(bands: [Band], earlier: [Outcome], order: Order) -> Bool {
@@ -136,50 +94,7 @@ spec fn has_no_room(bands: [Band], earlier: [Outcome], order: Order) -> Bool {
 }
 
 fn meters_in(outcome: Outcome, band: Size) -> Meters {
-  if outcome.stretch?.band == band { outcome.order.need() } else { 0 }
-}
-
-spec fn share_fabric(one: Outcome, other: Outcome) -> Bool {
-  one.stretch?.band == other.stretch?.band and any a in one.cuts {
-    any b in other.cuts { a.position == b.position and a.from < b.to and b.from < a.to }
-  }
-}
-
-// Each cut lies within its roll, and no roll is listed twice.
-spec fn are_real(cuts: [Cut], rolls: [Roll]) -> Bool {
-  (every cut in cuts {
-    cut.position < rolls.size and 0 <= cut.from < cut.to <= rolls[cut.position].length
-  }) and every i in 1..cuts.size { cuts[i - 1].position < cuts[i].position }
-}
-
-fn cuts_for(stretch: Stretch, rolls: [Roll]) -> List<Cut> {
-  proved require 0 <= stretch.from <= stretch.to <= start_of(rolls, rolls.size)
-  claim are_real(result, rolls)
-    and result.sum(cut => cut.to - cut.from) == stretch.to - stretch.from
-  claim every cut in result { is_inside(cut, stretch, rolls) }
-
-  var cuts = List<Cut>(), start: Meters = 0
-  for position, roll in rolls {
-    invariant start == start_of(rolls, position) and are_real(cuts, rolls)
-    invariant every cut in cuts { cut.position < position and is_inside(cut, stretch, rolls) }
-    invariant cuts.sum(cut => cut.to - cut.from) == max(min(start, stretch.to) - stretch.from, 0)
-
-    from = max(stretch.from - start, 0)
-    to = min(stretch.to - start, roll.length)
-    if from < to { cuts.push(Cut { position, from, to }) }
-    start += roll.length
-  }
-
-  cuts
-}
-
-spec fn start_of(rolls: [Roll], position: Int) -> Meters {
-  rolls[..position].sum(roll => roll.length)
-}
-
-spec fn is_inside(cut: Cut, stretch: Stretch, rolls: [Roll]) -> Bool {
-  start = start_of(rolls, cut.position)
-  stretch.from <= start + cut.from and start + cut.to <= stretch.to
+  if outcome.band == band { outcome.order.need() } else { 0 }
 }
 
 // How much of a band has been promised.

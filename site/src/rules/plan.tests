@@ -1,23 +1,17 @@
-import ./helpers { gray }
-
-fn bands_of(lengths: [List<Length>]) -> List<Band> {
-  lengths.map(rolls => Band { rolls: rolls.map(length => gray("r", 50, length: length)) })
-}
+import ./helpers { banded, marks }
 
 fn orders_of(needs: [Length]) -> List<Order> {
   List.filled_by(needs.size, id => Order { id, name: "{id}", garments: 1, each: needs[id] })
 }
 
 fn chosen(lengths: [Length], needs: [Length]) -> List<Size?> {
-  plan(bands_of(lengths.map(length => [length])), orders_of(needs)).map(it => it.stretch?.band)
+  plan(banded(lengths.map(length => [length])), orders_of(needs)).map(it => it.band)
 }
 
 test "two orders share a roll end to end" {
-  outcomes = plan(bands_of([[40, 30, 50]]), orders_of([55.5, 64.5]))
-  expect outcomes[0].cuts
-    == [Cut { position: 0, from: 0, to: 40 }, Cut { position: 1, from: 0, to: 15.5 }]
-  expect outcomes[1].cuts
-    == [Cut { position: 1, from: 15.5, to: 30 }, Cut { position: 2, from: 0, to: 50 }]
+  outcomes = plan(banded([[40, 30, 50]]), orders_of([55.5, 64.5]))
+  expect marks(outcomes[0].pieces) == "a 0-40, b 0-15.5"
+  expect marks(outcomes[1].pieces) == "b 15.5-30, c 0-50"
   expect promised(outcomes, 0) == 120 and promised(outcomes, 1) == 0
 }
 

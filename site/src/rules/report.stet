@@ -145,7 +145,7 @@ pub fn pile_cards(board: Board) -> List<Card> {
 
 // Says where an order is cut from, or why it can't be.
 pub fn verdict(bands: [Band], outcome: Outcome) -> Text {
-  if outcome.stretch is some(stretch) { return "Cut from band {letters(bands)[stretch.band]}" }
+  if outcome.band is some(band) { return "Planned from band {letters(bands)[band]}" }
   longest = bands.map(band => band.length()).max() else return "There's no band to cut it from"
   if outcome.order.need() <= longest { return "No room was found beside the orders above it" }
   "The longest band is {meters(outcome.order.need() - longest)} short"
@@ -153,10 +153,9 @@ pub fn verdict(bands: [Band], outcome: Outcome) -> Text {
 
 // The rolls that an order takes, with the meter marks of any that it only takes part of.
 pub fn cut_list(band: Band, outcome: Outcome) -> Text {
-  parts = outcome.cuts.map(cut => {
-    roll = band.rolls[cut.position]
-    if cut.length() == roll.length { return roll.name }
-    "{roll.name} ({meters(cut.from)} to {meters(cut.to)})"
+  parts = outcome.pieces.map(piece => {
+    is_whole = band.rolls.any(roll => roll.name == piece.roll and roll.length == piece.length())
+    if is_whole { piece.roll } else { "{piece.roll} ({meters(piece.from)} to {meters(piece.to)})" }
   })
 
   parts.join(", ")

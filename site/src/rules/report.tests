@@ -1,5 +1,5 @@
 import ./color { Lab }
-import ./helpers { gray, piled }
+import ./helpers { banded, gray, piled }
 import ./plan { Order }
 
 fn told(one: Lab, other: Lab) -> Text {
@@ -27,10 +27,11 @@ test "an unmatched roll at exactly the tolerance fits, and a hundredth past it d
 }
 
 test "a cut's meter marks are shown unless it takes the whole roll" {
-  band = Band { rolls: ["a", "b", "c", "d", "e"].map(name => gray(name, 50, length: 10)) }
+  board = banded([[10, 10, 10, 10, 10]])
+  band = board.bands()[0]
   needs: List<roll.Length> = [2.5, 5.25, 27.25, 15]
   orders = List.filled_by(4, id => Order { id, name: "", garments: 1, each: needs[id] })
-  lists = plan.plan([band], orders).map(outcome => cut_list(band, outcome).replace("\u{a0}", " "))
+  lists = plan.plan(board, orders).map(outcome => cut_list(band, outcome).replace("\u{a0}", " "))
   expect lists == [
     "a (0 m to 2.5 m)",
     "a (2.5 m to 7.75 m)",

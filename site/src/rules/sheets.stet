@@ -123,11 +123,10 @@ fn cut_lines(board: Board, orders: [Order]) -> List<List<CutLine>> {
   }
 
   // An order that the plan serves gets just what it needs, from rolls of the band that's named.
-  claim every i, outcome in plan.plan(board.bands(), orders) {
-    if outcome.stretch is some(stretch) {
+  claim every i, outcome in plan.plan(board, orders) {
+    if outcome.band is some(band) {
       (every line in result[i] {
-        line.band == board.letters()[stretch.band]
-          and is_cut_from(line, board.bands()[stretch.band].rolls)
+        line.band == board.letters()[band] and is_cut_from(line, board.bands()[band].rolls)
       }) and result[i].sum(line => meters_on(line)) == orders[i].need()
     } else {
       result[i].size == 1
@@ -144,20 +143,19 @@ fn cut_lines(board: Board, orders: [Order]) -> List<List<CutLine>> {
     }
   }
 
-  proof board.names_differ()
-  plan.plan(board.bands(), orders).map(outcome => lines_of(board.bands(), outcome))
+  plan.plan(board, orders).map(outcome => lines_of(board.bands(), outcome))
 }
 
 fn lines_of(bands: [Band], outcome: Outcome) -> List<CutLine> {
   order = outcome.order.name
-  stretch = outcome.stretch else return [CutLine { order, note: report.verdict(bands, outcome) }]
+  band = outcome.band else return [CutLine { order, note: report.verdict(bands, outcome) }]
   shown = letters(bands)
-  outcome.cuts.map(cut => CutLine {
+  outcome.pieces.map(piece => CutLine {
     order,
-    band: shown[stretch.band],
-    roll: bands[stretch.band].rolls[cut.position].name,
-    from: cut.from,
-    to: cut.to,
+    band: shown[band],
+    roll: piece.roll,
+    from: piece.from,
+    to: piece.to,
   })
 }
 

@@ -19,7 +19,7 @@ pub view CuttingPlan() {
 }
 
 view Ribbon(index: Size, letter: Str, band: Band) {
-  live outcomes = desk.outcomes.filter(outcome => outcome.stretch?.band == index)
+  live outcomes = desk.outcomes.filter(outcome => outcome.band == index)
   live promised = plan.promised(desk.outcomes, index)
 
   <article id="ribbon-{index}">

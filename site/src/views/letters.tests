@@ -38,7 +38,7 @@ test "an accepted band keeps its letter when a lighter one comes, until it's reo
 test "the plan and both downloads use the letter that a band has kept" {
   tab = open_with_lighter_band()
   show(tab, "Cutting plan")
-  expect text_of(tab, ".outcome") == "Cut from band A"
+  expect text_of(tab, ".outcome") == "Planned from band A"
   expect text_of(tab, ".cutting-plan :is(h3, .cuts)")
     == "Band B | Band A | Coats: a, b, c (0 m to 30 m) | Band C"
 

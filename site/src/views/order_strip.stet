@@ -19,8 +19,8 @@ pub view OrderStrip(on.open) {
     </header>
     <ul>
       for outcome in desk.outcomes key outcome.order.id {
-        <li class.short={outcome.stretch is none}>
-          <Icon name={if outcome.stretch is none { icons.circle_alert } else { icons.scissors }}/>
+        <li class.short={outcome.band is none}>
+          <Icon name={if outcome.band is none { icons.circle_alert } else { icons.scissors }}/>
           <div>
             <strong>"{outcome.order.name}, {report.meters(outcome.order.need())}"</strong>
             <small>{report.verdict(desk.board.bands(), outcome)}</small>

@@ -59,7 +59,7 @@ pub view Orders() {
 view OrderRow(outcome: Outcome, on.open) {
   live order = outcome.order
 
-  <div class="order" class.short={outcome.stretch is none}>
+  <div class="order" class.short={outcome.band is none}>
     <div>
       <strong>{@order.name}</strong>
       <span class="need">

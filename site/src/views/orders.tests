@@ -19,9 +19,9 @@ test "each order says where it's cut from, or why it can't be" {
   expect text_of(tab, ".need")
     == "40 × 2.5 m = 100 m | 50 × 1.8 m = 90 m | 170 × 0.5 m = 85 m | 10 × 12.05 m = 120.5 m"
   expect text_of(tab, ".outcome").split_text(" | ").list() == [
-    "Cut from band A",
+    "Planned from band A",
     "No room was found beside the orders above it",
-    "Cut from band B",
+    "Planned from band B",
     "The longest band is 0.5 m short",
   ]
   expect text_of(tab, "[role=tab] .badge") == "2/4"
@@ -124,8 +124,8 @@ test "a new board drops the sample's untouched orders, and keeps those that were
   tab.paste(css("h1"), "a 250 60 0 0\nb 250 60.2 0 0")
   tab.click("Add 2 rolls")
   expect text_of(tab, ".order :is(strong, .need, .outcome)").split_text(" | ").list() == [
-    "Aprons", "50 × 0.9 m = 45 m", "Cut from band A",
-    "Mine", "100 × 2 m = 200 m", "Cut from band A",
+    "Aprons", "50 × 0.9 m = 45 m", "Planned from band A",
+    "Mine", "100 × 2 m = 200 m", "Planned from band A",
   ]
 
   tab.click("Undo")
