@@ -38,6 +38,7 @@ pub live letters = @board.letters()
 pub live rolls = @board.rolls()
 pub live orders = @store.value.orders
 pub live outcomes = plan.plan(@board, @orders)
+pub live longest_unheld = plan.longest_unheld(@board.bands(), @orders)
 pub live served = @outcomes.count(outcome => outcome.band is not none)
 pub live is_sample = sample.is_lot(@rolls)
 pub live is_magnified = @magnifier.value

@@ -5,25 +5,26 @@ import ./roll { Meters }
 const max_tries = 20_000
 
 // Orders are served first to last. An earlier one may be moved to another band to make room for a
-// later one, but is never dropped for it.
-pub fn suggest(lengths: [Meters], needs: [Meters]) -> List<Size?> {
+// later one, but is never dropped for it. One that has no need, since it's released, is passed over.
+pub fn suggest(lengths: [Meters], needs: [Meters?]) -> List<Size?> {
   var chosen: List<Size?> = List.filled(needs.size, none)
-  var served = List<Size>(), spare: List<Meters> = lengths
-  for order, need in needs {
+  var served = List<(Size, Meters)>(), spare: List<Meters> = lengths
+  for order, wanted in needs {
+    need = wanted else continue
     if bands_with_room(spare, need).first() is some(band) {
       chosen[order] = band
       spare[band] -= need
-      served.push(order)
+      served.push((order, need))
       continue
     }
 
     if need > spare.sum(left => left) { continue }
-    largest_first = (copy served + [order]).sorted_by(other => -needs[other])
+    largest_first = (copy served + [(order, need)]).sorted_by(other => -other.1)
     var search = Search { spare: lengths }
-    if not search.places(largest_first.map(other => needs[other])) { continue }
-    for i, other in largest_first { chosen[other] = search.bands[i] }
+    if not search.places(largest_first.map(other => other.1)) { continue }
+    for i, other in largest_first { chosen[other.0] = search.bands[i] }
     spare = search.spare
-    served.push(order)
+    served.push((order, need))
   }
 
   chosen

@@ -25,6 +25,10 @@ pub spec fn Piece.is_part_of(self, pieces: [Piece]) -> Bool {
 
 pub fn total(pieces: [Piece]) -> Meters { pieces.sum(piece => piece.length()) }
 
+pub fn meters_on(roll: Str, pieces: [Piece]) -> Meters {
+  pieces.sum(piece => if piece.roll == roll { piece.length() } else { 0 })
+}
+
 // No length of fabric is in two of these pieces.
 pub spec fn are_apart(pieces: [Piece]) -> Bool {
   every i, one in pieces {
@@ -36,6 +40,24 @@ pub spec fn share_fabric(these: [Piece], those: [Piece]) -> Bool {
   any one in these {
     any other in those { one.overlaps(other) }
   }
+}
+
+// The pieces of these rolls that lie around the held ones, in the rolls' order.
+pub fn around(rolls: [Roll], held: [Piece]) -> List<Piece> {
+  var free = List<Piece>()
+  for roll in rolls { free.extend(gaps(roll, held)) }
+  free
+}
+
+fn gaps(roll: Roll, held: [Piece]) -> List<Piece> {
+  var found = List<Piece>(), from: Mark = 0
+  for piece in held.filter(piece => piece.roll == roll.name).sorted_by(piece => piece.from) {
+    if from < piece.from { found.push(Piece { roll: roll.name, from, to: piece.from }) }
+    from = piece.to
+  }
+
+  if from < roll.length { found.push(Piece { roll: roll.name, from, to: roll.length }) }
+  found
 }
 
 // Divides these pieces into their first `need` meters, and the rest.

@@ -1,14 +1,19 @@
 // The cutting plan. A band is treated as one long ribbon, its rolls end to end, and each order that
-// fits is promised the next meters of one ribbon.
+// fits is promised the next meters of one ribbon, apart from those that released orders hold.
 import ./band { Band }
 import ./board { Board }
 import ./packing
-import ./piece { Piece, are_apart, divide, share_fabric, total }
+import ./piece { Piece, are_apart, around, divide, meters_on, share_fabric, total }
 import ./roll { Length, Meters }
 
 pub type Garments = Int where 1 <= it <= 1_000_000, "An order is for 1 to 1,000,000 garments."
 
-pub data Order { key id: Int, name: Text, garments: Garments, each: Length }
+// A released order holds its pieces. A planned one holds none, and gets them afresh in each plan.
+pub data Order { key id: Int, name: Text, garments: Garments, each: Length, held: List<Piece> = [] }
+
+pub fn Order.is_released(self) -> Bool { not @held.is_empty() }
+
+pub fn Order.holds(self, roll: Str) -> Bool { @held.any(piece => piece.roll == roll) }
 
 pub fn Order.need(self) -> Meters {
   claim result.units == @garments * @each.units
@@ -16,12 +21,41 @@ pub fn Order.need(self) -> Meters {
   @each * @garments
 }
 
+// All that it holds is in this band, which has been accepted.
+pub fn Order.is_held_in(self, band: Band) -> Bool {
+  band.is_accepted() and @held.all(piece => piece.is_on(band.rolls))
+}
+
+pub fn held_by(orders: [Order]) -> List<Piece> { orders.flat_map(order => order.held) }
+
+// Each released order holds just what it needs, in one accepted band.
+pub spec fn hold_their_needs(orders: [Order], bands: [Band]) -> Bool {
+  every order in orders {
+    not order.is_released()
+      or (total(order.held) == order.need() and any band in bands { order.is_held_in(band) })
+  }
+}
+
+// No length of fabric is held twice, whether by two orders or by one.
+pub spec fn hold_apart(orders: [Order]) -> Bool {
+  every i, one in orders {
+    are_apart(one.held)
+      and every j, other in orders { i == j or not share_fabric(one.held, other.held) }
+  }
+}
+
 // An order that can't be cut from one band has no band and no pieces.
 pub data Outcome { order: Order, band: Size?, pieces: List<Piece> }
 
-// Gives each order its outcome. Where they compete for fabric, the earlier one gets it.
+// Gives each order its outcome. Where planned ones compete for fabric, the earlier one gets it.
 pub fn plan(board: Board, orders: [Order]) -> List<Outcome> {
+  proved require hold_their_needs(orders, board.bands()) and hold_apart(orders)
   claim result.size == orders.size and every i, outcome in result { outcome.order == orders[i] }
+
+  // A released order gets what it holds, wherever it stands in the list.
+  claim every outcome in result {
+    not outcome.order.is_released() or outcome.pieces == outcome.order.held
+  }
 
   // No length of fabric is promised to two orders.
   claim every i, one in result {
@@ -31,28 +65,34 @@ pub fn plan(board: Board, orders: [Order]) -> List<Outcome> {
   // An order gets exactly what it needs, from rolls of one band that are long enough, or nothing.
   claim every outcome in result { is_sound(outcome, board.bands()) }
 
-  // No band is promised more fabric than it has.
+  // No band is promised more fabric than it has, once its held meters are left out.
   claim every index, band in board.bands() {
-    result.sum(other => meters_in(other, index)) <= band.length()
+    result.sum(other => planned_in(other, index)) <= unheld(band, held_by(orders))
   }
 
   // An order is turned down only if no band has that much left unpromised.
   claim every outcome in result {
-    outcome.band is not none or has_no_room(board.bands(), result, outcome.order)
+    outcome.band is not none or has_no_room(board.bands(), held_by(orders), result, outcome.order)
   }
 
-  // Nor is it turned down for a later order: the earlier ones alone leave it no room.
+  // Nor is it turned down for a later planned order: the earlier ones alone leave it no room.
   claim every at, outcome in result {
-    outcome.band is not none or has_no_room(board.bands(), result[..at], outcome.order)
+    outcome.band is not none
+      or has_no_room(board.bands(), held_by(orders), result[..at], outcome.order)
   }
 
-  var free = board.bands().map(band => {
-    band.rolls.map(roll => Piece { roll: roll.name, from: 0, to: roll.length })
-  })
-
-  suggested = packing.suggest(free.map(total), orders.map(order => order.need()))
+  held = held_by(orders)
+  var free = board.bands().map(band => around(band.rolls, held))
+  needs = orders.map(order => if order.is_released() { none } else { some(order.need()) })
+  suggested = packing.suggest(free.map(total), needs)
   var outcomes = List<Outcome>()
   for i, order in orders {
+    if order.is_released() {
+      band = board.bands().find_where(band => order.is_held_in(band))
+      outcomes.push(Outcome { order, band, pieces: order.held })
+      continue
+    }
+
     band = band_for(order.need(), suggested[i], free) else {
       outcomes.push(Outcome { order, band: none, pieces: [] })
       continue
@@ -86,11 +126,24 @@ spec fn is_sound(outcome: Outcome, bands: [Band]) -> Bool {
     and every piece in outcome.pieces { piece.is_on(bands[band].rolls) }
 }
 
-spec fn has_no_room(bands: [Band], earlier: [Outcome], order: Order) -> Bool {
+spec fn has_no_room(bands: [Band], held: [Piece], earlier: [Outcome], order: Order) -> Bool {
   every index, band in bands {
-    band.rolls.sum(roll => roll.length) - earlier.sum(other => meters_in(other, index))
-      < order.need()
+    unheld(band, held) - earlier.sum(other => planned_in(other, index)) < order.need()
   }
+}
+
+spec fn planned_in(outcome: Outcome, band: Size) -> Meters {
+  if outcome.order.is_released() { 0 } else { meters_in(outcome, band) }
+}
+
+fn unheld(band: Band, held: [Piece]) -> Meters {
+  band.rolls.sum(roll => roll.length - meters_on(roll.name, held))
+}
+
+// The most that a planned order could get, or none if there's no band.
+pub fn longest_unheld(bands: [Band], orders: [Order]) -> Meters? {
+  held = held_by(orders)
+  bands.map(band => unheld(band, held)).max()
 }
 
 fn meters_in(outcome: Outcome, band: Size) -> Meters {

@@ -62,3 +62,28 @@ test "a hopeless search gives up, and drops neither an earlier order nor a later
   found = chosen(List.filled(20, 100), List.filled(21, 51) + [49])
   expect found.find(none) == 20 and found.count(band => band is none) == 1
 }
+
+fn holding(pieces: List<Piece>) -> Order {
+  Order { id: 99, name: "held", garments: 1, each: total(pieces), held: pieces }
+}
+
+test "a planned order goes around held pieces, wherever their order stands in the list" {
+  var board = banded([[40, 30, 50]])
+  board.set_accepted(0, true)
+  released = holding([Piece { roll: "c", from: 30, to: 45 }, Piece { roll: "a", from: 0, to: 40 }])
+  for at in 0..=2 {
+    var orders = orders_of([65.01, 65])
+    orders.insert(at, released)
+    var outcomes = plan(board, orders)
+    expect promised(outcomes, 0) == 120 and longest_unheld(board.bands(), orders) == 65
+    expect marks(outcomes.remove(at).pieces) == "c 30-45, a 0-40"
+    expect outcomes.map(outcome => marks(outcome.pieces)) == ["", "b 0-30, c 0-30, c 45-50"]
+  }
+}
+
+test "an earlier order is moved to make room beside a released one" {
+  var board = banded([[70], [130]])
+  board.set_accepted(1, true)
+  orders = [holding([Piece { roll: "b", from: 10, to: 40 }])] + orders_of([50, 50, 70])
+  expect plan(board, orders).map(outcome => outcome.band) == [1, 1, 1, 0]
+}

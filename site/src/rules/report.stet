@@ -144,9 +144,13 @@ pub fn pile_cards(board: Board) -> List<Card> {
 }
 
 // Says where an order is cut from, or why it can't be.
-pub fn verdict(bands: [Band], outcome: Outcome) -> Text {
-  if outcome.band is some(band) { return "Planned from band {letters(bands)[band]}" }
-  longest = bands.map(band => band.length()).max() else return "There's no band to cut it from"
+pub fn verdict(bands: [Band], longest_unheld: Meters?, outcome: Outcome) -> Text {
+  if outcome.band is some(band) {
+    state = if outcome.order.is_released() { "Released" } else { "Planned" }
+    return "{state} from band {letters(bands)[band]}"
+  }
+
+  longest = longest_unheld else return "There's no band to cut it from"
   if outcome.order.need() <= longest { return "No room was found beside the orders above it" }
   "The longest band is {meters(outcome.order.need() - longest)} short"
 }

@@ -143,12 +143,14 @@ fn cut_lines(board: Board, orders: [Order]) -> List<List<CutLine>> {
     }
   }
 
-  plan.plan(board, orders).map(outcome => lines_of(board.bands(), outcome))
+  longest = plan.longest_unheld(board.bands(), orders)
+  plan.plan(board, orders).map(outcome => lines_of(board.bands(), longest, outcome))
 }
 
-fn lines_of(bands: [Band], outcome: Outcome) -> List<CutLine> {
+fn lines_of(bands: [Band], longest_unheld: Meters?, outcome: Outcome) -> List<CutLine> {
   order = outcome.order.name
-  band = outcome.band else return [CutLine { order, note: report.verdict(bands, outcome) }]
+  band = outcome.band
+    else return [CutLine { order, note: report.verdict(bands, longest_unheld, outcome) }]
   shown = letters(bands)
   outcome.pieces.map(piece => CutLine {
     order,
@@ -156,6 +158,7 @@ fn lines_of(bands: [Band], outcome: Outcome) -> List<CutLine> {
     roll: piece.roll,
     from: piece.from,
     to: piece.to,
+    note: if outcome.order.is_released() { "Released" } else { "" },
   })
 }
 

@@ -92,7 +92,8 @@ test "the cutting list's text says just what its lines do" (
 ) {
   var board = piled(dyed(recipes))
   board.regroup(within_one)
-  orders = sample.orders.map(order => Order { ..order, garments: order.garments / 10 }) + wanted
+  orders = sample.orders.map(order => Order { ..order, garments: order.garments / 10 })
+    + wanted.map(order => Order { ..order, held: [] })
   expect csv.decode<CutLine>(cuts(board, orders), ',', unescaping)
     == cut_lines(board, orders).flat_map(lines => lines)
 }

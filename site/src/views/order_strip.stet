@@ -23,7 +23,7 @@ pub view OrderStrip(on.open) {
           <Icon name={if outcome.band is none { icons.circle_alert } else { icons.scissors }}/>
           <div>
             <strong>"{outcome.order.name}, {report.meters(outcome.order.need())}"</strong>
-            <small>{report.verdict(desk.board.bands(), outcome)}</small>
+            <small>{report.verdict(desk.board.bands(), desk.longest_unheld, outcome)}</small>
           </div>
         </li>
       }

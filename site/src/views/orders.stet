@@ -65,7 +65,7 @@ view OrderRow(outcome: Outcome, on.open) {
       <span class="need">
         "{@order.garments.with_commas()} × {meters(@order.each)} = {meters(@order.need())}"
       </span>
-      <p class="outcome">{report.verdict(desk.board.bands(), outcome)}</p>
+      <p class="outcome">{report.verdict(desk.board.bands(), desk.longest_unheld, outcome)}</p>
     </div>
     <button class="ghost icon small" aria-label="Edit {@order.name}" on.click={on.open()}>
       <Icon name={icons.pencil}/>
