@@ -8,7 +8,7 @@ import ./rules/color { Limit, Tolerance }
 import ./rules/columns { Place }
 import ./rules/lens
 import ./rules/plan { Order }
-import ./rules/project { Intake, Project }
+import ./rules/project { InTheWay, Intake, Project }
 import ./rules/roll { Pair, Roll }
 import ./rules/sample
 
@@ -33,11 +33,12 @@ pub var trial_limit: Limit? = none
 live magnifier = storage.slot("magnified", true, shows_notice: false)
 
 pub live saved_tolerance = @store.value.board.tolerance()
-pub live board = tried(@store.value.board, @trial_limit)
+pub live shown = tried(@store.value, @trial_limit)
+pub live board = @shown.board
 pub live letters = @board.letters()
 pub live rolls = @board.rolls()
-pub live orders = @store.value.orders
-pub live outcomes = plan.plan(@board, @orders)
+pub live orders = @shown.orders
+pub live outcomes = plan.plan(@shown.board, @shown.orders)
 pub live longest_unheld = plan.longest_unheld(@board.bands(), @orders)
 pub live served = @outcomes.count(outcome => outcome.band is not none)
 pub live is_sample = sample.is_lot(@rolls)
@@ -47,13 +48,15 @@ pub live can_undo = @history.can_undo()
 pub live can_redo = @history.can_redo()
 pub live is_save_unreadable = @store.is_unreadable
 
-fn tried(take board: Board, limit: Limit?) -> Board {
-  tolerance = Tolerance { ..board.tolerance(), limit: limit else return board }
-  if tolerance != board.tolerance() and board.rolls().size <= max_rolls_to_try {
-    board.regroup(tolerance) catch _ { return board }
+fn tried(take project: Project, limit: Limit?) -> Project {
+  tolerance = Tolerance { ..project.board.tolerance(), limit: limit else return project }
+  if tolerance != project.board.tolerance() and project.board.rolls().size <= max_rolls_to_try {
+    var regrouped = copy project.board
+    regrouped.regroup(tolerance) catch _ { return project }
+    project.set_board(regrouped) catch _ { panic("a proposal leaves accepted bands alone") }
   }
 
-  board
+  project
 }
 
 // Makes a change as one step for Undo. One that fails, or changes nothing, isn't a step. Returns
@@ -70,6 +73,25 @@ fn change<E>(make: fn(edit Project) fails E) -> Bool fails E {
 
   @history.record(@store.value)
   save(project)
+}
+
+// As `change`, for one that a released order may be in the way of. `refused` says what wasn't done.
+fn change_unless_held(refused: Str, make: fn(edit Project) fails InTheWay) -> Bool {
+  change(make) catch why {
+    tell_refused(refused, why)
+    false
+  }
+}
+
+fn tell_refused(refused: Str, why: InTheWay) {
+  toasts.show("{refused} while {why.order.name} is released.", kind: :warning, duration: 8s)
+}
+
+fn change_board<E>(refused: Str, make: fn(edit Board) fails E) -> Bool fails E {
+  settle()
+  var changed = copy @store.value.board
+  make(edit changed)
+  change_unless_held(refused, project => project.set_board(changed))
 }
 
 pub fn undo() {
@@ -121,7 +143,13 @@ pub fn dismiss_refusal() { @refusal = none }
 
 pub fn take_in(rolls: [Roll], intake: Intake) -> Bool {
   were_accepted = accepted_names()
-  is_saved = change(project => project.take_in(rolls, intake))
+  refused = if intake == :replace {
+    "A new board can't be started"
+  } else {
+    "These rolls can't be added"
+  }
+
+  is_saved = change_unless_held(refused, project => project.take_in(rolls, intake))
   if is_saved and intake != :replace { warn_of_leavers(were_accepted) }
   is_saved
 }
@@ -144,20 +172,24 @@ fn warn_of_leavers(were_accepted: [Text]) {
 }
 
 pub fn load_sample() {
-  if change(project => project = sample.project()) {
+  if change_unless_held(
+    "The sample can't be loaded",
+    project => project.start_over(sample.project()),
+  ) {
     toasts.show("This is the sample. Undo brings back what you had.")
   }
 }
 
 pub fn clear() {
-  if change(project => project = Project { board: Board.empty(project.board.tolerance()) }) {
+  empty = Project(Board.empty(@saved_tolerance))
+  if change_unless_held("The board can't be cleared", project => project.start_over(empty)) {
     toasts.show("The rolls and orders are cleared. Undo brings them back.")
   }
 }
 
 pub fn correct(roll: Roll) -> Bool {
   was_banded = @board.place_of(roll.name) is some(:band(_))
-  is_saved = change(project => project.board.add(roll))
+  is_saved = change_board("{roll.name} can't be changed", board => board.add(roll))
   if is_saved and was_banded and @board.place_of(roll.name) == Place.pile {
     toasts.show("{roll.name} no longer matches its band, so it's now unmatched.", kind: :warning)
   }
@@ -165,19 +197,30 @@ pub fn correct(roll: Roll) -> Bool {
   is_saved
 }
 
-pub fn remove(name: Str) { _ = change(project => project.board.remove(name)) }
+pub fn remove(name: Str) {
+  _ = change_board("{name} can't be removed", board => board.remove(name))
+}
 
 pub fn move(name: Str, to: Place, position: Size) {
-  _ = change(project => project.board.move(name, to, position)) catch why {
+  _ = change_board(
+    "{name} can't leave its band",
+    board => board.move(name, to, position),
+  ) catch why {
     if why is :mismatch(pair) and to is :band(index) {
-      title = "{name} can't join band {@letters[index]}"
+      subject = if @orders.first_where(order => order.holds(name)) is some(order) {
+        "{name} is held for {order.name}, and"
+      } else {
+        "{name}"
+      }
+
+      title = "{subject} can't join band {@letters[index]}"
       @refusal = Refusal { title, pair, limit: @board.tolerance().limit }
     }
   }
 }
 
 pub fn regroup(tolerance: Tolerance) -> Bool {
-  change(project => project.board.regroup(tolerance)) catch why {
+  change_board("The bands can't be proposed", board => board.regroup(tolerance)) catch why {
     title = "Band {@letters[why.band]} is accepted. Reopen it to use this tolerance"
     @refusal = Refusal { title, pair: why.pair, limit: tolerance.limit }
     false
@@ -192,21 +235,36 @@ pub fn set_tolerance(tolerance: Tolerance) {
 pub fn try_limit(limit: Limit?) { @trial_limit = limit }
 
 pub fn set_accepted(band: Size, is_accepted: Bool) {
-  _ = change(project => project.board.set_accepted(band, is_accepted))
+  refused = "Band {@letters[band]} can't be reopened"
+  _ = change_board(refused, board => board.set_accepted(band, is_accepted))
 }
 
-pub fn smooth(band: Size) -> Bool { change(project => project.board.smooth(band)) }
+pub fn smooth(band: Size) -> Bool {
+  change_board("The band can't be smoothed", board => board.smooth(band))
+}
 
 pub fn add_order(order: Order) -> Bool { change(project => project.add_order(order)) }
 
-pub fn update_order(order: Order) -> Bool { change(project => project.update_order(order)) }
+const not_edited = "The order can't be edited"
+
+// A refusal comes before the dialog opens, so that nothing is typed in vain.
+pub fn may_edit_order(id: Int) -> Bool {
+  @shown.refuse_if_released(id) catch why {
+    tell_refused(not_edited, why)
+    return false
+  }
+
+  true
+}
+
+pub fn update_order(order: Order) -> Bool {
+  change_unless_held(not_edited, project => project.update_order(order))
+}
 
 pub fn remove_order(id: Int) {
-  _ = change(project => project.orders.retain(order => order.id != id))
+  _ = change_unless_held("The order can't be removed", project => project.remove_order(id))
 }
 
-pub fn move_order(move: sortable.Move<Int>) {
-  _ = change(project => move.apply(edit project.orders, order => order.id))
-}
+pub fn move_order(move: sortable.Move<Int>) { _ = change(project => project.move_order(move)) }
 
 pub fn set_magnified(is_on: Bool) { @magnifier.set(is_on) }

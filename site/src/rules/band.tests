@@ -31,37 +31,41 @@ fn listed_letters(board: Board) -> Map<Text, Text> {
 
 // `marks` has the letters that a person has written on the rolls of accepted bands.
 fn take_step(edit project: Project, edit marks: Map<Text, Text>, step: Step) {
-  bands = copy project.board.bands()
+  var board = copy project.board
+  bands = project.board.bands()
   match step {
     :accept(index) | :reopen(index) => {
       band = bands.get(index) else return
       shown = listed_letters(project.board)
       for roll in band.rolls { marks[roll.name] = shown.get(roll.name) else "" }
-      project.board.set_accepted(index, step is :accept(_))
+      board.set_accepted(index, step is :accept(_))
     }
-    :smooth(index) => if index < bands.size { project.board.smooth(index) }
+    :smooth(index) => if index < bands.size { board.smooth(index) }
     :move(number, to) => {
       place: Place = if to < bands.size { :band(to) } else if to < 7 { :new_band } else { :pile }
-      project.board.move("r{number}", place, 0) catch _ { return }
+      board.move("r{number}", place, 0) catch _ { return }
       if to < bands.size {
         marks["r{number}"] = copy (marks.get(bands[to].rolls[0].name) else "")
       }
     }
-    :remove(number) => project.board.remove("r{number}")
-    :correct(number, shade) => project.board.add(shaded(number, shade))
-    :paste(lines, intake) => project.take_in(lines.map(line => shaded(line.0, line.1)), intake)
+    :remove(number) => board.remove("r{number}")
+    :correct(number, shade) => board.add(shaded(number, shade))
+    :paste(lines, intake) =>
+      return project.take_in(lines.map(line => shaded(line.0, line.1)), intake)
     :regroup(limit) => {
       tolerance = Tolerance { ..within_one, limit: Distance.units(50 + 25 * limit) }
-      project.board.regroup(tolerance) catch _ { return }
+      board.regroup(tolerance) catch _ { return }
     }
-    :reload => project = json.decode<Project>(json.encode(project))
+    :reload => board = json.decode<Project>(json.encode(project)).board
   }
+
+  project.set_board(board)
 }
 
 test "whatever is done, accepted bands keep their letters and the rest take the first free" (
   steps: List<Step>,
 ) {
-  var project = Project { board: piled([]) }, marks = Map<Text, Text>()
+  var project = Project(piled([])), marks = Map<Text, Text>()
   project.take_in(List.filled_by(6, i => shaded(i, [2, 3, 7, 8, 12, 13][i])), :regroup)
   for step in [Step.accept(1)] + steps {
     take_step(edit project, edit marks, step)

@@ -5,7 +5,8 @@ import ./roll { Meters }
 const max_tries = 20_000
 
 // Orders are served first to last. An earlier one may be moved to another band to make room for a
-// later one, but is never dropped for it. One that has no need, since it's released, is passed over.
+// later one, but is never dropped for it. One that has no need, since it's released, is passed
+// over.
 pub fn suggest(lengths: [Meters], needs: [Meters?]) -> List<Size?> {
   var chosen: List<Size?> = List.filled(needs.size, none)
   var served = List<(Size, Meters)>(), spare: List<Meters> = lengths

@@ -6,7 +6,13 @@ test "a project comes back from its saved text" (recipes: List<Dyeing>, orders: 
   var board = piled(dyed(recipes))
   board.regroup(Tolerance { formula: :ciede2000, limit: 0.6 })
   if not board.bands().is_empty() { board.set_accepted(0, true) }
-  project = Project { board, orders }
+  coats = Order { id: 0, name: "Coats", garments: 1, each: 15 }
+  var project = Project {
+    board,
+    orders: [coats] + orders.map(order => Order { ..order, held: [] }),
+  }
+
+  project.release(0)
   expect json.try_decode<Project>(json.encode(project)) == project
 }
 

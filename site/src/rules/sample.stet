@@ -19,7 +19,7 @@ pub const orders: List<Order> = [
   Order { id: 6, name: "Tote bags", garments: 200, each: 0.6 },
 ]
 
-pub fn project() -> Project { Project { board: board(), orders } }
+pub fn project() -> Project { Project(board(), orders: orders) }
 
 fn board() -> Board {
   tolerance = Tolerance { formula: :cmc, limit: 1 }

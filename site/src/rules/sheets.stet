@@ -4,7 +4,8 @@ import ./band { Band, letters }
 import ./board { Board }
 import ./color { Axis, Lab, Lightness }
 import ./columns { end_to_end }
-import ./plan { Order, Outcome }
+import ./plan { Order, Outcome, hold_apart, hold_their_needs }
+import ./project { Project }
 import ./report
 import ./roll { Length, Meters, Roll, all_match, apart }
 
@@ -101,13 +102,14 @@ CutLine is Csv {
   note as "Note"
 }
 
-pub fn cuts(board: Board, orders: [Order]) -> Text {
-  as_csv(cut_lines(board, orders).flat_map(lines => lines))
+pub fn cuts(project: Project) -> Text {
+  as_csv(cut_lines(project.board, project.orders).flat_map(lines => lines))
 }
 
 // The lines of each order. The claims use only what the cutting room sees: names, letters and
 // meter marks.
 fn cut_lines(board: Board, orders: [Order]) -> List<List<CutLine>> {
+  proved require hold_their_needs(orders, board.bands()) and hold_apart(orders)
   claim result.size == orders.size
   claim every i, lines in result {
     every line in lines { line.order == orders[i].name }

@@ -41,7 +41,7 @@ test "the cutting list has each cut, and each order that can't be cut" {
     Order { id: 1, name: "Coats", garments: 10, each: 4.5 },
     Order { id: 2, name: "Tents", garments: 1, each: 91 },
   ]
-  rows = csv.rows(cuts(board, orders), ',')
+  rows = csv.rows(cuts(Project(board, orders: orders)), ',')
   expect rows[1..].map(row => row.join("|")) == [
     "Coats|A|a|0.00|40.00|",
     "Coats|A|b, left|0.00|5.00|",
@@ -73,7 +73,7 @@ test "the cutting list starts an order where the last one ended, and names each 
     Order { id: 3, name: "Bags", garments: 1, each: 29 },
     Order { id: 4, name: "Ties", garments: 8, each: 2.25 },
   ]
-  expect csv.rows(cuts(two_bands(), orders), ',').map(row => row.join("|")) == [
+  expect csv.rows(cuts(Project(two_bands(), orders: orders)), ',').map(row => row.join("|")) == [
     "Order|Band|Roll|From (m)|To (m)|Note",
     "Coats|A|a|0.00|40.00|",
     "Coats|A|b|0.00|21.00|",
@@ -94,14 +94,15 @@ test "the cutting list's text says just what its lines do" (
   board.regroup(within_one)
   orders = sample.orders.map(order => Order { ..order, garments: order.garments / 10 })
     + wanted.map(order => Order { ..order, held: [] })
-  expect csv.decode<CutLine>(cuts(board, orders), ',', unescaping)
+  expect csv.decode<CutLine>(cuts(Project(board, orders: orders)), ',', unescaping)
     == cut_lines(board, orders).flat_map(lines => lines)
 }
 
 test "a spreadsheet can't take the cutting list's 007 for roll 7, or its 3-4 for a date" {
   var board = piled([gray("007", 50.2), gray("7", 50.1), gray("3-4", 50)])
   board.regroup(within_one)
-  rows = csv.rows(cuts(board, [Order { id: 1, name: "Coats", garments: 50, each: 3 }]), ',')
+  orders = [Order { id: 1, name: "Coats", garments: 50, each: 3 }]
+  rows = csv.rows(cuts(Project(board, orders: orders)), ',')
   expect rows[1..].map(row => row[2]) == ["'007", "7", "'3-4"]
 }
 

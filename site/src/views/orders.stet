@@ -33,7 +33,10 @@ pub view Orders() {
       on.move={desk.move_order(value)}
     >
       view row(outcome) {
-        <OrderRow outcome={outcome} on.open={@editing = outcome.order.id}/>
+        <OrderRow
+          outcome={outcome}
+          on.open={if desk.may_edit_order(outcome.order.id) { @editing = outcome.order.id }}
+        />
       }
     </Sortable>
     <OrderForm key="new" initial={none}>

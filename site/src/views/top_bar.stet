@@ -60,7 +60,7 @@ view MoreMenu() {
 
 // A download locks no order, so two lists can promise the same fabric.
 fn download_cuts() {
-  download("cutting-list.csv", sheets.cuts(desk.board, desk.orders))
+  download("cutting-list.csv", sheets.cuts(desk.shown))
   toasts.show(
     "This cutting list replaces every earlier list, which mustn't be cut from.",
     kind: :warning,
