@@ -143,7 +143,10 @@ pub fn Project.add_order(edit self, order: Order) {
   // It's never taken for one of the sample's, however like one it is.
   claim @orders.last() is some(added) and every other in sample.orders { other.id != added.id }
 
-  id = ((@orders + sample.orders).map(other => other.id).max() else 0) + 1
+  // A save that was edited by hand may have the largest id that there is.
+  taken = (@orders + sample.orders).map(other => other.id)
+  var id = (taken.max() else 0).checked_add(1) else 1
+  while taken.has(id) { id += 1 }
   @orders.push(Order { ..order, id })
 }
 

@@ -99,3 +99,10 @@ test "an order that a person added outlasts the sample's, even if it's just like
   project.take_in([gray("a", 60)], :replace)
   expect project.orders.map(order => order.name) == ["Tote bags"]
 }
+
+test "an order can be added after one that has the largest id" {
+  coats = Order { id: Int.max_value(), name: "Coats", garments: 1, each: 1 }
+  var project = Project(piled([]), orders: [coats])
+  project.add_order(coats)
+  expect project.orders.map(order => order.id) == [Int.max_value(), 7]
+}
