@@ -11,6 +11,8 @@
   --ticket: light-dark(#fff, #2d2d2d);
   --good: light-dark(#17703f, #6fd39a);
   --bad: light-dark(#b3261e, #ff9a8f);
+  --held: light-dark(#6a2fa8, #cfa9f5);
+  --held-tint: color-mix(in srgb, var(--held) 12%, var(--ticket));
   --gutter: clamp(0.75rem, 2vw, 1.75rem);
 
   /* The diagonal ribs of a twill, which go over any swatch. */

@@ -267,4 +267,8 @@ pub fn remove_order(id: Int) {
 
 pub fn move_order(move: sortable.Move<Int>) { _ = change(project => project.move_order(move)) }
 
+pub fn release(id: Int) { _ = change(project => project.release(id)) }
+
+pub fn take_back(id: Int) { _ = change(project => project.take_back(id)) }
+
 pub fn set_magnified(is_on: Bool) { @magnifier.set(is_on) }

@@ -49,3 +49,47 @@ pub fn add_order(tab: BrowserTab, name: Str, garments: Str, each: Str) {
   tab.type("Meters each", each)
   tab.click("Add order")
 }
+
+// Band A has Coats and Caps, which share roll c, and band B has Vests.
+pub fn open_three_orders() -> BrowserTab {
+  tab = open_small_lot()
+  show(tab, "Cutting plan")
+  add_order(tab, "Coats", "40", "2.5")
+  add_order(tab, "Vests", "40", "2")
+  add_order(tab, "Caps", "30", "0.5")
+  tab
+}
+
+pub fn choose(tab: BrowserTab, item: Str) {
+  tab.click("More")
+  tab.click(item)
+}
+
+// The lines of the latest download.
+pub fn downloaded(tab: BrowserTab) -> List<Text> {
+  file = copy tab.downloads().last() else panic("something has been downloaded")
+  file.text().replace("\u{feff}", "").lines().map(line => Text(line))
+}
+
+pub fn slip(tab: BrowserTab, order: Str) -> List<Text> {
+  tab.click("Download the slip for {order}")
+  downloaded(tab)
+}
+
+pub fn cutting_list(tab: BrowserTab) -> List<Text> {
+  choose(tab, "Download the cutting list")
+  downloaded(tab)
+}
+
+pub fn set_garments(tab: BrowserTab, order: Str, garments: Str) {
+  tab.click("Edit {order}")
+  tab.type(css("dialog [inputmode=numeric]"), garments)
+  tab.click("Save")
+}
+
+// Reads the warnings, and waits for those that go by themselves.
+pub fn told(tab: BrowserTab) -> Text {
+  text = text_of(tab, ".toast[data-kind=warning]").replace(" ×", "")
+  wait(20s)
+  text
+}

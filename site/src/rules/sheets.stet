@@ -1,4 +1,4 @@
-// The two spreadsheets that go to the warehouse and the cutting room.
+// The spreadsheets that go to the warehouse and the cutting room.
 import csv { Csv }
 import ./band { Band, letters }
 import ./board { Board }
@@ -104,6 +104,12 @@ CutLine is Csv {
 
 pub fn cuts(project: Project) -> Text {
   as_csv(cut_lines(project.board, project.orders).flat_map(lines => lines))
+}
+
+// A released order's slip has only its own lines of the cutting list.
+pub fn slip(project: Project, id: Int) -> Text {
+  at = project.orders.find_where(order => order.id == id) else panic("a slip is for a listed order")
+  as_csv(cut_lines(project.board, project.orders)[at])
 }
 
 // The lines of each order. The claims use only what the cutting room sees: names, letters and

@@ -39,6 +39,12 @@ li {
 
 li.short { color: var(--bad) }
 
+li.released {
+  color: var(--held);
+  background: var(--held-tint);
+  box-shadow: inset 0 0 0 1px var(--held);
+}
+
 strong {
   display: block;
   font-weight: 500;

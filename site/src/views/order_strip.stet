@@ -19,8 +19,13 @@ pub view OrderStrip(on.open) {
     </header>
     <ul>
       for outcome in desk.outcomes key outcome.order.id {
-        <li class.short={outcome.band is none}>
-          <Icon name={if outcome.band is none { icons.circle_alert } else { icons.scissors }}/>
+        is_released = outcome.order.is_released()
+        <li class.short={outcome.band is none} class.released={is_released}>
+          if is_released {
+            <Icon name={icons.lock}/>
+          } else {
+            <Icon name={if outcome.band is none { icons.circle_alert } else { icons.scissors }}/>
+          }
           <div>
             <strong>"{outcome.order.name}, {report.meters(outcome.order.need())}"</strong>
             <small>{report.verdict(desk.board.bands(), desk.longest_unheld, outcome)}</small>

@@ -40,3 +40,20 @@ strong { margin-inline-end: 0.5rem }
 }
 
 .short .outcome { color: var(--bad) }
+
+.orders :global(.sortable-row:has(.released)) {
+  background: var(--held-tint);
+  box-shadow: inset 4px 0 var(--held);
+}
+
+.released .outcome {
+  font-weight: 600;
+  color: var(--held);
+}
+
+.steps {
+  display: flex;
+  flex-wrap: wrap;
+  gap: 0.3rem;
+  margin-block: 0.3rem 0.15rem;
+}

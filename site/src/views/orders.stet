@@ -5,6 +5,8 @@ import widgets/dialog
 import ../desk
 import ../rules/plan { Order, Outcome }
 import ../rules/report { meters }
+import ../rules/sheets
+import ./download { download }
 import ./order_form { OrderForm }
 
 pub view Orders() {
@@ -62,13 +64,14 @@ pub view Orders() {
 view OrderRow(outcome: Outcome, on.open) {
   live order = outcome.order
 
-  <div class="order" class.short={outcome.band is none}>
+  <div class="order" class.short={outcome.band is none} class.released={@order.is_released()}>
     <div>
       <strong>{@order.name}</strong>
       <span class="need">
         "{@order.garments.with_commas()} × {meters(@order.each)} = {meters(@order.need())}"
       </span>
       <p class="outcome">{report.verdict(desk.board.bands(), desk.longest_unheld, outcome)}</p>
+      if outcome.band is not none { <Steps order={@order}/> }
     </div>
     <button class="ghost icon small" aria-label="Edit {@order.name}" on.click={on.open()}>
       <Icon name={icons.pencil}/>
@@ -80,5 +83,34 @@ view OrderRow(outcome: Outcome, on.open) {
     >
       <Icon name={icons.trash_2}/>
     </button>
+  </div>
+}
+
+// The slip takes the place of Release, so that a double click changes nothing more.
+view Steps(order: Order) {
+  <div class="steps">
+    if order.is_released() {
+      <button
+        class="small"
+        aria-label="Download the slip for {order.name}"
+        on.click={download("slip-{order.name}.csv", sheets.slip(desk.shown, order.id))}
+      >
+        <Icon name={icons.download}/> "Slip"
+      </button>
+      <button class="small ghost" aria-label="Take back {order.name}" on.click={desk.take_back(order.id)}>
+        "Take back"
+      </button>
+    } else {
+      // While the slider is held, the plan that's shown isn't the one that would be released.
+      <button
+        class="small"
+        aria-label="Release {order.name}"
+        data-tip="Holds these meters for the cutting room"
+        disabled={desk.trial_limit is not none}
+        on.click={desk.release(order.id)}
+      >
+        "Release"
+      </button>
+    }
   </div>
 }

@@ -1,10 +1,10 @@
 // The page's title, and the commands that apply to all of it.
-import browser
 import icons { Icon }
 import widgets/menus { Menu, MenuItem }
 import widgets/toasts
 import ../desk
 import ../rules/sheets
+import ./download { download }
 import ./paste_dialog
 import ./screens { ScreenTabs }
 
@@ -67,6 +67,3 @@ fn download_cuts() {
     duration: 15s,
   )
 }
-
-// The byte-order mark tells Excel that the file is UTF-8.
-fn download(name: Str, text: Str) { Files.download(File(["\u{feff}{text}"], name)) }

@@ -1,13 +1,8 @@
 import csv
-import test_tabs { BrowserTab, css, open_tab, wait }
-import ../helpers { add_order, cards, open_small_lot, show, text_of }
+import test_tabs { css, open_tab, wait }
+import ../helpers { add_order, cards, choose, open_small_lot, show, text_of }
 
 with test_tabs
-
-fn choose(tab: BrowserTab, item: Str) {
-  tab.click("More")
-  tab.click(item)
-}
 
 test "both lists can be downloaded" {
   tab = open_tab("/")
