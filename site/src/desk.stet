@@ -9,6 +9,7 @@ import ./rules/columns { Place }
 import ./rules/lens
 import ./rules/plan { Order }
 import ./rules/project { InTheWay, Intake, Project }
+import ./rules/report
 import ./rules/roll { Pair, Roll }
 import ./rules/sample
 
@@ -207,12 +208,8 @@ pub fn move(name: Str, to: Place, position: Size) {
     board => board.move(name, to, position),
   ) catch why {
     if why is :mismatch(pair) and to is :band(index) {
-      subject = if @orders.first_where(order => order.holds(name)) is some(order) {
-        "{name} is held for {order.name}, and"
-      } else {
-        "{name}"
-      }
-
+      holders = report.named(plan.holders(@orders, name))
+      subject = if holders == "" { "{name}" } else { "{name} is held for {holders}, and" }
       title = "{subject} can't join band {@letters[index]}"
       @refusal = Refusal { title, pair, limit: @board.tolerance().limit }
     }

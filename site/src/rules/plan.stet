@@ -26,6 +26,10 @@ pub fn Order.is_held_in(self, band: Band) -> Bool {
   band.is_accepted() and @held.all(piece => piece.is_on(band.rolls))
 }
 
+pub fn holders(orders: [Order], roll: Str) -> List<Order> {
+  orders.filter(order => order.holds(roll))
+}
+
 pub fn held_by(orders: [Order]) -> List<Piece> { orders.flat_map(order => order.held) }
 
 // Each released order holds just what it needs, in one accepted band.

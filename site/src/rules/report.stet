@@ -3,7 +3,7 @@ import ./band { Band, letters }
 import ./board { Board }
 import ./color { Distance, Reading }
 import ./columns { others }
-import ./plan { Outcome }
+import ./plan { Order, Outcome }
 import ./roll { Meters, Pair, Roll, apart, farthest, fits, is_worst_mismatch }
 
 // A length with no needless zeros, as in "1,204.5 m".
@@ -163,6 +163,34 @@ pub fn cut_list(band: Band, outcome: Outcome) -> Text {
   })
 
   parts.join(", ")
+}
+
+// Part of a band's ribbon, measured from the start of its first roll.
+pub data Stretch { from: Meters, to: Meters }
+
+// Where an order's pieces lie along its band. Those that touch are one stretch.
+pub fn stretches(band: Band, outcome: Outcome) -> List<Stretch> {
+  var found = List<Stretch>(), start: Meters = 0
+  for roll in band.rolls {
+    for piece in outcome.pieces.filter(piece => piece.roll == roll.name) {
+      if found.last()?.to == start + piece.from {
+        found[found.size - 1].to = start + piece.to
+      } else {
+        found.push(Stretch { from: start + piece.from, to: start + piece.to })
+      }
+    }
+
+    start += roll.length
+  }
+
+  found
+}
+
+// The orders' names, as in "Coats, Vests and Caps".
+pub fn named(orders: [Order]) -> Text {
+  names = orders.map(order => order.name)
+  if names.size <= 2 { return names.join(" and ") }
+  "{names[..names.size - 1].join(", ")} and {names[names.size - 1]}"
 }
 
 expect [meters(0), meters(0.05), meters(1204.5)] == ["0\u{a0}m", "0.05\u{a0}m", "1,204.5\u{a0}m"]

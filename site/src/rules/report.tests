@@ -39,3 +39,9 @@ test "a cut's meter marks are shown unless it takes the whole roll" {
     "d (5 m to 10 m), e",
   ]
 }
+
+test "orders are named in a list" {
+  orders = ["Coats", "Vests", "Caps"].map(name => Order { id: 0, name, garments: 1, each: 1 })
+  expect [0, 1, 2, 3].map(count => named(orders[..count]))
+    == ["", "Coats", "Coats and Vests", "Coats, Vests and Caps"]
+}

@@ -66,3 +66,10 @@ small {
 }
 
 .prospect.hopeless { color: var(--bad) }
+
+.holders {
+  font-weight: 600;
+  line-height: 1.25;
+  color: var(--held);
+  overflow-wrap: anywhere;
+}

@@ -1,10 +1,12 @@
 // One roll's card on the board.
 import ../desk
+import ../rules/plan
 import ../rules/report { Card, meters }
 import ./roll_dialog
 
 pub view RollCard(card: Card, is_flagged: Bool) {
   live roll = card.roll
+  live holders = report.named(plan.holders(desk.orders, @roll.name))
 
   <div class="roll" class.flagged={is_flagged}>
     <span class="swatch fabric" style.background-color="{desk.lens.show(@roll.color)}"></span>
@@ -15,6 +17,7 @@ pub view RollCard(card: Card, is_flagged: Bool) {
     <small class="readings" data-tip="L*, a* and b*">
       "{@roll.color.l} {@roll.color.a} {@roll.color.b}"
     </small>
+    if @holders != "" { <small class="holders">"Held for {@holders}"</small> }
     if card.step is some(step) {
       <small class="step" data-tip="ΔE from the roll above">"{step}"</small>
     }

@@ -28,7 +28,7 @@ p {
 
 strong { color: var(--foreground) }
 
-.ribbon, .stretches { display: flex }
+.ribbon { display: flex }
 
 .ribbon > div, .stretches > div {
   flex: none;
@@ -65,13 +65,32 @@ span {
 }
 
 /* An order is drawn as a length of tape measure. */
-.stretches { margin: 3px 0 0.35rem }
+.stretches {
+  position: relative;
+  height: 1.4rem;
+  margin: 3px 0 0.35rem;
+}
 
 .stretches > div {
-  height: 1.4rem;
+  position: absolute;
+  height: 100%;
   font-weight: 600;
   color: #33280a;
   background: repeating-linear-gradient(90deg, #33280a99 0 1px, #0000 1px 8px) top / 100% 3px no-repeat, #f4d46b;
   box-shadow: inset -2px 0 var(--tray);
   print-color-adjust: exact;
 }
+
+.stretches > .released {
+  color: var(--ticket);
+  background: var(--held);
+}
+
+.released :global(svg) {
+  width: 0.75rem;
+  height: 0.75rem;
+  margin-inline-end: 0.25rem;
+  vertical-align: -0.1em;
+}
+
+.released strong { color: var(--held) }

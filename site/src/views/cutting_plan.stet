@@ -1,4 +1,5 @@
 // Draws each band as a ribbon of rolls, to one scale, above the stretches that orders are cut from.
+import icons { Icon }
 import ../desk
 import ../rules/band { Band }
 import ../rules/plan { Outcome }
@@ -41,19 +42,30 @@ view Ribbon(index: Size, letter: Str, band: Band) {
     </div>
     if not @outcomes.is_empty() {
       <div class="stretches" aria-hidden="true">
-        for outcome in @outcomes key outcome.order.id {
-          <div style.width="{percent(outcome.order.need(), @longest)}%">
-            <span>{outcome.order.name}</span>
-          </div>
-        }
+        for outcome in @outcomes key outcome.order.id { <Tape outcome={outcome} band={band}/> }
       </div>
       for outcome in @outcomes key outcome.order.id { <Cuts outcome={outcome} band={band}/> }
     }
   </article>
 }
 
+view Tape(outcome: Outcome, band: Band) {
+  for stretch in report.stretches(band, outcome) key stretch.from {
+    <div
+      class.released={outcome.order.is_released()}
+      style.left="{percent(stretch.from, @longest)}%"
+      style.width="{percent(stretch.to - stretch.from, @longest)}%"
+    >
+      <span>
+        if outcome.order.is_released() { <Icon name={icons.lock}/> }
+        {outcome.order.name}
+      </span>
+    </div>
+  }
+}
+
 view Cuts(outcome: Outcome, band: Band) {
-  <p class="cuts">
+  <p class="cuts" class.released={outcome.order.is_released()}>
     <strong>"{outcome.order.name}: "</strong>
     {report.cut_list(band, outcome)}
   </p>

@@ -1,5 +1,7 @@
 import test_tabs { BrowserTab, css, open_tab }
-import ../helpers { add_order, open_small_lot, text_of }
+import ../helpers {
+  add_order, drag, open_small_lot, open_three_orders, set_garments, show, text_of,
+}
 
 with test_tabs
 
@@ -54,4 +56,33 @@ test "each ribbon has its own band's letter, rolls, orders and totals" {
   expect text_of(tab, "#ribbon-1 :is(h3, span)") == "Band B | d | e | Caps"
   expect text_of(tab, "#ribbon-1 :is(.usage, .cuts)")
     == "65 m promised, 20 m left | Caps: d, e (0 m to 5 m)"
+}
+
+// Where each of these starts and ends, in meters along band A.
+fn spans(tab: BrowserTab, selector: Str) -> Text {
+  ribbon = tab.bounding_box(css("#ribbon-0 .ribbon"))
+  ends = tab.bounding_boxes(css("#ribbon-0 {selector}")).map(box => {
+    [box.x, box.x + box.width]
+      .map(x => ((x - ribbon.x) / ribbon.width * 120.0).to_fixed(0))
+      .join("-")
+  })
+
+  ends.join(" ")
+}
+
+test "an order is drawn where its pieces lie, and a released one stands out" {
+  set_time_limit(120s)
+  tab = open_three_orders()
+  tab.click("Release Caps")
+  set_garments(tab, "Coats", "42")
+  expect text_of(tab, "#ribbon-0 .stretches span") == "Coats | Coats | Caps"
+  expect spans(tab, ".stretches > div") == "0-100 115-120 100-115"
+  expect spans(tab, ".stretches > .released") == "100-115"
+
+  tab.click("Release Coats")
+  show(tab, "Board")
+  expect text_of(tab, ".holders") == "Held for Coats | Held for Coats | Held for Coats and Caps"
+  drag(tab, "c", "#band-0")
+  show(tab, "Cutting plan")
+  expect spans(tab, ".stretches > .released") == "0-30 45-120 30-45"
 }

@@ -97,7 +97,11 @@ view Steps(order: Order) {
       >
         <Icon name={icons.download}/> "Slip"
       </button>
-      <button class="small ghost" aria-label="Take back {order.name}" on.click={desk.take_back(order.id)}>
+      <button
+        class="small ghost"
+        aria-label="Take back {order.name}"
+        on.click={desk.take_back(order.id)}
+      >
         "Take back"
       </button>
     } else {
