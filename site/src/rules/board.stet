@@ -6,6 +6,7 @@ import ./columns {
   is_headed_by_band, is_tidy, others,
 }
 import ./grouping
+import ./piece { Piece, what_is_left }
 import ./roll {
   Pair, Roll, all_match, fits, is_named, is_widest, is_worst_mismatch, latest, mismatch,
   widest_pair,
@@ -274,6 +275,21 @@ pub fn Board.smooth(edit self, index: Size) {
 
   names = sequence.smoothed(@tolerance().formula, @bands()[index].rolls)
   @columns.reorder(index, names)
+  @columns.tidy()
+}
+
+// Takes these pieces off the rolls of one band.
+pub fn Board.cut_out(edit self, index: Size, pieces: [Piece]) {
+  require index < @bands().size
+  claim @tolerance() == old @tolerance() and @pile() == old @pile()
+  claim every at, band in old @bands() {
+    @has_band(
+      if at == index { what_is_left(band.rolls, pieces) } else { band.rolls },
+      band.kept_letter,
+    )
+  }
+
+  @columns.cut_out(index, pieces)
   @columns.tidy()
 }
 

@@ -2,6 +2,7 @@
 // Other files can't write these fields, so only the functions here have to keep the claims.
 import ./band { Band, Letter, keep_different_letters }
 import ./color { Tolerance }
+import ./piece { Piece, what_is_left }
 import ./roll { Roll, all_match, fits, is_named, latest, measured_again, mismatch, stay_and_leave }
 
 pub type Columns {
@@ -316,6 +317,17 @@ pub fn Columns.reorder(edit self, index: Size, names: [Text]) {
   claim is_permutation(@bands[index].rolls, (old @bands)[index].rolls)
 
   @bands[index].rolls.sort_by(roll => names.find(roll.name) else names.size)
+}
+
+// This may leave the band empty, until `tidy`.
+pub fn Columns.cut_out(edit self, index: Size, pieces: [Piece]) {
+  require index < @bands.size
+  claim @tolerance == old @tolerance and @pile == old @pile
+  spec band = (old @bands)[index]
+  claim @bands
+    == (old @bands).with_item_at(index, Band { ..band, rolls: what_is_left(band.rolls, pieces) })
+
+  @bands[index].rolls = what_is_left(@bands[index].rolls, pieces)
 }
 
 pub fn Columns.tidy(edit self) {

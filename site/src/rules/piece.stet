@@ -1,5 +1,5 @@
 // A piece is what an order is promised: a length of one roll, between two meter marks.
-import ./roll { Meters, Roll }
+import ./roll { Length, Meters, Roll }
 
 // Marks count from the start of what's left of a roll.
 pub type Mark = Meters where 0 <= it <= 100_000
@@ -83,4 +83,23 @@ pub fn divide(pieces: [Piece], need: Meters) -> (List<Piece>, List<Piece>) {
   }
 
   (pieces, [])
+}
+
+// These rolls once the pieces have been cut out of them. One that has nothing left is gone.
+pub fn what_is_left(rolls: [Roll], cut: [Piece]) -> List<Roll> {
+  rolls.filter_map(roll => {
+    Roll { ..roll, length: try Length.of(roll.length - meters_on(roll.name, cut)) }
+  })
+}
+
+// The same fabric, by its marks once other pieces have been cut out of its roll.
+pub fn Piece.after_cutting(self, cut: [Piece]) -> Piece {
+  gone = meters_between(@roll, 0, @from, cut)
+  Piece { ..self, from: @from - gone, to: @to - gone }
+}
+
+fn meters_between(roll: Str, from: Meters, to: Meters, pieces: [Piece]) -> Meters {
+  pieces.sum(piece => {
+    if piece.roll == roll and from <= piece.from and piece.to <= to { piece.length() } else { 0 }
+  })
 }

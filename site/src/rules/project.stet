@@ -8,11 +8,15 @@ import ./roll { Roll, all_match, is_named, latest }
 import ./sample
 
 // Other files can't write these fields, so only the functions here have to keep the claims.
-pub type Project { pub readonly board: Board, pub readonly orders: List<Order> = [] }
+pub type Project {
+  pub readonly board: Board,
+  pub readonly orders: List<Order> = [],
+  pub readonly cut_orders: List<Order> = [],  // Each has the pieces that it held when it was cut.
+}
   // A released order holds just what it needs, from rolls of one accepted band.
-  // allow(slow-guard): A board has at most 1,000 rolls, and orders are typed one at a time.
   claim hold_their_needs(@orders, @board.bands())
   // No length of fabric is held twice.
+  // allow(slow-guard): A board has at most 1,000 rolls, and orders are typed one at a time.
   claim hold_apart(@orders)
 
 pub Project is Json
@@ -94,6 +98,8 @@ pub fn Project.take_in(edit self, rolls: [Roll], intake: Intake) {
   claim fails
     or @orders == (old @orders).filter(order => intake != :replace or not sample.orders.has(order))
 
+  claim fails or @cut_orders == if intake == :replace { [] } else { old @cut_orders }
+
   // Each pasted roll is on the board, by its last measurement.
   claim fails
     or every at, roll in rolls { is_named(rolls[at + 1..], roll.name) or @board.has(roll) }
@@ -129,7 +135,10 @@ pub fn Project.take_in(edit self, rolls: [Roll], intake: Intake) {
   }
 
   @set_board(board)
-  if intake == :replace { @orders.retain(order => not sample.orders.has(order)) }
+  if intake == :replace {
+    @orders.retain(order => not sample.orders.has(order))
+    @cut_orders.clear()
+  }
 }
 
 // A new order goes last, under an id that no other has.
@@ -203,4 +212,19 @@ pub fn Project.take_back(edit self, id: Int) {
     }
 
   if @orders.find_where(order => order.id == id) is some(at) { @orders[at].held = [] }
+}
+
+// A released order's meters come off its rolls, and it joins the record of cut orders.
+pub fn Project.mark_cut(edit self, id: Int) {
+  at = @orders.find_where(order => order.id == id and order.is_released()) else return
+  cut = @orders.remove(at)
+  index = @board.bands().find_where(band => cut.is_held_in(band))
+    else panic("a released order has a band")
+
+  @board.cut_out(index, cut.held)
+  @orders = @orders.map(order => {
+    Order { ..order, held: order.held.map(piece => piece.after_cutting(cut.held)) }
+  })
+
+  @cut_orders.push(cut)
 }
