@@ -39,6 +39,7 @@ pub live board = @shown.board
 pub live letters = @board.letters()
 pub live rolls = @board.rolls()
 pub live orders = @shown.orders
+pub live cut_orders = @shown.cut_orders
 pub live outcomes = plan.plan(@shown.board, @shown.orders)
 pub live longest_unheld = plan.longest_unheld(@board.bands(), @orders)
 pub live served = @outcomes.count(outcome => outcome.band is not none)
@@ -267,5 +268,7 @@ pub fn move_order(move: sortable.Move<Int>) { _ = change(project => project.move
 pub fn release(id: Int) { _ = change(project => project.release(id)) }
 
 pub fn take_back(id: Int) { _ = change(project => project.take_back(id)) }
+
+pub fn mark_cut(id: Int) { _ = change(project => project.mark_cut(id)) }
 
 pub fn set_magnified(is_on: Bool) { @magnifier.set(is_on) }

@@ -3,6 +3,7 @@ import ./band { Band, letters }
 import ./board { Board }
 import ./color { Distance, Reading }
 import ./columns { others }
+import ./piece { meters_on }
 import ./plan { Order, Outcome }
 import ./roll { Meters, Pair, Roll, apart, farthest, fits, is_worst_mismatch }
 
@@ -161,6 +162,16 @@ pub fn cut_list(band: Band, outcome: Outcome) -> Text {
     is_whole = band.rolls.any(roll => roll.name == piece.roll and roll.length == piece.length())
     if is_whole { piece.roll } else { "{piece.roll} ({meters(piece.from)} to {meters(piece.to)})" }
   })
+
+  parts.join(", ")
+}
+
+// What a cut order took from each roll. Its marks no longer mean anything, so they're left out.
+pub fn usage(order: Order) -> Text {
+  var parts = List<Text>()
+  for roll in Set.of(order.held.map(piece => piece.roll)) {
+    parts.push("{meters(meters_on(roll, order.held))} of {roll}")
+  }
 
   parts.join(", ")
 }

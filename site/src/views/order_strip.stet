@@ -8,7 +8,7 @@ pub view OrderStrip(on.open) {
     <header>
       <h2>
         if desk.outcomes.is_empty() {
-          "No orders yet"
+          if desk.cut_orders.is_empty() { "No orders yet" } else { "No orders are left to cut" }
         } else {
           "{desk.served} of {desk.outcomes.size.with_noun("order", "orders")} can be cut, each from one band"
         }

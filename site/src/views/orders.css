@@ -57,3 +57,27 @@ strong { margin-inline-end: 0.5rem }
   gap: 0.3rem;
   margin-block: 0.3rem 0.15rem;
 }
+
+.cut-orders h2 { margin: 0.6rem 0 0 }
+
+.cut-orders ul {
+  margin: 0;
+  padding: 0;
+  list-style: none;
+}
+
+.cut-orders li {
+  margin: 0.4rem 0 0;
+  padding: 0.45rem 0.7rem;
+  font-size: 0.875rem;
+  background: var(--tray);
+  border-radius: var(--radius);
+  overflow-wrap: anywhere;
+}
+
+.cut-orders .badge { float: inline-end }
+
+.used {
+  font-size: 0.8125rem;
+  color: var(--muted-foreground);
+}

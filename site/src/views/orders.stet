@@ -44,6 +44,7 @@ pub view Orders() {
     <OrderForm key="new" initial={none}>
       <button class="raised">"Add order"</button>
     </OrderForm>
+    if not desk.cut_orders.is_empty() { <CutOrders/> }
     if @edited is some(order) {
       <dialog.Dialog aria-label="Edit order" on.close={@editing = none}>
         <h2>"Edit order"</h2>
@@ -61,15 +62,35 @@ pub view Orders() {
   </section>
 }
 
+view CutOrders() {
+  <section class="cut-orders">
+    <h2>"Cut orders"</h2>
+    <ul>
+      // An id can be given out again once its order has been cut.
+      for at, order in desk.cut_orders key at {
+        <li>
+          <Title order={order}/>
+          <span class="badge">"Cut"</span>
+          <p class="used">{report.usage(order)}</p>
+        </li>
+      }
+    </ul>
+  </section>
+}
+
+view Title(order: Order) {
+  <strong>{order.name}</strong>
+  <span class="need">
+    "{order.garments.with_commas()} × {meters(order.each)} = {meters(order.need())}"
+  </span>
+}
+
 view OrderRow(outcome: Outcome, on.open) {
   live order = outcome.order
 
   <div class="order" class.short={outcome.band is none} class.released={@order.is_released()}>
     <div>
-      <strong>{@order.name}</strong>
-      <span class="need">
-        "{@order.garments.with_commas()} × {meters(@order.each)} = {meters(@order.need())}"
-      </span>
+      <Title order={@order}/>
       <p class="outcome">{report.verdict(desk.board.bands(), desk.longest_unheld, outcome)}</p>
       if outcome.band is not none { <Steps order={@order}/> }
     </div>
@@ -96,6 +117,9 @@ view Steps(order: Order) {
         on.click={download("slip-{order.name}.csv", sheets.slip(desk.shown, order.id))}
       >
         <Icon name={icons.download}/> "Slip"
+      </button>
+      <button class="small" aria-label="Mark {order.name} as cut" on.click={desk.mark_cut(order.id)}>
+        <Icon name={icons.scissors}/> "Mark as cut"
       </button>
       <button
         class="small ghost"

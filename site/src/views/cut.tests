@@ -1,0 +1,97 @@
+// Marking an order as cut, and the record that it leaves.
+import test_tabs { BrowserTab, css }
+import ../helpers {
+  add_order, choose, cutting_list, open_three_orders, set_garments, show, slip, text_of,
+}
+
+with test_tabs
+
+fn record(tab: BrowserTab) -> Text {
+  show(tab, "Cutting plan")
+  text_of(tab, ".cut-orders li > *")
+}
+
+fn bands(tab: BrowserTab) -> Text {
+  show(tab, "Board")
+  text_of(tab, ".band :is(h2, .badge, .name, .length)")
+}
+
+fn cut(tab: BrowserTab, order: Str) {
+  tab.click("Release {order}")
+  tab.click("Mark {order} as cut")
+}
+
+test "a cut order's meters come off its rolls, and marks beyond them move down, until Undo" {
+  set_time_limit(120s)
+  band_b = "Band B | d | 60 m | e | 25 m"
+  tab = open_three_orders()
+  tab.click("Release Caps")
+  cut(tab, "Coats")
+  expect bands(tab) == "Band A | Accepted | c | 20 m | {band_b}"
+  expect text_of(tab, ".order-strip h2") == "2 of 2 orders can be cut, each from one band"
+  expect record(tab) == "Coats | 40 × 2.5 m = 100 m | Cut | 40 m of a, 30 m of b, 30 m of c"
+  expect tab.count(css(".cut-orders button")) == 0 and text_of(tab, "[role=tab] .badge") == "2/2"
+  expect slip(tab, "Caps")[1..] == ["Caps,A,c,0.00,15.00,Released"]
+  expect cutting_list(tab)[1..]
+    == ["Vests,B,d,0.00,60.00,", "Vests,B,e,0.00,20.00,", "Caps,A,c,0.00,15.00,Released"]
+
+  tab.click("Undo")
+  expect bands(tab) == "Band A | Accepted | a | 40 m | b | 30 m | c | 50 m | {band_b}"
+  expect record(tab) == ""
+  expect text_of(tab, "#ribbon-0 .released.cuts")
+    == "Coats: a, b, c (0 m to 30 m) | Caps: c (30 m to 45 m)"
+
+  coats_slip = slip(tab, "Coats")
+  tab.click("Mark Caps as cut")
+  expect slip(tab, "Coats") == coats_slip
+  expect bands(tab) == "Band A | Accepted | a | 40 m | b | 30 m | c | 35 m | {band_b}"
+}
+
+test "a band that's cut to its end goes, and the record doesn't follow its letter" {
+  set_time_limit(120s)
+  vests = "Vests | 34 × 2.5 m = 85 m | Cut | 60 m of d, 25 m of e"
+  tab = open_three_orders()
+  tab.click("Edit Vests")
+  tab.type(css("dialog [inputmode=numeric]"), "34")
+  tab.type(css("dialog [inputmode=decimal]"), "2.5")
+  tab.click("Save")
+  cut(tab, "Vests")
+  expect bands(tab) == "Band A | a | 40 m | b | 30 m | c | 50 m" and record(tab) == vests
+
+  tab.paste(css("h1"), "y 10 70 0 0\nz 10 70.2 0 0")
+  tab.click("Add 2 rolls")
+  tab.reload()
+  expect bands(tab) == "Band A | z | 10 m | y | 10 m | Band B | a | 40 m | b | 30 m | c | 50 m"
+  expect record(tab) == vests
+}
+
+test "the record adds up two pieces of one roll" {
+  set_time_limit(120s)
+  tab = open_three_orders()
+  tab.click("Release Caps")
+  set_garments(tab, "Coats", "42")
+  cut(tab, "Coats")
+  expect text_of(tab, ".used") == "40 m of a, 30 m of b, 35 m of c"
+}
+
+// Nothing is left but the record.
+fn open_all_cut() -> BrowserTab {
+  tab = open_three_orders()
+  choose(tab, "Clear everything")
+  tab.paste(css("h1"), "a 40 60 0 0\nb 30 59.6 0 0")
+  tab.click("Add 2 rolls")
+  add_order(tab, "Coats", "28", "2.5")
+  cut(tab, "Coats")
+  tab
+}
+
+test "the sample and clearing everything each empty the record, even if nothing else is left" {
+  set_time_limit(120s)
+  tab = open_all_cut()
+  for item in ["Load the sample", "Clear everything"] {
+    expect record(tab).starts_with("Coats")
+    choose(tab, item)
+    expect record(tab) == ""
+    tab.click("Undo")
+  }
+}
