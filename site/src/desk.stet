@@ -12,6 +12,7 @@ import ./rules/project { InTheWay, Intake, Project }
 import ./rules/report
 import ./rules/roll { Pair, Roll }
 import ./rules/sample
+import ./rules/slips
 
 pub data Refusal { title: Text, pair: Pair, limit: Limit }
 
@@ -30,6 +31,9 @@ pub var refusal: Refusal? = none
 
 // While the slider is held, the page shows what this limit would give, and nothing is saved.
 pub var trial_limit: Limit? = none
+
+// The orders whose slips have been put out of date, until that's been seen to.
+var outdated: List<Order> = []
 
 live magnifier = storage.slot("magnified", true, shows_notice: false)
 
@@ -117,9 +121,25 @@ fn save(project: Project) -> Bool {
     true
   })
 
-  if not was_current { give_way() }
+  if was_current {
+    @outdated = slips.outdated(@outdated, seen.orders, project.orders)
+  } else {
+    give_way()
+  }
+
   was_current
 }
+
+// A slip may already be in the cutting room, so this doesn't go by itself.
+task warn_of_slips {
+  run while not @outdated.is_empty()
+  restart on @outdated
+
+  _ = await toasts.show_with_button(slips.warning(@outdated), "OK", kind: :warning, duration: 0s)
+  @outdated = []
+}
+
+pub fn note_slip_downloaded(id: Int) { @outdated.retain(order => order.id != id) }
 
 fn give_way() {
   forget_history()

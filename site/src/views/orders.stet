@@ -109,16 +109,25 @@ view OrderRow(outcome: Outcome, on.open) {
 
 // The slip takes the place of Release, so that a double click changes nothing more.
 view Steps(order: Order) {
+  fn download_slip() {
+    download("slip-{order.name}.csv", sheets.slip(desk.shown, order.id))
+    desk.note_slip_downloaded(order.id)
+  }
+
   <div class="steps">
     if order.is_released() {
       <button
         class="small"
         aria-label="Download the slip for {order.name}"
-        on.click={download("slip-{order.name}.csv", sheets.slip(desk.shown, order.id))}
+        on.click={download_slip()}
       >
         <Icon name={icons.download}/> "Slip"
       </button>
-      <button class="small" aria-label="Mark {order.name} as cut" on.click={desk.mark_cut(order.id)}>
+      <button
+        class="small"
+        aria-label="Mark {order.name} as cut"
+        on.click={desk.mark_cut(order.id)}
+      >
         <Icon name={icons.scissors}/> "Mark as cut"
       </button>
       <button

@@ -52,7 +52,10 @@ view MoreMenu() {
     </MenuItem>
     <hr/>
     <MenuItem on.click={desk.load_sample()}>"Load the sample"</MenuItem>
-    <MenuItem disabled={desk.rolls.is_empty() and desk.outcomes.is_empty() and desk.cut_orders.is_empty()} on.click={desk.clear()}>
+    <MenuItem
+      disabled={desk.rolls.is_empty() and desk.outcomes.is_empty() and desk.cut_orders.is_empty()}
+      on.click={desk.clear()}
+    >
       "Clear everything"
     </MenuItem>
   </Menu>
