@@ -5,6 +5,8 @@ import unicode
 import ./cells
 import ./color { Axis, Lab, Lightness, Reading }
 import ./headings { Layout, layout_from }
+import ./plan { Order, holders }
+import ./report
 import ./roll { Length, Meters, Roll }
 
 pub data Problem { key line: Int, message: Text }
@@ -21,17 +23,33 @@ const summary_words = ["total", "totals", "subtotal", "sum", "average", "mean"]
 // A line that's neither blank nor a heading, and the layout that it stands under.
 data Line { number: Int, row: List<Text>, layout: Layout }
 
-// `board` has the rolls that these will join. One that has no name is given one that's free.
-pub fn read(text: Str, board: [Roll]) -> Pasted {
+// `board` has the rolls that these will join, and the orders are that board's. A roll that has no
+// name is given one that's free.
+pub fn read(text: Str, board: [Roll], orders: [Order] = [], cut_orders: [Order] = []) -> Pasted {
   plain = (text.strip_prefix("\u{feff}") else text).replace("\r\n", "\n").replace("\r", "\n")
   rows = plain.lines().map(line => cells.split(line))
   if headings.doubt_about(rows.map(row => cells.filled(row).list())) is some((index, doubt)) {
     return Pasted { problems: [Problem { line: index + 1, message: doubt.message }] }
   }
 
-  var pasted = read_lines(laid_out(rows), board)
-  name_the_nameless(edit pasted.rolls, board)
+  cut_by = by_roll_used(cut_orders)
+  var pasted = read_lines(laid_out(rows), board, orders, cut_by)
+  name_the_nameless(edit pasted.rolls, board, cut_by)
   pasted
+}
+
+// The cut orders that used each roll, under its name without its capitals.
+type CutBy = Map<Text, List<Order>>
+
+fn by_roll_used(cut_orders: [Order]) -> CutBy {
+  var cut_by = CutBy()
+  for order in cut_orders {
+    for name in Set.of(order.held.map(piece => without_capitals(piece.roll))) {
+      cut_by.get_or_insert(name, []).push(order)
+    }
+  }
+
+  cut_by
 }
 
 fn laid_out(rows: [List<Text>]) -> List<Line> {
@@ -63,8 +81,8 @@ fn has_word_for_name(row: [Text]) -> Bool {
   name != "" and not cells.is_number(name)
 }
 
-fn read_lines(lines: [Line], board: [Roll]) -> Pasted {
-  taken = Set.of(board.map(roll => roll.name))
+fn read_lines(lines: [Line], board: [Roll], orders: [Order], cut_by: CutBy) -> Pasted {
+  taken = Map.of(board, roll => (roll.name, roll))
   spelled_on_board = Map.of(board, roll => (without_capitals(roll.name), roll.name))
   var spelled_above = Map<Text, Text>()
   has_names = lines.any(line => line.is_named_roll())
@@ -78,8 +96,10 @@ fn read_lines(lines: [Line], board: [Roll]) -> Pasted {
 
     doubt = if roll.name == "" {
       doubt_about_nameless(roll, has_names, board)
-    } else if taken.has(roll.name) {
-      none
+    } else if taken.get(roll.name) is some(known) {
+      doubt_about_known(roll, known, orders, cut_by)
+    } else if cut_by.get(without_capitals(roll.name)) is some(users) {
+      "{roll.name} has been cut for {report.named(users)}."
     } else {
       doubt_about_new_name(roll.name, spelled_on_board, spelled_above)
     }
@@ -156,6 +176,22 @@ fn doubt_about_nameless(roll: Roll, has_names: Bool, board: [Roll]) -> Text? {
   "It has the same length and readings as {twin.name}. A name would let it in."
 }
 
+// Says why a roll that's on the board can't take this new measurement.
+fn doubt_about_known(roll: Roll, known: Roll, orders: [Order], cut_by: CutBy) -> Text? {
+  var doubts = List<Text>()
+  if roll.length > known.length and cut_by.get(without_capitals(roll.name)) is some(users) {
+    left = report.meters(known.length)
+    doubts.push("{roll.name} has been cut for {report.named(users)}, and has only {left} left.")
+  }
+
+  holding = holders(orders, roll.name)
+  if roll != known and not holding.is_empty() {
+    doubts.push("{roll.name} is held for {report.named(holding)}, so it can't be changed.")
+  }
+
+  if doubts.is_empty() { none } else { doubts.join(" ") }
+}
+
 // Each map has the way that a name is spelled, under that name without its capitals.
 fn doubt_about_new_name(name: Str, on_board: Map<Text, Text>, above: Map<Text, Text>) -> Text? {
   plain = without_capitals(name)
@@ -209,8 +245,8 @@ fn read_number(label: Str, cell: Str, rounding: Round) -> Reading {
   cells.number(cell, rounding) else fail Unreadable { message: "{label} “{cell}” isn't a number." }
 }
 
-fn name_the_nameless(edit rolls: List<Roll>, board: [Roll]) {
-  in_use = Set.of((board + rolls).map(roll => without_capitals(roll.name)))
+fn name_the_nameless(edit rolls: List<Roll>, board: [Roll], cut_by: CutBy) {
+  in_use = Set.of((board + rolls).map(roll => without_capitals(roll.name)) + cut_by.keys())
   var number = 0
   for edit roll in rolls {
     while roll.name.is_empty() {

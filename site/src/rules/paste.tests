@@ -1,4 +1,5 @@
 import ./helpers { gray, names }
+import ./piece { Piece }
 
 const a1 = Roll { name: "A1", length: 52.5, color: Lab { l: 41.2, a: -3.1, b: -20.4 } }
 
@@ -304,7 +305,14 @@ fn Drawn.roll(self) -> Roll {
 fn Drawn.is_summary(self) -> Bool { @name is :total | :summary }
 
 // This follows the owner's rules a line at a time.
-fn is_left_out(line: Drawn, above: [Drawn], paste: [Drawn], board: [Drawn]) -> Bool {
+fn is_left_out(
+  line: Drawn,
+  above: [Drawn],
+  paste: [Drawn],
+  board: [Drawn],
+  held: [Drawn],
+  cut: [Drawn],
+) -> Bool {
   if line.is_summary() { return true }
   if line.name == :blank {
     return paste.any(other => other.name != :blank and not other.is_summary())
@@ -312,8 +320,19 @@ fn is_left_out(line: Drawn, above: [Drawn], paste: [Drawn], board: [Drawn]) -> B
   }
 
   if above.any(other => other.roll().name == line.roll().name) { return true }
-  if board.any(other => other.roll().name == line.roll().name) { return false }
-  (above + board).any(other => other.name == line.name)
+  was_cut = cut.any(other => other.name == line.name)
+  if board.last_where(other => other.roll().name == line.roll().name) is some(known) {
+    is_held = held.any(other => other.roll().name == line.roll().name)
+    return (is_held and (line.is_long != known.is_long or line.is_light != known.is_light))
+      or (was_cut and line.is_long and not known.is_long)
+  }
+
+  was_cut or (above + board).any(other => other.name == line.name)
+}
+
+fn order_on(rolls: [Text], name: Str = "Coats") -> Order {
+  held = rolls.map(roll => Piece { roll, from: 0, to: 1 })
+  Order { id: 1, name, garments: 1, each: 1, held }
 }
 
 // A board from an earlier release can have a Total on it, or both R-1 and r-1.
@@ -321,21 +340,34 @@ test "each line is read or reported, and no fabric is counted twice" (
   saved: List<Drawn>,
   drawn: List<Drawn>,
   has_names: Bool,
+  held_count: Choice,
+  used: List<Drawn>,
 ) {
   board = saved.filter(line => line.name != :blank)
+  held = board[..min(held_count, board.size)]
+  cut = used.filter(line => line.name != :blank)
   paste = drawn.filter(line => has_names or line.name == :blank or line.is_summary())
   var kept = List<Drawn>(), reported = List<Int>(), text = ""
   for index, line in paste {
     text += "{line.roll().name},{line.roll().length},{line.roll().color.l},0,0\n"
-    if is_left_out(line, kept, paste, board) { reported.push(index + 1) } else { kept.push(line) }
+    if is_left_out(line, kept, paste, board, held, cut) {
+      reported.push(index + 1)
+    } else {
+      kept.push(line)
+    }
   }
 
-  pasted = read(text, board.map(line => line.roll()))
+  pasted = read(
+    text,
+    board.map(line => line.roll()),
+    orders: held.map(line => order_on([line.roll().name])),
+    cut_orders: cut.map(line => order_on([line.roll().name])),
+  )
   expect pasted.problems.map(problem => problem.line) == reported and pasted.rolls.size == kept.size
   for at, roll in pasted.rolls {
     if kept[at].name == :blank {
       expect roll == Roll { ..kept[at].roll(), name: roll.name }
-      expect board.all(line => not line.roll().name.equals_no_case_ascii(roll.name))
+      expect (board + cut).all(line => not line.roll().name.equals_no_case_ascii(roll.name))
     } else {
       expect roll == kept[at].roll()
     }
@@ -372,4 +404,23 @@ test "a line that's left out takes no room on the board" {
   board = List.filled_by(999, i => gray("r{i}", 50))
   pasted = read("R7 1 2 3 4\nTotal 1 2 3 4\nlast 1 2 3 4", board)
   expect names(pasted.rolls) == "last" and pasted.problems.size == 2
+}
+
+test "a line about a roll that's been cut names each order that used it, and any that holds it" {
+  pasted = read(
+    "a 40 60 0 0\nc 20.01 60 0 0\nC 5 60 0 0",
+    [gray("c", 60, length: 20)],
+    orders: [order_on(["c"], name: "Caps")],
+    cut_orders: [order_on(["a", "c", "c"]), order_on(["c"], name: "Ties")],
+  )
+  expect pasted.problems.map(problem => problem.message) == [
+    "a has been cut for Coats.",
+    "c has been cut for Coats and Ties, and has only 20\u{a0}m left. c is held for Caps, so it can't be changed.",
+    "C has been cut for Coats and Ties.",
+  ]
+}
+
+test "a nameless roll isn't given the name of one that's been cut" {
+  pasted = read("50 40 1 2\n60 41 1 2", [], cut_orders: [order_on(["Roll 1", "ROLL 3"])])
+  expect names(pasted.rolls) == "Roll 2 Roll 4"
 }

@@ -1,7 +1,7 @@
 // Marking an order as cut, and the record that it leaves.
 import test_tabs { BrowserTab, css }
 import ../helpers {
-  add_order, choose, cutting_list, open_three_orders, set_garments, show, slip, text_of,
+  add_order, choose, cutting_list, open_three_orders, set_garments, show, slip, small_lot, text_of,
 }
 
 with test_tabs
@@ -94,4 +94,51 @@ test "the sample and clearing everything each empty the record, even if nothing 
     expect record(tab) == ""
     tab.click("Undo")
   }
+}
+
+fn problems(tab: BrowserTab) -> List<Text> {
+  text_of(tab, ".problems li").split_text(" | ").map(line => Text(line))
+}
+
+test "cut fabric stays gone when the lab's sheet is pasted again, until a new board is started" {
+  set_time_limit(120s)
+  tab = open_three_orders()
+  cut(tab, "Coats")
+  tab.reload()
+  tab.paste(css("h1"), small_lot)
+  tab.click("Add them to the unmatched pile")
+  expect problems(tab) == [
+    "Line 1: a has been cut for Coats.",
+    "Line 2: b has been cut for Coats.",
+    "Line 3: c has been cut for Coats, and has only 20 m left.",
+  ]
+  tab.click("Add 3 rolls")
+  expect text_of(tab, ".roll :is(.name, .length)") == "c | 20 m | d | 60 m | e | 25 m | x | 99 m"
+
+  tab.paste(css("h1"), "A 5 60 0 0\nc 18 59.2 0 0")
+  expect problems(tab) == ["Line 1: A has been cut for Coats."]
+  tab.click("Add 1 roll")
+  expect text_of(tab, "#band-0 .length") == "18 m"
+  tab.click("c")
+  tab.type("Length (m)", "22")
+  tab.click("Save readings")
+  expect text_of(tab, "#band-0 .length") == "22 m"
+
+  tab.paste(css("h1"), small_lot)
+  tab.click("Start a new board with them")
+  expect tab.count(css(".problems")) == 0
+  tab.click("Add 6 rolls")
+  expect record(tab) == ""
+  expect text_of(tab, ".order :is(strong, .outcome)")
+    == "Vests | Planned from band B | Caps | Planned from band A"
+}
+
+test "a paste doesn't start a new board unasked when every roll has been cut" {
+  set_time_limit(120s)
+  tab = open_all_cut()
+  tab.paste(css("h1"), small_lot)
+  expect problems(tab) == ["Line 1: a has been cut for Coats.", "Line 2: b has been cut for Coats."]
+  expect tab.is_visible("Start a new board with them")
+  tab.click("Add 4 rolls")
+  expect record(tab).starts_with("Coats")
 }

@@ -20,11 +20,24 @@ var file_problem = ""
 // The text outlasts the dialog, so that a stray click doesn't lose it.
 var text = ""
 
-// Until a choice is made, only the sample is replaced, whatever another tab does meanwhile.
-live usual: Intake = if desk.rolls.is_empty() or desk.is_sample { :replace } else { :regroup }
+// Until a choice is made, only the sample is replaced, whatever another tab does meanwhile. A board
+// whose rolls have all been cut isn't blank, since a new one would let that fabric back in.
+live is_blank = desk.rolls.is_empty() and desk.cut_orders.is_empty()
+
+live usual: Intake = if @is_blank or (desk.is_sample and desk.cut_orders.is_empty()) {
+  :replace
+} else {
+  :regroup
+}
+
 live intake = @chosen else @usual
 live staying: List<Roll> = if @intake == :replace { [] } else { desk.rolls }
-live pasted = paste.read(@text, @staying)
+
+live pasted = if @intake == :replace {
+  paste.read(@text, [])
+} else {
+  paste.read(@text, desk.rolls, orders: desk.orders, cut_orders: desk.cut_orders)
+}
 
 pub fn open() {
   @chosen = none
@@ -66,7 +79,7 @@ pub view PasteDialog() {
         <Source/>
         if not @pasted.problems.is_empty() { <Problems problems={@pasted.problems}/> }
         if not @pasted.rolls.is_empty() { <Preview rolls={@pasted.rolls}/> }
-        if not desk.rolls.is_empty() { <IntakeChoice/> }
+        if not @is_blank { <IntakeChoice/> }
         <footer>
           <button type="button" on.click={@is_open = false}>"Cancel"</button>
           <button class="primary" disabled={@pasted.rolls.is_empty()}>

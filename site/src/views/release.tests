@@ -158,3 +158,19 @@ test "an order that's taken back goes around the piece that another still holds"
   tab.click("Reopen band A")
   expect tab.is_visible("Band A can't be reopened while Caps is released.")
 }
+
+test "a pasted line that would change a held roll is left out, and other rolls come and go" {
+  set_time_limit(120s)
+  tab = open_with_coats_released()
+  tab.paste(css("h1"), "a 40 60 0 0\nb 28 59.6 0 0\nf 20 59.5 0 0")
+  tab.click("Add them to the unmatched pile")
+  expect text_of(tab, ".problems li") == "Line 2: b is held for Coats, so it can't be changed."
+  tab.click("Add 2 rolls")
+  expect text_of(tab, "#band-0 .length") == "40 m | 30 m | 50 m" and cards(tab, ".pile") == "x f"
+  drag(tab, "f", "#band-0")
+  expect cards(tab, "#band-0") == "f a b c"
+  tab.click("Smooth band A")
+  expect cards(tab, "#band-0") == "a b f c"
+  drag(tab, "f", ".pile")
+  expect cards(tab, "#band-0") == "a b c" and told(tab) == ""
+}
