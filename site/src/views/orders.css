@@ -81,3 +81,5 @@ strong { margin-inline-end: 0.5rem }
   font-size: 0.8125rem;
   color: var(--muted-foreground);
 }
+
+.steps > :first-child { min-width: 4.75rem }

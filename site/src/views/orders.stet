@@ -25,7 +25,9 @@ pub view Orders() {
     if desk.outcomes.is_empty() {
       <p class="muted">"Add an order, to see whether one band has enough fabric for it."</p>
     } else {
-      <p class="muted">"The higher an order is, the sooner it gets fabric. Drag to change that."</p>
+      <p class="muted">
+        "The higher a planned order is, the sooner it gets fabric. Drag to change that."
+      </p>
     }
     <Sortable
       items={desk.outcomes}
@@ -107,28 +109,32 @@ view OrderRow(outcome: Outcome, on.open) {
   </div>
 }
 
-// The slip takes the place of Release, so that a double click changes nothing more.
 view Steps(order: Order) {
+  live is_released = order.is_released()
+
   fn download_slip() {
     download("slip-{order.name}.csv", sheets.slip(desk.shown, order.id))
     desk.note_slip_downloaded(order.id)
   }
 
   <div class="steps">
-    if order.is_released() {
+    // Release turns into Slip, so the focus stays, and a double click changes nothing more. It
+    // waits while the slider is held, since the plan that's shown then isn't the saved one.
+    <button
+      class="small raised"
+      aria-label="{if @is_released { "Download the slip for" } else { "Release" }} {order.name}"
+      disabled={desk.trial_limit is not none}
+      on.click={if @is_released { download_slip() } else { desk.release(order.id) }}
+    >
+      if @is_released { <Icon name={icons.download}/> "Slip" } else { "Release" }
+    </button>
+    if @is_released {
       <button
-        class="small"
-        aria-label="Download the slip for {order.name}"
-        on.click={download_slip()}
-      >
-        <Icon name={icons.download}/> "Slip"
-      </button>
-      <button
-        class="small"
+        class="small raised"
         aria-label="Mark {order.name} as cut"
         on.click={desk.mark_cut(order.id)}
       >
-        <Icon name={icons.scissors}/> "Mark as cut"
+        "Mark as cut"
       </button>
       <button
         class="small ghost"
@@ -136,17 +142,6 @@ view Steps(order: Order) {
         on.click={desk.take_back(order.id)}
       >
         "Take back"
-      </button>
-    } else {
-      // While the slider is held, the plan that's shown isn't the one that would be released.
-      <button
-        class="small"
-        aria-label="Release {order.name}"
-        data-tip="Holds these meters for the cutting room"
-        disabled={desk.trial_limit is not none}
-        on.click={desk.release(order.id)}
-      >
-        "Release"
       </button>
     }
   </div>

@@ -1,8 +1,8 @@
 // Releasing an order to the cutting room, and taking it back.
 import test_tabs { BrowserTab, css, open_tab }
 import ../helpers {
-  add_order, cards, choose, cutting_list, drag, open_three_orders, set_garments, show, slip,
-  text_of, told,
+  add_order, cards, choose, cutting_list, downloaded, drag, open_three_orders, set_garments, show,
+  slip, text_of, told,
 }
 
 with test_tabs
@@ -173,4 +173,12 @@ test "a pasted line that would change a held roll is left out, and other rolls c
   expect cards(tab, "#band-0") == "a b f c"
   drag(tab, "f", ".pile")
   expect cards(tab, "#band-0") == "a b c" and told(tab) == ""
+}
+
+test "Release keeps the focus, and a second press only downloads the slip" {
+  set_time_limit(120s)
+  tab = open_three_orders()
+  tab.press_in("Release Coats", "enter")
+  tab.press("enter")
+  expect downloaded(tab) == coats_slip
 }
