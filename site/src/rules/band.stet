@@ -1,5 +1,7 @@
 // A shade band is one column of the board: some rolls, in the order that they'll be cut.
 import ./color { Lab, Reading }
+import ./cutting { are_left_of }
+import ./piece { Piece }
 import ./roll { Meters, Roll, is_named }
 
 // A letter by its place in the alphabet, where A is 0. It needn't be a band's place on the board.
@@ -14,6 +16,11 @@ pub fn Band.is_accepted(self) -> Bool { @kept_letter is not none }
 // This is the same band, with the same letter kept, though some of its rolls may have left.
 pub spec fn Band.is_remnant_of(self, before: Band) -> Bool {
   @kept_letter == before.kept_letter and every roll in @rolls { is_named(before.rolls, roll.name) }
+}
+
+// This is the same band, with the same letter kept, once these pieces have been cut out of it.
+pub spec fn Band.is_left_of(self, before: Band, cut: [Piece]) -> Bool {
+  @kept_letter == before.kept_letter and are_left_of(@rolls, before.rolls, cut)
 }
 
 pub fn Band.length(self) -> Meters {

@@ -5,8 +5,9 @@ import ./columns {
   Columns, Place, count_copies, count_named, end_to_end, end_to_end_counts, inserted,
   is_headed_by_band, is_tidy, others,
 }
+import ./cutting { are_left_of }
 import ./grouping
-import ./piece { Piece, what_is_left }
+import ./piece { Piece }
 import ./roll {
   Pair, Roll, all_match, fits, is_named, is_widest, is_worst_mismatch, latest, mismatch,
   widest_pair,
@@ -278,19 +279,24 @@ pub fn Board.smooth(edit self, index: Size) {
   @columns.tidy()
 }
 
-// Takes these pieces off the rolls of one band.
-pub fn Board.cut_out(edit self, index: Size, pieces: [Piece]) {
-  require index < @bands().size
-  claim @tolerance() == old @tolerance() and @pile() == old @pile()
-  claim every at, band in old @bands() {
-    @has_band(
-      if at == index { what_is_left(band.rolls, pieces) } else { band.rolls },
-      band.kept_letter,
-    )
-  }
+// Takes these pieces off the rolls that are in bands.
+pub fn Board.cut_out(edit self, pieces: [Piece]) {
+  claim @is_left_of(old self, pieces)
 
-  @columns.cut_out(index, pieces)
+  @columns.cut_out(pieces)
   @columns.tidy()
+}
+
+// Each roll is shorter by just its pieces, in the band that it was in, or is gone if that was all.
+pub spec fn Board.is_left_of(self, before: Board, cut: [Piece]) -> Bool {
+  @tolerance() == before.tolerance()
+    and @pile() == before.pile()
+    and (every band in @bands() {
+      any was in before.bands() { band.is_left_of(was, cut) }
+    })
+    and every was in before.bands() {
+      are_left_of([], was.rolls, cut) or any band in @bands() { band.is_left_of(was, cut) }
+    }
 }
 
 pub data Saved { tolerance: Tolerance, bands: List<SavedBand>, pile: List<Roll> }

@@ -2,7 +2,8 @@
 // Other files can't write these fields, so only the functions here have to keep the claims.
 import ./band { Band, Letter, keep_different_letters }
 import ./color { Tolerance }
-import ./piece { Piece, what_is_left }
+import ./cutting { what_is_left }
+import ./piece { Piece }
 import ./roll { Roll, all_match, fits, is_named, latest, measured_again, mismatch, stay_and_leave }
 
 pub type Columns {
@@ -319,15 +320,28 @@ pub fn Columns.reorder(edit self, index: Size, names: [Text]) {
   @bands[index].rolls.sort_by(roll => names.find(roll.name) else names.size)
 }
 
-// This may leave the band empty, until `tidy`.
-pub fn Columns.cut_out(edit self, index: Size, pieces: [Piece]) {
-  require index < @bands.size
-  claim @tolerance == old @tolerance and @pile == old @pile
-  spec band = (old @bands)[index]
-  claim @bands
-    == (old @bands).with_item_at(index, Band { ..band, rolls: what_is_left(band.rolls, pieces) })
+// This may leave bands empty, until `tidy`.
+pub fn Columns.cut_out(edit self, pieces: [Piece]) {
+  claim @tolerance == old @tolerance and @pile == old @pile and @bands.size == old @bands.size
+  claim every index, band in old @bands { @bands[index].is_left_of(band, pieces) }
 
-  @bands[index].rolls = what_is_left(@bands[index].rolls, pieces)
+  var bands = List<Band>()
+  for at, band in @bands {
+    invariant bands.size == at
+      and every index, left in bands { left.is_left_of(@bands[index], pieces) }
+    invariant every name: Text {
+      count_named(bands, [], name) <= count_named(@bands[..at], [], name)
+    }
+
+    invariant every letter: Letter {
+      bands.count(band => band.kept_letter == letter)
+        == @bands[..at].count(band => band.kept_letter == letter)
+    }
+
+    bands.push(Band { ..band, rolls: what_is_left(band.rolls, pieces) })
+  }
+
+  @bands = bands
 }
 
 pub fn Columns.tidy(edit self) {

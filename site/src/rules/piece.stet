@@ -1,5 +1,5 @@
 // A piece is what an order is promised: a length of one roll, between two meter marks.
-import ./roll { Length, Meters, Roll }
+import ./roll { Meters, Roll }
 
 // Marks count from the start of what's left of a roll.
 pub type Mark = Meters where 0 <= it <= 100_000
@@ -23,9 +23,21 @@ pub spec fn Piece.is_part_of(self, pieces: [Piece]) -> Bool {
   }
 }
 
-pub fn total(pieces: [Piece]) -> Meters { pieces.sum(piece => piece.length()) }
+pub spec fn length_of(pieces: [Piece]) -> Meters { pieces.sum(piece => piece.to - piece.from) }
+
+pub spec fn length_on(roll: Str, pieces: [Piece]) -> Meters {
+  pieces.sum(piece => if piece.roll == roll { piece.to - piece.from } else { 0 })
+}
+
+pub fn total(pieces: [Piece]) -> Meters {
+  claim result == length_of(pieces)
+
+  pieces.sum(piece => piece.length())
+}
 
 pub fn meters_on(roll: Str, pieces: [Piece]) -> Meters {
+  claim result == length_on(roll, pieces)
+
   pieces.sum(piece => if piece.roll == roll { piece.length() } else { 0 })
 }
 
@@ -44,14 +56,38 @@ pub spec fn share_fabric(these: [Piece], those: [Piece]) -> Bool {
 
 // The pieces of these rolls that lie around the held ones, in the rolls' order.
 pub fn around(rolls: [Roll], held: [Piece]) -> List<Piece> {
+  proved require are_apart(held) and names_differ(rolls)
+  proved require every roll in rolls { lie_within(held, roll) }
+  claim are_apart(result) and not share_fabric(result, held)
+  claim every piece in result { piece.is_on(rolls) }
+  claim length_of(result) == rolls.sum(roll => roll.length - length_on(roll.name, held))
+
   var free = List<Piece>()
-  for roll in rolls { free.extend(gaps(roll, held)) }
+  for at, roll in rolls {
+    invariant are_apart(free) and not share_fabric(free, held)
+    invariant every piece in free { piece.is_on(rolls[..at]) }
+    invariant length_of(free) == rolls[..at].sum(roll => roll.length - length_on(roll.name, held))
+
+    free.extend(gaps(roll, held))
+  }
+
   free
 }
 
 fn gaps(roll: Roll, held: [Piece]) -> List<Piece> {
+  proved require are_apart(held) and lie_within(held, roll)
+  claim are_apart(result) and not share_fabric(result, held)
+  claim every piece in result { piece.roll == roll.name and piece.to <= roll.length }
+  claim length_of(result) == roll.length - length_on(roll.name, held)
+
+  own = in_order(roll.name, held)
   var found = List<Piece>(), from: Mark = 0
-  for piece in held.filter(piece => piece.roll == roll.name).sorted_by(piece => piece.from) {
+  for at, piece in own {
+    invariant from == if at == 0 { 0 } else { own[at - 1].to }
+    invariant length_of(found) + length_of(own[..at]) == from
+    invariant are_apart(found) and not share_fabric(found, own)
+    invariant every gap in found { gap.roll == roll.name and gap.to <= from }
+
     if from < piece.from { found.push(Piece { roll: roll.name, from, to: piece.from }) }
     from = piece.to
   }
@@ -60,16 +96,43 @@ fn gaps(roll: Roll, held: [Piece]) -> List<Piece> {
   found
 }
 
+// The pieces of one roll, from its start to its end.
+fn in_order(roll: Str, pieces: [Piece]) -> List<Piece> {
+  proved require are_apart(pieces)
+  claim every piece in result { piece.roll == roll and pieces.has(piece) }
+  claim every piece in pieces { piece.roll != roll or result.has(piece) }
+  claim every j in 0..result.size {
+    every i in 0..j { result[i].to <= result[j].from }
+  }
+
+  claim length_of(result) == length_on(roll, pieces)
+
+  pieces.filter(piece => piece.roll == roll).sorted_by(piece => piece.from)
+}
+
+// None of these pieces runs past the end of this roll.
+pub spec fn lie_within(pieces: [Piece], roll: Roll) -> Bool {
+  every piece in pieces { piece.roll != roll.name or piece.to <= roll.length }
+}
+
+pub spec fn names_differ(rolls: [Roll]) -> Bool {
+  every i, one in rolls {
+    every j, other in rolls { i == j or one.name != other.name }
+  }
+}
+
 // Divides these pieces into their first `need` meters, and the rest.
 pub fn divide(pieces: [Piece], need: Meters) -> (List<Piece>, List<Piece>) {
-  proved require are_apart(pieces) and 0 <= need <= total(pieces)
-  claim total(result.0) == need and total(result.1) == total(pieces) - need
+  proved require are_apart(pieces) and 0 <= need <= length_of(pieces)
+  claim length_of(result.0) == need and length_of(result.1) == length_of(pieces) - need
   claim are_apart(result.0) and are_apart(result.1) and not share_fabric(result.0, result.1)
   claim every piece in result.0 { piece.is_part_of(pieces) }
   claim every piece in result.1 { piece.is_part_of(pieces) }
 
   var wanted = need
   for at, piece in pieces {
+    invariant 0 <= wanted == need - length_of(pieces[..at])
+
     if wanted == 0 { return (pieces[..at], pieces[at..]) }
     if wanted < piece.length() {
       mark = piece.from + wanted
@@ -83,23 +146,4 @@ pub fn divide(pieces: [Piece], need: Meters) -> (List<Piece>, List<Piece>) {
   }
 
   (pieces, [])
-}
-
-// These rolls once the pieces have been cut out of them. One that has nothing left is gone.
-pub fn what_is_left(rolls: [Roll], cut: [Piece]) -> List<Roll> {
-  rolls.filter_map(roll => {
-    Roll { ..roll, length: try Length.of(roll.length - meters_on(roll.name, cut)) }
-  })
-}
-
-// The same fabric, by its marks once other pieces have been cut out of its roll.
-pub fn Piece.after_cutting(self, cut: [Piece]) -> Piece {
-  gone = meters_between(@roll, 0, @from, cut)
-  Piece { ..self, from: @from - gone, to: @to - gone }
-}
-
-fn meters_between(roll: Str, from: Meters, to: Meters, pieces: [Piece]) -> Meters {
-  pieces.sum(piece => {
-    if piece.roll == roll and from <= piece.from and piece.to <= to { piece.length() } else { 0 }
-  })
 }

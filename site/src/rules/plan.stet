@@ -3,7 +3,9 @@
 import ./band { Band }
 import ./board { Board }
 import ./packing
-import ./piece { Piece, are_apart, around, divide, meters_on, share_fabric, total }
+import ./piece {
+  Piece, are_apart, around, divide, length_of, length_on, meters_on, share_fabric, total,
+}
 import ./roll { Length, Meters }
 
 pub type Garments = Int where 1 <= it <= 1_000_000, "An order is for 1 to 1,000,000 garments."
@@ -30,13 +32,25 @@ pub fn holders(orders: [Order], roll: Str) -> List<Order> {
   orders.filter(order => order.holds(roll))
 }
 
-pub fn held_by(orders: [Order]) -> List<Piece> { orders.flat_map(order => order.held) }
+pub fn held_by(orders: [Order]) -> List<Piece> {
+  claim every order in orders {
+    every piece in order.held { result.has(piece) }
+  }
+
+  claim every piece in result {
+    any order in orders { order.held.has(piece) }
+  }
+
+  claim if hold_apart(orders) { are_apart(result) }
+
+  orders.flat_map(order => order.held)
+}
 
 // Each released order holds just what it needs, in one accepted band.
 pub spec fn hold_their_needs(orders: [Order], bands: [Band]) -> Bool {
   every order in orders {
     not order.is_released()
-      or (total(order.held) == order.need() and any band in bands { order.is_held_in(band) })
+      or (length_of(order.held) == order.need() and any band in bands { order.is_held_in(band) })
   }
 }
 
@@ -58,7 +72,8 @@ pub fn plan(board: Board, orders: [Order]) -> List<Outcome> {
 
   // A released order gets what it holds, wherever it stands in the list.
   claim every outcome in result {
-    not outcome.order.is_released() or outcome.pieces == outcome.order.held
+    not outcome.order.is_released()
+      or (outcome.band is not none and outcome.pieces == outcome.order.held)
   }
 
   // No length of fabric is promised to two orders.
@@ -71,7 +86,7 @@ pub fn plan(board: Board, orders: [Order]) -> List<Outcome> {
 
   // No band is promised more fabric than it has, once its held meters are left out.
   claim every index, band in board.bands() {
-    result.sum(other => planned_in(other, index)) <= unheld(band, held_by(orders))
+    result.sum(other => planned_in(other, index)) <= unheld_length(band, held_by(orders))
   }
 
   // An order is turned down only if no band has that much left unpromised.
@@ -85,12 +100,49 @@ pub fn plan(board: Board, orders: [Order]) -> List<Outcome> {
       or has_no_room(board.bands(), held_by(orders), result[..at], outcome.order)
   }
 
+  proof board.names_differ()
   held = held_by(orders)
   var free = board.bands().map(band => around(band.rolls, held))
   needs = orders.map(order => if order.is_released() { none } else { some(order.need()) })
   suggested = packing.suggest(free.map(total), needs)
   var outcomes = List<Outcome>()
   for i, order in orders {
+    invariant outcomes.size == i and free.size == board.bands().size
+    invariant every at, outcome in outcomes {
+      outcome.order == orders[at]
+        and is_sound(outcome, board.bands())
+        and if outcome.order.is_released() {
+          outcome.band is not none and outcome.pieces == outcome.order.held
+        } else {
+          not share_fabric(outcome.pieces, held)
+        }
+    }
+
+    invariant every j, one in outcomes {
+      every k, other in outcomes { j == k or not share_fabric(one.pieces, other.pieces) }
+    }
+
+    invariant every index, pieces in free {
+      are_apart(pieces)
+        and not share_fabric(pieces, held)
+        and (every piece in pieces { piece.is_on(board.bands()[index].rolls) })
+        and every outcome in outcomes { not share_fabric(pieces, outcome.pieces) }
+    }
+
+    invariant every index, pieces in free {
+      length_of(pieces)
+        == unheld_length(board.bands()[index], held)
+          - outcomes.sum(other => planned_in(other, index))
+    }
+
+    invariant every at, outcome in outcomes {
+      outcome.band is not none or has_no_room(board.bands(), held, outcomes[..at], outcome.order)
+    }
+
+    invariant every outcome in outcomes {
+      outcome.band is not none or every pieces in free { length_of(pieces) < outcome.order.need() }
+    }
+
     if order.is_released() {
       band = board.bands().find_where(band => order.is_held_in(band))
       outcomes.push(Outcome { order, band, pieces: order.held })
@@ -113,9 +165,9 @@ pub fn plan(board: Board, orders: [Order]) -> List<Outcome> {
 // The band that was suggested if it has room, or else any that has.
 fn band_for(need: Meters, suggested: Size?, free: [List<Piece>]) -> Size? {
   claim if result is some(band) {
-    band < free.size and need <= total(free[band])
+    band < free.size and need <= length_of(free[band])
   } else {
-    every pieces in free { need > total(pieces) }
+    every pieces in free { need > length_of(pieces) }
   }
 
   if suggested is some(index) and need <= total(free[index]) { return index }
@@ -132,7 +184,7 @@ spec fn is_sound(outcome: Outcome, bands: [Band]) -> Bool {
 
 spec fn has_no_room(bands: [Band], held: [Piece], earlier: [Outcome], order: Order) -> Bool {
   every index, band in bands {
-    unheld(band, held) - earlier.sum(other => planned_in(other, index)) < order.need()
+    unheld_length(band, held) - earlier.sum(other => planned_in(other, index)) < order.need()
   }
 }
 
@@ -140,12 +192,24 @@ spec fn planned_in(outcome: Outcome, band: Size) -> Meters {
   if outcome.order.is_released() { 0 } else { meters_in(outcome, band) }
 }
 
+spec fn unheld_length(band: Band, held: [Piece]) -> Meters {
+  band.rolls.sum(roll => roll.length - length_on(roll.name, held))
+}
+
 fn unheld(band: Band, held: [Piece]) -> Meters {
+  claim result == unheld_length(band, held)
+
   band.rolls.sum(roll => roll.length - meters_on(roll.name, held))
 }
 
 // The most that a planned order could get, or none if there's no band.
 pub fn longest_unheld(bands: [Band], orders: [Order]) -> Meters? {
+  claim (result is none) == bands.is_empty()
+  claim if result is some(longest) {
+    (any band in bands { unheld_length(band, held_by(orders)) == longest })
+      and every band in bands { unheld_length(band, held_by(orders)) <= longest }
+  }
+
   held = held_by(orders)
   bands.map(band => unheld(band, held)).max()
 }

@@ -3,7 +3,9 @@ import json { Json }
 import extra/sortable/moves { Move }
 import ./band { Band }
 import ./board { Board }
-import ./plan { Order, hold_apart, hold_their_needs }
+import ./cutting
+import ./piece { Piece, are_apart, length_of, lie_within, share_fabric }
+import ./plan { Order, Outcome, hold_apart, hold_their_needs }
 import ./roll { Roll, all_match, is_named, latest }
 import ./sample
 
@@ -14,7 +16,12 @@ pub type Project {
   pub readonly cut_orders: List<Order> = [],  // Each has the pieces that it held when it was cut.
 }
   // A released order holds just what it needs, from rolls of one accepted band.
-  claim hold_their_needs(@orders, @board.bands())
+  claim every order in @orders {
+    not order.is_released()
+      or (order.held.sum(piece => piece.to.units - piece.from.units)
+          == order.garments * order.each.units
+        and any band in @board.bands() { order.is_held_in(band) })
+  }
   // No length of fabric is held twice.
   // allow(slow-guard): A board has at most 1,000 rolls, and orders are typed one at a time.
   claim hold_apart(@orders)
@@ -30,38 +37,68 @@ pub fn Project.new(board: Board, orders: List<Order> = []) -> Project {
   Project { board, orders }
 }
 
+pub fn Project.outcomes(self) -> List<Outcome> { plan.plan(@board, @orders) }
+
 // Every order that was released still holds the same meters of the same rolls, under one letter.
 spec fn Project.keeps_holds_of(self, before: Project) -> Bool {
   every order in before.orders {
     not order.is_released()
-      or (@orders.has(order) and is_undisturbed(order, before.board.bands(), @board.bands()))
+      or (@orders.has(order) and keeps_rolls(order, before.board.bands(), @board.bands()))
   }
 }
 
 // The rolls that it holds have the lengths, the readings and the letter that they had.
-fn is_undisturbed(order: Order, before: [Band], after: [Band]) -> Bool {
-  before.all(was => {
-    held = was.rolls.filter(roll => order.holds(roll.name))
-    held.is_empty()
-      or after.any(
-        band => band.kept_letter == was.kept_letter and held.all(roll => band.rolls.has(roll))
-      )
+spec fn keeps_rolls(order: Order, before: [Band], after: [Band]) -> Bool {
+  every was in before {
+    not order.is_held_in(was) or any band in after {
+      band.kept_letter == was.kept_letter and every roll in was.rolls {
+        band.rolls.has(roll) or every piece in order.held { piece.roll != roll.name }
+      }
+    }
+  }
+}
+
+proof fn stays_held(order: Order, was: Band, before: [Band], after: [Band]) {
+  require before.has(was) and order.is_held_in(was) and keeps_rolls(order, before, after)
+  claim any band in after { order.is_held_in(band) }
+}
+
+fn is_disturbed(order: Order, before: [Band], after: [Band]) -> Bool {
+  claim result == not keeps_rolls(order, before, after)
+
+  before.any(was => {
+    order.is_held_in(was) and not after.any(band => {
+      band.kept_letter == was.kept_letter
+        and was.rolls.all(roll => not order.holds(roll.name) or band.rolls.has(roll))
+    })
   })
 }
 
 // A board that has been changed comes back through here, so that no change can miss a held roll.
 pub fn Project.set_board(edit self, board: Board) {
-  claim @orders == old @orders and @keeps_holds_of(old self)
+  claim @orders == old @orders and @cut_orders == old @cut_orders and @keeps_holds_of(old self)
   claim if fails { identical(self, old self) } else { @board == board }
   claim if fails InTheWay { order } {
     @orders.has(order)
       and order.is_released()
-      and not is_undisturbed(order, @board.bands(), board.bands())
+      and not keeps_rolls(order, @board.bands(), board.bands())
   }
 
   for order in @orders {
-    if order.is_released() and not is_undisturbed(order, @board.bands(), board.bands()) {
+    if order.is_released() and is_disturbed(order, @board.bands(), board.bands()) {
       fail InTheWay { order }
+    }
+  }
+
+  prove every order in @orders {
+    every was in @board.bands() {
+      if order.is_released() and order.is_held_in(was) {
+        any band in board.bands() { order.is_held_in(band) }
+      }
+    }
+  } by {
+    if order.is_released() and order.is_held_in(was) {
+      stays_held(order, was, @board.bands(), board.bands())
     }
   }
 
@@ -93,6 +130,8 @@ pub fn Project.take_in(edit self, rolls: [Roll], intake: Intake) {
   claim if fails {
     identical(self, old self) and @orders.any(order => order.is_released())
   }
+
+  claim if intake == :replace { fails == (old @orders).any(order => order.is_released()) }
 
   // A new board has none of the sample's orders. Every other order stays, in its order.
   claim fails
@@ -144,7 +183,7 @@ pub fn Project.take_in(edit self, rolls: [Roll], intake: Intake) {
 // A new order goes last, under an id that no other has.
 pub fn Project.add_order(edit self, order: Order) {
   require not order.is_released()
-  claim @board == old @board
+  claim @board == old @board and @cut_orders == old @cut_orders
   claim @orders.last() is some(added)
     and @orders == old @orders + [Order { ..order, id: added.id }]
     and every other in old @orders { other.id != added.id }
@@ -161,7 +200,8 @@ pub fn Project.add_order(edit self, order: Order) {
 
 pub fn Project.update_order(edit self, order: Order) {
   require not order.is_released()
-  claim @board == old @board and @keeps_holds_of(old self)
+  claim @board == old @board and @cut_orders == old @cut_orders and @keeps_holds_of(old self)
+  claim fails == (old @orders).any(other => other.id == order.id and other.is_released())
   claim if fails { identical(self, old self) }
 
   @refuse_if_released(order.id)
@@ -169,7 +209,8 @@ pub fn Project.update_order(edit self, order: Order) {
 }
 
 pub fn Project.remove_order(edit self, id: Int) {
-  claim @board == old @board and @keeps_holds_of(old self)
+  claim @board == old @board and @cut_orders == old @cut_orders and @keeps_holds_of(old self)
+  claim fails == (old @orders).any(order => order.id == id and order.is_released())
   claim if fails { identical(self, old self) }
 
   @refuse_if_released(id)
@@ -177,15 +218,15 @@ pub fn Project.remove_order(edit self, id: Int) {
 }
 
 pub fn Project.refuse_if_released(self, id: Int) {
-  claim fails == @orders.any(order => order.id == id and order.is_released())
-
   if @orders.first_where(order => order.id == id and order.is_released()) is some(order) {
     fail InTheWay { order }
   }
 }
 
 pub fn Project.move_order(edit self, move: Move<Int>) {
-  claim @board == old @board and is_permutation(@orders, old @orders)
+  claim @board == old @board
+    and @cut_orders == old @cut_orders
+    and is_permutation(@orders, old @orders)
 
   move.apply(edit @orders, order => order.id)
 }
@@ -193,17 +234,24 @@ pub fn Project.move_order(edit self, move: Move<Int>) {
 // The order comes to hold what the plan gave it, and its band is accepted. One that has no fabric
 // stays planned.
 pub fn Project.release(edit self, id: Int) {
-  claim @keeps_holds_of(old self)
+  claim @keeps_holds_of(old self) and @cut_orders == old @cut_orders
+  claim every roll: Roll { @board.has(roll) == (old @board).has(roll) }
+  claim if (old @orders).find_where(order => order.id == id) is some(at) {
+    outcome = (old self).outcomes()[at]
+    @orders == (old @orders).with_item_at(at, Order { ..outcome.order, held: outcome.pieces })
+  } else {
+    identical(self, old self)
+  }
 
   at = @orders.find_where(order => order.id == id) else return
-  outcome = copy plan.plan(@board, @orders)[at]
+  outcome = copy @outcomes()[at]
   @board.set_accepted(outcome.band else return, true)
   @orders[at].held = outcome.pieces
 }
 
 // The order is planned again, and its band stays accepted.
 pub fn Project.take_back(edit self, id: Int) {
-  claim @board == old @board
+  claim @board == old @board and @cut_orders == old @cut_orders
   claim @orders
     == if (old @orders).find_where(order => order.id == id) is some(at) {
       (old @orders).with_item_at(at, Order { ..(old @orders)[at], held: [] })
@@ -216,15 +264,74 @@ pub fn Project.take_back(edit self, id: Int) {
 
 // A released order's meters come off its rolls, and it joins the record of cut orders.
 pub fn Project.mark_cut(edit self, id: Int) {
+  claim if (old @orders).find_where(order => order.id == id and order.is_released()) is some(at) {
+    cut = (old @orders)[at]
+    @board.is_left_of(old @board, cut.held)
+      and @cut_orders == old @cut_orders + [cut]
+      and are_moved_down(@orders, (old @orders).without(at), cut.held)
+  } else {
+    identical(self, old self)
+  }
+
   at = @orders.find_where(order => order.id == id and order.is_released()) else return
+  spec before = @board
   cut = @orders.remove(at)
-  index = @board.bands().find_where(band => cut.is_held_in(band))
-    else panic("a released order has a band")
-
-  @board.cut_out(index, cut.held)
-  @orders = @orders.map(order => {
-    Order { ..order, held: order.held.map(piece => piece.after_cutting(cut.held)) }
-  })
-
+  @board.cut_out(cut.held)
+  spec others = @orders
+  @orders = @orders.map(order => Order { ..order, held: cutting.moved_down(order.held, cut.held) })
+  proof still_hold(others, @orders, before, @board, cut)
   @cut_orders.push(cut)
+}
+
+// These are the same orders, and only their marks have changed.
+spec fn are_moved_down(moved: [Order], orders: [Order], cut: [Piece]) -> Bool {
+  moved.size == orders.size and every i, order in orders {
+    moved[i] == Order { ..order, held: moved[i].held }
+      and cutting.are_moved_down(moved[i].held, order.held, cut)
+      and length_of(moved[i].held) == length_of(order.held)
+  }
+}
+
+// Once an order is cut, the others' new marks are on what's left of their rolls, and still apart.
+proof fn still_hold(orders: [Order], moved: [Order], before: Board, after: Board, cut: Order) {
+  require hold_their_needs(orders, before.bands()) and hold_apart(orders)
+  require are_apart(cut.held) and any band in before.bands() { cut.is_held_in(band) }
+  require every order in orders { not share_fabric(order.held, cut.held) }
+  require are_moved_down(moved, orders, cut.held) and after.is_left_of(before, cut.held)
+  claim hold_their_needs(moved, after.bands()) and hold_apart(moved)
+
+  prove every i, one in orders {
+    every j, other in orders {
+      every m, a in one.held {
+        every n, b in other.held {
+          a.overlaps(b) or not moved[i].held[m].overlaps(moved[j].held[n])
+        }
+      }
+    }
+  } by {
+    cutting.stay_apart(one.held, moved[i].held, other.held, moved[j].held, cut.held)
+  }
+
+  before.names_differ()
+  prove every band in before.bands() {
+    every roll in band.rolls { lie_within(cut.held, roll) }
+  }
+
+  prove every i, order in orders {
+    every was in before.bands() {
+      if order.is_released() and order.is_held_in(was) {
+        any band in after.bands() { moved[i].is_held_in(band) }
+      }
+    }
+  } by {
+    if order.is_released() and order.is_held_in(was) {
+      if after.bands().first_where(band => band.is_left_of(was, cut.held)) is some(band) {
+        cutting.stay_on(order.held, moved[i].held, was.rolls, band.rolls, cut.held)
+        prove moved[i].is_held_in(band)
+      } else {
+        cutting.stay_on(order.held, moved[i].held, was.rolls, [], cut.held)
+        prove moved[i].held[0].is_on([])
+      }
+    }
+  }
 }

@@ -204,6 +204,33 @@ fn Cloth.slip(self, board: Board, order: Order) -> List<Text> {
   })
 }
 
+// This follows the ticket's list of what's refused. A mismatch is refused before any order is
+// asked.
+fn is_refused(project: Project, step: Step) -> Bool {
+  (board, pieces) = (project.board, project.orders.flat_map(order => order.held))
+  held_rolls = board.rolls().filter(roll => pieces.any(piece => piece.roll == roll.name))
+  match step {
+    :resize(at, _) | :drop(at) =>
+      project.orders.any(order => order.id == id_at(project, at) and order.held != [])
+    :paste(_, _, _, :replace) => not pieces.is_empty()
+    :paste(number, meters, shade, _) | :correct(number, meters, shade) => {
+      held_rolls.any(
+        roll => roll.name == name_of(number) and roll != measured(number, meters, shade)
+      )
+    }
+    :remove(number) => held_rolls.any(roll => roll.name == name_of(number))
+    :reopen(index) =>
+      board.bands().get(index) is some(band) and band.rolls.any(roll => held_rolls.has(roll))
+    :move(number, to, _) => held_rolls.any(roll => {
+      if roll.name != name_of(number) { return false }
+      band = board.bands().get(to) else return true
+      not band.rolls.has(roll)
+        and band.rolls.all(other => (other.color.l - roll.color.l).abs() <= 1)
+    })
+    else => false
+  }
+}
+
 test "whatever is done, a released order keeps its very meters, and no meter is promised twice" (
   first: [Few; 3],
   steps: List<Step>,
@@ -214,13 +241,16 @@ test "whatever is done, a released order keeps its very meters, and no meter is 
   for step in start + steps {
     before = copy project
     slips = before.orders.map(order => cloth.slip(before.board, order))
+    var was_refused = false
     take_step(edit project, step) catch why {
+      was_refused = true
       expect project == before
       expect why is InTheWay(InTheWay { order })
         and order.is_released()
         and before.orders.has(order)
     }
 
+    expect was_refused == is_refused(before, step)
     if project.cut_orders.size > before.cut_orders.size {
       cut = project.cut_orders[before.cut_orders.size]
       expect before.orders.has(cut) and project.orders.size == before.orders.size - 1

@@ -142,6 +142,21 @@ fn cut_lines(board: Board, orders: [Order]) -> List<List<CutLine>> {
     }
   }
 
+  // A released order's lines are just the pieces that it holds. A planned one's have no note.
+  claim every i, order in orders {
+    if order.is_released() {
+      result[i].size == order.held.size and every at, piece in order.held {
+        line = result[i][at]
+        line.roll == piece.roll
+          and line.from == piece.from
+          and line.to == piece.to
+          and line.note == "Released"
+      }
+    } else {
+      every line in result[i] { line.from is none or line.note == "" }
+    }
+  }
+
   // Two rolls that are cut under one letter can be sewn together, even if it's for two orders.
   claim every lines in result {
     every other_lines in result {
