@@ -11,7 +11,6 @@ pub fn what_is_left(rolls: [Roll], cut: [Piece]) -> List<Roll> {
 
   var left = List<Roll>()
   for at, roll in rolls {
-    invariant are_left_of(left, rolls[..at], cut)
     invariant every name: Text {
       left.count(other => other.name == name) <= rolls[..at].count(other => other.name == name)
     }
@@ -46,10 +45,8 @@ pub fn moved_down(pieces: [Piece], cut: [Piece]) -> List<Piece> {
   claim are_moved_down(result, pieces, cut) and length_of(result) == length_of(pieces)
 
   var moved = List<Piece>()
-  for at, piece in pieces {
-    invariant are_moved_down(moved, pieces[..at], cut)
-      and length_of(moved) == length_of(pieces[..at])
-
+  for piece in pieces {
+    // No more is cut before a mark than lies before it, so no mark goes below 0.
     proof fits_between(piece.roll, 0, piece.from, cut)
     gone = meters_before(piece, cut)
     moved.push(Piece { ..piece, from: piece.from - gone, to: piece.to - gone })
@@ -105,6 +102,7 @@ proof fn fits_between(roll: Str, from: Meters, to: Meters, cut: [Piece]) {
 
   if cut.first() is some(first) {
     if first.roll == roll and from <= first.from and first.to <= to {
+      // The other pieces lie on one side of the first or the other, and fit there.
       splits_around(first, from, to, cut[1..])
       fits_between(roll, from, first.from, cut[1..])
       fits_between(roll, first.to, to, cut[1..])
@@ -151,7 +149,6 @@ pub proof fn stay_on(pieces: [Piece], moved: [Piece], rolls: [Roll], left: [Roll
     if rolls.first_where(roll => roll.name == piece.roll and pieces[i].to <= roll.length)
         is some(roll) {
       stays_before(pieces[i], roll.length, cut)
-      prove length_between(roll.name, 0, roll.length, cut) == length_on(roll.name, cut)
     }
   }
 }

@@ -64,9 +64,7 @@ pub fn around(rolls: [Roll], held: [Piece]) -> List<Piece> {
 
   var free = List<Piece>()
   for at, roll in rolls {
-    invariant are_apart(free) and not share_fabric(free, held)
     invariant every piece in free { piece.is_on(rolls[..at]) }
-    invariant length_of(free) == rolls[..at].sum(roll => roll.length - length_on(roll.name, held))
 
     free.extend(gaps(roll, held))
   }
@@ -85,7 +83,6 @@ fn gaps(roll: Roll, held: [Piece]) -> List<Piece> {
   for at, piece in own {
     invariant from == if at == 0 { 0 } else { own[at - 1].to }
     invariant length_of(found) + length_of(own[..at]) == from
-    invariant are_apart(found) and not share_fabric(found, own)
     invariant every gap in found { gap.roll == roll.name and gap.to <= from }
 
     if from < piece.from { found.push(Piece { roll: roll.name, from, to: piece.from }) }

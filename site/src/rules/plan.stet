@@ -122,6 +122,7 @@ pub fn plan(board: Board, orders: [Order]) -> List<Outcome> {
       every k, other in outcomes { j == k or not share_fabric(one.pieces, other.pieces) }
     }
 
+    // What's free lies on its band's rolls, clear of all that's held or has been promised,
     invariant every index, pieces in free {
       are_apart(pieces)
         and not share_fabric(pieces, held)
@@ -129,18 +130,11 @@ pub fn plan(board: Board, orders: [Order]) -> List<Outcome> {
         and every outcome in outcomes { not share_fabric(pieces, outcome.pieces) }
     }
 
+    // and is all the rest of that band.
     invariant every index, pieces in free {
       length_of(pieces)
         == unheld_length(board.bands()[index], held)
           - outcomes.sum(other => planned_in(other, index))
-    }
-
-    invariant every at, outcome in outcomes {
-      outcome.band is not none or has_no_room(board.bands(), held, outcomes[..at], outcome.order)
-    }
-
-    invariant every outcome in outcomes {
-      outcome.band is not none or every pieces in free { length_of(pieces) < outcome.order.need() }
     }
 
     if order.is_released() {

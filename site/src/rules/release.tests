@@ -2,7 +2,7 @@
 import json
 import extra/sortable/moves { Move }
 import ./board { Board }
-import ./color { Reading }
+import ./color { Distance, Reading, Tolerance }
 import ./columns { Place }
 import ./helpers { banded, gray, marks, sketch }
 import ./piece { Piece }
@@ -117,6 +117,7 @@ type Step =
   | paste(Few, meters: Few, shade: Few, Intake)
   | reopen(Few)
   | smooth(Few)
+  | regroup(Few)
   | reload
 
 fn name_of(number: Few) -> Text { ["a", "b", "c", "d", "e", "f"][number] }
@@ -164,6 +165,13 @@ fn take_step(edit project: Project, step: Step) {
     }
     :correct(number, meters, shade) => {
       board.add(measured(number, meters, shade))
+      project.set_board(board)
+    }
+    :regroup(limit) => {
+      board.regroup(Tolerance { formula: :cie76, limit: Distance.units(50 + 50 * limit) }) catch _ {
+        return
+      }
+
       project.set_board(board)
     }
     :reopen(index) | :smooth(index) => if index < count {
@@ -225,7 +233,9 @@ fn is_refused(project: Project, step: Step) -> Bool {
       if roll.name != name_of(number) { return false }
       band = board.bands().get(to) else return true
       not band.rolls.has(roll)
-        and band.rolls.all(other => (other.color.l - roll.color.l).abs() <= 1)
+        and band.rolls.all(
+          other => (other.color.l - roll.color.l).abs().units <= board.tolerance().limit.units
+        )
     })
     else => false
   }
