@@ -183,6 +183,17 @@ pub fn Board.remove(edit self, name: Str) {
   @columns.tidy()
 }
 
+pub fn Board.rename(edit self, name: Str, new_name: Str) {
+  require @find(new_name) is none
+  claim @is_renamed(old self, name, new_name)
+
+  @columns.rename(name, new_name)
+}
+
+pub spec fn Board.is_renamed(self, before: Board, name: Str, new_name: Str) -> Bool {
+  @columns.is_renamed(before.columns, name, new_name)
+}
+
 spec fn Board.keeps_others(self, before: Board, name: Str) -> Bool {
   every roll: Roll {
     roll.name == name or @columns.copies(roll) == before.columns.copies(roll)

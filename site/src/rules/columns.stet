@@ -4,7 +4,7 @@ import ./band { Band, Letter, keep_different_letters }
 import ./color { Tolerance }
 import ./cutting { what_is_left }
 import ./piece { Piece }
-import ./roll { Roll, all_match, fits, is_named, latest, measured_again, mismatch, stay_and_leave }
+import ./roll { Roll, all_match, are_renamed, fits, is_named, latest, measured_again, mismatch, renamed, stay_and_leave }
 
 pub type Columns {
   pub readonly tolerance: Tolerance,
@@ -231,6 +231,25 @@ pub fn Columns.measure_again(edit self, rolls: [Roll]) {
 
   @bands = bands
   @pile = pile
+}
+
+pub fn Columns.rename(edit self, name: Str, new_name: Str) {
+  proved require @times_named(new_name) == 0
+  claim @is_renamed(old self, name, new_name)
+
+  @bands = @bands.map(band => Band { ..band, rolls: renamed(band.rolls, name, new_name) })
+  @pile = renamed(@pile, name, new_name)
+}
+
+// Only that name has changed. Every roll is in its place, and every band has kept its letter.
+pub spec fn Columns.is_renamed(self, before: Columns, name: Str, new_name: Str) -> Bool {
+  @tolerance == before.tolerance
+    and are_renamed(@pile, before.pile, name, new_name)
+    and @bands.size == before.bands.size
+    and every index, was in before.bands {
+      @bands[index].kept_letter == was.kept_letter
+        and are_renamed(@bands[index].rolls, was.rolls, name, new_name)
+    }
 }
 
 // Makes a band of the rolls in the pile that have these names, in this order. A name is passed over

@@ -41,6 +41,21 @@ pub fn meters_on(roll: Str, pieces: [Piece]) -> Meters {
   pieces.sum(piece => if piece.roll == roll { piece.length() } else { 0 })
 }
 
+// The same fabric as these pieces, once the roll that had this name has the new one.
+pub fn renamed(pieces: [Piece], name: Str, new_name: Str) -> List<Piece> {
+  claim are_renamed(result, pieces, name, new_name)
+
+  pieces.map(piece => if piece.roll == name { Piece { ..piece, roll: new_name } } else { piece })
+}
+
+pub spec fn are_renamed(after: [Piece], before: [Piece], name: Str, new_name: Str) -> Bool {
+  after.size == before.size and every at, was in before {
+    after[at].roll == (if was.roll == name { new_name } else { was.roll })
+      and after[at].from == was.from
+      and after[at].to == was.to
+  }
+}
+
 // No length of fabric is in two of these pieces.
 pub spec fn are_apart(pieces: [Piece]) -> Bool {
   every i, one in pieces {

@@ -105,6 +105,51 @@ pub fn Project.set_board(edit self, board: Board) {
   @board = board
 }
 
+// Gives the roll of this name a length, readings and a name, any of which may be as they were.
+pub fn Project.correct(edit self, name: Str, roll: Roll) {
+  require @board.find(name) is not none and (roll.name == name or @board.find(roll.name) is none)
+  claim if fails { identical(self, old self) }
+
+  // A rename alone is never refused, and changes nothing but that name.
+  claim if (old @board).find(name) == Roll { ..roll, name } {
+    succeeds and @is_renamed(old self, name, roll.name)
+  }
+
+  measured = Roll { ..roll, name }
+  if @board.find(name) != measured {
+    var board = copy @board
+    board.add(measured)
+    @set_board(board)
+  }
+
+  if roll.name != name { @rename(name, roll.name) }
+}
+
+// An order knows a roll by its name, so its pieces are renamed too.
+fn Project.rename(edit self, name: Str, new_name: Str) {
+  require @board.find(new_name) is none
+  claim @is_renamed(old self, name, new_name)
+
+  @board.rename(name, new_name)
+  @orders = @orders.map(order => Order { ..order, held: piece.renamed(order.held, name, new_name) })
+  @cut_orders =
+    @cut_orders.map(order => Order { ..order, held: piece.renamed(order.held, name, new_name) })
+}
+
+spec fn Project.is_renamed(self, before: Project, name: Str, new_name: Str) -> Bool {
+  @board.is_renamed(before.board, name, new_name)
+    and follow_rename(@orders, before.orders, name, new_name)
+    and follow_rename(@cut_orders, before.cut_orders, name, new_name)
+}
+
+// These are the same orders, with the same meters of the same rolls.
+spec fn follow_rename(after: [Order], before: [Order], name: Str, new_name: Str) -> Bool {
+  after.size == before.size and every i, was in before {
+    after[i] == Order { ..was, held: after[i].held }
+      and piece.are_renamed(after[i].held, was.held, name, new_name)
+  }
+}
+
 // Puts the sample, or an empty board, in the place of everything.
 pub fn Project.start_over(edit self, fresh: Project) {
   claim fails == (old @orders).any(order => order.is_released())

@@ -20,6 +20,21 @@ pub spec fn is_named(rolls: [Roll], name: Str) -> Bool {
   any roll in rolls { roll.name == name }
 }
 
+// The roll that had this name has the new one. All else is as it was.
+pub fn renamed(rolls: [Roll], name: Str, new_name: Str) -> List<Roll> {
+  claim are_renamed(result, rolls, name, new_name)
+
+  rolls.map(roll => if roll.name == name { Roll { ..roll, name: new_name } } else { roll })
+}
+
+pub spec fn are_renamed(after: [Roll], before: [Roll], name: Str, new_name: Str) -> Bool {
+  after.size == before.size and every at, was in before {
+    after[at].name == (if was.name == name { new_name } else { was.name })
+      and after[at].length == was.length
+      and after[at].color == was.color
+  }
+}
+
 pub fn apart(formula: Formula, one: Roll, other: Roll) -> Distance {
   color.distance(formula, one.color, other.color)
 }

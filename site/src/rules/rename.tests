@@ -1,0 +1,84 @@
+// What renaming a roll does to a project.
+import csv
+import json
+import ./helpers { Dyeing, banded, dyed, gray, marks, piled, sketch, within_one }
+import ./plan { Order }
+import ./project { InTheWay, Project }
+import ./roll { Roll }
+import ./sheets
+
+// Coats has been cut from a, b and c, which leaves 20 m of c. Caps holds 15 of those.
+fn partly_cut() -> Project {
+  var project = Project(banded([[40, 30, 50], [60, 25]]), orders: [
+    Order { id: 1, name: "Coats", garments: 40, each: 2.5 },
+    Order { id: 2, name: "Caps", garments: 30, each: 0.5 },
+  ])
+
+  project.release(1)
+  project.release(2)
+  project.mark_cut(1)
+  project
+}
+
+fn rename(edit project: Project, name: Str, new_name: Str) {
+  roll = copy project.board.find(name) else panic("the roll is on the board")
+  project.correct(name, Roll { ..roll, name: new_name })
+}
+
+test "what's held of a roll, and what's been cut from it, follow its name" {
+  var project = partly_cut()
+  rename(edit project, "c", "c2")
+  expect sketch(project.board) == "c2 | d e /"
+  expect marks(project.orders[0].held) == "c2 0-15"
+  expect marks(project.cut_orders[0].held) == "a 0-40, b 0-30, c2 0-30"
+  project.mark_cut(2)
+  expect project.board.find("c2")?.length == 5
+}
+
+test "a held roll isn't renamed by a correction that's refused" {
+  var project = partly_cut()
+  for roll in [gray("c2", 90, length: 21), gray("c2", 89.9, length: 20)] {
+    expect project.correct("c", roll) fails InTheWay { order: Order { name: "Caps", .. } }
+    expect project == partly_cut()
+  }
+}
+
+type Stage = planned | released | cut
+data Wanted { meters: u8, stage: Stage }
+
+fn worked_on(recipes: [Dyeing], wanted: [Wanted]) -> Project {
+  var board = piled(dyed(recipes))
+  board.regroup(within_one)
+  var project = Project(board)
+  for order in wanted {
+    project.add_order(Order { id: 0, name: "Coats", garments: Int(order.meters) + 1, each: 0.3 })
+    id = project.orders[project.orders.size - 1].id
+    if order.stage != :planned { project.release(id) }
+    if order.stage == :cut { project.mark_cut(id) }
+  }
+
+  project
+}
+
+fn cells_but_for(sheet: Str, name: Str, new_name: Str) -> List<List<Text>> {
+  csv.rows(sheet, ',').map(row => row.map(cell => if cell == name { Text(new_name) } else { cell }))
+}
+
+test "after a rename alone, both lists are as they were, but for that name" (
+  recipes: List<Dyeing>,
+  wanted: List<Wanted>,
+) {
+  before = worked_on(recipes, wanted)
+
+  // One of these sorts before every other name, and one after.
+  for at, roll in before.board.rolls() {
+    new_name = if at % 2 == 0 { "A-new" } else { "z-new" }
+    var after = copy before
+    rename(edit after, roll.name, new_name)
+    expect csv.rows(sheets.cuts(after), ',')
+      == cells_but_for(sheets.cuts(before), roll.name, new_name)
+    expect csv.rows(sheets.bands(after.board), ',')
+      == cells_but_for(sheets.bands(before.board), roll.name, new_name)
+    expect json.try_decode<Project>(json.encode(after)) == after
+  }
+}
