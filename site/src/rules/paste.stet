@@ -206,6 +206,45 @@ fn doubt_about_new_name(name: Str, on_board: Map<Text, Text>, above: Map<Text, T
 // it.
 fn read_name(cell: Str) -> Text { unicode.trim(csv.unescape_formula(cell)) }
 
+// Reads what was typed as the name of the roll that's now called `current`. A new name has to be
+// one that a paste would take for that roll, and for no other fabric.
+pub fn read_new_name(typed: Str, current: Str, board: [Roll], cut_orders: [Order]) -> Text {
+  // A roll can keep the name that it has, and never gets another roll's, in any capitals.
+  claim if typed == current { succeeds and result == current }
+  claim fails or result == current or every roll in board {
+    roll.name == current or without_capitals(roll.name) != without_capitals(result)
+  }
+
+  name = read_name(typed)
+  if typed == current or name == current { return current }
+  if name == "" { fail Unreadable { message: "The name is missing." } }
+  if name.has('\t') {
+    fail Unreadable { message: "A name can't have a tab in it." }
+  }
+
+  if is_summary(name) {
+    fail Unreadable { message: "A paste would take “{name}” for a total, so it can't be a name." }
+  }
+
+  plain = without_capitals(name)
+  if board.first_where(roll => roll.name != current and without_capitals(roll.name) == plain)
+      is some(other) {
+    fail Unreadable { message: "Another roll is already called {other.name}." }
+  }
+
+  users = cut_orders.filter(order => {
+    order.held.any(piece => piece.roll != current and without_capitals(piece.roll) == plain)
+  })
+
+  if not users.is_empty() {
+    fail Unreadable {
+      message: "Another roll called {name} has been cut for {report.named(users)}.",
+    }
+  }
+
+  name
+}
+
 pub fn read_roll(name: Str, length: Str, l: Str, a: Str, b: Str) -> Roll {
   Roll {
     name,

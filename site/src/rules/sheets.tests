@@ -35,6 +35,38 @@ test "any name that can be pasted comes back from the list of bands" (parts: Lis
   expect paste.read(bands(piled(rolls)), []) == paste.Pasted { rolls }
 }
 
+const typed_parts = [
+  "a",
+  "0",
+  "7",
+  " ",
+  "\t",
+  ";",
+  ",",
+  `"`,
+  "'",
+  "=",
+  "-",
+  ":",
+  "sum",
+  "X",
+  "yd",
+  "(",
+  ")",
+]
+
+type TypedPart = Size where it < typed_parts.size
+
+test "any name that a roll can be given comes back from the list of bands" (
+  parts: List<TypedPart>,
+) {
+  typed = parts.map(part => typed_parts[part]).join("")
+  other = gray("x", 50)
+  name = paste.read_new_name(typed, "old", [other, gray("old", 60)], []) catch _ { return }
+  rolls: List<Roll> = [other, gray(name, 60)]
+  expect paste.read(bands(piled(rolls)), []) == paste.Pasted { rolls }
+}
+
 test "the cutting list has each cut, and each order that can't be cut" {
   board = small_board()
   orders = [
