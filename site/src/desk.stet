@@ -209,9 +209,10 @@ pub fn clear() {
   }
 }
 
-pub fn correct(roll: Roll) -> Bool {
-  was_banded = @board.place_of(roll.name) is some(:band(_))
-  is_saved = change_board("{roll.name} can't be changed", board => board.add(roll))
+// `name` is what the roll has been called until now.
+pub fn correct(name: Str, roll: Roll) -> Bool {
+  was_banded = @board.place_of(name) is some(:band(_))
+  is_saved = change_unless_held("{name} can't be changed", project => project.correct(name, roll))
   if is_saved and was_banded and @board.place_of(roll.name) == Place.pile {
     toasts.show("{roll.name} no longer matches its band, so it's now unmatched.", kind: :warning)
   }

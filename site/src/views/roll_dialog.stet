@@ -1,4 +1,4 @@
-// One roll up close: how it would look in each band, and its readings to correct.
+// One roll up close: how it would look in each band, and its name and readings to correct.
 import widgets/dialog
 import ../desk
 import ../rules/columns { Place }
@@ -15,7 +15,8 @@ pub fn open(name: Str) { @opened = name }
 
 fn close() { @opened = none }
 
-// If another tab removes the roll, its dialog closes, and doesn't come back when that's undone.
+// If another tab removes or renames the roll, its dialog closes, and doesn't come back when that's
+// undone.
 task close_when_gone {
   run while @opened is some(name) and desk.board.find(name) is none
 
@@ -93,6 +94,7 @@ view Fitting(fit: Fit, is_home: Bool, on.move) {
 }
 
 view Readings(roll: Roll) {
+  var name = roll.name
   var length = "{roll.length}"
   var l = "{roll.color.l}"
   var a = "{roll.color.a}"
@@ -100,12 +102,15 @@ view Readings(roll: Roll) {
   var problem = ""
 
   fn save() {
-    measured = paste.read_roll(roll.name, @length.trim(), @l.trim(), @a.trim(), @b.trim()) catch e {
+    corrected = {
+      new_name = paste.read_new_name(@name, roll.name, desk.rolls, desk.cut_orders)
+      paste.read_roll(new_name, @length.trim(), @l.trim(), @a.trim(), @b.trim())
+    } catch e {
       @problem = e.message
       return
     }
 
-    if desk.correct(measured) { close() }
+    if desk.correct(roll.name, corrected) { close() }
   }
 
   fn remove() {
@@ -115,6 +120,7 @@ view Readings(roll: Roll) {
 
   <form on.submit={save()}>
     <div class="fields">
+      <label class="whole-row">"Name" <input value={edit @name}/></label>
       <label>"Length (m)" <input value={edit @length}/></label>
       <label>"L*" <input value={edit @l}/></label>
       <label>"a*" <input value={edit @a}/></label>
