@@ -12,7 +12,7 @@ import ./rules/project { InTheWay, Intake, Project }
 import ./rules/report
 import ./rules/roll { Pair, Roll }
 import ./rules/sample
-import ./rules/slips
+import ./rules/slips { Outdated }
 
 pub data Refusal { title: Text, pair: Pair, limit: Limit }
 
@@ -32,8 +32,8 @@ pub var refusal: Refusal? = none
 // While the slider is held, the page shows what this limit would give, and nothing is saved.
 pub var trial_limit: Limit? = none
 
-// The orders whose slips have been put out of date, until that's been seen to.
-var outdated: List<Order> = []
+// The slips that have been put out of date, until that's been seen to.
+var outdated: List<Outdated> = []
 
 live magnifier = storage.slot("magnified", true, shows_notice: false)
 
@@ -139,7 +139,7 @@ task warn_of_slips {
   @outdated = []
 }
 
-pub fn note_slip_downloaded(id: Int) { @outdated.retain(order => order.id != id) }
+pub fn note_slip_downloaded(id: Int) { @outdated.retain(slip => slip.order.id != id) }
 
 fn give_way() {
   forget_history()

@@ -153,6 +153,23 @@ test "a new name that a spreadsheet would change is marked in the downloads, and
   expect places(tab) == "007 b c | d e / x"
 }
 
+test "a held roll can be renamed, but not by a save that also changes its length" {
+  set_time_limit(120s)
+  tab = open_three_orders()
+  tab.click("Release Coats")
+  tab.reload()
+  tab.click("b")
+  tab.type("Length (m)", "31")
+  save_name(tab, "b2")
+  expect told(tab) == "b can't be changed while Coats is released."
+  expect cards(tab, "#band-0") == "a b c" and tab.is_disabled("Undo")
+  tab.type("Length (m)", "30")
+  tab.click("Save readings")
+  tab.reload()
+  expect text_of(tab, "#band-0 li:nth-child(2) :is(.name, .length, .holders)")
+    == "b2 | 30 m | Held for Coats"
+}
+
 test "a saved roll that's called Sum keeps that name while its length is corrected" {
   tab = open_small_lot()
   saved = tab.stored(:local, "shade-bands") else panic("the lot has been saved")

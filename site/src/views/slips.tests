@@ -60,6 +60,39 @@ test "downloading one slip again leaves the other warnings" {
   expect told(tab) == "{vests} {caps_moved}"
 }
 
+fn rename(tab: BrowserTab, name: Str, new_name: Str) {
+  show(tab, "Board")
+  tab.click(name)
+  tab.type("Name", new_name)
+  tab.click("Save readings")
+  show(tab, "Cutting plan")
+}
+
+test "renaming a held roll, and undoing that, name just the orders that hold it" {
+  set_time_limit(120s)
+  both = "Coats and Caps have a renamed roll, so download their slips again. OK"
+  tab = open_three_orders()
+  click_each(tab, ["Release Coats", "Release Vests", "Release Caps"])
+  rename(tab, "x", "x2")
+  expect told(tab) == ""
+  rename(tab, "c", "c2")
+  expect told(tab) == both
+  expect slip(tab, "Caps")[1..] == ["Caps,A,c2,30.00,45.00,Released"]
+  expect told(tab) == "Coats has a renamed roll, so download its slip again. OK"
+  click_each(tab, ["OK", "Undo"])
+  expect told(tab) == both and slip(tab, "Caps")[1..] == ["Caps,A,c,30.00,45.00,Released"]
+}
+
+test "a rename doesn't hide a warning of new marks" {
+  set_time_limit(120s)
+  tab = open_three_orders()
+  click_each(tab, ["Release Coats", "Release Caps", "Mark Coats as cut"])
+  rename(tab, "c", "c2")
+
+  // A toast adds its key once something has been typed while it's up.
+  expect told(tab) == "{caps_moved} F8"
+}
+
 // People have text like this in their browsers, so don't change it to suit the code.
 const saved_before_releases = """
   \{"board":\{"tolerance":\{"formula":"cie76","limit":1.00},"bands":[
