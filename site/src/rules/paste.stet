@@ -38,13 +38,15 @@ pub fn read(text: Str, board: [Roll], orders: [Order] = [], cut_orders: [Order] 
   pasted
 }
 
-// The cut orders that used each roll, under its name without its capitals.
+// The cut orders that used each roll, under its name without its capitals. One that's been renamed
+// since is there under both names.
 type CutBy = Map<Text, List<Order>>
 
 fn by_roll_used(cut_orders: [Order]) -> CutBy {
   var cut_by = CutBy()
   for order in cut_orders {
-    for name in Set.of(order.held.map(piece => without_capitals(piece.roll))) {
+    names = order.held.flat_map(piece => piece.roll_names())
+    for name in Set.of(names.map(name => without_capitals(name))) {
       cut_by.get_or_insert(name, []).push(order)
     }
   }
@@ -233,7 +235,10 @@ pub fn read_new_name(typed: Str, current: Str, board: [Roll], cut_orders: [Order
   }
 
   users = cut_orders.filter(order => {
-    order.held.any(piece => piece.roll != current and without_capitals(piece.roll) == plain)
+    order.held.any(
+      piece => piece.roll != current
+        and piece.roll_names().any(used => without_capitals(used) == plain)
+    )
   })
 
   if not users.is_empty() {

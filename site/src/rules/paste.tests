@@ -342,6 +342,7 @@ test "each line is read or reported, and no fabric is counted twice" (
   has_names: Bool,
   held_count: Choice,
   used: List<Drawn>,
+  is_renamed_since: Bool,
 ) {
   board = saved.filter(line => line.name != :blank)
   held = board[..min(held_count, board.size)]
@@ -357,11 +358,18 @@ test "each line is read or reported, and no fabric is counted twice" (
     }
   }
 
+  // A name that a roll was cut under counts just the same once that roll has another.
+  cut_orders = cut.map(line => {
+    order = order_on([line.roll().name])
+    if not is_renamed_since { return order }
+    Order { ..order, held: piece.renamed_after_cutting(order.held, line.roll().name, "renamed") }
+  })
+
   pasted = read(
     text,
     board.map(line => line.roll()),
     orders: held.map(line => order_on([line.roll().name])),
-    cut_orders: cut.map(line => order_on([line.roll().name])),
+    cut_orders: cut_orders,
   )
   expect pasted.problems.map(problem => problem.line) == reported and pasted.rolls.size == kept.size
   for at, roll in pasted.rolls {

@@ -133,7 +133,7 @@ fn Project.rename(edit self, name: Str, new_name: Str) {
   @board.rename(name, new_name)
   @orders = @orders.map(order => Order { ..order, held: piece.renamed(order.held, name, new_name) })
   @cut_orders =
-    @cut_orders.map(order => Order { ..order, held: piece.renamed(order.held, name, new_name) })
+    @cut_orders.map(order => Order { ..order, held: piece.renamed_after_cutting(order.held, name, new_name) })
 }
 
 spec fn Project.is_renamed(self, before: Project, name: Str, new_name: Str) -> Bool {

@@ -2,6 +2,7 @@
 import csv
 import json
 import ./helpers { Dyeing, banded, dyed, gray, marks, piled, sketch, within_one }
+import ./paste
 import ./plan { Order }
 import ./project { InTheWay, Project }
 import ./roll { Roll }
@@ -33,6 +34,22 @@ test "what's held of a roll, and what's been cut from it, follow its name" {
   expect marks(project.cut_orders[0].held) == "a 0-40, b 0-30, c2 0-30"
   project.mark_cut(2)
   expect project.board.find("c2")?.length == 5
+}
+
+test "a roll's cut meters can't be pasted back by its new name, or the one that it was cut under" {
+  var project = partly_cut()
+  project.take_back(2)
+  rename(edit project, "c", "slip")
+  rename(edit project, "slip", "c2")
+  project = json.decode<Project>(json.encode(project))
+  (rolls, cut_orders) = (project.board.rolls(), project.cut_orders)
+  pasted = paste.read("c 50 90 0 0\nc2 50 90 0 0\nslip 5 90 0 0", rolls, cut_orders: cut_orders)
+  expect pasted.problems.map(problem => problem.message)
+    == ["c has been cut for Coats.", "c2 has been cut for Coats, and has only 20\u{a0}m left."]
+
+  // Only that roll can have its old name back.
+  expect paste.read_new_name("c", "c2", rolls, cut_orders) == "c"
+  expect paste.read_new_name("C", "d", rolls, cut_orders) fails paste.Unreadable { .. }
 }
 
 test "a held roll isn't renamed by a correction that's refused" {

@@ -133,6 +133,27 @@ test "cut fabric stays gone when the lab's sheet is pasted again, until a new bo
     == "Vests | Planned from band B | Caps | Planned from band A"
 }
 
+test "cut fabric stays gone after its roll is renamed, and the record has the new name" {
+  set_time_limit(120s)
+  tab = open_three_orders()
+  cut(tab, "Coats")
+  tab.reload()
+  tab.click("c")
+  tab.type("Name", "a")
+  tab.click("Save readings")
+  expect text_of(tab, "dialog [role=alert]") == "Another roll called a has been cut for Coats."
+  tab.type("Name", "c2")
+  tab.click("Save readings")
+  tab.reload()
+  expect record(tab).ends_with("40 m of a, 30 m of b, 30 m of c2")
+
+  tab.paste(css("h1"), "c 50 59.2 0 0\nc2 50 59.2 0 0")
+  expect problems(tab) == [
+    "Line 1: c has been cut for Coats.",
+    "Line 2: c2 has been cut for Coats, and has only 20 m left.",
+  ]
+}
+
 test "a paste doesn't start a new board unasked when every roll has been cut" {
   set_time_limit(120s)
   tab = open_all_cut()
