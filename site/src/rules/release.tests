@@ -114,6 +114,7 @@ type Step =
   | move(Few, to: Few, position: Few)
   | remove(Few)
   | correct(Few, meters: Few, shade: Few)
+  | rename(Few, to: Few)
   | paste(Few, meters: Few, shade: Few, Intake)
   | reopen(Few)
   | smooth(Few)
@@ -163,9 +164,15 @@ fn take_step(edit project: Project, step: Step) {
       board.remove(name_of(number))
       project.set_board(board)
     }
-    :correct(number, meters, shade) => {
+    :correct(number, meters, shade) => if board.find(name_of(number)) is none {
       board.add(measured(number, meters, shade))
       project.set_board(board)
+    } else {
+      project.correct(name_of(number), measured(number, meters, shade))
+    }
+    :rename(number, to) => if board.find(name_of(number)) is some(roll)
+        and board.find(name_of(to)) is none {
+      project.correct(roll.name, Roll { ..roll, name: name_of(to) })
     }
     :regroup(limit) => {
       board.regroup(Tolerance { formula: :cie76, limit: Distance.units(50 + 50 * limit) }) catch _ {
@@ -269,6 +276,13 @@ test "whatever is done, a released order keeps its very meters, and no meter is 
       for name, numbers in cloth.rolls {
         expect (project.board.find(name)?.length else 0) == Meters(numbers.size)
       }
+    }
+
+    // A renamed roll is the same fabric.
+    if step is :rename(number, to)
+        and not cloth.rolls.has(name_of(to))
+        and cloth.rolls.swap_remove(name_of(number)) is some(numbers) {
+      cloth.rolls[name_of(to)] = numbers
     }
 
     cloth.follow(project.board)
