@@ -186,8 +186,15 @@ pub fn Board.remove(edit self, name: Str) {
 pub fn Board.rename(edit self, name: Str, new_name: Str) {
   require @find(new_name) is none
   claim @is_renamed(old self, name, new_name)
+  claim every roll: Roll {
+    not (old self).has(Roll { ..roll, name }) or @has(Roll { ..roll, name: new_name })
+  }
 
+  spec before = @columns.bands
   @columns.rename(name, new_name)
+  prove every index, band in @columns.bands { band.lightness() == before[index].lightness() } by {
+    roll.keep_their_lightness(band.rolls, before[index].rolls, name, new_name)
+  }
 }
 
 pub spec fn Board.is_renamed(self, before: Board, name: Str, new_name: Str) -> Bool {

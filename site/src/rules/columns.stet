@@ -4,7 +4,10 @@ import ./band { Band, Letter, keep_different_letters }
 import ./color { Tolerance }
 import ./cutting { what_is_left }
 import ./piece { Piece }
-import ./roll { Roll, all_match, are_renamed, fits, is_named, latest, measured_again, mismatch, renamed, stay_and_leave }
+import ./roll {
+  Roll, all_match, are_renamed, fits, is_named, latest, measured_again, mismatch, renamed,
+  stay_and_leave,
+}
 
 pub type Columns {
   pub readonly tolerance: Tolerance,
@@ -236,8 +239,37 @@ pub fn Columns.measure_again(edit self, rolls: [Roll]) {
 pub fn Columns.rename(edit self, name: Str, new_name: Str) {
   proved require @times_named(new_name) == 0
   claim @is_renamed(old self, name, new_name)
+  claim every roll: Roll {
+    (old self).copies(Roll { ..roll, name }) == 0 or @copies(Roll { ..roll, name: new_name }) >= 1
+  }
 
-  @bands = @bands.map(band => Band { ..band, rolls: renamed(band.rolls, name, new_name) })
+  var bands = List<Band>()
+  for at, band in @bands {
+    invariant bands.size == at and every index, done in bands {
+      done.kept_letter == @bands[index].kept_letter
+        and are_renamed(done.rolls, @bands[index].rolls, name, new_name)
+    }
+
+    invariant every roll: Roll {
+      count_copies(@bands[..at], [], Roll { ..roll, name }) == 0
+        or count_copies(bands, [], Roll { ..roll, name: new_name }) >= 1
+    }
+
+    invariant every other: Text {
+      count_named(bands, [], other)
+        == (if other == name { 0 } else { count_named(@bands[..at], [], other) })
+          + (if other == new_name { count_named(@bands[..at], [], name) } else { 0 })
+    }
+
+    invariant every letter: Letter {
+      bands.count(band => band.kept_letter == letter)
+        == @bands[..at].count(band => band.kept_letter == letter)
+    }
+
+    bands.push(Band { ..band, rolls: renamed(band.rolls, name, new_name) })
+  }
+
+  @bands = bands
   @pile = renamed(@pile, name, new_name)
 }
 

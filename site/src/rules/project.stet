@@ -110,6 +110,12 @@ pub fn Project.correct(edit self, name: Str, roll: Roll) {
   require @board.find(name) is not none and (roll.name == name or @board.find(roll.name) is none)
   claim if fails { identical(self, old self) }
 
+  // Whatever else changes, every order keeps its meters, and the roll is just as it was given.
+  claim fails
+    or (follow_rename(@orders, old @orders, name, roll.name)
+      and follow_rename(@cut_orders, old @cut_orders, name, roll.name))
+  claim fails or @board.has(roll)
+
   // A rename alone is never refused, and changes nothing but that name.
   claim if (old @board).find(name) == Roll { ..roll, name } {
     succeeds and @is_renamed(old self, name, roll.name)
@@ -129,11 +135,64 @@ pub fn Project.correct(edit self, name: Str, roll: Roll) {
 fn Project.rename(edit self, name: Str, new_name: Str) {
   require @board.find(new_name) is none
   claim @is_renamed(old self, name, new_name)
+  claim every roll: Roll {
+    not (old @board).has(Roll { ..roll, name }) or @board.has(Roll { ..roll, name: new_name })
+  }
 
+  // No held piece has the new name yet, so none comes to overlap another.
+  prove every band in @board.bands() { not is_named(band.rolls, new_name) }
+  prove every order in @orders {
+    every piece in order.held { piece.roll != new_name }
+  }
+
+  spec before = self
   @board.rename(name, new_name)
   @orders = @orders.map(order => Order { ..order, held: piece.renamed(order.held, name, new_name) })
-  @cut_orders =
-    @cut_orders.map(order => Order { ..order, held: piece.renamed_after_cutting(order.held, name, new_name) })
+  prove every i, order in @orders {
+    every index, band in @board.bands() {
+      if before.orders[i].is_held_in(before.board.bands()[index]) { order.is_held_in(band) }
+    }
+  } by {
+    if before.orders[i].is_held_in(before.board.bands()[index]) {
+      stays_held_when_renamed(
+        order,
+        before.orders[i],
+        band,
+        before.board.bands()[index],
+        name,
+        new_name,
+      )
+    }
+  }
+
+  prove every i, one in @orders {
+    every j, other in @orders {
+      every m, a in one.held {
+        every n, b in other.held {
+          not a.overlaps(b) or before.orders[i].held[m].overlaps(before.orders[j].held[n])
+        }
+      }
+    }
+  }
+
+  @cut_orders = @cut_orders.map(order => Order {
+    ..order,
+    held: piece.renamed_after_cutting(order.held, name, new_name),
+  })
+}
+
+proof fn stays_held_when_renamed(
+  order: Order,
+  was: Order,
+  band: Band,
+  old_band: Band,
+  name: Str,
+  new_name: Str,
+) {
+  require was.is_held_in(old_band) and band.kept_letter == old_band.kept_letter
+  require piece.are_renamed(order.held, was.held, name, new_name)
+  require roll.are_renamed(band.rolls, old_band.rolls, name, new_name)
+  claim order.is_held_in(band)
 }
 
 spec fn Project.is_renamed(self, before: Project, name: Str, new_name: Str) -> Bool {

@@ -23,6 +23,15 @@ pub spec fn is_named(rolls: [Roll], name: Str) -> Bool {
 // The roll that had this name has the new one. All else is as it was.
 pub fn renamed(rolls: [Roll], name: Str, new_name: Str) -> List<Roll> {
   claim are_renamed(result, rolls, name, new_name)
+  claim every roll: Roll {
+    not rolls.has(Roll { ..roll, name }) or result.has(Roll { ..roll, name: new_name })
+  }
+
+  claim every other: Text {
+    result.count(roll => roll.name == other)
+      == (if other == name { 0 } else { rolls.count(roll => roll.name == other) })
+        + (if other == new_name { rolls.count(roll => roll.name == name) } else { 0 })
+  }
 
   rolls.map(roll => if roll.name == name { Roll { ..roll, name: new_name } } else { roll })
 }
@@ -32,6 +41,15 @@ pub spec fn are_renamed(after: [Roll], before: [Roll], name: Str, new_name: Str)
     after[at].name == (if was.name == name { new_name } else { was.name })
       and after[at].length == was.length
       and after[at].color == was.color
+  }
+}
+
+pub proof fn keep_their_lightness(after: [Roll], before: [Roll], name: Str, new_name: Str) {
+  require are_renamed(after, before, name, new_name)
+  claim after.sum(roll => roll.color.l) == before.sum(roll => roll.color.l)
+
+  if not before.is_empty() {
+    keep_their_lightness(after[1..], before[1..], name, new_name)
   }
 }
 

@@ -13,7 +13,10 @@ pub data Outdated { order: Order, cause: Cause }
 pub fn outdated(earlier: [Outdated], before: [Order], after: [Order]) -> List<Outdated> {
   claim every was in before {
     every order in after {
-      was.id != order.id or not was.is_released() or was.held == order.held or any slip in result { slip.order == order }
+      was.id != order.id
+        or not was.is_released()
+        or was.held == order.held
+        or any slip in result { slip.order == order }
     }
   }
 
@@ -23,7 +26,9 @@ pub fn outdated(earlier: [Outdated], before: [Order], after: [Order]) -> List<Ou
   })
 
   still + after.filter_map(order => {
-    was = try before.first_where(was => was.id == order.id and was.is_released() and was.held != order.held)
+    was = try before.first_where(
+      was => was.id == order.id and was.is_released() and was.held != order.held
+    )
     Outdated { order, cause: cause_of(was, order, earlier) }
   })
 }
