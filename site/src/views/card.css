@@ -27,6 +27,7 @@
 /* A long name wraps, since it's often the end that tells two rolls apart. */
 .name {
   min-width: 0;
+  max-width: 100%;
   font-weight: 600;
   text-align: start;
   white-space: normal;

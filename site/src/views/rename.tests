@@ -212,3 +212,9 @@ test "Enter saves a name, and Ctrl+Z then takes it back" {
   tab.press("ctrl+z")
   expect places(tab) == "a b c | d e / x"
 }
+
+test "a long name stays on its card" {
+  tab = open_tab("/")
+  rename(tab, "R-119", "Indigo twill 2027 lot 14 roll 119-B")
+  expect not tab.overflows_horizontally(css("#band-0 li:first-child .title"))
+}

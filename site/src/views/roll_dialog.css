@@ -66,6 +66,4 @@ form {
   gap: 0.6rem;
 }
 
-.whole-row { grid-column: 1 / -1 }
-
 input { width: 100% }

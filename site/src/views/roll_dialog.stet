@@ -119,8 +119,8 @@ view Readings(roll: Roll) {
   }
 
   <form on.submit={save()}>
+    <label>"Name" <input value={edit @name}/></label>
     <div class="fields">
-      <label class="whole-row">"Name" <input value={edit @name}/></label>
       <label>"Length (m)" <input value={edit @length}/></label>
       <label>"L*" <input value={edit @l}/></label>
       <label>"a*" <input value={edit @a}/></label>
