@@ -1,5 +1,5 @@
 #!/usr/bin/env python3
-"""Releases and cuts orders on a board of 1,000 rolls, and prints how long each step takes."""
+"""Releases and cuts orders, and renames a roll, on a board of 1,000 rolls, and times each step."""
 import json, sys, time
 
 sys.dont_write_bytecode = True
@@ -24,6 +24,15 @@ def saved_board(band_count):
 def click(browser, label):
     browser.run(f"""[...document.querySelectorAll("button, [role=tab]")]
         .find(it => (it.ariaLabel ?? it.innerText).startsWith({json.dumps(label)})).click(); {NEXT_FRAME}""")
+
+
+def save_name(browser, name):
+    browser.run(f"""{{
+        const field = document.querySelector("dialog[open] input");
+        field.value = {json.dumps(name)};
+        field.dispatchEvent(new Event("input", {{bubbles: true}}));
+    }}""")
+    click(browser, "Save readings")
 
 
 def timed(label, step):
@@ -55,12 +64,18 @@ def work_through(browser, address):
         timed("cutting plan, all released", lambda: click(browser, "Cutting plan"))
         timed("slip", lambda: click(browser, "Download the slip for Order 1"))
         timed("cut", lambda: click(browser, "Mark Order 1 as cut"))
+        click(browser, "Board")
+        timed("roll's dialog", lambda: click(browser, "R-0"))
+        timed("rename, held", lambda: save_name(browser, "Renamed"))
+        browser.expect_text("Order 0 has a renamed roll")
 
         saved = json.loads(browser.run("localStorage.getItem('shade-bands')"))
         meters = sum(roll["length"] for band in saved["board"]["bands"] for roll in band["rolls"])
         assert meters == ROLLS * ROLL_METERS - need, meters
         held = [sum(piece["to"] - piece["from"] for piece in order["held"]) for order in saved["orders"]]
         assert held == [need] * (ORDERS - 1), held
+        assert saved["board"]["bands"][0]["rolls"][0]["name"] == "Renamed"
+        assert saved["orders"][0]["held"][0] == {"roll": "Renamed", "from": 0, "to": ROLL_METERS}
 
 
 chromium.drive(work_through)
