@@ -160,7 +160,9 @@ test "a held roll can be renamed, but not by a save that also changes its length
   tab.reload()
   tab.click("b")
   tab.type("Length (m)", "31")
+  save_name(tab, "")
   save_name(tab, "b2")
+  expect tab.count(css("dialog .danger[role=alert]")) == 0
   expect told(tab) == "b can't be changed while Coats is released."
   expect cards(tab, "#band-0") == "a b c" and tab.is_disabled("Undo")
   tab.type("Length (m)", "30")

@@ -110,6 +110,7 @@ view Readings(roll: Roll) {
       return
     }
 
+    @problem = ""
     if desk.correct(roll.name, corrected) { close() }
   }
 
