@@ -95,3 +95,103 @@ README.md admits the first six, or implies them. I saw each, and each could hurt
   that's removed can't be pasted back under its name, even at its true length.
 - **Of two files dropped together, only the last is read,** and the page doesn't say so.
 - **A move from a roll's dialog drops a name or length that was typed there,** and doesn't say so.
+
+## 2027-01-09, a second review, at ed024c6
+
+The code is the same as above, so those five bugs are still open, and aren't repeated here.
+
+**What I tried,** all in Chromium, on the built site, and mostly where the first review didn't look:
+
+- About 55 more pastes and CSV files, with spare columns, line breaks in cells and names that look alike.
+- Where a card lands, by mouse, keyboard and touch, and what a screen reader is given to say. Undo in
+  the middle of a drag, the slider, 205 changes and then Undo, and Back after another tab's change.
+- The tolerance and the garments in English, German, French and Arabic browsers, the slips' file names,
+  sorting the table of rolls, and a phone's width.
+- 150 random lots, under all three formulas, against a separate program. All 2,708 distances shown
+  were right, no band was outside its tolerance, and no unmatched roll had a band or a partner. Of 357
+  small bands, all but one were in the smoothest order.
+- 150 lists of 15 to 45 orders, built to fit with 5% or 10% to spare. Room was found for all.
+- 1,000 rolls as one band, as one pile, and under 400 orders. The slowest step took about 3.5 s.
+
+No proved rule failed.
+
+### Bugs, worst first
+
+**6. Columns headed A and B are read as a\* and b\*, so rolls of different colors share a band.** On an
+empty board under CIE76 at 1.00, with one order for Coats, 40 × 2.5 m, open this file. A and B count
+each roll's faults by class.
+
+    Roll,Length (m),A,B,L*,a*,b*
+    R1,50,0,0,40,1,2
+    R2,50,0,0,40,9,-20
+
+- Right: both rolls are unmatched, as they are without those two columns, since they're ΔE 23.41 apart.
+  Or else the paste is refused, as one with two whole sets of readings is.
+- Seen: nothing is reported, and both come in with a\* 0 and b\* 0. They make band A, "Widest pair
+  ΔE 0.00", which can be accepted, and the cutting list gives Coats both. A column headed L before L\*
+  is likewise read as the lightness.
+
+**7. Names that look the same on the page are two rolls, so fabric is promised twice.** On an empty
+board, with one order for Coats, 60 × 2.5 m, paste the first two lines, with tabs between the cells.
+Then paste the third, whose name has a no-break space (U+00A0), as text from a web page or an email may.
+
+    R 1    50    40    1    2
+    R 2    50    40    1    2
+    R 1    50    40    1    2
+
+- Right: the third is a new measurement of R 1, or is reported, as `r 1` is. Coats is 50 m short.
+  README.md leaves names that differ to the preview, but these can't be told apart there.
+- Seen: it comes in as new, and two cards read "R 1". The cutting list gives Coats R 1 0–50, R 2 0–50
+  and R 1 0–50. It's the same with two spaces in the name. Either spelling also gets past "R 1 has been
+  cut for Coats", and the roll's dialog lets R 2 be renamed to the one with two spaces. One paste also
+  takes `É1` twice, if its accent is encoded in two ways, and `R 1` again with a zero-width space.
+
+**8. A card that's dropped on the word "Unmatched" becomes a band, and is promised to an order.** In the
+small lot, in a window of 1280 × 800, drag c to the middle of the Unmatched heading, and let go.
+
+- Right: c is unmatched, and no order is cut from it, as when it's dropped a little lower. The pointer
+  is inside the Unmatched box, and 30 px below the New band box.
+- Seen: c becomes band B, the old B becomes C, and the cutting list gives Caps c 0–15. The only sign
+  beforehand is a faint gap in New band. About the top 20 px of the Unmatched box do this.
+
+**9. A cell with a line break in it is read as two lines.** Open this valid CSV file, which is what a
+spreadsheet writes for a cell of two lines:
+
+    Roll,Length (m),L*,a*,b*
+    "R1
+    rewound",50,40,1,2
+    R2,50,40,1,2
+
+- Right: a roll with R1 in its name, or else that whole row is left out. README.md says that a line
+  that's reported adds no roll.
+- Seen: "Line 2: It has 1 value, and needs 5", and yet its 50 m are read, as a roll called `rewound"`.
+  A two-line note before the numbers loses its roll, with two untrue reasons. A heading whose "Length"
+  has "(m)" on a second line stops the whole file, with "The heading needs columns called Length".
+
+**10. A screen reader is told the wrong band after a drop.** In the small lot, press Space on x's
+handle, then Left to reach New band, and Space.
+
+- Right: "Band B", which is where x now is.
+- Seen: the live region says "Dropped x, 1 of 1 in Band C", though C has d and e. Taking a to New band
+  also says Band C, and it's in A. A refused move says "Dropped c, 3 of 3 in Band B" beside the refusal.
+
+### For the owner to decide
+
+I saw each of these, and each could hurt a user. README.md admits the first two.
+
+- **Pasting a nameless sheet again brings back just the fabric that was cut.** Paste the small lot's
+  first five lines without their names, release and cut Coats, and paste them again. The two uncut rolls
+  are reported, and the other three come in as Roll 6 to Roll 8, with 120 m where 20 are left. SPEC.md
+  speaks only of lengths and readings, so a lab may well have no names.
+- **A roll that could fill an order by itself isn't offered.** With one roll of 500 m, an order for
+  100 m reads "There's no band to cut it from". The order doesn't say that a band of one would do.
+- **Once the sample has been touched, real rolls are mixed into it.** Rename one of its rolls, and the
+  page stops calling it a sample. A paste then starts at "Add them, and propose bands again", and a real
+  roll of that shade joins the made-up ones in band A.
+- **Release can hold other fabric than was on the screen.** In the small lot, type 10 as the tolerance,
+  and with no Enter click Release on Vests, which shows d and e. It holds c 30–50 and x 0–60.
+- **Two orders can have one name.** Their lines in the cutting list then read as one order cut from
+  two bands, and "Coats is no longer released" doesn't say which slip is meant.
+- **Some doubtful lengths are read, unreported.** `R1;1.200;40;1;2` is 1.2 m, though the sheet's other
+  lines have decimal commas. Under `Roll,Length (m),L*,a*,b*,Note`, the line `R1,52,5,40,1,2`, meant as
+  52.5 m, is 52 m with L\* 5, a\* 40 and b\* 1.
