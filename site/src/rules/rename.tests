@@ -99,3 +99,106 @@ test "after a rename alone, both lists are as they were, but for that name" (
     expect json.try_decode<Project>(json.encode(after)) == after
   }
 }
+
+// There are few names, so that they're often handed on. "Roll 1" is the first that a paste gives.
+const spellings: List<Text> = ["a", "b", "c", "A", "Roll 1", "ROLL 2"]
+
+type Pick = Size where it <= 5
+
+type Event =
+  | rename(Pick, to: Pick)
+  | remove(Pick)
+  | paste(Pick)
+  | release(tens_of_meters: Pick)
+  | cut
+  | reload
+  | new_board
+
+// The model follows a bolt of cloth, with every name that it has had. The last is its present one.
+data Bolt { names: List<Text>, was_cut: Bool = false }
+
+fn Bolt.name(self) -> Str { @names[@names.size - 1] }
+
+fn Bolt.has_had(self, name: Str) -> Bool { @names.any(had => had.equals_no_case_ascii(name)) }
+
+fn read_onto(project: Project, text: Str) -> paste.Pasted {
+  paste.read(text, project.board.rolls(), orders: project.orders, cut_orders: project.cut_orders)
+}
+
+// The line agrees with any roll that has this name now, so only its name can keep it out.
+fn line_for(project: Project, name: Str) -> Text {
+  "{name},{project.board.find(name)?.length else 20},90,0,0"
+}
+
+fn live_through(edit project: Project, edit bolts: List<Bolt>, event: Event) {
+  rolls = project.board.rolls()
+  match event {
+    :rename(at, to) => if not rolls.is_empty() {
+      name = rolls[at % rolls.size].name
+      new_name = paste.read_new_name(spellings[to], name, rolls, project.cut_orders) catch _ {
+        return
+      }
+
+      rename(edit project, name, new_name)
+      for edit bolt in bolts {
+        if bolt.name() == name { bolt.names.push(new_name) }
+      }
+    }
+    :remove(at) => if not rolls.is_empty() {
+      var board = copy project.board
+      board.remove(rolls[at % rolls.size].name)
+      project.set_board(board)
+    }
+    :paste(which) => {
+      pasted = read_onto(project, line_for(project, spellings[which])).rolls
+      project.take_in(pasted, :regroup)
+      for roll in pasted {
+        if not rolls.has(roll) { bolts.push(Bolt { names: [roll.name] }) }
+      }
+    }
+    :release(tens) => {
+      project.add_order(Order { id: 0, name: "Coats", garments: tens + 1, each: 10 })
+      project.release(project.orders[project.orders.size - 1].id)
+    }
+    :cut => if project.orders.first_where(order => order.is_released()) is some(order) {
+      for edit bolt in bolts { bolt.was_cut = bolt.was_cut or order.holds(bolt.name()) }
+      project.mark_cut(order.id)
+    }
+    :reload => project = json.decode<Project>(json.encode(project))
+    :new_board => {
+      project.take_in(rolls, :replace)
+      bolts = rolls.map(roll => Bolt { names: [roll.name] })
+    }
+  }
+}
+
+test "a name is kept out of a paste exactly while its fabric is on the board or has been cut" (
+  events: List<Event>,
+) {
+  var project = Project(banded([[20, 20, 20]]))
+  var bolts = project.board.rolls().map(roll => Bolt { names: [roll.name] })
+  for event in events {
+    live_through(edit project, edit bolts, event) catch InTheWay(_) { continue }
+    bolts.retain(bolt => bolt.was_cut or project.board.find(bolt.name()) is not none)
+
+    for name in spellings {
+      pasted = read_onto(project, line_for(project, name))
+      owners = bolts.filter(bolt => bolt.has_had(name))
+      if owners.is_empty() or project.board.find(name) is not none {
+        expect pasted.problems == [] and pasted.rolls.map(roll => roll.name) == [name]
+        continue
+      }
+
+      expect pasted.rolls == [] and pasted.problems.size == 1
+      for bolt in owners {
+        is_renamed = not bolt.name().equals_no_case_ascii(name)
+        if is_renamed and project.board.find(bolt.name()) is not none {
+          expect pasted.problems[0].message.contains("is now called {bolt.name()}.")
+        }
+      }
+    }
+
+    given = read_onto(project, "7 90 0 0").rolls[0].name
+    expect not bolts.any(bolt => bolt.has_had(given))
+  }
+}
