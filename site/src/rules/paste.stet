@@ -7,7 +7,7 @@ import ./color { Axis, Lab, Lightness, Reading }
 import ./headings { Layout, layout_from }
 import ./plan { Order, holders }
 import ./report
-import ./roll { Length, Meters, Roll }
+import ./roll { EarlierName, Length, Meters, Roll }
 
 pub data Problem { key line: Int, message: Text }
 pub data Pasted { rolls: List<Roll> = [], problems: List<Problem> = [] }
@@ -23,9 +23,15 @@ const summary_words = ["total", "totals", "subtotal", "sum", "average", "mean"]
 // A line that's neither blank nor a heading, and the layout that it stands under.
 data Line { number: Int, row: List<Text>, layout: Layout }
 
-// `board` has the rolls that these will join, and the orders are that board's. A roll that has no
-// name is given one that's free.
-pub fn read(text: Str, board: [Roll], orders: [Order] = [], cut_orders: [Order] = []) -> Pasted {
+// `board` has the rolls that these will join, and the orders and earlier names are that board's. A
+// roll that has no name is given one that's free.
+pub fn read(
+  text: Str,
+  board: [Roll],
+  orders: [Order] = [],
+  cut_orders: [Order] = [],
+  earlier_names: [EarlierName] = [],
+) -> Pasted {
   plain = (text.strip_prefix("\u{feff}") else text).replace("\r\n", "\n").replace("\r", "\n")
   rows = plain.lines().map(line => cells.split(line))
   if headings.doubt_about(rows.map(row => cells.filled(row).list())) is some((index, doubt)) {
@@ -33,8 +39,9 @@ pub fn read(text: Str, board: [Roll], orders: [Order] = [], cut_orders: [Order] 
   }
 
   cut_by = by_roll_used(cut_orders)
-  var pasted = read_lines(laid_out(rows), board, orders, cut_by)
-  name_the_nameless(edit pasted.rolls, board, cut_by)
+  now_called = by_earlier_name(earlier_names + names_cut_under(cut_orders))
+  var pasted = read_lines(laid_out(rows), board, orders, cut_by, now_called)
+  name_the_nameless(edit pasted.rolls, board, cut_by, now_called)
   pasted
 }
 
@@ -52,6 +59,24 @@ fn by_roll_used(cut_orders: [Order]) -> CutBy {
   }
 
   cut_by
+}
+
+// The present names of the rolls that once had each name, under that name without its capitals.
+type NowCalled = Map<Text, Set<Text>>
+
+fn by_earlier_name(earlier_names: [EarlierName]) -> NowCalled {
+  var now_called = NowCalled()
+  for earlier in earlier_names {
+    now_called.get_or_insert(without_capitals(earlier.name), Set<Text>()).add(earlier.roll)
+  }
+
+  now_called
+}
+
+// These are the only earlier names that an older save has.
+fn names_cut_under(cut_orders: [Order]) -> List<EarlierName> {
+  pieces = cut_orders.flat_map(order => order.held)
+  pieces.filter_map(piece => EarlierName { name: try piece.cut_as, roll: piece.roll })
 }
 
 fn laid_out(rows: [List<Text>]) -> List<Line> {
@@ -83,7 +108,13 @@ fn has_word_for_name(row: [Text]) -> Bool {
   name != "" and not cells.is_number(name)
 }
 
-fn read_lines(lines: [Line], board: [Roll], orders: [Order], cut_by: CutBy) -> Pasted {
+fn read_lines(
+  lines: [Line],
+  board: [Roll],
+  orders: [Order],
+  cut_by: CutBy,
+  now_called: NowCalled,
+) -> Pasted {
   taken = Map.of(board, roll => (roll.name, roll))
   spelled_on_board = Map.of(board, roll => (without_capitals(roll.name), roll.name))
   var spelled_above = Map<Text, Text>()
@@ -100,8 +131,8 @@ fn read_lines(lines: [Line], board: [Roll], orders: [Order], cut_by: CutBy) -> P
       doubt_about_nameless(roll, has_names, board)
     } else if taken.get(roll.name) is some(known) {
       doubt_about_known(roll, known, orders, cut_by)
-    } else if cut_by.get(without_capitals(roll.name)) is some(users) {
-      "{roll.name} has been cut for {report.named(users)}."
+    } else if is_spent(roll.name, cut_by, now_called) {
+      what_became_of(roll.name, taken, cut_by, now_called)
     } else {
       doubt_about_new_name(roll.name, spelled_on_board, spelled_above)
     }
@@ -192,6 +223,28 @@ fn doubt_about_known(roll: Roll, known: Roll, orders: [Order], cut_by: CutBy) ->
   }
 
   if doubts.is_empty() { none } else { doubts.join(" ") }
+}
+
+// Fabric that had this name, in any capitals, has been cut or renamed.
+fn is_spent(name: Str, cut_by: CutBy, now_called: NowCalled) -> Bool {
+  cut_by.has(without_capitals(name)) or now_called.has(without_capitals(name))
+}
+
+fn what_became_of(name: Str, board: Map<Text, Roll>, cut_by: CutBy, now_called: NowCalled) -> Text {
+  var fates = List<Text>()
+  if cut_by.get(without_capitals(name)) is some(users) {
+    fates.push("{name} has been cut for {report.named(users)}.")
+  }
+
+  for present in now_called.get(without_capitals(name)) else Set<Text>() {
+    if board.has(present) {
+      fates.push("{name} is now called {present}.")
+    } else if fates.is_empty() {
+      fates.push("{name} was renamed to {present}, which has been cut.")
+    }
+  }
+
+  fates.join(" ")
 }
 
 // Each map has the way that a name is spelled, under that name without its capitals.
@@ -289,13 +342,16 @@ fn read_number(label: Str, cell: Str, rounding: Round) -> Reading {
   cells.number(cell, rounding) else fail Unreadable { message: "{label} “{cell}” isn't a number." }
 }
 
-fn name_the_nameless(edit rolls: List<Roll>, board: [Roll], cut_by: CutBy) {
-  in_use = Set.of((board + rolls).map(roll => without_capitals(roll.name)) + cut_by.keys())
+fn name_the_nameless(edit rolls: List<Roll>, board: [Roll], cut_by: CutBy, now_called: NowCalled) {
+  in_use = Set.of((board + rolls).map(roll => without_capitals(roll.name)))
   var number = 0
   for edit roll in rolls {
     while roll.name.is_empty() {
       number += 1
-      if not in_use.has("roll {number}") { roll.name = "Roll {number}" }
+      name = "Roll {number}"
+      if not in_use.has(without_capitals(name)) and not is_spent(name, cut_by, now_called) {
+        roll.name = name
+      }
     }
   }
 }

@@ -6,7 +6,7 @@ import ./board { Board }
 import ./cutting
 import ./piece { Piece, are_apart, length_of, lie_within, share_fabric }
 import ./plan { Order, Outcome, hold_apart, hold_their_needs }
-import ./roll { Roll, all_match, is_named, latest }
+import ./roll { EarlierName, Roll, all_match, is_named, latest }
 import ./sample
 
 // Other files can't write these fields, so only the functions here have to keep the claims.
@@ -14,6 +14,7 @@ pub type Project {
   pub readonly board: Board,
   pub readonly orders: List<Order> = [],
   pub readonly cut_orders: List<Order> = [],  // Each has the pieces that it held when it was cut.
+  pub readonly earlier_names: List<EarlierName> = [],  // The lab's sheets may still have these.
 }
   // A released order holds just what it needs, from rolls of one accepted band.
   claim every order in @orders {
@@ -103,6 +104,12 @@ pub fn Project.set_board(edit self, board: Board) {
   }
 
   @board = board
+  @earlier_names = @earlier_names.filter(earlier => @knows(earlier.roll))
+}
+
+// The roll of this name is on the board, or in the record of cut orders.
+fn Project.knows(self, name: Str) -> Bool {
+  @board.find(name) is not none or @cut_orders.any(order => order.holds(name))
 }
 
 // Gives the roll of this name a length, readings and a name, any of which may be as they were.
@@ -179,6 +186,13 @@ fn Project.rename(edit self, name: Str, new_name: Str) {
     ..order,
     held: piece.renamed_after_cutting(order.held, name, new_name),
   })
+
+  @earlier_names = @earlier_names.map(earlier => {
+    if earlier.roll == name { EarlierName { ..earlier, roll: new_name } } else { earlier }
+  })
+
+  given_up = EarlierName { name, roll: new_name }
+  if not @earlier_names.has(given_up) { @earlier_names.push(given_up) }
 }
 
 proof fn stays_held_when_renamed(
@@ -281,6 +295,7 @@ pub fn Project.take_in(edit self, rolls: [Roll], intake: Intake) {
   if intake == :replace {
     @orders.retain(order => not sample.orders.has(order))
     @cut_orders.clear()
+    @earlier_names.clear()
   }
 }
 

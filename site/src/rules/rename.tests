@@ -26,6 +26,16 @@ fn rename(edit project: Project, name: Str, new_name: Str) {
   project.correct(name, Roll { ..roll, name: new_name })
 }
 
+fn read_onto(project: Project, text: Str) -> paste.Pasted {
+  paste.read(
+    text,
+    project.board.rolls(),
+    orders: project.orders,
+    cut_orders: project.cut_orders,
+    earlier_names: project.earlier_names,
+  )
+}
+
 test "what's held of a roll, and what's been cut from it, follow its name" {
   var project = partly_cut()
   rename(edit project, "c", "c2")
@@ -36,20 +46,48 @@ test "what's held of a roll, and what's been cut from it, follow its name" {
   expect project.board.find("c2")?.length == 5
 }
 
-test "a roll's cut meters can't be pasted back by its new name, or the one that it was cut under" {
+test "a roll's cut meters can't be pasted back by any of its names" {
   var project = partly_cut()
   project.take_back(2)
   rename(edit project, "c", "slip")
   rename(edit project, "slip", "c2")
   project = json.decode<Project>(json.encode(project))
   (rolls, cut_orders) = (project.board.rolls(), project.cut_orders)
-  pasted = paste.read("c 50 90 0 0\nc2 50 90 0 0\nslip 5 90 0 0", rolls, cut_orders: cut_orders)
-  expect pasted.problems.map(problem => problem.message)
-    == ["c has been cut for Coats.", "c2 has been cut for Coats, and has only 20\u{a0}m left."]
+  pasted = read_onto(project, "c 50 90 0 0\nc2 50 90 0 0\nslip 5 90 0 0")
+  expect pasted.problems.map(problem => problem.message) == [
+    "c has been cut for Coats. c is now called c2.",
+    "c2 has been cut for Coats, and has only 20\u{a0}m left.",
+    "slip is now called c2.",
+  ]
 
   // Only that roll can have its old name back.
   expect paste.read_new_name("c", "c2", rolls, cut_orders) == "c"
   expect paste.read_new_name("C", "d", rolls, cut_orders) fails paste.Unreadable { .. }
+
+  // No cut was made under the name in between, so another roll can have it, and be lengthened.
+  rename(edit project, "d", paste.read_new_name("slip", "d", rolls, cut_orders))
+  expect read_onto(project, "slip 70 88 0 0").rolls == [gray("slip", 88, length: 70)]
+}
+
+// People have text like this in their browsers, so don't change it to suit the code.
+const save_without_earlier_names = """
+  \{"board":\{"tolerance":\{"formula":"cie76","limit":1},
+  "bands":[\{"rolls":[\{"name":"c2","length":20,"color":\{"l":59.2,"a":0,"b":0}}],
+  "is_accepted":true,"letter":0}],
+  "pile":[\{"name":"Avg","length":99,"color":\{"l":55,"a":0,"b":0}}]},
+  "orders":[\{"id":8,"name":"Caps","garments":30,"each":0.5,
+  "held":[\{"roll":"c2","from":0,"to":15,"cut_as":null}]}],
+  "cut_orders":[\{"id":7,"name":"Coats","garments":12,"each":2.5,
+  "held":[\{"roll":"c2","from":0,"to":30,"cut_as":"c"}]}]}
+  """
+
+test "a save from before earlier names opens, and knows the one that a roll was cut under" {
+  project = json.decode<Project>(save_without_earlier_names)
+  expect sketch(project.board) == "c2 / Avg" and project.board.bands()[0].is_accepted()
+  expect (project.orders + project.cut_orders).map(order => marks(order.held))
+    == ["c2 0-15", "c2 0-30"]
+  expect read_onto(project, "C 50 59.2 0 0").problems.map(problem => problem.message)
+    == ["C has been cut for Coats. C is now called c2."]
 }
 
 test "a held roll isn't renamed by a correction that's refused" {
@@ -120,10 +158,6 @@ data Bolt { names: List<Text>, was_cut: Bool = false }
 fn Bolt.name(self) -> Str { @names[@names.size - 1] }
 
 fn Bolt.has_had(self, name: Str) -> Bool { @names.any(had => had.equals_no_case_ascii(name)) }
-
-fn read_onto(project: Project, text: Str) -> paste.Pasted {
-  paste.read(text, project.board.rolls(), orders: project.orders, cut_orders: project.cut_orders)
-}
 
 // The line agrees with any roll that has this name now, so only its name can keep it out.
 fn line_for(project: Project, name: Str) -> Text {

@@ -149,7 +149,7 @@ test "cut fabric stays gone after its roll is renamed, and the record has the ne
 
   tab.paste(css("h1"), "c 50 59.2 0 0\nc2 50 59.2 0 0")
   expect problems(tab) == [
-    "Line 1: c has been cut for Coats.",
+    "Line 1: c has been cut for Coats. c is now called c2.",
     "Line 2: c2 has been cut for Coats, and has only 20 m left.",
   ]
 }
