@@ -474,3 +474,24 @@ test "a roll can keep a name that it couldn't be given" {
   for name in ["Sum", "R-1", "r-1", "'007"] { expect new_name(name, name) == name }
   expect new_name("Sum", " Sum ") == "Sum" and new_name("Sum", "SUM").starts_with("A paste would")
 }
+
+fn readings(text: Str) -> List<Text> {
+  pasted = read(text, [])
+  expect pasted.problems == []
+  pasted.rolls.map(roll => "{roll.name} {roll.length} {roll.color.l} {roll.color.a} {roll.color.b}")
+}
+
+test "a spare column that's headed by a bare letter isn't read as the color" {
+  expect readings("Roll,Length (m),A,B,L*,a*,b*\nR1,50,0,0,40,1,2\nR2,50,0,0,40,9,-20")
+    == ["R1 50.00 40.00 1.00 2.00", "R2 50.00 40.00 9.00 -20.00"]
+  expect readings("Roll,L,Length (m),L*,a*,b*\nR3,3,50,70,1,2") == ["R3 50.00 70.00 1.00 2.00"]
+  expect readings("Roll,Length (m),L*,a*,b*,L*,C*,h\nR4,50,20,1,2,20,2.24,63.4")
+    == ["R4 50.00 20.00 1.00 2.00"]
+}
+
+test "nothing is read if a reading has two columns, and neither beats the other" {
+  text = "Roll,Length (m),A,B,L,a,b\nR5,50,0,0,40,1,2"
+  expect read(text, []).rolls == []
+  expect complaints(text)
+    == ["1: The heading has two columns for L*, a* or b*. Keep only one of each."]
+}

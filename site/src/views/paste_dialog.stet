@@ -36,7 +36,13 @@ live staying: List<Roll> = if @intake == :replace { [] } else { desk.rolls }
 live pasted = if @intake == :replace {
   paste.read(@text, [])
 } else {
-  paste.read(@text, desk.rolls, orders: desk.orders, cut_orders: desk.cut_orders, earlier_names: desk.earlier_names)
+  paste.read(
+    @text,
+    desk.rolls,
+    orders: desk.orders,
+    cut_orders: desk.cut_orders,
+    earlier_names: desk.earlier_names,
+  )
 }
 
 pub fn open() {

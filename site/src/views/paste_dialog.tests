@@ -144,3 +144,19 @@ test "nameless lines that are pasted twice don't double the meters" {
   expect tab.texts(css(".name")).sorted() == ["Roll 1", "Roll 2", "Roll 3", "Roll 4"]
   expect text_of(tab, ".band .size") == "4 rolls · 130 m"
 }
+
+// Starts a new board under CIE76, and leaves the dialog open.
+fn begin_with(sheet: Str) -> BrowserTab {
+  tab = open_tab("/")
+  tab.type("Formula", "CIE76")
+  tab.paste(css("h1"), sheet)
+  tab
+}
+
+test "columns that count flaws don't put rolls of two colors in one band" {
+  tab = begin_with("Roll,Length (m),A,B,L*,a*,b*\nR1,50,0,0,40,1,2\nR2,50,0,0,40,9,-20")
+  expect problems(tab) == []
+  tab.click("Add 2 rolls")
+  expect text_of(tab, ".pile :is(.name, .readings)")
+    == "R1 | 40.00 1.00 2.00 | R2 | 40.00 9.00 -20.00"
+}
