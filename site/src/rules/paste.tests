@@ -495,3 +495,42 @@ test "nothing is read if a reading has two columns, and neither beats the other"
   expect complaints(text)
     == ["1: The heading has two columns for L*, a* or b*. Keep only one of each."]
 }
+
+// A spare column has its reading's letter, and a star only if the reading's own column has one.
+type Spare = absent | bare | alike
+data Measure { is_starred: Bool, place: u8, spare: Spare, spare_place: u8 }
+
+test "whatever spare columns a sheet has, a roll gets its own color, or the heading is refused" (
+  measures: [Measure; 3],
+  has_name: Bool,
+  chroma_place: u8?,
+) {
+  // Each is a place in the line, a heading and a value.
+  var columns: List<(u8, Text, Text)> = [(2, "Length", "50")]
+  if has_name { columns.push((1, "Roll", "R1")) }
+  for axis, measure in measures {
+    own = ["L", "a", "b"][axis] + (if measure.is_starred { "*" } else { "" })
+    columns.push((measure.place, own, ["40", "1", "2"][axis]))
+    if measure.spare != :absent {
+      heading = if measure.spare == :alike { own } else { Text(["L", "A", "B"][axis]) }
+      columns.push((measure.spare_place, heading, "7"))
+    }
+
+    if axis == 0 and chroma_place is some(place) {
+      columns.push((place, "{own},C*,h", "40,2.24,63"))
+    }
+  }
+
+  columns.sort_by(column => column.0)
+  text = "{columns.map(column => column.1).join(",")}\n{columns.map(column => column.2).join(",")}"
+  is_in_doubt = measures.all(measure => measure.spare != :absent)
+    or measures.any(
+      measure => measure.spare == :alike or (measure.spare == :bare and not measure.is_starred)
+    )
+  if is_in_doubt {
+    expect read(text, []).rolls == []
+      and read(text, []).problems.map(problem => problem.line) == [1]
+  } else {
+    expect readings(text) == ["{if has_name { "R1" } else { "Roll 1" }} 50.00 40.00 1.00 2.00"]
+  }
+}
