@@ -15,6 +15,7 @@ pub data Layout {
 pub const named = Layout { name: 0, length: 1, l: 2, a: 3, b: 4, width: 5 }
 pub const nameless = Layout { name: none, length: 0, l: 1, a: 2, b: 3, width: 4 }
 
+const letters = ["l", "a", "b"]
 const length_words = ["length", "len", "m", "meters", "metres", "roll"]
 const other_units = ["yd", "yds", "yard", "yards", "ft", "feet"]
 const name_words = ["roll", "name", "id", "no", "number", "piece", "sample", "barcode"]
@@ -22,11 +23,13 @@ const name_words = ["roll", "name", "id", "no", "number", "piece", "sample", "ba
 pub fn layout_from(row: [Text]) -> Layout? {
   headings = row.map(cell => heading_words(cell))
   length = try headings.find_where(words => is_length(words))
-  (l, a, b) = (try headings.find(["l"]), try headings.find(["a"]), try headings.find(["b"]))
+  l = try likeliest_columns(row, "l").first()
+  a = try likeliest_columns(row, "a").first()
+  b = try likeliest_columns(row, "b").first()
 
   // If no column is called anything like Roll, the first is taken for the names, if it's free.
   name = name_column(headings)
-  is_first_free = not [length, l, a, b].has(0)
+  is_first_free = length != 0 and not letters.any(letter => headings[0] == [letter])
   Layout {
     name: if name is none and is_first_free { 0 } else { name },
     length,
@@ -39,6 +42,24 @@ pub fn layout_from(row: [Text]) -> Layout? {
 }
 
 fn is_length(words: [Text]) -> Bool { is_made_of(words, length_words) and words != ["roll"] }
+
+// A starred heading beats a bare letter, and an L* that's just before C* gives way to another.
+fn likeliest_columns(row: [Text], letter: Str) -> List<Size> {
+  (starred, bare) = starred_and_bare(row, letter)
+  best = if starred.is_empty() { bare } else { starred }
+  own = best.filter(at => letter != "l" or heading_words(row.get(at + 1) else "") != ["c"])
+  if own.is_empty() { best } else { own }
+}
+
+fn starred_and_bare(row: [Text], letter: Str) -> (List<Size>, List<Size>) {
+  var starred = List<Size>(), bare = List<Size>()
+  for at, cell in row {
+    if heading_words(cell) != [letter] { continue }
+    if cell.has('*') { starred.push(at) } else { bare.push(at) }
+  }
+
+  (starred, bare)
+}
 
 // The likeliest comes first, since "Name" may be the color's, and "No." may only count the lines.
 fn name_column(headings: [List<Text>]) -> Size? {
@@ -68,6 +89,7 @@ fn is_made_of(words: [Text], known: [Str]) -> Bool {
 pub table Doubt | message: Str {
   strange       | "The heading needs columns called Length (in meters), L*, a* and b*."
   repeated      | "The heading has two lengths, or two sets of readings. Keep only the roll's own."
+  ambiguous     | "The heading has two columns for L*, a* or b*. Keep only one of each."
   not_meters    | "It gives yards or feet. The lengths have to be in meters, under “Length (m)”."
 }
 
@@ -75,6 +97,7 @@ pub table Doubt | message: Str {
 pub fn doubt_about(rows: [List<Text>]) -> (Size, Doubt)? {
   if strange_heading(rows) is some(index) { return (index, Doubt.strange) }
   if rows.find_where(row => repeats_columns(row)) is some(index) { return (index, Doubt.repeated) }
+  if rows.find_where(row => is_ambiguous(row)) is some(index) { return (index, Doubt.ambiguous) }
 
   layouts = rows.filter_map(row => layout_from(row))
   if not layouts.is_empty() and layouts.all(layout => layout.says_meters) { return none }
@@ -115,12 +138,21 @@ pub fn looks_like_roll(row: [Text]) -> Bool {
   row.count(cell => cells.is_number(cell)) >= if row.size > 4 { 3 } else { 4 }
 }
 
-// L* alone may come twice, as it does before C* and h°.
+// A whole second set of readings may be a standard's, so the stars don't choose between two sets.
 fn repeats_columns(row: [Text]) -> Bool {
   if layout_from(row) is none { return false }
   headings = row.map(cell => heading_words(cell))
   headings.count(words => is_length(words)) > 1
-    or ["l", "a", "b"].all(axis => headings.count(words => words == [axis]) > 1)
+    or letters.all(letter => has_second_column(row, letter))
+}
+
+fn has_second_column(row: [Text], letter: Str) -> Bool {
+  (starred, bare) = starred_and_bare(row, letter)
+  (not starred.is_empty() and not bare.is_empty()) or likeliest_columns(row, letter).size > 1
+}
+
+fn is_ambiguous(row: [Text]) -> Bool {
+  layout_from(row) is not none and letters.any(letter => likeliest_columns(row, letter).size > 1)
 }
 
 // On a roll's line a unit has a cell to itself, since a name or a note can say anything.
