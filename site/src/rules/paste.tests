@@ -534,3 +534,22 @@ test "whatever spare columns a sheet has, a roll gets its own color, or the head
     expect readings(text) == ["{if has_name { "R1" } else { "Roll 1" }} 50.00 40.00 1.00 2.00"]
   }
 }
+
+test "a column of tags gives the names, and not the one that counts the lines" {
+  for headings in ["No.,Roll tag", "No.,Roll Nr", "No.,Piece Ref", "#,Tag"] {
+    text = "{headings},Length,L*,a*,b*\n1,T-88,50,40,1,2\n2,T-89,60,40.2,1,2"
+    expect readings(text) == ["T-88 50.00 40.00 1.00 2.00", "T-89 60.00 40.20 1.00 2.00"]
+  }
+}
+
+test "a number that may only count the lines can add a roll, but can't change one" {
+  board = read("No.,Length,L*,a*,b*\n1,50,40,1,2\n2,60,40.2,1,2", []).rolls
+  expect names(board) == "1 2"
+  message = "1 may only count the lines, and would change the roll of that name. If it's that roll, head the column Roll."
+  pasted = read("No.,Length,L*,a*,b*\n1,20,70,1,2\n2,60,40.2,1,2\n3,30,70.2,1,2", board)
+  expect pasted.problems == [Problem { line: 2, message }] and names(pasted.rolls) == "2 3"
+  expect read("Item,Length,L*,a*,b*\n1,20,70,1,2", board)
+    == Pasted { problems: [Problem { line: 2, message }] }
+  expect read("Roll,Length,L*,a*,b*\n1,20,70,1,2", board)
+    == Pasted { rolls: [read_roll("1", "20", "70", "1", "2")] }
+}

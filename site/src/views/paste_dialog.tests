@@ -160,3 +160,15 @@ test "columns that count flaws don't put rolls of two colors in one band" {
   expect text_of(tab, ".pile :is(.name, .readings)")
     == "R1 | 40.00 1.00 2.00 | R2 | 40.00 9.00 -20.00"
 }
+
+test "a second sheet whose lines are numbered from 1 leaves the first one's rolls alone" {
+  set_time_limit(120s)
+  heading = "No.,Roll tag,Length,L*,a*,b*"
+  tab = begin_with("{heading}\n1,T-88,50,40,1,2\n2,T-89,60,40.2,1,2")
+  tab.click("Add 2 rolls")
+  tab.click("Accept band A")
+  tab.paste(css("h1"), "{heading}\n1,T-90,20,70,1,2\n2,T-91,30,70.2,1,2")
+  tab.click("Add 2 rolls")
+  expect text_of(tab, ".band :is(h2, .size, .name)")
+    == "Band B | 2 rolls · 50 m | T-91 | T-90 | Band A | 2 rolls · 110 m | T-89 | T-88"
+}
