@@ -139,9 +139,10 @@ test "a column that counts the lines isn't taken for the rolls' names" {
 
 test "the likeliest column gives a roll its name, whichever side of the others it's on" {
   likeliest_first: List<List<Text>> = [
-    ["Roll", "Roll no.", "Roll ID", "Roll code", "Piece number"],
-    ["ID", "Sample no.", "Name", "Barcode"],
-    ["No.", "Number", "#"],
+    ["Roll", "Roll no.", "Roll ID", "Roll code", "Piece number"]
+      + ["Roll tag", "Roll Nr.", "Roll Ref", "Piece Tag", "Piece Nr", "Piece ref."],
+    ["ID", "Sample no.", "Name", "Barcode", "Tag"],
+    ["No.", "Number", "#", "Nr", "Ref", "Ref roll"],
   ]
   for rank, headings in likeliest_first {
     for own in headings {
@@ -552,4 +553,49 @@ test "a number that may only count the lines can add a roll, but can't change on
     == Pasted { problems: [Problem { line: 2, message }] }
   expect read("Roll,Length,L*,a*,b*\n1,20,70,1,2", board)
     == Pasted { rolls: [read_roll("1", "20", "70", "1", "2")] }
+}
+
+table Caption | text: Str    | gives_names: Bool {
+  roll        | "Roll"       | true
+  roll_number | "Roll No."   | true
+  roll_hash   | "Roll #"     | true
+  roll_tag    | "ROLL TAG"   | true
+  piece_nr    | "Piece Nr."  | true
+  id          | "ID"         | true
+  tag         | "Tag"        | true
+  sample      | "Sample no." | true
+  no          | "No."        | false
+  number      | "Number"     | false
+  hash        | "#"          | false
+  item        | "Item"       | false
+  nr          | "Nr"         | false
+  reference   | "Ref roll"   | false
+  untitled    | ""           | false
+}
+
+type Numeral = Size where it <= 3
+data Numbered { caption: Caption, numeral: Numeral, is_longer: Bool, is_lighter: Bool }
+
+// Each line is a sheet of its own, so that one heading's doubt can't pass to the next.
+test "a roll on the board is changed only by a line that surely names it" (sheets: List<Numbered>) {
+  numerals: List<Text> = ["1", "007", "1A", "3-4"]
+  board = numerals.map(name => gray(name, 40, length: 30))
+  var text = "", kept = List<Roll>(), reported = List<Int>()
+  for index, sheet in sheets {
+    roll = gray(
+      numerals[sheet.numeral],
+      if sheet.is_lighter { 60 } else { 40 },
+      length: if sheet.is_longer { 80 } else { 30 },
+    )
+    text += "{sheet.caption.text},Length,L*,a*,b*\n{roll.name},{roll.length},{roll.color.l},0,0\n"
+    may_be_a_count = not sheet.caption.gives_names and roll.name is "1" | "007"
+    if kept.any(other => other.name == roll.name) or (may_be_a_count and not board.has(roll)) {
+      reported.push(2 * index + 2)
+    } else {
+      kept.push(roll)
+    }
+  }
+
+  pasted = read(text, board)
+  expect pasted.rolls == kept and pasted.problems.map(problem => problem.line) == reported
 }
