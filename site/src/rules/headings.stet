@@ -10,6 +10,7 @@ pub data Layout {
   b: Size,
   width: Size,
   says_meters: Bool = false,
+  may_count_lines: Bool = false,  // The heading doesn't say that the names' column has names.
 }
 
 pub const named = Layout { name: 0, length: 1, l: 2, a: 3, b: 4, width: 5 }
@@ -38,6 +39,7 @@ pub fn layout_from(row: [Text]) -> Layout? {
     b,
     width: cells.filled(row).size,
     says_meters: headings[length].any(word => word is "m" | "meters" | "metres"),
+    may_count_lines: sure_name_column(headings) is none,
   }
 }
 
@@ -61,19 +63,23 @@ fn starred_and_bare(row: [Text], letter: Str) -> (List<Size>, List<Size>) {
   (starred, bare)
 }
 
-// The likeliest comes first, since "Name" may be the color's, and "No." may only count the lines.
+// "No." comes last, since it may only count the lines.
 fn name_column(headings: [List<Text>]) -> Size? {
+  if sure_name_column(headings) is some(at) { return at }
+  headings.find_where(words => is_made_of(words, name_words))
+}
+
+// The likeliest comes first, since "Name" may be the color's.
+fn sure_name_column(headings: [List<Text>]) -> Size? {
   own = headings.find_where(words => {
-    is_made_of(words, name_words + ["code"]) and (words.has("roll") or words.has("piece"))
+    words is ["roll" | "piece", "tag" | "nr" | "ref"]
+      or (is_made_of(words, name_words + ["code"]) and (words.has("roll") or words.has("piece")))
   })
 
   if own is not none { return own }
-  other = headings.find_where(words => {
-    is_made_of(words, name_words) and not is_made_of(words, ["no", "number"])
+  headings.find_where(words => {
+    words == ["tag"] or (is_made_of(words, name_words) and not is_made_of(words, ["no", "number"]))
   })
-
-  if other is not none { return other }
-  headings.find_where(words => is_made_of(words, name_words))
 }
 
 fn heading_words(cell: Str) -> List<Text> {

@@ -130,7 +130,7 @@ fn read_lines(
     doubt = if roll.name == "" {
       doubt_about_nameless(roll, has_names, board)
     } else if taken.get(roll.name) is some(known) {
-      doubt_about_known(roll, known, orders, cut_by)
+      doubt_about_known(roll, known, line.may_be_counted(), orders, cut_by)
     } else if is_spent(roll.name, cut_by, now_called) {
       what_became_of(roll.name, taken, cut_by, now_called)
     } else {
@@ -185,6 +185,11 @@ fn Line.name(self) -> Text {
   if @layout.name is some(at) and @row.get(at) is some(cell) { read_name(cell) } else { "" }
 }
 
+// What's taken for its name may only be its number on the sheet.
+fn Line.may_be_counted(self) -> Bool {
+  @layout.may_count_lines and @name().chars.all(c => unicode.is_digit(c))
+}
+
 // A roll counts even if it's left out, as for a spoiled reading, but a title or a total doesn't.
 fn Line.is_named_roll(self) -> Bool {
   @name() != ""
@@ -210,8 +215,19 @@ fn doubt_about_nameless(roll: Roll, has_names: Bool, board: [Roll]) -> Text? {
 }
 
 // Says why a roll that's on the board can't take this new measurement.
-fn doubt_about_known(roll: Roll, known: Roll, orders: [Order], cut_by: CutBy) -> Text? {
+fn doubt_about_known(
+  roll: Roll,
+  known: Roll,
+  may_be_counted: Bool,
+  orders: [Order],
+  cut_by: CutBy,
+) -> Text? {
   var doubts = List<Text>()
+  if roll != known and may_be_counted {
+    doubts.push("{roll.name} may only count the lines, and would change the roll of that name.")
+    doubts.push("If it's that roll, head the column Roll.")
+  }
+
   if roll.length > known.length and cut_by.get(without_capitals(roll.name)) is some(users) {
     left = report.meters(known.length)
     doubts.push("{roll.name} has been cut for {report.named(users)}, and has only {left} left.")
