@@ -1,5 +1,5 @@
 import test_tabs { BrowserTab, css, open_tab }
-import ../helpers { cards, open_small_lot, small_lot, text_of }
+import ../helpers { add_order, cards, open_small_lot, show, small_lot, text_of }
 
 with test_tabs
 
@@ -171,4 +171,40 @@ test "a second sheet whose lines are numbered from 1 leaves the first one's roll
   tab.click("Add 2 rolls")
   expect text_of(tab, ".band :is(h2, .size, .name)")
     == "Band B | 2 rolls · 50 m | T-91 | T-90 | Band A | 2 rolls · 110 m | T-89 | T-88"
+}
+
+test "a sheet's totals and statistics aren't promised to an order" {
+  set_time_limit(120s)
+  sheet = """
+    Lot,Roll,Length (m),L*,a*,b*
+    L7,R1,50,40.0,1,2
+    L7,R2,50,40.2,1,2
+    Total,2,100,40.1,1,2
+    L7 Total,2,100,40.1,1,2
+    GRAND TOTAL :,2,100,40.1,1,2
+    L7,Avg,50,40.1,1,2
+    L7,Std Dev,0.01,0.14,0,0
+    L7,Total-7,50,70,1,2
+    """
+  tab = begin_with(sheet)
+  expect problems(tab) == [
+    "Line 4: “Total” sums up other lines, and isn't a roll.",
+    "Line 5: “L7 Total” sums up other lines, and isn't a roll.",
+    "Line 6: “GRAND TOTAL :” sums up other lines, and isn't a roll.",
+    "Line 7: “Avg” sums up other lines, and isn't a roll.",
+    "Line 8: “Std Dev” sums up other lines, and isn't a roll.",
+  ]
+  tab.click("Add 3 rolls")
+  expect cards(tab, ".bands") == "R2 R1" and cards(tab, ".pile") == "Total-7"
+
+  tab.click("R1")
+  tab.type("Name", "Grand Total")
+  tab.click("Save readings")
+  expect text_of(tab, "dialog [role=alert]")
+    == "A paste would take “Grand Total” for a total, so it can't be a name."
+  tab.click("Close")
+
+  show(tab, "Cutting plan")
+  add_order(tab, "Coats", "60", "2.5")
+  expect text_of(tab, ".order .outcome") == "The longest band is 50 m short"
 }
