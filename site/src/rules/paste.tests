@@ -599,3 +599,55 @@ test "a roll on the board is changed only by a line that surely names it" (sheet
   pasted = read(text, board)
   expect pasted.rolls == kept and pasted.problems.map(problem => problem.line) == reported
 }
+
+const sums_up: List<Text> = [
+  "Total", "Totals", "Subtotal", "Sum", "Average", "Mean", "Avg", "Min", "Max", "Std Dev",
+  "Grand Total", "Lot 7 Total", "Grand\u{a0}Total",
+]
+
+const only_looks_so: List<Text> = [
+  "Total-7", "Total 7", "Nototal", "L7-Total", "Maxi", "Lot Sum", "Std",
+]
+
+type Capitals = given | upper | lower
+type Colon = without | close | spaced
+type LabelPlace = name | first_cell | note
+data Label { word: u8, capitals: Capitals, colon: Colon }
+
+fn Label.spelled(self, words: [Text]) -> Text {
+  word = words[Int(@word) % words.size]
+  cased = match @capitals {
+    :given => word
+    :upper => word.upper_ascii()
+    :lower => word.lower_ascii()
+  }
+
+  cased + ["", ":", " :"][Int(@colon)]
+}
+
+test "a sheet gives just its rolls' meters, however its summary is worded and wherever it's labeled" (
+  label: Label,
+  is_summary_word: Bool,
+  place: LabelPlace,
+  has_names: Bool,
+) {
+  word = label.spelled(if is_summary_word { sums_up } else { only_looks_so })
+  last = match place {
+    :name => "L7,{word},100,40,1,2,ok"
+    :first_cell => "{word},2,100,40,1,2,ok"
+    :note => "L7,R3,100,40,1,2,{word}"
+  }
+
+  (one, other) = if has_names { ("R1", "R2") } else { ("", "") }
+  pasted =
+    read("Lot,Roll,Length,L*,a*,b*,Note\nL7,{one},50,40,1,2,\nL7,{other},50,40,1,2,\n{last}", [])
+  lengths = pasted.rolls.map(roll => roll.length)
+  if is_summary_word and place != :note {
+    message = "“{word}” sums up other lines, and isn't a roll."
+    expect lengths == [50, 50] and pasted.problems == [Problem { line: 4, message }]
+  } else {
+    expect lengths == if has_names { [50, 50, 100] } else { [100] }
+  }
+
+  expect (new_name("b", word) == word) == not is_summary_word
+}
