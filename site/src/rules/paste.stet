@@ -18,7 +18,10 @@ pub data Unreadable { message: Text }
 // Proposing bands compares every two rolls, and takes a few seconds for this many.
 const max_rolls = 1000
 
-const summary_words = ["total", "totals", "subtotal", "sum", "average", "mean"]
+// Besides these, any label whose last word is Total sums up other lines.
+const summary_words = [
+  "totals", "subtotal", "sum", "average", "avg", "mean", "min", "max", "std dev",
+]
 
 // A line that's neither blank nor a heading, and the layout that it stands under.
 data Line { number: Int, row: List<Text>, layout: Layout }
@@ -158,10 +161,7 @@ fn read_lines(
 
 fn read_line(line: Line, above: [Roll]) -> Roll {
   (row, layout, name) = (line.row, line.layout, line.name())
-
-  // Among rolls that have no names, a total still begins with its own.
-  label = if layout.name is none { read_name(row[0]) } else { name }
-  if is_summary(label) {
+  if line.summary_label() is some(label) {
     fail Unreadable { message: "“{label}” sums up other lines, and isn't a roll." }
   }
 
@@ -185,6 +185,11 @@ fn Line.name(self) -> Text {
   if @layout.name is some(at) and @row.get(at) is some(cell) { read_name(cell) } else { "" }
 }
 
+// A total may be labeled in its first cell, and have a count of rolls where a name would be.
+fn Line.summary_label(self) -> Text? {
+  [@name(), read_name(@row[0])].first_where(label => is_summary(label))
+}
+
 // What's taken for its name may only be its number on the sheet.
 fn Line.may_be_counted(self) -> Bool {
   @layout.may_count_lines and @name().chars.all(c => unicode.is_digit(c))
@@ -193,13 +198,15 @@ fn Line.may_be_counted(self) -> Bool {
 // A roll counts even if it's left out, as for a spoiled reading, but a title or a total doesn't.
 fn Line.is_named_roll(self) -> Bool {
   @name() != ""
-    and not is_summary(@name())
+    and @summary_label() is none
     and @row.size >= @layout.width
     and headings.looks_like_roll(@row)
 }
 
 fn is_summary(name: Str) -> Bool {
-  summary_words.has(without_capitals(name.strip_suffix(":") else name))
+  plain = without_capitals(name.strip_suffix(":") else name)
+  words = unicode.words(plain)
+  words.last() == "total" or summary_words.has(words.join(" "))
 }
 
 fn without_capitals(name: Str) -> Text { unicode.fold_full(name) }
