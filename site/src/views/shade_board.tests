@@ -1,5 +1,7 @@
-import test_tabs { css, open_tab, wait }
-import ../helpers { cards, carry, drag, open_small_lot, text_of }
+import test_tabs { BrowserTab, css, open_tab, wait }
+import ../helpers {
+  cards, carry, cutting_list, drag, open_small_lot, open_three_orders, show, text_of,
+}
 
 with test_tabs
 
@@ -149,4 +151,39 @@ test "the keyboard can find out which rolls are a band's widest pair" {
 
   wait(1s)
   expect tab.is_visible("a and c")
+}
+
+// Holds a card over a point of an element, in pixels from its top left corner.
+fn hold_over(tab: BrowserTab, name: Str, selector: Str, x: F64, y: F64) {
+  tab.hover(css(".name", text: name))
+  tab.pointer_down()
+  tab.point_at(css(selector), x, y)
+  wait(500ms)
+}
+
+fn let_go(tab: BrowserTab) {
+  tab.pointer_up()
+  wait(500ms)
+}
+
+test "a card that's let go on the heading Unmatched, or just inside its box, leaves the plan" {
+  set_time_limit(120s)
+  tab = open_three_orders()
+  tab.resize(1280, 800)
+  show(tab, "Board")
+  heading = tab.bounding_box(css(".pile h2"))
+  for (selector, y) in [(".pile h2", heading.height / 2.0), (".pile", 2.0)] {
+    hold_over(tab, "c", selector, 50.0, y)
+    let_go(tab)
+    expect cards(tab, ".pile") == "c x" and tab.count(css(".band")) == 2
+    expect cutting_list(tab).filter(line => line.starts_with("Caps")) == ["Caps,A,a,0.00,15.00,"]
+    expect text_of(tab, ".order-strip li:first-child small") == "The longest band is 15 m short"
+    tab.click("Undo")
+    wait(20s)
+  }
+
+  box = tab.bounding_box(css(".new-band"))
+  hold_over(tab, "c", ".new-band", box.width / 2.0, box.height / 2.0)
+  let_go(tab)
+  expect cards(tab, "#band-1") == "c" and text_of(tab, "#band-1 h2") == "Band B"
 }
