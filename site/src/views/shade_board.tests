@@ -187,3 +187,39 @@ test "a card that's let go on the heading Unmatched, or just inside its box, lea
   let_go(tab)
   expect cards(tab, "#band-1") == "c" and text_of(tab, "#band-1 h2") == "Band B"
 }
+
+// Where the roll b0 has gone, or which band has refused it.
+fn fate(tab: BrowserTab) -> Text {
+  if tab.count(css(".refusal")) == 1 { return text_of(tab, ".refusal strong") }
+  if cards(tab, ".pile").contains("b0") { return "unmatched" }
+  "one of {tab.count(css(".band"))} bands"
+}
+
+// No other band can take b0. The bands stand in rows, beside a pile that's taller than they are.
+test "a card that's let go at any corner of any column's box goes there, or is refused there" {
+  set_time_limit(240s)
+  tab = open_tab("/")
+  tab.resize(each(900, 1280), 1000)
+  tab.type("Formula", "CIE76")
+  banded = List.filled_by(8, i => "b{i} 50 {90 - i / 2 * 5} 0 0")
+  unmatched = List.filled_by(8, i => "u{i} 50 {60 - i * 3} 0 0")
+  tab.paste(css("h1"), (banded + unmatched).join("\n"))
+  tab.click("Add 16 rolls")
+  for (column, expected) in [
+    ("#band-1", "b0 can't join band B"),
+    ("#band-2", "b0 can't join band C"),
+    ("#band-3", "b0 can't join band D"),
+    (".new-band", "one of 5 bands"),
+    (".pile", "unmatched"),
+  ] {
+    box = tab.bounding_box(css(column))
+    for x in [2.0, box.width - 2.0] {
+      for y in [2.0, box.height - 2.0] {
+        hold_over(tab, "b0", column, x, y)
+        let_go(tab)
+        expect (x, y, fate(tab)) == (x, y, expected)
+        tab.click(if expected.starts_with("b0") { css(".refusal button") } else { "Undo" })
+      }
+    }
+  }
+}
