@@ -15,11 +15,14 @@ class Browser:
         self.session = self.call("Target.attachToTarget", flatten=True, **target)
         self.call("Emulation.setFocusEmulationEnabled", enabled=True)
 
-    def call(self, method, **params):
+    def send(self, method, **params):
         self.last_id += 1
         command = {"id": self.last_id, "method": method, "params": params, **self.session}
         self.process.stdin.write(json.dumps(command).encode() + b"\0")
         self.process.stdin.flush()
+
+    def call(self, method, **params):
+        self.send(method, **params)
         while True:
             reply = json.loads(bytes(iter(lambda: self.process.stdout.read(1)[0], 0)))
             if reply.get("id") == self.last_id:

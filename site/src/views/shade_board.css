@@ -107,16 +107,19 @@ header p {
   color: var(--muted-foreground);
 }
 
+/* Its borders are clear, since they only stretch it toward a held card (stretch.stet). */
 .cards {
   position: relative;
+  box-sizing: content-box;
   flex: 1;
   display: flex;
   flex-direction: column;
   gap: 0.4rem;
-  min-height: 3.9rem;
-  max-height: max(23.5rem, 100dvh - 24rem);
+  min-height: 3.1rem;
+  max-height: max(22.7rem, 100dvh - 24.8rem);
   margin: 0;
   padding: 0.4rem;
+  border: 0 solid transparent;
   overflow-y: auto;
   scrollbar-width: thin;
 }

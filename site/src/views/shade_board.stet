@@ -1,4 +1,5 @@
 // The board: a column for each band, a place to start another, and the unmatched pile.
+import browser
 import icons { Icon }
 import extra/sortable
 import widgets/toasts
@@ -8,6 +9,7 @@ import ../rules/columns { Place }
 import ../rules/report { Card, meters }
 import ../rules/roll { widest_pair }
 import ./card { RollCard }
+import ./stretch
 
 // The bands come first, then an empty list that stands for a new band, and then the pile.
 live lists = report.band_cards(desk.board) + [List<Card>(), report.pile_cards(desk.board)]
@@ -27,6 +29,26 @@ live flagged: List<Text> = if @held is none and desk.refusal is some(refusal) {
   @verdicts.filter(fit => not fit.is_within).map(fit => fit.worst.other.name)
 }
 
+// This listener is there before a drag adds its own, so it hears of each move first.
+fn follow_pointer() {
+  window.on_pointermove(
+    event => if @dragging.is_pressed { stretch.point_at(event.client_x, event.client_y) },
+    capture: true,
+  )
+}
+
+// The columns also move under a pointer that's still, as the gap opens or the page scrolls.
+task keep_stretching {
+  restart on @dragging.is_pressed
+
+  while @dragging.is_pressed {
+    stretch.reach_pointer()
+    _ = await Window.next_frame()
+  }
+
+  stretch.forget_pointer()
+}
+
 fn drop(move: sortable.Move<Text>) {
   list = move.to.list
   place: Place = if list < @band_count {
@@ -41,7 +63,7 @@ fn drop(move: sortable.Move<Text>) {
 }
 
 pub view ShadeBoard() {
-  <div class="shade-board" class.dragging={@held is not none}>
+  <div class="shade-board" class.dragging={@held is not none} on.mount={follow_pointer()}>
     <div class="bands">
       for index, band in desk.board.bands() key index {
         <BandColumn index={index} letter={desk.letters[index]} band={band}/>

@@ -223,3 +223,33 @@ test "a card that's let go at any corner of any column's box goes there, or is r
     }
   }
 }
+
+test "a card that's carried onto a heading by a finger lands there" {
+  set_time_limit(120s)
+  tab = open_small_lot()
+  tab.finger_down(css(".name", text: "b"), 2.0, 5.0)
+  wait(1s)
+  tab.finger_move(css(".pile"), 50.0, 2.0)
+  tab.finger_up()
+  wait(500ms)
+  expect cards(tab, ".pile") == "b x"
+}
+
+test "a long band scrolls for a card that's held at the top of its cards, or on its heading" {
+  set_time_limit(120s)
+  tab = open_tab("/")
+  tab.paste(css("h1"), List.filled_by(20, i => "b{i} 50 50 0 0").join("\n"))
+  tab.click("Add 20 rolls")
+  for selector in ["#band-0 .cards", "#band-0 h2"] {
+    box = tab.bounding_box(css("#band-0"))
+    tab.scroll_by(css("#band-0 .cards"), 0.0, 300.0)
+    tab.point_at(css("#band-0 .cards"), 100.0, 200.0)
+    tab.pointer_down()
+    tab.point_at(css(selector), 100.0, 10.0)
+    wait(2s)
+    expect tab.bounding_box(css("#band-0")) == box
+    let_go(tab)
+    expect tab.bounding_box(css("#band-0 li:first-child")).y
+      > tab.bounding_box(css("#band-0 .cards")).y
+  }
+}
