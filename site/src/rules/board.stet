@@ -66,6 +66,14 @@ pub fn Board.find(self, name: Str) -> Roll? {
   @columns.rolls_at(place)[position]
 }
 
+pub proof fn Board.finds(self, roll: Roll) {
+  require @has(roll)
+  claim @find(roll.name) is not none
+
+  end_to_end_counts(@bands(), @pile())
+  prove end_to_end(@bands(), @pile()).has(roll)
+}
+
 // A name is enough to tell a roll in a band from every other.
 pub proof fn Board.names_differ(self) {
   claim every i, band in @bands() {

@@ -7,7 +7,7 @@ import ./color { Axis, Lab, Lightness, Reading }
 import ./headings { Layout, layout_from }
 import ./plan { Order, holders }
 import ./report
-import ./roll { EarlierName, Length, Meters, Roll }
+import ./roll { EarlierName, Length, Meters, Roll, is_named }
 
 pub data Problem { key line: Int, message: Text }
 pub data Pasted { rolls: List<Roll> = [], problems: List<Problem> = [] }
@@ -35,6 +35,13 @@ pub fn read(
   cut_orders: [Order] = [],
   earlier_names: [EarlierName] = [],
 ) -> Pasted {
+  // No roll is added under an earlier name, in any capitals.
+  claim every roll in result.rolls {
+    is_named(board, roll.name) or every earlier in earlier_names {
+      without_capitals(earlier.name) != without_capitals(roll.name)
+    }
+  }
+
   plain = (text.strip_prefix("\u{feff}") else text).replace("\r\n", "\n").replace("\r", "\n")
   rows = plain.lines().map(line => cells.split(line))
   if headings.doubt_about(rows.map(row => cells.filled(row).list())) is some((index, doubt)) {
@@ -68,12 +75,18 @@ fn by_roll_used(cut_orders: [Order]) -> CutBy {
 type NowCalled = Map<Text, Set<Text>>
 
 fn by_earlier_name(earlier_names: [EarlierName]) -> NowCalled {
+  claim every earlier in earlier_names { result.has(without_capitals(earlier.name)) }
+
   var now_called = NowCalled()
   for earlier in earlier_names {
     now_called.get_or_insert(without_capitals(earlier.name), Set<Text>()).add(earlier.roll)
   }
 
   now_called
+}
+
+spec fn is_allowed(name: Str, board: [Roll], now_called: NowCalled) -> Bool {
+  is_named(board, name) or not now_called.has(without_capitals(name))
 }
 
 // These are the only earlier names that an older save has.
@@ -118,6 +131,8 @@ fn read_lines(
   cut_by: CutBy,
   now_called: NowCalled,
 ) -> Pasted {
+  claim every roll in result.rolls { roll.name == "" or is_allowed(roll.name, board, now_called) }
+
   taken = Map.of(board, roll => (roll.name, roll))
   spelled_on_board = Map.of(board, roll => (without_capitals(roll.name), roll.name))
   var spelled_above = Map<Text, Text>()
@@ -366,6 +381,9 @@ fn read_number(label: Str, cell: Str, rounding: Round) -> Reading {
 }
 
 fn name_the_nameless(edit rolls: List<Roll>, board: [Roll], cut_by: CutBy, now_called: NowCalled) {
+  proved require every roll in rolls { roll.name == "" or is_allowed(roll.name, board, now_called) }
+  claim every roll in rolls { is_allowed(roll.name, board, now_called) }
+
   in_use = Set.of((board + rolls).map(roll => without_capitals(roll.name)))
   var number = 0
   for edit roll in rolls {

@@ -48,6 +48,15 @@ spec fn Project.keeps_holds_of(self, before: Project) -> Bool {
   }
 }
 
+// No roll that's still on the board, or in the record of cut orders, has lost an earlier name.
+spec fn Project.keeps_earlier_names_of(self, before: Project) -> Bool {
+  every earlier in before.earlier_names {
+    @earlier_names.has(earlier)
+      or (@board.find(earlier.roll) is none
+        and every order in @cut_orders { not order.holds(earlier.roll) })
+  }
+}
+
 // The rolls that it holds have the lengths, the readings and the letter that they had.
 spec fn keeps_rolls(order: Order, before: [Band], after: [Band]) -> Bool {
   every was in before {
@@ -79,6 +88,7 @@ fn is_disturbed(order: Order, before: [Band], after: [Band]) -> Bool {
 pub fn Project.set_board(edit self, board: Board) {
   claim @orders == old @orders and @cut_orders == old @cut_orders and @keeps_holds_of(old self)
   claim if fails { identical(self, old self) } else { @board == board }
+  claim @keeps_earlier_names_of(old self)
   claim if fails InTheWay { order } {
     @orders.has(order)
       and order.is_released()
@@ -123,6 +133,17 @@ pub fn Project.correct(edit self, name: Str, roll: Roll) {
       and follow_rename(@cut_orders, old @cut_orders, name, roll.name))
   claim fails or @board.has(roll)
 
+  // The name that it gives up is remembered, and so is each that it had before.
+  claim fails or roll.name == name or @earlier_names.has(EarlierName { name, roll: roll.name })
+  claim fails or every earlier in old @earlier_names {
+    earlier.roll != name or @earlier_names.has(EarlierName { ..earlier, roll: roll.name })
+  }
+
+  // Every other roll keeps its own.
+  claim every earlier in old @earlier_names {
+    earlier.roll == name or not (old self).knows(earlier.roll) or @earlier_names.has(earlier)
+  }
+
   // A rename alone is never refused, and changes nothing but that name.
   claim if (old @board).find(name) == Roll { ..roll, name } {
     succeeds and @is_renamed(old self, name, roll.name)
@@ -132,6 +153,13 @@ pub fn Project.correct(edit self, name: Str, roll: Roll) {
   if @board.find(name) != measured {
     var board = copy @board
     board.add(measured)
+    prove board.find(name) is not none
+    prove every earlier in @earlier_names {
+      @board.find(earlier.roll) is none or board.find(earlier.roll) is not none
+    } by {
+      if @board.find(earlier.roll) is some(known) and earlier.roll != name { board.finds(known) }
+    }
+
     @set_board(board)
   }
 
@@ -142,6 +170,13 @@ pub fn Project.correct(edit self, name: Str, roll: Roll) {
 fn Project.rename(edit self, name: Str, new_name: Str) {
   require @board.find(new_name) is none
   claim @is_renamed(old self, name, new_name)
+  claim @earlier_names.has(EarlierName { name, roll: new_name })
+  claim every earlier in old @earlier_names {
+    @earlier_names.has(
+      if earlier.roll == name { EarlierName { ..earlier, roll: new_name } } else { earlier }
+    )
+  }
+
   claim every roll: Roll {
     not (old @board).has(Roll { ..roll, name }) or @board.has(Roll { ..roll, name: new_name })
   }
@@ -256,6 +291,8 @@ pub fn Project.take_in(edit self, rolls: [Roll], intake: Intake) {
     or @orders == (old @orders).filter(order => intake != :replace or not sample.orders.has(order))
 
   claim fails or @cut_orders == if intake == :replace { [] } else { old @cut_orders }
+  claim fails
+    or if intake == :replace { @earlier_names == [] } else { @keeps_earlier_names_of(old self) }
 
   // Each pasted roll is on the board, by its last measurement.
   claim fails
@@ -302,6 +339,7 @@ pub fn Project.take_in(edit self, rolls: [Roll], intake: Intake) {
 // A new order goes last, under an id that no other has.
 pub fn Project.add_order(edit self, order: Order) {
   require not order.is_released()
+  claim @earlier_names == old @earlier_names
   claim @board == old @board and @cut_orders == old @cut_orders
   claim @orders.last() is some(added)
     and @orders == old @orders + [Order { ..order, id: added.id }]
@@ -319,6 +357,7 @@ pub fn Project.add_order(edit self, order: Order) {
 
 pub fn Project.update_order(edit self, order: Order) {
   require not order.is_released()
+  claim @earlier_names == old @earlier_names
   claim @board == old @board and @cut_orders == old @cut_orders and @keeps_holds_of(old self)
   claim fails == (old @orders).any(other => other.id == order.id and other.is_released())
   claim if fails { identical(self, old self) }
@@ -328,6 +367,7 @@ pub fn Project.update_order(edit self, order: Order) {
 }
 
 pub fn Project.remove_order(edit self, id: Int) {
+  claim @earlier_names == old @earlier_names
   claim @board == old @board and @cut_orders == old @cut_orders and @keeps_holds_of(old self)
   claim fails == (old @orders).any(order => order.id == id and order.is_released())
   claim if fails { identical(self, old self) }
@@ -343,6 +383,7 @@ pub fn Project.refuse_if_released(self, id: Int) {
 }
 
 pub fn Project.move_order(edit self, move: Move<Int>) {
+  claim @earlier_names == old @earlier_names
   claim @board == old @board
     and @cut_orders == old @cut_orders
     and is_permutation(@orders, old @orders)
@@ -353,6 +394,7 @@ pub fn Project.move_order(edit self, move: Move<Int>) {
 // The order comes to hold what the plan gave it, and its band is accepted. One that has no fabric
 // stays planned.
 pub fn Project.release(edit self, id: Int) {
+  claim @earlier_names == old @earlier_names
   claim @keeps_holds_of(old self) and @cut_orders == old @cut_orders
   claim every roll: Roll { @board.has(roll) == (old @board).has(roll) }
   claim if (old @orders).find_where(order => order.id == id) is some(at) {
@@ -370,6 +412,7 @@ pub fn Project.release(edit self, id: Int) {
 
 // The order is planned again, and its band stays accepted.
 pub fn Project.take_back(edit self, id: Int) {
+  claim @earlier_names == old @earlier_names
   claim @board == old @board and @cut_orders == old @cut_orders
   claim @orders
     == if (old @orders).find_where(order => order.id == id) is some(at) {
@@ -383,6 +426,7 @@ pub fn Project.take_back(edit self, id: Int) {
 
 // A released order's meters come off its rolls, and it joins the record of cut orders.
 pub fn Project.mark_cut(edit self, id: Int) {
+  claim @earlier_names == old @earlier_names
   claim if (old @orders).find_where(order => order.id == id and order.is_released()) is some(at) {
     cut = (old @orders)[at]
     @board.is_left_of(old @board, cut.held)
