@@ -118,6 +118,7 @@ pub fn plan(board: Board, orders: [Order]) -> List<Outcome> {
         }
     }
 
+    // No two of the orders so far share any fabric.
     invariant every j, one in outcomes {
       every k, other in outcomes { j == k or not share_fabric(one.pieces, other.pieces) }
     }
