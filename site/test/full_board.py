@@ -1,5 +1,5 @@
 #!/usr/bin/env python3
-"""Releases and cuts orders, and renames a roll, on a board of 1,000 rolls, and times each step."""
+"""Releases and cuts orders, renames a roll and pastes a sheet on a board of 1,000 rolls, and times each step."""
 import json, sys, time
 
 sys.dont_write_bytecode = True
@@ -18,7 +18,8 @@ def saved_board(band_count):
     garments = min(size, ROLLS // ORDERS) * ROLL_METERS - 1
     orders = [{"id": 10 + n, "name": f"Order {n}", "garments": garments, "each": 1} for n in range(ORDERS)]
     board = {"tolerance": {"formula": "cie76", "limit": 1}, "bands": bands, "pile": []}
-    return {"board": board, "orders": orders}, garments
+    earlier_names = [{"name": f"Old-{n}", "roll": f"R-{n}"} for n in range(ROLLS)]
+    return {"board": board, "orders": orders, "earlier_names": earlier_names}, garments
 
 
 def click(browser, label):
@@ -26,12 +27,16 @@ def click(browser, label):
         .find(it => (it.ariaLabel ?? it.innerText).startsWith({json.dumps(label)})).click(); {NEXT_FRAME}""")
 
 
-def save_name(browser, name):
+def fill(browser, tag, text):
     browser.run(f"""{{
-        const field = document.querySelector("dialog[open] input");
-        field.value = {json.dumps(name)};
+        const field = document.querySelector("dialog[open] {tag}");
+        field.value = {json.dumps(text)};
         field.dispatchEvent(new Event("input", {{bubbles: true}}));
-    }}""")
+    }}; {NEXT_FRAME}""")
+
+
+def save_name(browser, name):
+    fill(browser, "input", name)
     click(browser, "Save readings")
 
 
@@ -68,6 +73,11 @@ def work_through(browser, address):
         timed("roll's dialog", lambda: click(browser, "R-0"))
         timed("rename, held", lambda: save_name(browser, "Renamed"))
         browser.expect_text("Order 0 has a renamed roll")
+        click(browser, "Paste rolls")
+        old_sheet = "\n".join(f"Old-{n},{ROLL_METERS},50,0,0" for n in range(ROLLS))
+        timed("old sheet", lambda: fill(browser, "textarea", old_sheet))
+        browser.expect_text("Line 1: Old-0 is now called Renamed.")
+        browser.expect_text("Add 0 rolls")
 
         saved = json.loads(browser.run("localStorage.getItem('shade-bands')"))
         meters = sum(roll["length"] for band in saved["board"]["bands"] for roll in band["rolls"])
