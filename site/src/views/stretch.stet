@@ -3,6 +3,9 @@
 // went further, a long list would no longer scroll for a card that's held at its top.
 import browser
 
+// In pixels. Each new stretch lays out all of a list's cards again, which is slow for hundreds.
+const step = 16.0
+
 var pointer: (F64, F64)? = none
 var stretched: HTMLElement? = none
 
@@ -25,10 +28,12 @@ pub fn reach_pointer() {
     // These leave out the borders that it's stretched by.
     top = found.get_bounding_client_rect().top + F64(found.client_top)
     bottom = top + F64(found.client_height)
-    stretch(found, max(top - y, 0.0).ceil(), max(y - bottom, 0.0).ceil())
+    stretch(found, in_steps(top - y), in_steps(y - bottom))
     @stretched = found
   }
 }
+
+fn in_steps(distance: F64) -> F64 { (max(distance, 0.0) / step).ceil() * step }
 
 // The list of the column whose box has this point of the window.
 fn list_at(x: F64, y: F64) -> HTMLElement? {
