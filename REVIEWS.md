@@ -1,5 +1,8 @@
 # Reviews
 
+Bugs 1, 2, 6 and 8 have since been fixed, and so have the gaps about a renamed roll's old name and
+about other summary lines. The rest are open.
+
 ## 2027-01-09, at 6b34bb0
 
 **What I tried,** all in Chromium, on the built site:
