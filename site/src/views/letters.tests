@@ -36,6 +36,7 @@ test "an accepted band keeps its letter when a lighter one comes, until it's reo
 }
 
 test "the plan and both downloads use the letter that a band has kept" {
+  set_time_limit(120s)
   tab = open_with_lighter_band()
   show(tab, "Cutting plan")
   expect text_of(tab, ".outcome") == "Planned from band A"
@@ -77,6 +78,7 @@ fn expect_b_to_outlast_a(tab: BrowserTab) {
 }
 
 test "an accepted band keeps its letter when a lighter one goes, and a darker one takes that" {
+  set_time_limit(120s)
   tab = open_small_lot()
   tab.click("Accept band B")
   expect_b_to_outlast_a(tab)

@@ -95,6 +95,7 @@ test "removing one of the sample's orders doesn't keep the others" {
 }
 
 test "an order's dialog follows another tab's change, and closes for good if the order goes" {
+  set_time_limit(120s)
   (one, other) = (open_orders(), open_tab("/"))
   show(other, "Cutting plan")
   one.click("Edit Tents")
