@@ -1,5 +1,5 @@
 import test_tabs { css, open_tab }
-import ./helpers { show }
+import ./helpers { paste, show }
 
 with test_tabs
 
@@ -14,7 +14,7 @@ test "every tab and dialog fits a phone" {
   tab.click("R-119")
   expect not tab.overflows_horizontally(css("dialog"))
   tab.click("Close")
-  tab.paste(css("h1"), "p 10 57 1 -9")
+  paste(tab, "p 10 57 1 -9")
   expect not tab.overflows_horizontally(css("dialog"))
 }
 

@@ -1,5 +1,5 @@
 import test_tabs { BrowserTab, css, open_blank_tab, open_tab, role }
-import ./helpers { cards, drag, show, text_of }
+import ./helpers { add_rolls, cards, drag, show, text_of }
 
 with test_tabs
 
@@ -69,8 +69,7 @@ test "a tab that missed a change doesn't write over it" {
 
 test "a paste that wasn't saved isn't said to be added, and can be sent again" {
   tab = open_stale_tab()
-  tab.paste(css("h1"), "p 10 57 1 -9")
-  tab.click("Add 1 roll")
+  add_rolls(tab, "p 10 57 1 -9")
   expect tab.is_visible(overtaken) and not tab.is_visible("Added 1 roll.")
   tab.click("Add 1 roll")
   expect tab.is_visible("Added 1 roll.") and cards(tab, ".pile") == "p"

@@ -32,9 +32,14 @@ pub const small_lot = """
   x 99 55.0 0 0
   """
 
-pub fn open_small_lot() -> BrowserTab {
+pub fn open_under_cie76() -> BrowserTab {
   tab = open_tab("/")
   tab.type("Formula", "CIE76")
+  tab
+}
+
+pub fn open_small_lot() -> BrowserTab {
+  tab = open_under_cie76()
   tab.click("Paste rolls")
   tab.type("Rolls", small_lot)
   tab.click("Add 6 rolls")
@@ -92,4 +97,37 @@ pub fn told(tab: BrowserTab) -> Text {
   text = text_of(tab, ".toast[data-kind=warning]").replace(" ×", "")
   wait(20s)
   text
+}
+
+pub const to_pile = "Add them to the unmatched pile"
+pub const as_new_board = "Start a new board with them"
+
+// Pastes on the page, which opens the dialog. Without a choice, the dialog's own is kept.
+pub fn paste(tab: BrowserTab, lines: Str, choice: Str? = none) {
+  tab.paste(css("h1"), lines)
+  if choice is some(label) { tab.click(label) }
+}
+
+// Pastes lines that should all be read as rolls, and adds them.
+pub fn add_rolls(tab: BrowserTab, lines: Str, choice: Str? = none) {
+  paste(tab, lines, choice: choice)
+  tab.click("Add {lines.lines().size.with_noun("roll", "rolls")}")
+}
+
+// The lines that the paste dialog says it will leave out.
+pub fn problems(tab: BrowserTab) -> List<Text> {
+  tab.texts(css(".problems li")).map(text => text.replace("\u{a0}", " "))
+}
+
+// Saves a name in the roll's dialog, which is open.
+pub fn save_name(tab: BrowserTab, typed: Str) {
+  tab.type("Name", typed)
+  tab.click("Save readings")
+}
+
+pub fn rename(tab: BrowserTab, name: Str, typed: Str) {
+  tab.click(name)
+  expect tab.value("Name") == name
+  save_name(tab, typed)
+  expect tab.count(css("dialog[open]")) == 0
 }

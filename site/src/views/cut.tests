@@ -1,7 +1,8 @@
 // Marking an order as cut, and the record that it leaves.
 import test_tabs { BrowserTab, css }
 import ../helpers {
-  add_order, choose, cutting_list, open_three_orders, set_garments, show, slip, small_lot, text_of,
+  add_order, add_rolls, as_new_board, choose, cutting_list, open_three_orders, paste, problems,
+  save_name, set_garments, show, slip, small_lot, text_of, to_pile,
 }
 
 with test_tabs
@@ -58,8 +59,7 @@ test "a band that's cut to its end goes, and the record doesn't follow its lette
   cut(tab, "Vests")
   expect bands(tab) == "Band A | a | 40 m | b | 30 m | c | 50 m" and record(tab) == vests
 
-  tab.paste(css("h1"), "y 10 70 0 0\nz 10 70.2 0 0")
-  tab.click("Add 2 rolls")
+  add_rolls(tab, "y 10 70 0 0\nz 10 70.2 0 0")
   tab.reload()
   expect bands(tab) == "Band A | z | 10 m | y | 10 m | Band B | a | 40 m | b | 30 m | c | 50 m"
   expect record(tab) == vests
@@ -78,8 +78,7 @@ test "the record adds up two pieces of one roll" {
 fn open_all_cut() -> BrowserTab {
   tab = open_three_orders()
   choose(tab, "Clear everything")
-  tab.paste(css("h1"), "a 40 60 0 0\nb 30 59.6 0 0")
-  tab.click("Add 2 rolls")
+  add_rolls(tab, "a 40 60 0 0\nb 30 59.6 0 0")
   add_order(tab, "Coats", "28", "2.5")
   cut(tab, "Coats")
   tab
@@ -96,17 +95,12 @@ test "the sample and clearing everything each empty the record, even if nothing 
   }
 }
 
-fn problems(tab: BrowserTab) -> List<Text> {
-  text_of(tab, ".problems li").split_text(" | ").map(line => Text(line))
-}
-
 test "cut fabric stays gone when the lab's sheet is pasted again, until a new board is started" {
   set_time_limit(120s)
   tab = open_three_orders()
   cut(tab, "Coats")
   tab.reload()
-  tab.paste(css("h1"), small_lot)
-  tab.click("Add them to the unmatched pile")
+  paste(tab, small_lot, choice: to_pile)
   expect problems(tab) == [
     "Line 1: a has been cut for Coats.",
     "Line 2: b has been cut for Coats.",
@@ -115,7 +109,7 @@ test "cut fabric stays gone when the lab's sheet is pasted again, until a new bo
   tab.click("Add 3 rolls")
   expect text_of(tab, ".roll :is(.name, .length)") == "c | 20 m | d | 60 m | e | 25 m | x | 99 m"
 
-  tab.paste(css("h1"), "A 5 60 0 0\nc 18 59.2 0 0")
+  paste(tab, "A 5 60 0 0\nc 18 59.2 0 0")
   expect problems(tab) == ["Line 1: A has been cut for Coats."]
   tab.click("Add 1 roll")
   expect text_of(tab, "#band-0 .length") == "18 m"
@@ -124,8 +118,7 @@ test "cut fabric stays gone when the lab's sheet is pasted again, until a new bo
   tab.click("Save readings")
   expect text_of(tab, "#band-0 .length") == "22 m"
 
-  tab.paste(css("h1"), small_lot)
-  tab.click("Start a new board with them")
+  paste(tab, small_lot, choice: as_new_board)
   expect tab.count(css(".problems")) == 0
   tab.click("Add 6 rolls")
   expect record(tab) == ""
@@ -139,15 +132,13 @@ test "cut fabric stays gone after its roll is renamed, and the record has the ne
   cut(tab, "Coats")
   tab.reload()
   tab.click("c")
-  tab.type("Name", "a")
-  tab.click("Save readings")
+  save_name(tab, "a")
   expect text_of(tab, "dialog [role=alert]") == "Another roll called a has been cut for Coats."
-  tab.type("Name", "c2")
-  tab.click("Save readings")
+  save_name(tab, "c2")
   tab.reload()
   expect record(tab).ends_with("40 m of a, 30 m of b, 30 m of c2")
 
-  tab.paste(css("h1"), "c 50 59.2 0 0\nc2 50 59.2 0 0")
+  paste(tab, "c 50 59.2 0 0\nc2 50 59.2 0 0")
   expect problems(tab) == [
     "Line 1: c has been cut for Coats. c is now called c2.",
     "Line 2: c2 has been cut for Coats, and has only 20 m left.",
@@ -157,9 +148,9 @@ test "cut fabric stays gone after its roll is renamed, and the record has the ne
 test "a paste doesn't start a new board unasked when every roll has been cut" {
   set_time_limit(120s)
   tab = open_all_cut()
-  tab.paste(css("h1"), small_lot)
+  paste(tab, small_lot)
   expect problems(tab) == ["Line 1: a has been cut for Coats.", "Line 2: b has been cut for Coats."]
-  expect tab.is_visible("Start a new board with them")
+  expect tab.is_visible(as_new_board)
   tab.click("Add 4 rolls")
   expect record(tab).starts_with("Coats")
 }

@@ -1,16 +1,11 @@
 // Letters get written on the rolls, so every part of the page has to agree on them.
 import csv
-import test_tabs { BrowserTab, css, open_blank_tab }
-import ../helpers { add_order, drag, open_small_lot, show, text_of }
+import test_tabs { BrowserTab, open_blank_tab }
+import ../helpers { add_order, add_rolls, drag, open_small_lot, show, text_of }
 
 with test_tabs
 
 const columns = ".band :is(h2, .name)"
-
-fn add_two(tab: BrowserTab, lines: Str) {
-  tab.paste(css("h1"), lines)
-  tab.click("Add 2 rolls")
-}
 
 fn open_with_lighter_band() -> BrowserTab {
   tab = open_small_lot()
@@ -18,7 +13,7 @@ fn open_with_lighter_band() -> BrowserTab {
   show(tab, "Cutting plan")
   add_order(tab, "Coats", "40", "2.5")
   show(tab, "Board")
-  add_two(tab, "p 10 70 0 0\nq 10 70.2 0 0")
+  add_rolls(tab, "p 10 70 0 0\nq 10 70.2 0 0")
   tab
 }
 
@@ -73,7 +68,7 @@ fn expect_b_to_outlast_a(tab: BrowserTab) {
   }
 
   expect text_of(tab, columns) == "Band B | d | e"
-  add_two(tab, "y 10 30 0 0\nz 10 30.2 0 0")
+  add_rolls(tab, "y 10 30 0 0\nz 10 30.2 0 0")
   expect text_of(tab, columns) == "Band B | d | e | Band A | z | y"
 }
 

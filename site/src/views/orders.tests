@@ -1,5 +1,5 @@
 import test_tabs { BrowserTab, css, open_blank_tab, open_tab, role }
-import ../helpers { add_order, drag, open_small_lot, show, text_of }
+import ../helpers { add_order, add_rolls, drag, open_small_lot, show, text_of }
 
 with test_tabs
 
@@ -89,8 +89,7 @@ test "removing one of the sample's orders doesn't keep the others" {
   show(tab, "Cutting plan")
   tab.click("Remove Aprons")
   add_order(tab, "Caps", "5", "1")
-  tab.paste(css("h1"), "a 40 60 0 0")
-  tab.click("Add 1 roll")
+  add_rolls(tab, "a 40 60 0 0")
   expect text_of(tab, ".order :is(strong, .outcome)") == "Caps | There's no band to cut it from"
 }
 
@@ -122,8 +121,7 @@ test "a new board drops the sample's untouched orders, and keeps those that were
   tab.click("Remove Tote bags")
   before = text_of(tab, ".order")
 
-  tab.paste(css("h1"), "a 250 60 0 0\nb 250 60.2 0 0")
-  tab.click("Add 2 rolls")
+  add_rolls(tab, "a 250 60 0 0\nb 250 60.2 0 0")
   expect text_of(tab, ".order :is(strong, .need, .outcome)").split_text(" | ").list() == [
     "Aprons", "50 × 0.9 m = 45 m", "Planned from band A",
     "Mine", "100 × 2 m = 200 m", "Planned from band A",

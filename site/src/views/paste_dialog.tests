@@ -1,5 +1,8 @@
-import test_tabs { BrowserTab, css, open_tab }
-import ../helpers { add_order, cards, open_small_lot, show, small_lot, text_of }
+import test_tabs { css, open_tab }
+import ../helpers {
+  add_order, add_rolls, as_new_board, cards, open_small_lot, open_under_cie76, paste, problems,
+  save_name, show, small_lot, text_of, to_pile,
+}
 
 with test_tabs
 
@@ -16,14 +19,14 @@ test "the preview shows what was read and what wasn't" {
   expect tab.is_disabled("Add 0 rolls")
   tab.type("Rolls", "p,12.5,40,1,-2\nq,12,140,1,2")
   expect text_of(tab, "dialog tbody tr:has(.fabric)") == "p 12.50 40.00 1.00 -2.00 New"
-  expect text_of(tab, ".problems li") == "Line 2: L* has to be from 0 to 100."
+  expect problems(tab) == ["Line 2: L* has to be from 0 to 100."]
   tab.click("Add 1 roll")
   expect cards(tab, ".pile") == "p" and tab.count(css(".band")) == 0
 }
 
 test "a later paste adds to the board, and a known name is a new measurement" {
   tab = open_small_lot()
-  tab.paste(css("h1"), "x 99 49.8 0 0\ny 10 59.9 0 0")
+  paste(tab, "x 99 49.8 0 0\ny 10 59.9 0 0")
   expect text_of(tab, "dialog tbody td:last-child").starts_with("Measured again | New")
   tab.click("Add 2 rolls")
   expect cards(tab, "#band-0") == "a y b c" and cards(tab, "#band-1") == "d x e"
@@ -31,17 +34,14 @@ test "a later paste adds to the board, and a known name is a new measurement" {
 
 test "rolls can go to the pile, which says what they'd match" {
   tab = open_small_lot()
-  tab.paste(css("h1"), "y 10 59.9 0 0\nz 10 55.5 0 0")
-  tab.click("Add them to the unmatched pile")
-  tab.click("Add 2 rolls")
+  add_rolls(tab, "y 10 59.9 0 0\nz 10 55.5 0 0", choice: to_pile)
   expect text_of(tab, ".prospect")
     == "Could start a band with z | Fits band A | Could start a band with x"
 }
 
 test "pasting the same rolls twice doesn't double them" {
   tab = open_small_lot()
-  tab.paste(css("h1"), small_lot)
-  tab.click("Add 6 rolls")
+  add_rolls(tab, small_lot)
   expect tab.count(css(".roll")) == 6
 }
 
@@ -69,15 +69,14 @@ test "a file is read if it's text" {
 test "a paste says which rolls it took out of an accepted band" {
   tab = open_small_lot()
   tab.click("Accept band A")
-  tab.paste(css("h1"), "a 40 65 0 0\nb 30 59.7 0 0\ne 25 40 0 0")
-  tab.click("Add 3 rolls")
+  add_rolls(tab, "a 40 65 0 0\nb 30 59.7 0 0\ne 25 40 0 0")
   expect cards(tab, "#band-0") == "b c"
   expect tab.is_visible("1 roll left an accepted band, which it no longer matches: a.")
 }
 
 test "a paste that was begun over the sample doesn't replace what another tab has put there" {
   one = open_tab("/")
-  one.paste(css("h1"), "z 5 30 0 0")
+  paste(one, "z 5 30 0 0")
   other = open_small_lot()
   one.click("Add 1 roll")
   expect cards(other, ".shade-board") == "a b c d e x z"
@@ -85,24 +84,19 @@ test "a paste that was begun over the sample doesn't replace what another tab ha
 
 test "a new board is started when that's chosen, and the choice isn't kept for the next paste" {
   tab = open_small_lot()
-  tab.paste(css("h1"), "z 5 30 0 0")
-  tab.click("Start a new board with them")
-  tab.click("Add 1 roll")
-  tab.paste(css("h1"), "y 5 20 0 0")
-  tab.click("Add 1 roll")
+  add_rolls(tab, "z 5 30 0 0", choice: as_new_board)
+  add_rolls(tab, "y 5 20 0 0")
   expect cards(tab, ".shade-board") == "z y"
 }
 
-fn problems(tab: BrowserTab) -> List<Text> { tab.texts(css(".problems li")) }
-
 test "a name that differs only in capitals is left out, and the page says from which" {
   tab = open_small_lot()
-  tab.paste(css("h1"), "A 35 60 0 0\nf 20 49.8 0 0\nF 20 49.8 0 0")
+  paste(tab, "A 35 60 0 0\nf 20 49.8 0 0\nF 20 49.8 0 0")
   third = "Line 3: F differs only in capitals from f, which is listed above."
   expect problems(tab)
     == ["Line 1: A differs only in capitals from a, which is on the board.", third]
 
-  tab.click("Start a new board with them")
+  tab.click(as_new_board)
   expect problems(tab) == [third] and tab.is_enabled("Add 2 rolls")
 
   tab.click("Add them, and propose bands again")
@@ -121,7 +115,7 @@ test "a total isn't a roll, whether it's named so or has no name" {
     ,110,41.1,-3,-20
     Total-7,30,41,-3,-20
     """
-  tab.paste(css("h1"), lines)
+  paste(tab, lines)
   expect problems(tab) == [
     "Line 4: “TOTAL:” sums up other lines, and isn't a roll.",
     "Line 5: It has no name, though other rolls in this paste do.",
@@ -133,9 +127,8 @@ test "a total isn't a roll, whether it's named so or has no name" {
 
 test "nameless lines that are pasted twice don't double the meters" {
   tab = open_tab("/")
-  tab.paste(css("h1"), "40 60 0 0\n30 60.2 0 0")
-  tab.click("Add 2 rolls")
-  tab.paste(css("h1"), "40 60 0 0\n30 60.2 0 0\n30 60.4 0 0\n30 60.4 0 0")
+  add_rolls(tab, "40 60 0 0\n30 60.2 0 0")
+  paste(tab, "40 60 0 0\n30 60.2 0 0\n30 60.4 0 0\n30 60.4 0 0")
   expect problems(tab) == [
     "Line 1: It has the same length and readings as Roll 1. A name would let it in.",
     "Line 2: It has the same length and readings as Roll 2. A name would let it in.",
@@ -145,16 +138,9 @@ test "nameless lines that are pasted twice don't double the meters" {
   expect text_of(tab, ".band .size") == "4 rolls · 130 m"
 }
 
-// Starts a new board under CIE76, and leaves the dialog open.
-fn begin_with(sheet: Str) -> BrowserTab {
-  tab = open_tab("/")
-  tab.type("Formula", "CIE76")
-  tab.paste(css("h1"), sheet)
-  tab
-}
-
 test "columns that count flaws don't put rolls of two colors in one band" {
-  tab = begin_with("Roll,Length (m),A,B,L*,a*,b*\nR1,50,0,0,40,1,2\nR2,50,0,0,40,9,-20")
+  tab = open_under_cie76()
+  paste(tab, "Roll,Length (m),A,B,L*,a*,b*\nR1,50,0,0,40,1,2\nR2,50,0,0,40,9,-20")
   expect problems(tab) == []
   tab.click("Add 2 rolls")
   expect text_of(tab, ".pile :is(.name, .readings)")
@@ -164,10 +150,11 @@ test "columns that count flaws don't put rolls of two colors in one band" {
 test "a second sheet whose lines are numbered from 1 leaves the first one's rolls alone" {
   set_time_limit(120s)
   heading = "No.,Roll tag,Length,L*,a*,b*"
-  tab = begin_with("{heading}\n1,T-88,50,40,1,2\n2,T-89,60,40.2,1,2")
+  tab = open_under_cie76()
+  paste(tab, "{heading}\n1,T-88,50,40,1,2\n2,T-89,60,40.2,1,2")
   tab.click("Add 2 rolls")
   tab.click("Accept band A")
-  tab.paste(css("h1"), "{heading}\n1,T-90,20,70,1,2\n2,T-91,30,70.2,1,2")
+  paste(tab, "{heading}\n1,T-90,20,70,1,2\n2,T-91,30,70.2,1,2")
   tab.click("Add 2 rolls")
   expect text_of(tab, ".band :is(h2, .size, .name)")
     == "Band B | 2 rolls · 50 m | T-91 | T-90 | Band A | 2 rolls · 110 m | T-89 | T-88"
@@ -186,7 +173,8 @@ test "a sheet's totals and statistics aren't promised to an order" {
     L7,Std Dev,0.01,0.14,0,0
     L7,Total-7,50,70,1,2
     """
-  tab = begin_with(sheet)
+  tab = open_under_cie76()
+  paste(tab, sheet)
   expect problems(tab) == [
     "Line 4: “Total” sums up other lines, and isn't a roll.",
     "Line 5: “L7 Total” sums up other lines, and isn't a roll.",
@@ -198,8 +186,7 @@ test "a sheet's totals and statistics aren't promised to an order" {
   expect cards(tab, ".bands") == "R2 R1" and cards(tab, ".pile") == "Total-7"
 
   tab.click("R1")
-  tab.type("Name", "Grand Total")
-  tab.click("Save readings")
+  save_name(tab, "Grand Total")
   expect text_of(tab, "dialog [role=alert]")
     == "A paste would take “Grand Total” for a total, so it can't be a name."
   tab.click("Close")

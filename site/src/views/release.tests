@@ -1,8 +1,8 @@
 // Releasing an order to the cutting room, and taking it back.
 import test_tabs { BrowserTab, css, open_tab }
 import ../helpers {
-  add_order, cards, choose, cutting_list, downloaded, drag, open_three_orders, set_garments, show,
-  slip, text_of, told,
+  add_order, add_rolls, as_new_board, cards, choose, cutting_list, downloaded, drag,
+  open_three_orders, paste, problems, set_garments, show, slip, text_of, to_pile, told,
 }
 
 with test_tabs
@@ -42,8 +42,7 @@ test "a released order keeps its slip, whatever orders and rolls come after it" 
   ]
   expect tab.is_visible("Release Vests") and not tab.is_visible("Release Capes")
 
-  tab.paste(css("h1"), "p 200 70 0 0\nq 10 70.2 0 0")
-  tab.click("Add 2 rolls")
+  add_rolls(tab, "p 200 70 0 0\nq 10 70.2 0 0")
   expect text_of(tab, "li:first-child .outcome") == "Planned from band B"
   expect slip(tab, "Coats") == coats_slip
   tab.reload()
@@ -116,9 +115,7 @@ test "a released order can't be edited, removed or cleared away" {
   choose(tab, "Clear everything")
   expect_refusal(tab, "The board can't be cleared")
 
-  tab.paste(css("h1"), "z 5 30 0 0")
-  tab.click("Start a new board with them")
-  tab.click("Add 1 roll")
+  add_rolls(tab, "z 5 30 0 0", choice: as_new_board)
   expect told(tab) == "A new board can't be started while Coats is released."
   tab.click("Cancel")
   expect tab.stored(:local, "shade-bands") == before and tab.is_disabled("Undo")
@@ -162,9 +159,8 @@ test "an order that's taken back goes around the piece that another still holds"
 test "a pasted line that would change a held roll is left out, and other rolls come and go" {
   set_time_limit(120s)
   tab = open_with_coats_released()
-  tab.paste(css("h1"), "a 40 60 0 0\nb 28 59.6 0 0\nf 20 59.5 0 0")
-  tab.click("Add them to the unmatched pile")
-  expect text_of(tab, ".problems li") == "Line 2: b is held for Coats, so it can't be changed."
+  paste(tab, "a 40 60 0 0\nb 28 59.6 0 0\nf 20 59.5 0 0", choice: to_pile)
+  expect problems(tab) == ["Line 2: b is held for Coats, so it can't be changed."]
   tab.click("Add 2 rolls")
   expect text_of(tab, "#band-0 .length") == "40 m | 30 m | 50 m" and cards(tab, ".pile") == "x f"
   drag(tab, "f", "#band-0")

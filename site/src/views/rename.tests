@@ -1,8 +1,8 @@
 // Renaming a roll in its dialog.
 import test_tabs { BrowserTab, css, open_blank_tab, open_tab }
 import ../helpers {
-  cards, choose, cutting_list, downloaded, drag, open_small_lot, open_three_orders, show, small_lot,
-  text_of, told,
+  add_rolls, as_new_board, cards, choose, cutting_list, downloaded, drag, open_small_lot,
+  open_three_orders, paste, problems, rename, save_name, show, small_lot, text_of, to_pile, told,
 }
 
 with test_tabs
@@ -13,18 +13,6 @@ fn open_board() -> BrowserTab {
   tab
 }
 
-fn save_name(tab: BrowserTab, typed: Str) {
-  tab.type("Name", typed)
-  tab.click("Save readings")
-}
-
-fn rename(tab: BrowserTab, name: Str, typed: Str) {
-  tab.click(name)
-  expect tab.value("Name") == name
-  save_name(tab, typed)
-  expect tab.count(css("dialog[open]")) == 0
-}
-
 fn list_of_bands(tab: BrowserTab) -> List<Text> {
   choose(tab, "Download the bands")
   downloaded(tab)
@@ -32,11 +20,6 @@ fn list_of_bands(tab: BrowserTab) -> List<Text> {
 
 // Some names put every cell of their line in quotes.
 fn unquoted(lines: [Text]) -> List<Text> { lines.map(line => line.replace(`"`, "")) }
-
-fn paste_to_pile(tab: BrowserTab, text: Str) {
-  tab.paste(css("h1"), text)
-  tab.click("Add them to the unmatched pile")
-}
 
 fn places(tab: BrowserTab) -> Text {
   "{cards(tab, "#band-0")} | {cards(tab, "#band-1")} / {cards(tab, ".pile")}"
@@ -133,8 +116,7 @@ test "a pasted line with the new name is a new measurement of that roll" {
   set_time_limit(120s)
   tab = open_board()
   rename(tab, "d", "D-17")
-  paste_to_pile(tab, "D-17 58 50 0 0")
-  tab.click("Add 1 roll")
+  add_rolls(tab, "D-17 58 50 0 0", choice: to_pile)
   expect places(tab) == "a b c | D-17 e / x" and text_of(tab, "#band-1 .length") == "58 m | 25 m"
   expect unquoted(cutting_list(tab)).filter(line => line.starts_with("Vests"))
     == ["Vests,B,D-17,0.00,58.00,", "Vests,B,e,0.00,22.00,"]
@@ -147,7 +129,7 @@ test "a new name that a spreadsheet would change is marked in the downloads, and
   expect unquoted(cutting_list(tab))[1] == "Coats,A,'007,0.00,40.00,"
   bands = list_of_bands(tab)
   expect unquoted(bands)[1] == "A,1,'007,40.00,60.00,0.00,0.00"
-  paste_to_pile(tab, bands.join("\n"))
+  paste(tab, bands.join("\n"), choice: to_pile)
   expect tab.count(css(".problems")) == 0
   tab.click("Add 6 rolls")
   expect places(tab) == "007 b c | d e / x"
@@ -227,14 +209,12 @@ test "the lab's old sheet doesn't bring a renamed roll in again, until it starts
   rename(tab, "d", "D-17")
   rename(tab, "D-17", "D-18")
   tab.reload()
-  tab.paste(css("h1"), "{small_lot}\nd-17 60 50 0 0")
-  expect tab.texts(css(".problems li"))
-    == ["Line 4: d is now called D-18.", "Line 7: d-17 is now called D-18."]
+  paste(tab, "{small_lot}\nd-17 60 50 0 0")
+  expect problems(tab) == ["Line 4: d is now called D-18.", "Line 7: d-17 is now called D-18."]
   tab.click("Add 5 rolls")
   expect places(tab) == "a b c | D-18 e / x" and text_of(tab, "#band-1 .size") == "2 rolls · 85 m"
 
-  tab.paste(css("h1"), small_lot)
-  tab.click("Start a new board with them")
+  paste(tab, small_lot, choice: as_new_board)
   expect tab.count(css(".problems")) == 0
   tab.click("Add 6 rolls")
   expect places(tab) == "a b c | d e / x"
@@ -250,8 +230,8 @@ test "cut fabric doesn't come back under a name that its roll had before the cut
   show(tab, "Cutting plan")
   tab.click("Mark Coats as cut")
   tab.reload()
-  tab.paste(css("h1"), "a 40 60 0 0\nA-1 40 60 0 0\nA-2 40 60 0 0")
-  expect tab.texts(css(".problems li")) == [
+  paste(tab, "a 40 60 0 0\nA-1 40 60 0 0\nA-2 40 60 0 0")
+  expect problems(tab) == [
     "Line 1: a was renamed to A-2, which has been cut.",
     "Line 2: A-1 was renamed to A-2, which has been cut.",
     "Line 3: A-2 has been cut for Coats.",
@@ -266,15 +246,13 @@ test "an old name can be handed to another roll, and is free once its roll is re
   tab = open_board()
   rename(tab, "d", "D-17")
   rename(tab, "x", "d")
-  tab.paste(css("h1"), "d 98 55 0 0")
-  tab.click("Add 1 roll")
+  add_rolls(tab, "d 98 55 0 0")
   expect text_of(tab, ".pile :is(.name, .length)") == "d | 98 m"
   expect text_of(tab, "#band-1 :is(.name, .length)") == "D-17 | 60 m | e | 25 m"
 
   rename(tab, "e", "E-2")
   tab.click("E-2")
   tab.click("Remove roll")
-  tab.paste(css("h1"), "e 25 49.5 0 0")
-  tab.click("Add 1 roll")
+  add_rolls(tab, "e 25 49.5 0 0")
   expect places(tab) == "a b c | D-17 e / d"
 }

@@ -1,5 +1,5 @@
 import test_tabs { css, open_tab, role }
-import ../helpers { cards, open_small_lot, show, text_of }
+import ../helpers { add_rolls, cards, open_small_lot, show, text_of }
 
 with test_tabs
 
@@ -20,8 +20,7 @@ test "a roll's dialog compares it with each band, and offers only the moves that
 
 test "among many bands, the five nearest are shown" {
   tab = open_tab("/")
-  tab.paste(css("h1"), List.filled_by(16, i => "r{i} 50 {70 - i / 2 * 5} 0 0").join("\n"))
-  tab.click("Add 16 rolls")
+  add_rolls(tab, List.filled_by(16, i => "r{i} 50 {70 - i / 2 * 5} 0 0").join("\n"))
   tab.click("r8")
   expect text_of(tab, ".fits strong") == "Band C | Band D | Band E | Band F | Band G"
 }

@@ -1,6 +1,7 @@
 import test_tabs { BrowserTab, css, open_tab, wait }
 import ../helpers {
-  cards, carry, cutting_list, drag, open_small_lot, open_three_orders, show, text_of,
+  add_rolls, cards, carry, cutting_list, drag, open_small_lot, open_three_orders, open_under_cie76,
+  show, text_of,
 }
 
 with test_tabs
@@ -102,8 +103,7 @@ test "a refused move names the worst mismatch, and changes nothing" {
 test "a card reaches the pile when there are more bands than fit across the page" {
   tab = open_tab("/")
   lot = List.filled_by(24, i => "a-rather-long-name-{i} 50 {90 - i / 2 * 5} 0 0")
-  tab.paste(css("h1"), lot.join("\n"))
-  tab.click("Add 24 rolls")
+  add_rolls(tab, lot.join("\n"))
   expect tab.count(css(".band")) == 12 and not tab.overflows_horizontally(css("html, .name"))
   drag(tab, "a-rather-long-name-0", ".pile")
   drag(tab, "a-rather-long-name-2", ".new-band")
@@ -198,13 +198,11 @@ fn fate(tab: BrowserTab) -> Text {
 // No other band can take b0. The bands stand in rows, beside a pile that's taller than they are.
 test "a card that's let go at any corner of any column's box goes there, or is refused there" {
   set_time_limit(240s)
-  tab = open_tab("/")
+  tab = open_under_cie76()
   tab.resize(each(900, 1280), 1000)
-  tab.type("Formula", "CIE76")
   banded = List.filled_by(8, i => "b{i} 50 {90 - i / 2 * 5} 0 0")
   unmatched = List.filled_by(8, i => "u{i} 50 {60 - i * 3} 0 0")
-  tab.paste(css("h1"), (banded + unmatched).join("\n"))
-  tab.click("Add 16 rolls")
+  add_rolls(tab, (banded + unmatched).join("\n"))
   for (column, expected) in [
     ("#band-1", "b0 can't join band B"),
     ("#band-2", "b0 can't join band C"),
@@ -238,8 +236,7 @@ test "a card that's carried onto a heading by a finger lands there" {
 test "a long band scrolls for a card that's held at the top of its cards, or on its heading" {
   set_time_limit(120s)
   tab = open_tab("/")
-  tab.paste(css("h1"), List.filled_by(20, i => "b{i} 50 50 0 0").join("\n"))
-  tab.click("Add 20 rolls")
+  add_rolls(tab, List.filled_by(20, i => "b{i} 50 50 0 0").join("\n"))
   for selector in ["#band-0 .cards", "#band-0 h2"] {
     box = tab.bounding_box(css("#band-0"))
     tab.scroll_by(css("#band-0 .cards"), 0.0, 300.0)

@@ -1,12 +1,11 @@
 import test_tabs { css, open_tab, role }
-import ../helpers { open_small_lot, show, text_of }
+import ../helpers { add_rolls, open_small_lot, show, text_of }
 
 with test_tabs
 
 test "the map puts each roll at its readings, and joins those of a band" {
   tab = open_tab("/")
-  tab.paste(css("h1"), "p 10 57 1 -9\nq 10 56.5 1 -9.5\nx 10 51 5 -14")
-  tab.click("Add 3 rolls")
+  add_rolls(tab, "p 10 57 1 -9\nq 10 56.5 1 -9.5\nx 10 51 5 -14")
   show(tab, "Shade map")
 
   // Across, 520 units run from 58 down to 50. Up, 480 run from 0 to 6, or from -15 to -8.

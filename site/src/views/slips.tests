@@ -1,6 +1,6 @@
 // What the page says when a slip goes out of date.
 import test_tabs { BrowserTab, open_blank_tab }
-import ../helpers { add_order, cutting_list, open_three_orders, show, slip, text_of, told }
+import ../helpers { add_order, cutting_list, open_three_orders, rename, show, slip, text_of, told }
 
 with test_tabs
 
@@ -60,23 +60,17 @@ test "downloading one slip again leaves the other warnings" {
   expect told(tab) == "{vests} {caps_moved}"
 }
 
-fn rename(tab: BrowserTab, name: Str, new_name: Str) {
-  show(tab, "Board")
-  tab.click(name)
-  tab.type("Name", new_name)
-  tab.click("Save readings")
-  show(tab, "Cutting plan")
-}
-
 test "renaming a held roll, and undoing that, name just the orders that hold it" {
   set_time_limit(120s)
   both = "Coats and Caps have a renamed roll, so download their slips again. OK"
   tab = open_three_orders()
   click_each(tab, ["Release Coats", "Release Vests", "Release Caps"])
+  show(tab, "Board")
   rename(tab, "x", "x2")
   expect told(tab) == ""
   rename(tab, "c", "c2")
   expect told(tab) == both
+  show(tab, "Cutting plan")
   expect slip(tab, "Caps")[1..] == ["Caps,A,c2,30.00,45.00,Released"]
   expect told(tab) == "Coats has a renamed roll, so download its slip again. OK"
   click_each(tab, ["OK", "Undo"])
@@ -87,6 +81,7 @@ test "a rename doesn't hide a warning of new marks" {
   set_time_limit(120s)
   tab = open_three_orders()
   click_each(tab, ["Release Coats", "Release Caps", "Mark Coats as cut"])
+  show(tab, "Board")
   rename(tab, "c", "c2")
 
   // A toast adds its key once something has been typed while it's up.
