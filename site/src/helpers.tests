@@ -4,22 +4,30 @@ import test_tabs { BrowserTab, css, open_tab, wait }
 // The names in a column, such as "#band-0" or ".pile".
 pub fn cards(tab: BrowserTab, column: Str) -> Text { tab.texts(css("{column} .name")).join(" ") }
 
-pub fn text_of(tab: BrowserTab, selector: Str) -> Text {
-  tab.texts(css(selector)).join(" | ").replace("\u{a0}", " ")
+pub fn texts_of(tab: BrowserTab, selector: Str) -> List<Text> {
+  tab.texts(css(selector)).map(text => text.replace("\u{a0}", " "))
 }
 
-// Holds a card over the top of a column, without letting go.
-pub fn carry(tab: BrowserTab, name: Str, to: Str) {
+// The same in one line, such as "Band A | a | b".
+pub fn text_of(tab: BrowserTab, selector: Str) -> Text { texts_of(tab, selector).join(" | ") }
+
+// Carries a card to a point of an element, in pixels from its top left corner, without letting go.
+pub fn carry(tab: BrowserTab, name: Str, selector: Str, x: F64 = 80.0, y: F64 = 12.0) {
   tab.hover(css(".name", text: name))
   tab.pointer_down()
-  tab.point_at(css("{to} .cards"), 80.0, 12.0)
+  tab.point_at(css(selector), x, y)
   wait(500ms)
 }
 
-pub fn drag(tab: BrowserTab, name: Str, to: Str) {
-  carry(tab, name, to)
+pub fn let_go(tab: BrowserTab) {
   tab.pointer_up()
   wait(500ms)
+}
+
+// Drags a card to the top of a column's cards.
+pub fn drag(tab: BrowserTab, name: Str, column: Str) {
+  carry(tab, name, "{column} .cards")
+  let_go(tab)
 }
 
 // Under CIE76 at a tolerance of 1, this makes the bands "a b c" and "d e", and leaves x unmatched.
@@ -81,6 +89,11 @@ pub fn slip(tab: BrowserTab, order: Str) -> List<Text> {
   downloaded(tab)
 }
 
+pub fn list_of_bands(tab: BrowserTab) -> List<Text> {
+  choose(tab, "Download the bands")
+  downloaded(tab)
+}
+
 pub fn cutting_list(tab: BrowserTab) -> List<Text> {
   choose(tab, "Download the cutting list")
   downloaded(tab)
@@ -115,9 +128,7 @@ pub fn add_rolls(tab: BrowserTab, lines: Str, choice: Str? = none) {
 }
 
 // The lines that the paste dialog says it will leave out.
-pub fn problems(tab: BrowserTab) -> List<Text> {
-  tab.texts(css(".problems li")).map(text => text.replace("\u{a0}", " "))
-}
+pub fn problems(tab: BrowserTab) -> List<Text> { texts_of(tab, ".problems li") }
 
 // Saves a name in the roll's dialog, which is open.
 pub fn save_name(tab: BrowserTab, typed: Str) {

@@ -219,8 +219,8 @@ fn Cloth.slip(self, board: Board, order: Order) -> List<Text> {
   })
 }
 
-// This follows the ticket's list of what's refused. A mismatch is refused before any order is
-// asked.
+// This follows README.md's list of what a released order is in the way of. A move that's refused
+// for a mismatch never gets as far as the orders, so it doesn't count.
 fn is_refused(project: Project, step: Step) -> Bool {
   (board, pieces) = (project.board, project.orders.flat_map(order => order.held))
   held_rolls = board.rolls().filter(roll => pieces.any(piece => piece.roll == roll.name))

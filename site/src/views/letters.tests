@@ -1,7 +1,9 @@
 // Letters get written on the rolls, so every part of the page has to agree on them.
 import csv
 import test_tabs { BrowserTab, open_blank_tab }
-import ../helpers { add_order, add_rolls, drag, open_small_lot, show, text_of }
+import ../helpers {
+  add_order, add_rolls, cutting_list, drag, list_of_bands, open_small_lot, show, text_of, texts_of,
+}
 
 with test_tabs
 
@@ -22,13 +24,15 @@ test "an accepted band keeps its letter when a lighter one comes, until it's reo
   tab.reload()
   expect text_of(tab, columns) == "Band B | q | p | Band A | a | b | c | Band C | d | e"
   drag(tab, "x", "#band-1")
-  expect text_of(tab, ".refusal :is(strong, p)").split_text(" | ").list()
+  expect texts_of(tab, ".refusal :is(strong, p)")
     == ["x can't join band A", "The worst mismatch is x with a, at ΔE 5.00. The tolerance is 1.00."]
   tab.click("Reopen band A")
   expect text_of(tab, ".band h2") == "Band A | Band B | Band C"
   tab.click("Undo")
   expect text_of(tab, ".band h2") == "Band B | Band A | Band C"
 }
+
+fn cells_of(sheet: [Text]) -> List<List<Text>> { csv.rows(sheet[1..].join("\n"), ',') }
 
 test "the plan and both downloads use the letter that a band has kept" {
   set_time_limit(120s)
@@ -38,15 +42,9 @@ test "the plan and both downloads use the letter that a band has kept" {
   expect text_of(tab, ".cutting-plan :is(h3, .cuts)")
     == "Band B | Band A | Coats: a, b, c (0 m to 30 m) | Band C"
 
-  for item in ["Download the bands", "Download the cutting list"] {
-    tab.click("More")
-    tab.click(item)
-  }
-
-  sheets = tab.downloads().map(file => csv.rows(file.text().replace("\u{feff}", ""), ','))
-  expect sheets[0][1..].map(row => "{row[0]} {row[2]}")
+  expect cells_of(list_of_bands(tab)).map(row => "{row[0]} {row[2]}")
     == ["B q", "B p", "A a", "A b", "A c", "C d", "C e", "Unmatched x"]
-  expect sheets[1][1..].map(row => "{row[1]} {row[2]}") == ["A a", "A b", "A c"]
+  expect cells_of(cutting_list(tab)).map(row => "{row[1]} {row[2]}") == ["A a", "A b", "A c"]
 }
 
 // People have text like this in their browsers, so don't change it to suit the code.
@@ -90,7 +88,7 @@ test "the cards, the roll's dialog, the map, the table and a tolerance's refusal
   tab = open_with_lighter_band()
   tab.click("b")
   tab.click("Move to unmatched")
-  expect text_of(tab, ".prospect").split_text(" | ").list().sorted()
+  expect texts_of(tab, ".prospect").sorted()
     == ["Fits band A", "Fits nowhere. Nearest is A, at ΔE 5.00"]
   tab.click("b")
   expect text_of(tab, ".fits strong") == "Band B | Band A | Band C"

@@ -1,5 +1,5 @@
 import test_tabs { BrowserTab, css, open_blank_tab, open_tab, role }
-import ../helpers { add_order, add_rolls, drag, open_small_lot, show, text_of }
+import ../helpers { add_order, add_rolls, drag, open_small_lot, show, text_of, texts_of }
 
 with test_tabs
 
@@ -18,7 +18,7 @@ test "each order says where it's cut from, or why it can't be" {
   tab = open_orders()
   expect text_of(tab, ".need")
     == "40 × 2.5 m = 100 m | 50 × 1.8 m = 90 m | 170 × 0.5 m = 85 m | 10 × 12.05 m = 120.5 m"
-  expect text_of(tab, ".outcome").split_text(" | ").list() == [
+  expect texts_of(tab, ".outcome") == [
     "Planned from band A",
     "No room was found beside the orders above it",
     "Planned from band B",
@@ -122,7 +122,7 @@ test "a new board drops the sample's untouched orders, and keeps those that were
   before = text_of(tab, ".order")
 
   add_rolls(tab, "a 250 60 0 0\nb 250 60.2 0 0")
-  expect text_of(tab, ".order :is(strong, .need, .outcome)").split_text(" | ").list() == [
+  expect texts_of(tab, ".order :is(strong, .need, .outcome)") == [
     "Aprons", "50 × 0.9 m = 45 m", "Planned from band A",
     "Mine", "100 × 2 m = 200 m", "Planned from band A",
   ]

@@ -2,7 +2,7 @@
 import test_tabs { BrowserTab, css, open_tab }
 import ../helpers {
   add_order, add_rolls, as_new_board, cards, choose, cutting_list, downloaded, drag,
-  open_three_orders, paste, problems, set_garments, show, slip, text_of, to_pile, told,
+  open_three_orders, paste, problems, set_garments, show, slip, text_of, texts_of, to_pile, told,
 }
 
 with test_tabs
@@ -34,7 +34,7 @@ test "a released order keeps its slip, whatever orders and rolls come after it" 
   add_order(tab, "Capes", "44", "2.5")
   tab.press_in("Move Capes", "space")
   for key in ["up", "up", "up", "space"] { tab.press(key) }
-  expect text_of(tab, ".order :is(strong, .outcome)").split_text(" | ").list() == [
+  expect texts_of(tab, ".order :is(strong, .outcome)") == [
     "Capes", "The longest band is 25 m short",
     "Coats", "Released from band A",
     "Vests", "Planned from band B",
@@ -68,7 +68,7 @@ test "a held roll can be reordered, but can't be dragged out of its band" {
   }
 
   drag(tab, "c", "#band-1")
-  expect text_of(tab, ".refusal :is(strong, p)").split_text(" | ").list() == [
+  expect texts_of(tab, ".refusal :is(strong, p)") == [
     "c is held for Coats, and can't join band B",
     "The worst mismatch is c with e, at ΔE 9.70. The tolerance is 1.00.",
   ]

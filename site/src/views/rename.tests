@@ -1,7 +1,7 @@
 // Renaming a roll in its dialog.
 import test_tabs { BrowserTab, css, open_blank_tab, open_tab }
 import ../helpers {
-  add_rolls, as_new_board, cards, choose, cutting_list, downloaded, drag, open_small_lot,
+  add_rolls, as_new_board, cards, cutting_list, drag, list_of_bands, open_small_lot,
   open_three_orders, paste, problems, rename, save_name, show, small_lot, text_of, to_pile, told,
 }
 
@@ -11,11 +11,6 @@ fn open_board() -> BrowserTab {
   tab = open_three_orders()
   show(tab, "Board")
   tab
-}
-
-fn list_of_bands(tab: BrowserTab) -> List<Text> {
-  choose(tab, "Download the bands")
-  downloaded(tab)
 }
 
 // Some names put every cell of their line in quotes.

@@ -1,5 +1,5 @@
 import test_tabs { css, open_tab, role }
-import ../helpers { add_rolls, cards, open_small_lot, show, text_of }
+import ../helpers { add_rolls, cards, open_small_lot, show, text_of, texts_of }
 
 with test_tabs
 
@@ -7,7 +7,7 @@ test "a roll's dialog compares it with each band, and offers only the moves that
   tab = open_tab("/")
   tab.click("R-115")
   expect text_of(tab, "dialog hgroup p") == "43 m · Band D"
-  expect text_of(tab, ".fits li > :not(svg)").split_text(" | ").list() == [
+  expect texts_of(tab, ".fits li > :not(svg)") == [
     "Band A", "ΔE 2.18 from R-119", "Too far",
     "Band B", "ΔE 1.49 from R-116", "Too far",
     "Band C", "ΔE 0.64 from R-107", "Move to C",
@@ -66,7 +66,7 @@ test "a roll can be set aside, start a band, or be removed" {
 test "the table lists each roll with its place, and opens its dialog" {
   tab = open_small_lot()
   show(tab, "Rolls")
-  expect text_of(tab, "tbody tr:has(.fabric)").split_text(" | ").list()[2..] == [
+  expect texts_of(tab, "tbody tr:has(.fabric)")[2..] == [
     "c 50.00 59.20 0.00 0.00 Band A",
     "d 60.00 50.00 0.00 0.00 Band B",
     "e 25.00 49.50 0.00 0.00 Band B",

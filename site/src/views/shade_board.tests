@@ -1,7 +1,7 @@
 import test_tabs { BrowserTab, css, open_tab, wait }
 import ../helpers {
-  add_rolls, cards, carry, cutting_list, drag, open_small_lot, open_three_orders, open_under_cie76,
-  show, text_of,
+  add_rolls, cards, carry, cutting_list, drag, let_go, open_small_lot, open_three_orders,
+  open_under_cie76, show, text_of, texts_of,
 }
 
 with test_tabs
@@ -21,7 +21,7 @@ test "the pile says which rolls fit nowhere, and how near they come" {
   tab = open_tab("/")
   expect cards(tab, ".pile") == "R-125 R-130 R-117"
   expect text_of(tab, ".pile .size") == "3 rolls · 187 m"
-  expect text_of(tab, ".prospect").split_text(" | ").list() == [
+  expect texts_of(tab, ".prospect") == [
     "Fits nowhere. Nearest is C, at ΔE 1.82",
     "Fits nowhere. Nearest is D, at ΔE 2.16",
     "Fits nowhere. Nearest is E, at ΔE 1.59",
@@ -43,7 +43,7 @@ test "a roll is dragged to another band, to the pile, and to a band of its own" 
 
 test "a card lands where it's dropped in the column" {
   tab = open_tab("/")
-  carry(tab, "R-123", "#band-1")
+  carry(tab, "R-123", "#band-1 .cards")
   tab.point_at(css("#band-1 .cards"), 80.0, 135.0)
   wait(500ms)
   tab.pointer_up()
@@ -52,7 +52,7 @@ test "a card lands where it's dropped in the column" {
 
 test "Escape puts a card back" {
   tab = open_tab("/")
-  carry(tab, "R-123", "#band-1")
+  carry(tab, "R-123", "#band-1 .cards")
   tab.press("escape")
   tab.pointer_up()
   expect cards(tab, "#band-0") == "R-119 R-127 R-129 R-118 R-102 R-123"
@@ -68,8 +68,8 @@ test "a card can be moved by the keyboard" {
 
 test "while a card is held, each band says whether it fits" {
   tab = open_tab("/")
-  carry(tab, "R-123", "#band-1")
-  expect text_of(tab, ".verdict").split_text(" | ").list() == [
+  carry(tab, "R-123", "#band-1 .cards")
+  expect texts_of(tab, ".verdict") == [
     "Fits, at ΔE 1.00",
     "Fits, at ΔE 0.66",
     "ΔE 1.62 from R-122",
@@ -86,7 +86,7 @@ test "while a card is held, each band says whether it fits" {
 test "a refused move names the worst mismatch, and changes nothing" {
   tab = open_tab("/")
   drag(tab, "R-119", "#band-1")
-  expect text_of(tab, ".refusal :is(strong, p, small)").split_text(" | ").list() == [
+  expect texts_of(tab, ".refusal :is(strong, p, small)") == [
     "R-119 can't join band B",
     "The worst mismatch is R-119 with R-120, at ΔE 1.43. The tolerance is 1.00.",
     "R-119 is 2.36 lighter, 0.40 redder, 1.56 yellower.",
@@ -136,7 +136,7 @@ test "only an accepted column is marked, and a band that's made by hand doesn't 
 test "a refusal names the band that refused, and can be closed" {
   tab = open_small_lot()
   drag(tab, "x", "#band-0")
-  expect text_of(tab, ".refusal :is(strong, p)").split_text(" | ").list()
+  expect texts_of(tab, ".refusal :is(strong, p)")
     == ["x can't join band A", "The worst mismatch is x with a, at ΔE 5.00. The tolerance is 1.00."]
   tab.click(css(".refusal button"))
   expect tab.count(css(".refusal, .flagged")) == 0
@@ -153,19 +153,6 @@ test "the keyboard can find out which rolls are a band's widest pair" {
   expect tab.is_visible("a and c")
 }
 
-// Holds a card over a point of an element, in pixels from its top left corner.
-fn hold_over(tab: BrowserTab, name: Str, selector: Str, x: F64, y: F64) {
-  tab.hover(css(".name", text: name))
-  tab.pointer_down()
-  tab.point_at(css(selector), x, y)
-  wait(500ms)
-}
-
-fn let_go(tab: BrowserTab) {
-  tab.pointer_up()
-  wait(500ms)
-}
-
 test "a card that's let go on the heading Unmatched, or just inside its box, leaves the plan" {
   set_time_limit(120s)
   tab = open_three_orders()
@@ -173,7 +160,7 @@ test "a card that's let go on the heading Unmatched, or just inside its box, lea
   show(tab, "Board")
   heading = tab.bounding_box(css(".pile h2"))
   for (selector, y) in [(".pile h2", heading.height / 2.0), (".pile", 2.0)] {
-    hold_over(tab, "c", selector, 50.0, y)
+    carry(tab, "c", selector, x: 50.0, y: y)
     let_go(tab)
     expect cards(tab, ".pile") == "c x" and tab.count(css(".band")) == 2
     expect cutting_list(tab).filter(line => line.starts_with("Caps")) == ["Caps,A,a,0.00,15.00,"]
@@ -183,7 +170,7 @@ test "a card that's let go on the heading Unmatched, or just inside its box, lea
   }
 
   box = tab.bounding_box(css(".new-band"))
-  hold_over(tab, "c", ".new-band", box.width / 2.0, box.height / 2.0)
+  carry(tab, "c", ".new-band", x: box.width / 2.0, y: box.height / 2.0)
   let_go(tab)
   expect cards(tab, "#band-1") == "c" and text_of(tab, "#band-1 h2") == "Band B"
 }
@@ -213,7 +200,7 @@ test "a card that's let go at any corner of any column's box goes there, or is r
     box = tab.bounding_box(css(column))
     for x in [2.0, box.width - 2.0] {
       for y in [2.0, box.height - 2.0] {
-        hold_over(tab, "b0", column, x, y)
+        carry(tab, "b0", column, x: x, y: y)
         let_go(tab)
         expect (x, y, fate(tab)) == (x, y, expected)
         tab.click(if expected.starts_with("b0") { css(".refusal button") } else { "Undo" })

@@ -1,5 +1,5 @@
 import test_tabs { BrowserTab, css, open_blank_tab, open_tab, wait }
-import ../helpers { cards, drag, open_small_lot, text_of }
+import ../helpers { cards, drag, open_small_lot, text_of, texts_of }
 
 with test_tabs
 
@@ -48,7 +48,7 @@ test "an accepted band is kept, and a tolerance that would break it is refused" 
   tab = open_tab("/")
   tab.click("Accept band B")
   set_limit(tab, "0.58")
-  expect text_of(tab, ".refusal :is(strong, p)").split_text(" | ").list() == [
+  expect texts_of(tab, ".refusal :is(strong, p)") == [
     "Band B is accepted. Reopen it to use this tolerance",
     "The worst mismatch is R-116 with R-128, at ΔE 0.59. The tolerance is 0.58.",
   ]

@@ -1,17 +1,15 @@
-import csv
 import test_tabs { css, open_tab, wait }
-import ../helpers { add_order, cards, choose, open_small_lot, show, text_of }
+import ../helpers {
+  add_order, cards, choose, cutting_list, list_of_bands, open_small_lot, show, text_of,
+}
 
 with test_tabs
 
 test "both lists can be downloaded" {
   tab = open_tab("/")
-  choose(tab, "Download the bands")
-  choose(tab, "Download the cutting list")
-  expect tab.downloads().map(file => (file.name, Text(file.text().lines()[1]))) == [
-    ("shade-bands.csv", `"A","1","R-119","93.50","47.63","-4.56","-24.43"`),
-    ("cutting-list.csv", "Chore coats,A,R-119,0.00,93.50,"),
-  ]
+  expect list_of_bands(tab)[1] == `"A","1","R-119","93.50","47.63","-4.56","-24.43"`
+  expect cutting_list(tab)[1] == "Chore coats,A,R-119,0.00,93.50,"
+  expect tab.downloads().map(file => file.name) == ["shade-bands.csv", "cutting-list.csv"]
 }
 
 test "the cutting list that's downloaded is the plan that's on the screen" {
@@ -24,15 +22,14 @@ test "the cutting list that's downloaded is the plan that's on the screen" {
   expect text_of(tab, ".cuts")
     == "Coats: a, b, c (0 m to 20 m) | Shirts: c (20 m to 45 m) | Caps: d, e (0 m to 5 m)"
 
-  choose(tab, "Download the cutting list")
-  expect csv.rows(tab.downloads()[0].text(), ',')[1..].map(row => row.join("|")) == [
-    "Coats|A|a|0.00|40.00|",
-    "Coats|A|b|0.00|30.00|",
-    "Coats|A|c|0.00|20.00|",
-    "Shirts|A|c|20.00|45.00|",
-    "Caps|B|d|0.00|60.00|",
-    "Caps|B|e|0.00|5.00|",
-    "Tents|||||No room was found beside the orders above it",
+  expect cutting_list(tab)[1..] == [
+    "Coats,A,a,0.00,40.00,",
+    "Coats,A,b,0.00,30.00,",
+    "Coats,A,c,0.00,20.00,",
+    "Shirts,A,c,20.00,45.00,",
+    "Caps,B,d,0.00,60.00,",
+    "Caps,B,e,0.00,5.00,",
+    "Tents,,,,,No room was found beside the orders above it",
   ]
 }
 
@@ -44,14 +41,13 @@ test "each download of the cutting list says that it replaces every earlier one"
   choose(tab, "Download the bands")
   for count in 1..=2 {
     expect not tab.is_visible(notice)
-    choose(tab, "Download the cutting list")
-    expect tab.is_visible(notice)
-    expect tab.downloads()[count].text().replace("\u{feff}", "").lines() == [
+    expect cutting_list(tab) == [
       "Order,Band,Roll,From (m),To (m),Note",
       "Coats,A,a,0.00,40.00,",
       "Coats,A,b,0.00,30.00,",
       "Coats,A,c,0.00,30.00,",
     ]
+    expect tab.is_visible(notice) and tab.downloads().size == count + 1
     wait(20s)
   }
 }
