@@ -4,6 +4,11 @@ import test_tabs { BrowserTab, css, open_tab, wait }
 // The names in a column, such as "#band-0" or ".pile".
 pub fn cards(tab: BrowserTab, column: Str) -> Text { tab.texts(css("{column} .name")).join(" ") }
 
+// The small lot's columns in a line, such as "a b c | d e / x".
+pub fn places(tab: BrowserTab) -> Text {
+  "{cards(tab, "#band-0")} | {cards(tab, "#band-1")} / {cards(tab, ".pile")}"
+}
+
 pub fn texts_of(tab: BrowserTab, selector: Str) -> List<Text> {
   tab.texts(css(selector)).map(text => text.replace("\u{a0}", " "))
 }
@@ -56,6 +61,11 @@ pub fn open_small_lot() -> BrowserTab {
 
 pub fn show(tab: BrowserTab, screen: Str) { tab.click(css("[role=tab]", showing: screen)) }
 
+pub fn set_limit(tab: BrowserTab, limit: Str) {
+  tab.type("Tolerance ΔE", limit)
+  tab.press("enter")
+}
+
 pub fn add_order(tab: BrowserTab, name: Str, garments: Str, each: Str) {
   tab.type("Order name", name)
   tab.type("Garments", garments)
@@ -70,6 +80,13 @@ pub fn open_three_orders() -> BrowserTab {
   add_order(tab, "Coats", "40", "2.5")
   add_order(tab, "Vests", "40", "2")
   add_order(tab, "Caps", "30", "0.5")
+  tab
+}
+
+// The same, with the board showing.
+pub fn open_board() -> BrowserTab {
+  tab = open_three_orders()
+  show(tab, "Board")
   tab
 }
 
@@ -105,6 +122,17 @@ pub fn set_garments(tab: BrowserTab, order: Str, garments: Str) {
   tab.click("Save")
 }
 
+pub fn cut(tab: BrowserTab, order: Str) {
+  tab.click("Release {order}")
+  tab.click("Mark {order} as cut")
+}
+
+// The record of cut orders.
+pub fn record(tab: BrowserTab) -> Text {
+  show(tab, "Cutting plan")
+  text_of(tab, ".cut-orders li > *")
+}
+
 // Reads the warnings, and waits for those that go by themselves.
 pub fn told(tab: BrowserTab) -> Text {
   text = text_of(tab, ".toast[data-kind=warning]").replace(" ×", "")
@@ -129,6 +157,22 @@ pub fn add_rolls(tab: BrowserTab, lines: Str, choice: Str? = none) {
 
 // The lines that the paste dialog says it will leave out.
 pub fn problems(tab: BrowserTab) -> List<Text> { texts_of(tab, ".problems li") }
+
+// Pastes some lines, reads the dialog and cancels. Gives each problem, and then each roll's name
+// and note, such as "d New".
+pub fn preview(tab: BrowserTab, lines: Str) -> List<Text> {
+  paste(tab, lines)
+  names = texts_of(tab, "dialog tbody tr:has(.fabric) > :first-child")
+  notes = texts_of(tab, "dialog tbody tr:has(.fabric) > :last-child")
+  shown = problems(tab) + List.filled_by(names.size, at => "{names[at]} {notes[at]}")
+  tab.click("Cancel")
+  shown
+}
+
+pub fn remove_roll(tab: BrowserTab, name: Str) {
+  tab.click(name)
+  tab.click("Remove roll")
+}
 
 // Saves a name in the roll's dialog, which is open.
 pub fn save_name(tab: BrowserTab, typed: Str) {

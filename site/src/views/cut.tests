@@ -1,25 +1,15 @@
 // Marking an order as cut, and the record that it leaves.
 import test_tabs { BrowserTab, css }
 import ../helpers {
-  add_order, add_rolls, as_new_board, choose, cutting_list, open_three_orders, paste, problems,
-  save_name, set_garments, show, slip, small_lot, text_of, to_pile,
+  add_order, add_rolls, as_new_board, choose, cut, cutting_list, open_small_lot, open_three_orders,
+  paste, preview, problems, record, rename, set_garments, show, slip, small_lot, text_of, to_pile,
 }
 
 with test_tabs
 
-fn record(tab: BrowserTab) -> Text {
-  show(tab, "Cutting plan")
-  text_of(tab, ".cut-orders li > *")
-}
-
 fn bands(tab: BrowserTab) -> Text {
   show(tab, "Board")
   text_of(tab, ".band :is(h2, .badge, .name, .length)")
-}
-
-fn cut(tab: BrowserTab, order: Str) {
-  tab.click("Release {order}")
-  tab.click("Mark {order} as cut")
 }
 
 test "a cut order's meters come off its rolls, and marks beyond them move down, until Undo" {
@@ -63,6 +53,15 @@ test "a band that's cut to its end goes, and the record doesn't follow its lette
   tab.reload()
   expect bands(tab) == "Band A | z | 10 m | y | 10 m | Band B | a | 40 m | b | 30 m | c | 50 m"
   expect record(tab) == vests
+}
+
+test "the board says so when every order has been cut" {
+  tab = open_small_lot()
+  show(tab, "Cutting plan")
+  add_order(tab, "Coats", "40", "2.5")
+  cut(tab, "Coats")
+  show(tab, "Board")
+  expect text_of(tab, ".order-strip h2") == "No orders are left to cut"
 }
 
 test "the record adds up two pieces of one roll" {
@@ -126,23 +125,22 @@ test "cut fabric stays gone when the lab's sheet is pasted again, until a new bo
     == "Vests | Planned from band B | Caps | Planned from band A"
 }
 
-test "cut fabric stays gone after its roll is renamed, and the record has the new name" {
+test "a line gets one report, with every reason that it can't change its roll" {
   set_time_limit(120s)
+  heading = "No.,Length,L*,a*,b*"
   tab = open_three_orders()
+  tab.click("Release Caps")
   cut(tab, "Coats")
-  tab.reload()
-  tab.click("c")
-  save_name(tab, "a")
-  expect text_of(tab, "dialog [role=alert]") == "Another roll called a has been cut for Coats."
-  save_name(tab, "c2")
-  tab.reload()
-  expect record(tab).ends_with("40 m of a, 30 m of b, 30 m of c2")
-
-  paste(tab, "c 50 59.2 0 0\nc2 50 59.2 0 0")
-  expect problems(tab) == [
-    "Line 1: c has been cut for Coats. c is now called c2.",
-    "Line 2: c2 has been cut for Coats, and has only 20 m left.",
+  show(tab, "Board")
+  rename(tab, "c", "7")
+  reasons = [
+    "7 may only count the lines, and would change the roll of that name.",
+    "If it's that roll, head the column Roll.",
+    "7 has been cut for Coats, and has only 20 m left.",
+    "7 is held for Caps, so it can't be changed.",
   ]
+  expect preview(tab, "{heading}\n7,50,59.2,0,0") == ["Line 2: {reasons.join(" ")}"]
+  expect preview(tab, "{heading}\n7,20,59.2,0,0") == ["7 Measured again"]
 }
 
 test "a paste doesn't start a new board unasked when every roll has been cut" {

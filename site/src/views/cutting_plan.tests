@@ -1,6 +1,6 @@
 import test_tabs { BrowserTab, css, open_tab }
 import ../helpers {
-  add_order, drag, open_small_lot, open_three_orders, set_garments, show, text_of,
+  add_order, drag, open_small_lot, open_three_orders, set_garments, set_limit, show, text_of,
 }
 
 with test_tabs
@@ -44,8 +44,7 @@ test "the board shows which of the sample's orders can be cut" {
     == "Boiler suits, 476 m | The longest band is 9 m short"
 
   // The orders need 1,852 m in all, and one band of every roll has 1,977.5 m.
-  tab.type("Tolerance ΔE", "10")
-  tab.press("enter")
+  set_limit(tab, "10")
   expect text_of(tab, ".order-strip h2") == "6 of 6 orders can be cut, each from one band"
 }
 

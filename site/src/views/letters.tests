@@ -2,7 +2,8 @@
 import csv
 import test_tabs { BrowserTab, open_blank_tab }
 import ../helpers {
-  add_order, add_rolls, cutting_list, drag, list_of_bands, open_small_lot, show, text_of, texts_of,
+  add_order, add_rolls, cutting_list, drag, list_of_bands, open_small_lot, remove_roll, set_limit,
+  show, text_of, texts_of,
 }
 
 with test_tabs
@@ -60,10 +61,7 @@ const saved_without_letters = """
 
 fn expect_b_to_outlast_a(tab: BrowserTab) {
   expect text_of(tab, ".band :is(h2, .badge)") == "Band A | Band B | Accepted"
-  for name in ["a", "b", "c"] {
-    tab.click(name)
-    tab.click("Remove roll")
-  }
+  for name in ["a", "b", "c"] { remove_roll(tab, name) }
 
   expect text_of(tab, columns) == "Band B | d | e"
   add_rolls(tab, "y 10 30 0 0\nz 10 30.2 0 0")
@@ -93,8 +91,7 @@ test "the cards, the roll's dialog, the map, the table and a tolerance's refusal
   tab.click("b")
   expect text_of(tab, ".fits strong") == "Band B | Band A | Band C"
   tab.click("Move to A")
-  tab.type("Tolerance ΔE", "0.5")
-  tab.press("enter")
+  set_limit(tab, "0.5")
   expect text_of(tab, ".refusal strong") == "Band A is accepted. Reopen it to use this tolerance"
   show(tab, "Shade map")
   expect text_of(tab, "#plot-a .letter") == "B | A | C"

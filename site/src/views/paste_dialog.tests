@@ -1,7 +1,7 @@
 import test_tabs { css, open_tab }
 import ../helpers {
-  add_order, add_rolls, as_new_board, cards, open_small_lot, open_under_cie76, paste, problems,
-  save_name, show, small_lot, text_of, to_pile,
+  add_order, add_rolls, as_new_board, cards, open_small_lot, open_under_cie76, paste, preview,
+  problems, save_name, show, small_lot, text_of, texts_of, to_pile,
 }
 
 with test_tabs
@@ -145,6 +145,30 @@ test "columns that count flaws don't put rolls of two colors in one band" {
   tab.click("Add 2 rolls")
   expect text_of(tab, ".pile :is(.name, .readings)")
     == "R1 | 40.00 1.00 2.00 | R2 | 40.00 9.00 -20.00"
+}
+
+test "each heading of a paste has its own columns, and one that isn't understood stops it all" {
+  tab = open_under_cie76()
+  two_sheets = """
+    Roll,Length,L*,a*,b*
+    R1,50,40,1,2
+    b*,a*,L*,Length,Tag
+    2,1,40.2,60,R2
+    Total,,,110,
+    2,1,40.2,60,r1
+    """
+  paste(tab, two_sheets)
+  expect texts_of(tab, "dialog tbody tr:has(.fabric)")
+    == ["R1 50.00 40.00 1.00 2.00 New", "R2 60.00 40.20 1.00 2.00 New"]
+  expect problems(tab) == [
+    "Line 5: “Total” sums up other lines, and isn't a roll.",
+    "Line 6: r1 differs only in capitals from R1, which is listed above.",
+  ]
+  tab.click("Cancel")
+
+  // The first heading is refused too, but for a reason that comes later.
+  expect preview(tab, "Roll,Length,A,B,L,a,b\nR1,50,0,0,40,1,2\nRoll,Length,L*,C*,h\nR2,50,40,1,2")
+    == ["Line 3: The heading needs columns called Length (in meters), L*, a* and b*."]
 }
 
 test "a second sheet whose lines are numbered from 1 leaves the first one's rolls alone" {

@@ -2,7 +2,8 @@
 import test_tabs { BrowserTab, css, open_tab }
 import ../helpers {
   add_order, add_rolls, as_new_board, cards, choose, cutting_list, downloaded, drag,
-  open_three_orders, paste, problems, set_garments, show, slip, text_of, texts_of, to_pile, told,
+  open_three_orders, paste, problems, remove_roll, set_garments, show, slip, text_of, texts_of,
+  to_pile, told,
 }
 
 with test_tabs
@@ -85,8 +86,7 @@ test "a held roll can't be removed or changed, nor its band reopened" {
   set_time_limit(120s)
   tab = open_with_coats_released()
   before = tab.stored(:local, "shade-bands")
-  tab.click("a")
-  tab.click("Remove roll")
+  remove_roll(tab, "a")
   expect_refusal(tab, "a can't be removed")
   for (field, typed) in [("Length (m)", "31"), ("L*", "59.5")] {
     tab.click("b")

@@ -1,24 +1,14 @@
 // Renaming a roll in its dialog.
-import test_tabs { BrowserTab, css, open_blank_tab, open_tab }
+import test_tabs { css, open_blank_tab, open_tab }
 import ../helpers {
-  add_rolls, as_new_board, cards, cutting_list, drag, list_of_bands, open_small_lot,
-  open_three_orders, paste, problems, rename, save_name, show, small_lot, text_of, to_pile, told,
+  add_rolls, cards, cutting_list, drag, list_of_bands, open_board, open_small_lot,
+  open_three_orders, paste, places, rename, save_name, show, text_of, to_pile, told,
 }
 
 with test_tabs
 
-fn open_board() -> BrowserTab {
-  tab = open_three_orders()
-  show(tab, "Board")
-  tab
-}
-
 // Some names put every cell of their line in quotes.
 fn unquoted(lines: [Text]) -> List<Text> { lines.map(line => line.replace(`"`, "")) }
-
-fn places(tab: BrowserTab) -> Text {
-  "{cards(tab, "#band-0")} | {cards(tab, "#band-1")} / {cards(tab, ".pile")}"
-}
 
 test "a new name is kept, and shows in both downloads and on every tab" {
   set_time_limit(120s)
@@ -196,58 +186,4 @@ test "a long name stays on its card" {
   tab = open_tab("/")
   rename(tab, "R-119", "Indigo twill 2027 lot 14 roll 119-B")
   expect not tab.overflows_horizontally(css("#band-0 li:first-child .title"))
-}
-
-test "the lab's old sheet doesn't bring a renamed roll in again, until it starts a new board" {
-  set_time_limit(120s)
-  tab = open_board()
-  rename(tab, "d", "D-17")
-  rename(tab, "D-17", "D-18")
-  tab.reload()
-  paste(tab, "{small_lot}\nd-17 60 50 0 0")
-  expect problems(tab) == ["Line 4: d is now called D-18.", "Line 7: d-17 is now called D-18."]
-  tab.click("Add 5 rolls")
-  expect places(tab) == "a b c | D-18 e / x" and text_of(tab, "#band-1 .size") == "2 rolls · 85 m"
-
-  paste(tab, small_lot, choice: as_new_board)
-  expect tab.count(css(".problems")) == 0
-  tab.click("Add 6 rolls")
-  expect places(tab) == "a b c | d e / x"
-}
-
-test "cut fabric doesn't come back under a name that its roll had before the cut" {
-  set_time_limit(120s)
-  tab = open_three_orders()
-  tab.click("Release Coats")
-  show(tab, "Board")
-  rename(tab, "a", "A-1")
-  rename(tab, "A-1", "A-2")
-  show(tab, "Cutting plan")
-  tab.click("Mark Coats as cut")
-  tab.reload()
-  paste(tab, "a 40 60 0 0\nA-1 40 60 0 0\nA-2 40 60 0 0")
-  expect problems(tab) == [
-    "Line 1: a was renamed to A-2, which has been cut.",
-    "Line 2: A-1 was renamed to A-2, which has been cut.",
-    "Line 3: A-2 has been cut for Coats.",
-  ]
-  expect tab.is_disabled("Add 0 rolls")
-  tab.click("Cancel")
-  expect text_of(tab, "#band-0 :is(.name, .length)") == "c | 20 m"
-}
-
-test "an old name can be handed to another roll, and is free once its roll is removed" {
-  set_time_limit(120s)
-  tab = open_board()
-  rename(tab, "d", "D-17")
-  rename(tab, "x", "d")
-  add_rolls(tab, "d 98 55 0 0")
-  expect text_of(tab, ".pile :is(.name, .length)") == "d | 98 m"
-  expect text_of(tab, "#band-1 :is(.name, .length)") == "D-17 | 60 m | e | 25 m"
-
-  rename(tab, "e", "E-2")
-  tab.click("E-2")
-  tab.click("Remove roll")
-  add_rolls(tab, "e 25 49.5 0 0")
-  expect places(tab) == "a b c | D-17 e / d"
 }

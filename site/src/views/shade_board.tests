@@ -1,7 +1,7 @@
 import test_tabs { BrowserTab, css, open_tab, wait }
 import ../helpers {
   add_rolls, cards, carry, cutting_list, drag, let_go, open_small_lot, open_three_orders,
-  open_under_cie76, show, text_of, texts_of,
+  open_under_cie76, places, show, text_of, texts_of, told,
 }
 
 with test_tabs
@@ -173,6 +173,22 @@ test "a card that's let go on the heading Unmatched, or just inside its box, lea
   carry(tab, "c", ".new-band", x: box.width / 2.0, y: box.height / 2.0)
   let_go(tab)
   expect cards(tab, "#band-1") == "c" and text_of(tab, "#band-1 h2") == "Band B"
+}
+
+test "a card that's let go on a heading is refused there, for its order or for its shade" {
+  set_time_limit(120s)
+  tab = open_three_orders()
+  tab.resize(1280, 800)
+  tab.click("Release Coats")
+  show(tab, "Board")
+  carry(tab, "c", ".pile h2", x: 30.0, y: 8.0)
+  let_go(tab)
+  expect told(tab) == "c can't leave its band while Coats is released."
+  carry(tab, "x", "#band-1 h2", x: 30.0, y: 8.0)
+  let_go(tab)
+  expect texts_of(tab, ".refusal :is(strong, p)")
+    == ["x can't join band B", "The worst mismatch is x with e, at ΔE 5.50. The tolerance is 1.00."]
+  expect places(tab) == "a b c | d e / x"
 }
 
 // Where the roll b0 has gone, or which band has refused it.

@@ -1,12 +1,7 @@
 import test_tabs { BrowserTab, css, open_blank_tab, open_tab, wait }
-import ../helpers { cards, drag, open_small_lot, text_of, texts_of }
+import ../helpers { cards, drag, open_small_lot, set_limit, text_of, texts_of }
 
 with test_tabs
-
-fn set_limit(tab: BrowserTab, limit: Str) {
-  tab.type("Tolerance ΔE", limit)
-  tab.press("enter")
-}
 
 test "a wide tolerance makes one band, and a tight one makes none" {
   tab = open_tab("/")
