@@ -1,5 +1,6 @@
 import ./board { Board }
 import ./color { Lab, Lightness, Reading, Tolerance }
+import ./paste { Pasted }
 import ./piece { Piece }
 import ./report { meters }
 import ./roll { Length, Meters, Roll }
@@ -39,6 +40,16 @@ pub fn banded(lengths: [List<Length>]) -> Board {
 pub fn marks(pieces: [Piece]) -> Text {
   parts = pieces.map(piece => "{piece.roll} {meters(piece.from)}-{meters(piece.to)}")
   parts.join(", ").replace("\u{a0}m", "")
+}
+
+// The roll that most pasted lines in the tests give.
+pub const a1 = Roll { name: "A1", length: 52.5, color: Lab { l: 41.2, a: -3.1, b: -20.4 } }
+
+// Reads a paste that starts a new board.
+pub fn read_afresh(text: Str) -> Pasted { paste.read(text, []) }
+
+pub fn complaints(text: Str) -> List<Text> {
+  read_afresh(text).problems.map(problem => "{problem.line}: {problem.message}")
 }
 
 // A board in a line, such as "a b | c / d", where d is in the pile.

@@ -4,7 +4,7 @@ import csv
 import unicode
 import ./cells
 import ./color { Axis, Lab, Lightness, Reading }
-import ./headings { Layout, layout_from }
+import ./headings { Layout, Row }
 import ./plan { Order, holders }
 import ./report
 import ./roll { EarlierName, Length, Meters, Roll, is_named }
@@ -43,8 +43,8 @@ pub fn read(
   }
 
   plain = (text.strip_prefix("\u{feff}") else text).replace("\r\n", "\n").replace("\r", "\n")
-  rows = plain.lines().map(line => cells.split(line))
-  if headings.doubt_about(rows.map(row => cells.filled(row).list())) is some((index, doubt)) {
+  rows = plain.lines().map(line => Row(cells.split(line)))
+  if headings.doubt_about(rows) is some((index, doubt)) {
     return Pasted { problems: [Problem { line: index + 1, message: doubt.message }] }
   }
 
@@ -95,14 +95,14 @@ fn names_cut_under(cut_orders: [Order]) -> List<EarlierName> {
   pieces.filter_map(piece => EarlierName { name: try piece.cut_as, roll: piece.roll })
 }
 
-fn laid_out(rows: [List<Text>]) -> List<Line> {
-  var lines = List<Line>(), layout = layout_without_heading(rows)
+fn laid_out(rows: [Row]) -> List<Line> {
+  var lines = List<Line>(), layout = layout_without_heading(rows.map(row => row.cells))
   for index, row in rows {
-    if cells.filled(row).is_empty() { continue }
-    if layout_from(row) is some(found) {
+    if cells.filled(row.cells).is_empty() { continue }
+    if row.layout() is some(found) {
       layout = found
     } else {
-      lines.push(Line { number: index + 1, row, layout })
+      lines.push(Line { number: index + 1, row: row.cells, layout })
     }
   }
 
@@ -215,7 +215,7 @@ fn Line.is_named_roll(self) -> Bool {
   @name() != ""
     and @summary_label() is none
     and @row.size >= @layout.width
-    and headings.looks_like_roll(@row)
+    and headings.has_numbers_of_roll(@row)
 }
 
 fn is_summary(name: Str) -> Bool {

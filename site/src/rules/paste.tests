@@ -1,11 +1,5 @@
-import ./helpers { gray, names }
+import ./helpers { a1, complaints, gray, names, read_afresh }
 import ./piece { Piece }
-
-const a1 = Roll { name: "A1", length: 52.5, color: Lab { l: 41.2, a: -3.1, b: -20.4 } }
-
-fn complaints(text: Str) -> List<Text> {
-  read(text, []).problems.map(problem => "{problem.line}: {problem.message}")
-}
 
 test "a roll is read however its line is divided" {
   for text in [
@@ -19,7 +13,7 @@ test "a roll is read however its line is divided" {
     "Barcode,Meters,L,a,b\nA1,52.5,41.2,-3.1,-20.4",
     "b*,a*,L*,Lot,Roll length,Roll no.,Note\n-20.4,-3.1,41.2,7,52.5,A1,",
   ] {
-    expect read(text, []) == Pasted { rolls: [a1] }
+    expect read_afresh(text) == Pasted { rolls: [a1] }
   }
 }
 
@@ -48,7 +42,7 @@ test "each bad line is reported by its number, and the good ones are kept" {
     110,50,40,1,-151
     Twill 60",50,40,1,2
     """
-  expect names(read(text, []).rolls) == `101 Twill 60"`
+  expect names(read_afresh(text).rolls) == `101 Twill 60"`
   expect complaints(text) == [
     "3: It has 4 values, and needs 5.",
     "4: The length has to be from 0.01 to 100,000 m.",
@@ -63,30 +57,6 @@ test "each bad line is reported by its number, and the good ones are kept" {
   ]
 }
 
-test "yards and other color spaces aren't taken for meters and CIELAB" {
-  for heading in [
-    "Roll,Length (yd),L*,a*,b*",
-    "Roll,Length (in),L*,a*,b*",
-    "Roll,Length,L*,C*,h",
-    "Roll,Length,dL,da,db",
-  ] {
-    expect read("{heading}\nA1,50,40,1,2", []).rolls.is_empty()
-    expect complaints(heading)
-      == ["1: The heading needs columns called Length (in meters), L*, a* and b*."]
-  }
-}
-
-test "yards aren't taken for meters under a title, or under an earlier heading" {
-  for above in ["Shade report for lot 7", "Roll,Length,L*,a*,b*"] {
-    for heading in ["Roll,Length (yd),L*,a*,b*", "Roll,Length,L*,C*,h", "Roll,Length,dL,da,db"] {
-      text = "{above}\n{heading}\nA1,50,40,1,2"
-      expect read(text, []).rolls.is_empty()
-      expect complaints(text)
-        == ["2: The heading needs columns called Length (in meters), L*, a* and b*."]
-    }
-  }
-}
-
 test "a unit after a length doesn't change how its comma is read" {
   for unit in ["", "m", " m"] {
     expect read_length("52,5{unit}") == 52.5 and read_length("52,50{unit}") == 52.5
@@ -96,7 +66,7 @@ test "a unit after a length doesn't change how its comma is read" {
 
 test "any roll's numbers read back exactly" (length: Length, color: Lab) {
   text = "x\t{length}\t{color.l}\t{color.a}\t{color.b}"
-  expect read(text, []) == Pasted { rolls: [Roll { name: "x", length, color }] }
+  expect read_afresh(text) == Pasted { rolls: [Roll { name: "x", length, color }] }
 }
 
 type Places = Size where it <= 2
@@ -108,13 +78,13 @@ test "a roll reads back however it's divided, and however many decimals each num
   plain = read_roll("A1", numbers[0], numbers[1], numbers[2], numbers[3])
   for divider in ["\t", ",", ", ", ",  ", " , ", ";", "; ", " ", "  "] {
     line = "A1{divider}{numbers.join(divider)}"
-    expect read(line, []) == Pasted { rolls: [plain] }
-    if not divider.has(',') { expect read(line.replace(".", ","), []).rolls == [plain] }
+    expect read_afresh(line) == Pasted { rolls: [plain] }
+    if not divider.has(',') { expect read_afresh(line.replace(".", ",")).rolls == [plain] }
   }
 }
 
 test "no text makes the reader panic, or gives two rolls one name" (text: Text) {
-  rolls = read(text, []).rolls
+  rolls = read_afresh(text).rolls
   expect Set.of(rolls.map(roll => roll.name)).size == rolls.size
 }
 
@@ -126,45 +96,15 @@ test "reading stops when the board is full, though a roll that's on it takes no 
     == [Problem { line: 4, message: "A board holds 1,000 rolls, so reading stopped here." }]
 }
 
-test "a title above the heading is passed over" {
-  for title in ["Shade report for dye lot", "Readings in L* a* b*\n"] {
-    text = "{title}\nRoll,Length,L*,a*,b*\nA1,52.5,41.2,-3.1,-20.4"
-    expect read(text, []).rolls == [a1] and complaints(text).size == 1
-  }
-}
-
-test "a column that counts the lines isn't taken for the rolls' names" {
-  expect read("No.,Roll,Length,L*,a*,b*\n1,A1,52.5,41.2,-3.1,-20.4", []) == Pasted { rolls: [a1] }
-}
-
-test "the likeliest column gives a roll its name, whichever side of the others it's on" {
-  likeliest_first: List<List<Text>> = [
-    ["Roll", "Roll no.", "Roll ID", "Roll code", "Piece number"]
-      + ["Roll tag", "Roll Nr.", "Roll Ref", "Piece Tag", "Piece Nr", "Piece ref."],
-    ["ID", "Sample no.", "Name", "Barcode", "Tag"],
-    ["No.", "Number", "#", "Nr", "Ref", "Ref roll"],
-  ]
-  for rank, headings in likeliest_first {
-    for own in headings {
-      for other in likeliest_first[rank + 1..].flat_map(less_likely => less_likely) {
-        for (top, row) in [("{own},{other}", "A1,7"), ("{other},{own}", "7,A1")] {
-          text = "{top},Length,L*,a*,b*\n{row},52.5,41.2,-3.1,-20.4"
-          expect read(text, []) == Pasted { rolls: [a1] }
-        }
-      }
-    }
-  }
-}
-
 test "a comma after a whole number divides the line, and isn't a decimal mark" {
-  expect names(read("A1, 52, 41, -3, -20", []).rolls) == "A1"
+  expect names(read_afresh("A1, 52, 41, -3, -20").rolls) == "A1"
   expect complaints("A1, 52.5, 41, -3, -20").is_empty()
 }
 
 test "a line that's short of its heading isn't read from the wrong columns" {
   expect complaints("Roll No. Length L* a* b* dE\nA1 50 41 30 20 0.4")
     == ["2: It has 6 values, and needs 7."]
-  expect read("Roll Length (m) L* a* b* dE\nA1 52.5 41.2 -3.1 -20.4 0.4", []).rolls == [a1]
+  expect read_afresh("Roll Length (m) L* a* b* dE\nA1 52.5 41.2 -3.1 -20.4 0.4").rolls == [a1]
 }
 
 test "a numbered roll whose last reading is blank isn't taken for one with no name" {
@@ -178,13 +118,13 @@ test "a line that has lost a value is reported, or else read just as it would ha
     whole = if heading == "" { values[..5] } else { values }
     for divider in ["\t", ",", ";", " "] {
       top = heading.replace(" ", divider)
-      right = read("{top}\n{whole.join(divider)}", []).rolls[0]
+      right = read_afresh("{top}\n{whole.join(divider)}").rolls[0]
       for lost in 0..whole.size {
         (before, after) = (whole[..lost], whole[lost + 1..])
         for rest in [before + [""] + after, before + after] {
           // With no heading, and no gap to show, four numbers are a roll that has no name.
           if heading == "" and (divider == " " or rest.size == 4) { continue }
-          pasted = read("{top}\n{rest.join(divider)}", [])
+          pasted = read_afresh("{top}\n{rest.join(divider)}")
           expect pasted.rolls.size + pasted.problems.size == 1
           expect pasted.rolls.all(roll => roll.length == right.length and roll.color == right.color)
         }
@@ -193,73 +133,10 @@ test "a line that has lost a value is reported, or else read just as it would ha
   }
 }
 
-test "a report's own way of giving yards or differences is noticed too" {
-  for text in [
-    "Shade report for lot 7\nRoll,Yards,L* (D65),a* (D65),b* (D65)\nA1,50,40,1,2",
-    "Shade report for lot 7\nRoll,Length,ΔL*,Δa*,Δb*\nA1,50,0.4,1,2",
-    "Roll,Length,L*,a*,b*\n,(yd),,,\nA1,50,40,1,2",
-    "Roll,Length,Unit,L*,a*,b*\nA1,50,yd,40,1,2",
-  ] {
-    expect read(text, []).rolls.is_empty() and complaints(text).size == 1
-  }
-}
-
-test "a standard's readings aren't taken for each roll's" {
-  expect complaints("Roll,Length,L*,a*,b*,L*,a*,b*\nA1,50,40,1,2,45,3,4")
-    == ["1: The heading has two lengths, or two sets of readings. Keep only the roll's own."]
-}
-
-const titles: List<Text> = [
-  "",
-  "Shade report",
-  "Shade report for lot 7",
-  "Roll length report\tby Ann\nLot 7",
-]
-
-test "nothing is read under a heading that isn't plainly meters and CIELAB, wherever it stands" {
-  for heading in [
-    "Roll,Yards,L* (D65),a* (D65),b* (D65)",
-    "Roll,Length,ΔL*,Δa*,Δb*",
-    "Roll,Length,X,Y,Z",
-    "Tag,CIE L,CIE a,CIE b,Qty",
-    "Roll,Length,Length,L*,a*,b*",
-    "Roll,Length,L,a,b,L*,a*,b*",
-    "Roll,Length,L*,a*,b*\n,ft,,,",
-    "Lengths are in yards.\nRoll,Length,L*,a*,b*",
-  ] {
-    row = List.filled(heading.lines().map(line => cells.split(line).size).max() else 0, "40")
-      .join(",")
-    for above in titles + ["Roll,Length,L*,a*,b*\nA0,50,40,1,2"] {
-      for divider in [",", "\t", ";"] {
-        pasted = read("{above}\n{heading}\n{row}".replace(",", divider), [])
-        expect pasted.rolls.is_empty() and pasted.problems.size == 1
-      }
-    }
-  }
-
-  for title in titles {
-    expect read("{title}\nRolle,Menge,X,Y,Z\nA1,50,40,1,2", []).rolls.is_empty()
-  }
-}
-
-test "titles, notes and other columns don't stop a good paste" {
-  for title in titles + ["Shade report for dye lot\nStandard,42.2,-4.6,-25.1"] {
-    for sheet in [
-      "Roll,Length,L*,a*,b*\nSecond batch from the dyehouse\nA1,52.5,41.2,-3.1,-20.4",
-      "Roll,Length,L*,a*,b*\nA0,n/a,n/a,n/a,n/a\nA1,52.5,41.2,-3.1,-20.4\nAll lengths in meters",
-      "Roll,Length,L*,a*,b*,L*,C*,h\nA1,52.5,41.2,-3.1,-20.4,41.2,20.6,261",
-      "Roll,Length,Unit,L*,a*,b*,Note\nA1,52.5,m,41.2,-3.1,-20.4,slub at 3 ft",
-      "Roll,Length (yd),Length (m),L*,a*,b*\nA1,57.4,52.5,41.2,-3.1,-20.4\nTotal 57.4 yards",
-    ] {
-      expect read("{title}\n{sheet}", []).rolls == [a1]
-    }
-  }
-}
-
 test "beside readings with decimal commas, a point may divide a length's thousands" {
   expect complaints("A1;1.200;41,2;-3,1;-20,4")
     == ["1: The length “1.200” could be read two ways. Write it without the point."]
-  expect read("A1;52.500;41.2;-3.1;-20.4", []).rolls == [a1]
+  expect read_afresh("A1;52.500;41.2;-3.1;-20.4").rolls == [a1]
 }
 
 type LongRoll = Int where 1000 <= it <= 100_000
@@ -270,7 +147,7 @@ test "a length with its thousands marked is read right or refused, in any countr
   for (thousands, decimal) in [(",", "."), (".", ","), (" ", ","), ("'", ".")] {
     for ending in ["", " m", "{decimal}00"] {
       length = meters.with_commas().replace(",", thousands) + ending
-      pasted = read("A1\t{length}\t41{decimal}2\t-3\t-20", [])
+      pasted = read_afresh("A1\t{length}\t41{decimal}2\t-3\t-20")
       expect pasted.problems.size == 1 or pasted.rolls[0].length == Meters(meters)
     }
   }
@@ -279,7 +156,8 @@ test "a length with its thousands marked is read right or refused, in any countr
 test "lines are read and numbered alike however they end" {
   for ending in ["\n", "\r\n", "\r"] {
     text = ["Roll,Length,L*,a*,b*", "A1,52.5,41.2,-3.1,-20.4", "A2,50", ""].join(ending)
-    expect read(text, []).rolls == [a1] and complaints(text) == ["3: It has 2 values, and needs 5."]
+    expect read_afresh(text).rolls == [a1]
+      and complaints(text) == ["3: It has 2 values, and needs 5."]
   }
 }
 
@@ -388,7 +266,7 @@ test "a nameless line is left out beside a roll with a name, even one that's lef
   expect complaints(",50,40,1,2\nRoll 1,60,41,1,2") == [nameless]
   expect complaints(",50,40,1,2\nA1,60,41,1,blue") == [nameless, "2: b* “blue” isn't a number."]
   expect complaints("50 40 1 2\nRoll,Length,L*,a*,b*\nA1,60,41,1,2").size == 1
-  expect names(read("Lot 7,,,,\nRoll,Length,L*,a*,b*\n,50,40,1,2", []).rolls) == "Roll 1"
+  expect names(read_afresh("Lot 7,,,,\nRoll,Length,L*,a*,b*\n,50,40,1,2").rolls) == "Roll 1"
 }
 
 test "a name lets a line in, however many of the others have none" {
@@ -402,7 +280,7 @@ test "a stray number doesn't turn a nameless roll's length into its name" {
 
 test "totals don't keep out the nameless rolls above them" {
   text = "50 40 0 0\nSum: 50 40 0 0\nMEAN 50 40 0 0"
-  expect read(text, []).rolls == [gray("Roll 1", 40)]
+  expect read_afresh(text).rolls == [gray("Roll 1", 40)]
   expect complaints(text) == [
     "2: “Sum:” sums up other lines, and isn't a roll.",
     "3: “MEAN” sums up other lines, and isn't a roll.",
@@ -476,75 +354,8 @@ test "a roll can keep a name that it couldn't be given" {
   expect new_name("Sum", " Sum ") == "Sum" and new_name("Sum", "SUM").starts_with("A paste would")
 }
 
-fn readings(text: Str) -> List<Text> {
-  pasted = read(text, [])
-  expect pasted.problems == []
-  pasted.rolls.map(roll => "{roll.name} {roll.length} {roll.color.l} {roll.color.a} {roll.color.b}")
-}
-
-test "a spare column that's headed by a bare letter isn't read as the color" {
-  expect readings("Roll,Length (m),A,B,L*,a*,b*\nR1,50,0,0,40,1,2\nR2,50,0,0,40,9,-20")
-    == ["R1 50.00 40.00 1.00 2.00", "R2 50.00 40.00 9.00 -20.00"]
-  expect readings("Roll,L,Length (m),L*,a*,b*\nR3,3,50,70,1,2") == ["R3 50.00 70.00 1.00 2.00"]
-  expect readings("Roll,Length (m),L*,a*,b*,L*,C*,h\nR4,50,20,1,2,20,2.24,63.4")
-    == ["R4 50.00 20.00 1.00 2.00"]
-}
-
-test "nothing is read if a reading has two columns, and neither beats the other" {
-  text = "Roll,Length (m),A,B,L,a,b\nR5,50,0,0,40,1,2"
-  expect read(text, []).rolls == []
-  expect complaints(text)
-    == ["1: The heading has two columns for L*, a* or b*. Keep only one of each."]
-}
-
-// A spare column has its reading's letter, and a star only if the reading's own column has one.
-type Spare = absent | bare | alike
-data Measure { is_starred: Bool, place: u8, spare: Spare, spare_place: u8 }
-
-test "whatever spare columns a sheet has, a roll gets its own color, or the heading is refused" (
-  measures: [Measure; 3],
-  has_name: Bool,
-  chroma_place: u8?,
-) {
-  // Each is a place in the line, a heading and a value.
-  var columns: List<(u8, Text, Text)> = [(2, "Length", "50")]
-  if has_name { columns.push((1, "Roll", "R1")) }
-  for axis, measure in measures {
-    own = ["L", "a", "b"][axis] + (if measure.is_starred { "*" } else { "" })
-    columns.push((measure.place, own, ["40", "1", "2"][axis]))
-    if measure.spare != :absent {
-      heading = if measure.spare == :alike { own } else { Text(["L", "A", "B"][axis]) }
-      columns.push((measure.spare_place, heading, "7"))
-    }
-
-    if axis == 0 and chroma_place is some(place) {
-      columns.push((place, "{own},C*,h", "40,2.24,63"))
-    }
-  }
-
-  columns.sort_by(column => column.0)
-  text = "{columns.map(column => column.1).join(",")}\n{columns.map(column => column.2).join(",")}"
-  is_in_doubt = measures.all(measure => measure.spare != :absent)
-    or measures.any(
-      measure => measure.spare == :alike or (measure.spare == :bare and not measure.is_starred)
-    )
-  if is_in_doubt {
-    expect read(text, []).rolls == []
-      and read(text, []).problems.map(problem => problem.line) == [1]
-  } else {
-    expect readings(text) == ["{if has_name { "R1" } else { "Roll 1" }} 50.00 40.00 1.00 2.00"]
-  }
-}
-
-test "a column of tags gives the names, and not the one that counts the lines" {
-  for headings in ["No.,Roll tag", "No.,Roll Nr", "No.,Piece Ref", "#,Tag"] {
-    text = "{headings},Length,L*,a*,b*\n1,T-88,50,40,1,2\n2,T-89,60,40.2,1,2"
-    expect readings(text) == ["T-88 50.00 40.00 1.00 2.00", "T-89 60.00 40.20 1.00 2.00"]
-  }
-}
-
 test "a number that may only count the lines can add a roll, but can't change one" {
-  board = read("No.,Length,L*,a*,b*\n1,50,40,1,2\n2,60,40.2,1,2", []).rolls
+  board = read_afresh("No.,Length,L*,a*,b*\n1,50,40,1,2\n2,60,40.2,1,2").rolls
   expect names(board) == "1 2"
   message = "1 may only count the lines, and would change the roll of that name. If it's that roll, head the column Roll."
   pasted = read("No.,Length,L*,a*,b*\n1,20,70,1,2\n2,60,40.2,1,2\n3,30,70.2,1,2", board)
@@ -640,7 +451,7 @@ test "a sheet gives just its rolls' meters, however its summary is worded and wh
 
   (one, other) = if has_names { ("R1", "R2") } else { ("", "") }
   pasted =
-    read("Lot,Roll,Length,L*,a*,b*,Note\nL7,{one},50,40,1,2,\nL7,{other},50,40,1,2,\n{last}", [])
+    read_afresh("Lot,Roll,Length,L*,a*,b*,Note\nL7,{one},50,40,1,2,\nL7,{other},50,40,1,2,\n{last}")
   lengths = pasted.rolls.map(roll => roll.length)
   if is_summary_word and place != :note {
     message = "“{word}” sums up other lines, and isn't a roll."

@@ -1,4 +1,4 @@
-import ./helpers { Dyeing, dyed, gray, piled, within_one }
+import ./helpers { Dyeing, dyed, gray, piled, read_afresh, within_one }
 import ./paste
 import ./sample
 
@@ -18,12 +18,12 @@ test "the list of bands has every roll, in its place" {
 
 test "the list of bands can be pasted back in" {
   board = sample.project().board
-  expect paste.read(bands(board), []) == paste.Pasted { rolls: board.rolls() }
+  expect read_afresh(bands(board)) == paste.Pasted { rolls: board.rolls() }
 }
 
 test "a name with a semicolon in it comes back from the list of bands" {
   board = piled([gray("lot 4; end", 50)])
-  expect paste.read(bands(board), []) == paste.Pasted { rolls: board.rolls() }
+  expect read_afresh(bands(board)) == paste.Pasted { rolls: board.rolls() }
 }
 
 const name_parts = ["a", "0", "7", " ", ";", ",", `"`, "'", "=", "-", "é"]
@@ -31,8 +31,8 @@ type NamePart = Size where it < name_parts.size
 
 test "any name that can be pasted comes back from the list of bands" (parts: List<NamePart>) {
   name = parts.map(part => name_parts[part]).join("")
-  rolls = paste.read("{name}\t50\t40\t1\t-2", []).rolls
-  expect paste.read(bands(piled(rolls)), []) == paste.Pasted { rolls }
+  rolls = read_afresh("{name}\t50\t40\t1\t-2").rolls
+  expect read_afresh(bands(piled(rolls))) == paste.Pasted { rolls }
 }
 
 const typed_parts = [
@@ -64,7 +64,7 @@ test "any name that a roll can be given comes back from the list of bands" (
   other = gray("x", 50)
   name = paste.read_new_name(typed, "old", [other, gray("old", 60)], []) catch _ { return }
   rolls: List<Roll> = [other, gray(name, 60)]
-  expect paste.read(bands(piled(rolls)), []) == paste.Pasted { rolls }
+  expect read_afresh(bands(piled(rolls))) == paste.Pasted { rolls }
 }
 
 test "the cutting list has each cut, and each order that can't be cut" {
@@ -140,5 +140,5 @@ test "a spreadsheet can't take the cutting list's 007 for roll 7, or its 3-4 for
 
 test "a name that looks like a formula is defused, and reads back as it was" {
   board = piled([gray("=1+1", 50)])
-  expect bands(board).contains("'=1+1") and paste.read(bands(board), []).rolls == board.rolls()
+  expect bands(board).contains("'=1+1") and read_afresh(bands(board)).rolls == board.rolls()
 }
