@@ -1,30 +1,15 @@
 // Reads rolls from the text that a technician pastes. A line that's in doubt is reported, and never
 // guessed at. So is one that may count the same fabric twice.
-import csv
-import unicode
-import ./cells
-import ./color { Axis, Lab, Lightness, Reading }
-import ./headings { Layout, Row }
+import ./fields { Unreadable, is_summary, read_name, without_capitals }
+import ./lines { Line, Problem }
 import ./plan { Order, holders }
 import ./report
-import ./roll { EarlierName, Length, Meters, Roll, is_named }
+import ./roll { EarlierName, Roll, is_named }
 
-pub data Problem { key line: Int, message: Text }
 pub data Pasted { rolls: List<Roll> = [], problems: List<Problem> = [] }
-
-// Why some cells aren't a roll.
-pub data Unreadable { message: Text }
 
 // Proposing bands compares every two rolls, and takes a few seconds for this many.
 const max_rolls = 1000
-
-// Besides these, any label whose last word is Total sums up other lines.
-const summary_words = [
-  "totals", "subtotal", "sum", "average", "avg", "mean", "min", "max", "std dev",
-]
-
-// A line that's neither blank nor a heading, and the layout that it stands under.
-data Line { number: Int, row: List<Text>, layout: Layout }
 
 // `board` has the rolls that these will join, and the orders and earlier names are that board's. A
 // roll that has no name is given one that's free.
@@ -42,15 +27,10 @@ pub fn read(
     }
   }
 
-  plain = (text.strip_prefix("\u{feff}") else text).replace("\r\n", "\n").replace("\r", "\n")
-  rows = plain.lines().map(line => Row(cells.split(line)))
-  if headings.doubt_about(rows) is some((index, doubt)) {
-    return Pasted { problems: [Problem { line: index + 1, message: doubt.message }] }
-  }
-
+  found = lines.find(text) catch problem { return Pasted { problems: [problem] } }
   cut_by = by_roll_used(cut_orders)
   now_called = by_earlier_name(earlier_names + names_cut_under(cut_orders))
-  var pasted = read_lines(laid_out(rows), board, orders, cut_by, now_called)
+  var pasted = read_lines(found, board, orders, cut_by, now_called)
   name_the_nameless(edit pasted.rolls, board, cut_by, now_called)
   pasted
 }
@@ -95,37 +75,8 @@ fn names_cut_under(cut_orders: [Order]) -> List<EarlierName> {
   pieces.filter_map(piece => EarlierName { name: try piece.cut_as, roll: piece.roll })
 }
 
-fn laid_out(rows: [Row]) -> List<Line> {
-  var lines = List<Line>(), layout = layout_without_heading(rows.map(row => row.cells))
-  for index, row in rows {
-    if cells.filled(row.cells).is_empty() { continue }
-    if row.layout() is some(found) {
-      layout = found
-    } else {
-      lines.push(Line { number: index + 1, row: row.cells, layout })
-    }
-  }
-
-  lines
-}
-
-// Five numbers may be a numbered roll, or a nameless one and a stray value, so most lines decide.
-// But one roll with a word for its name is enough.
-fn layout_without_heading(rows: [List<Text>]) -> Layout {
-  full_rows = rows.filter(row => cells.filled(row).size >= 4 and not is_summary(read_name(row[0])))
-  is_nameless = full_rows.count(row => row.size == 4) > full_rows.count(row => row.size > 4)
-    and not full_rows.any(row => has_word_for_name(row))
-  if is_nameless { headings.nameless } else { headings.named }
-}
-
-fn has_word_for_name(row: [Text]) -> Bool {
-  [name, length, l, a, b] = cells.filled(row) else return false
-  _ = read_roll(name, length, l, a, b) catch _ { return false }
-  name != "" and not cells.is_number(name)
-}
-
 fn read_lines(
-  lines: [Line],
+  found: [Line],
   board: [Roll],
   orders: [Order],
   cut_by: CutBy,
@@ -135,12 +86,12 @@ fn read_lines(
 
   taken = Map.of(board, roll => (roll.name, roll))
   spelled_on_board = Map.of(board, roll => (without_capitals(roll.name), roll.name))
-  var spelled_above = Map<Text, Text>()
-  has_names = lines.any(line => line.is_named_roll())
+  var spelled_above = Map<Text, Text>(), listed = Set<Text>()
+  has_names = found.any(line => line.is_named_roll())
   var pasted = Pasted {}, room = max_rolls - board.size
 
-  for line in lines {
-    roll = read_line(line, pasted.rolls) catch e {
+  for line in found {
+    roll = line.roll(listed) catch e {
       pasted.problems.push(Problem { line: line.number, message: e.message })
       continue
     }
@@ -168,63 +119,12 @@ fn read_lines(
     }
 
     spelled_above[without_capitals(roll.name)] = roll.name
+    listed.add(roll.name)
     pasted.rolls.push(roll)
   }
 
   pasted
 }
-
-fn read_line(line: Line, above: [Roll]) -> Roll {
-  (row, layout, name) = (line.row, line.layout, line.name())
-  if line.summary_label() is some(label) {
-    fail Unreadable { message: "“{label}” sums up other lines, and isn't a roll." }
-  }
-
-  // There's no telling which value a short line lacks, unless it has an empty cell in its place.
-  count = cells.filled(row).size
-  if count > layout.width or row.size < layout.width {
-    fail Unreadable {
-      message: "It has {count.with_noun("value", "values")}, and needs {layout.width}.",
-    }
-  }
-
-  if name != "" and above.any(roll => roll.name == name) {
-    fail Unreadable { message: "{name} is already listed above." }
-  }
-
-  read_roll(name, row[layout.length], row[layout.l], row[layout.a], row[layout.b])
-}
-
-// It's empty if the line has none.
-fn Line.name(self) -> Text {
-  if @layout.name is some(at) and @row.get(at) is some(cell) { read_name(cell) } else { "" }
-}
-
-// A total may be labeled in its first cell, and have a count of rolls where a name would be.
-fn Line.summary_label(self) -> Text? {
-  [@name(), read_name(@row[0])].first_where(label => is_summary(label))
-}
-
-// What's taken for its name may only be its number on the sheet.
-fn Line.may_be_counted(self) -> Bool {
-  @layout.may_count_lines and @name().chars.all(c => unicode.is_digit(c))
-}
-
-// A roll counts even if it's left out, as for a spoiled reading, but a title or a total doesn't.
-fn Line.is_named_roll(self) -> Bool {
-  @name() != ""
-    and @summary_label() is none
-    and @row.size >= @layout.width
-    and headings.has_numbers_of_roll(@row)
-}
-
-fn is_summary(name: Str) -> Bool {
-  plain = without_capitals(name.strip_suffix(":") else name)
-  words = unicode.words(plain)
-  words.last() == "total" or summary_words.has(words.join(" "))
-}
-
-fn without_capitals(name: Str) -> Text { unicode.fold_full(name) }
 
 // Says why a roll that has no name may be fabric that's counted already.
 fn doubt_about_nameless(roll: Roll, has_names: Bool, board: [Roll]) -> Text? {
@@ -295,10 +195,6 @@ fn doubt_about_new_name(name: Str, on_board: Map<Text, Text>, above: Map<Text, T
   "{name} differs only in capitals from {try above.get(plain)}, which is listed above."
 }
 
-// The ' that keeps a spreadsheet from changing a name isn't part of it, and nor is a space after
-// it.
-fn read_name(cell: Str) -> Text { unicode.trim(csv.unescape_formula(cell)) }
-
 // Reads what was typed as the name of the roll that's now called `current`. A new name has to be
 // one that a paste would take for that roll, and for no other fabric.
 pub fn read_new_name(typed: Str, current: Str, board: [Roll], cut_orders: [Order]) -> Text {
@@ -339,45 +235,6 @@ pub fn read_new_name(typed: Str, current: Str, board: [Roll], cut_orders: [Order
   }
 
   name
-}
-
-pub fn read_roll(name: Str, length: Str, l: Str, a: Str, b: Str) -> Roll {
-  Roll {
-    name,
-    length: read_length(length, has_decimal_commas: [l, a, b].any(cell => cell.has(','))),
-    color: Lab { l: read_lightness(l), a: read_axis("a*", a), b: read_axis("b*", b) },
-  }
-}
-
-// A length is rounded down, so that no fabric is counted that isn't there.
-pub fn read_length(cell: Str, has_decimal_commas: Bool = false) -> Length {
-  number = (cell.strip_suffix("m") else cell).trim()
-  has_comma = cells.may_mark_thousands(number, ",")
-  if has_comma or (has_decimal_commas and cells.may_mark_thousands(number, ".")) {
-    mark = if has_comma { "comma" } else { "point" }
-    fail Unreadable {
-      message: "The length “{cell}” could be read two ways. Write it without the {mark}.",
-    }
-  }
-
-  meters = read_number("The length", number, :down)
-  Length.of(Meters.units(meters.units))
-    else fail Unreadable { message: "The length has to be from 0.01 to 100,000 m." }
-}
-
-fn read_lightness(cell: Str) -> Lightness {
-  Lightness.of(read_number("L*", cell, :half_up))
-    else fail Unreadable { message: "L* has to be from 0 to 100." }
-}
-
-fn read_axis(label: Str, cell: Str) -> Axis {
-  Axis.of(read_number(label, cell, :half_up))
-    else fail Unreadable { message: "{label} has to be from -150 to 150." }
-}
-
-fn read_number(label: Str, cell: Str, rounding: Round) -> Reading {
-  if cell.is_empty() { fail Unreadable { message: "{label} is missing." } }
-  cells.number(cell, rounding) else fail Unreadable { message: "{label} “{cell}” isn't a number." }
 }
 
 fn name_the_nameless(edit rolls: List<Roll>, board: [Roll], cut_by: CutBy, now_called: NowCalled) {

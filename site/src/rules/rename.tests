@@ -1,6 +1,7 @@
 // What renaming a roll does to a project.
 import csv
 import json
+import ./fields { Unreadable }
 import ./helpers { Dyeing, banded, dyed, gray, marks, piled, sketch, within_one }
 import ./paste
 import ./plan { Order }
@@ -62,7 +63,7 @@ test "a roll's cut meters can't be pasted back by any of its names" {
 
   // Only that roll can have its old name back.
   expect paste.read_new_name("c", "c2", rolls, cut_orders) == "c"
-  expect paste.read_new_name("C", "d", rolls, cut_orders) fails paste.Unreadable { .. }
+  expect paste.read_new_name("C", "d", rolls, cut_orders) fails Unreadable { .. }
 
   // No cut was made under the name in between, so another roll can have it, and be lengthened.
   rename(edit project, "d", paste.read_new_name("slip", "d", rolls, cut_orders))

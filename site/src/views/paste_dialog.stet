@@ -5,7 +5,8 @@ import widgets/dialog
 import widgets/toasts
 import ../desk
 import ../rules/lens
-import ../rules/paste { Problem }
+import ../rules/lines { Problem }
+import ../rules/paste
 import ../rules/project { Intake }
 import ../rules/roll { Roll }
 import ./roll_rows { Chip, RollRow }

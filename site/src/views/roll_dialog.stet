@@ -2,6 +2,7 @@
 import widgets/dialog
 import ../desk
 import ../rules/columns { Place }
+import ../rules/fields
 import ../rules/paste
 import ../rules/report { Fit, meters }
 import ../rules/roll { Roll }
@@ -104,7 +105,7 @@ view Readings(roll: Roll) {
   fn save() {
     corrected = {
       new_name = paste.read_new_name(@name, roll.name, desk.rolls, desk.cut_orders)
-      paste.read_roll(new_name, @length.trim(), @l.trim(), @a.trim(), @b.trim())
+      fields.read_roll(new_name, @length.trim(), @l.trim(), @a.trim(), @b.trim())
     } catch e {
       @problem = e.message
       return
