@@ -2,9 +2,10 @@
 // guessed at. So is one that may count the same fabric twice.
 import ./fields { Unreadable, is_summary, read_name, without_capitals }
 import ./lines { Line, Problem }
+import ./name_history { EarlierName, NameHistory }
 import ./plan { Order, holders }
 import ./report
-import ./roll { EarlierName, Roll, is_named }
+import ./roll { Roll, is_named }
 
 pub data Pasted { rolls: List<Roll> = [], problems: List<Problem> = [] }
 
@@ -28,61 +29,18 @@ pub fn read(
   }
 
   found = lines.find(text) catch problem { return Pasted { problems: [problem] } }
-  cut_by = by_roll_used(cut_orders)
-  now_called = by_earlier_name(earlier_names + names_cut_under(cut_orders))
-  var pasted = read_lines(found, board, orders, cut_by, now_called)
-  name_the_nameless(edit pasted.rolls, board, cut_by, now_called)
+  history = NameHistory(cut_orders, earlier_names)
+  var pasted = read_lines(found, board, orders, history)
+  name_the_nameless(edit pasted.rolls, board, history)
   pasted
 }
 
-// The cut orders that used each roll, under its name without its capitals. One that's been renamed
-// since is there under both names.
-type CutBy = Map<Text, List<Order>>
-
-fn by_roll_used(cut_orders: [Order]) -> CutBy {
-  var cut_by = CutBy()
-  for order in cut_orders {
-    names = order.held.flat_map(piece => piece.roll_names())
-    for name in Set.of(names.map(name => without_capitals(name))) {
-      cut_by.get_or_insert(name, []).push(order)
-    }
-  }
-
-  cut_by
+spec fn is_allowed(name: Str, board: [Roll], history: NameHistory) -> Bool {
+  is_named(board, name) or not history.is_spent(name)
 }
 
-// The present names of the rolls that once had each name, under that name without its capitals.
-type NowCalled = Map<Text, Set<Text>>
-
-fn by_earlier_name(earlier_names: [EarlierName]) -> NowCalled {
-  claim every earlier in earlier_names { result.has(without_capitals(earlier.name)) }
-
-  var now_called = NowCalled()
-  for earlier in earlier_names {
-    now_called.get_or_insert(without_capitals(earlier.name), Set<Text>()).add(earlier.roll)
-  }
-
-  now_called
-}
-
-spec fn is_allowed(name: Str, board: [Roll], now_called: NowCalled) -> Bool {
-  is_named(board, name) or not now_called.has(without_capitals(name))
-}
-
-// These are the only earlier names that an older save has.
-fn names_cut_under(cut_orders: [Order]) -> List<EarlierName> {
-  pieces = cut_orders.flat_map(order => order.held)
-  pieces.filter_map(piece => EarlierName { name: try piece.cut_as, roll: piece.roll })
-}
-
-fn read_lines(
-  found: [Line],
-  board: [Roll],
-  orders: [Order],
-  cut_by: CutBy,
-  now_called: NowCalled,
-) -> Pasted {
-  claim every roll in result.rolls { roll.name == "" or is_allowed(roll.name, board, now_called) }
+fn read_lines(found: [Line], board: [Roll], orders: [Order], history: NameHistory) -> Pasted {
+  claim every roll in result.rolls { roll.name == "" or is_allowed(roll.name, board, history) }
 
   taken = Map.of(board, roll => (roll.name, roll))
   spelled_on_board = Map.of(board, roll => (without_capitals(roll.name), roll.name))
@@ -99,9 +57,9 @@ fn read_lines(
     doubt = if roll.name == "" {
       doubt_about_nameless(roll, has_names, board)
     } else if taken.get(roll.name) is some(known) {
-      doubt_about_known(roll, known, line.may_be_counted(), orders, cut_by)
-    } else if is_spent(roll.name, cut_by, now_called) {
-      what_became_of(roll.name, taken, cut_by, now_called)
+      doubt_about_known(roll, known, line.may_be_counted(), orders, history)
+    } else if history.is_spent(roll.name) {
+      history.what_became_of(roll.name, taken)
     } else {
       doubt_about_new_name(roll.name, spelled_on_board, spelled_above)
     }
@@ -142,7 +100,7 @@ fn doubt_about_known(
   known: Roll,
   may_be_counted: Bool,
   orders: [Order],
-  cut_by: CutBy,
+  history: NameHistory,
 ) -> Text? {
   var doubts = List<Text>()
   if roll != known and may_be_counted {
@@ -150,7 +108,8 @@ fn doubt_about_known(
     doubts.push("If it's that roll, head the column Roll.")
   }
 
-  if roll.length > known.length and cut_by.get(without_capitals(roll.name)) is some(users) {
+  users = if roll.length > known.length { history.cut_for(roll.name) } else { [] }
+  if not users.is_empty() {
     left = report.meters(known.length)
     doubts.push("{roll.name} has been cut for {report.named(users)}, and has only {left} left.")
   }
@@ -161,28 +120,6 @@ fn doubt_about_known(
   }
 
   if doubts.is_empty() { none } else { doubts.join(" ") }
-}
-
-// Fabric that had this name, in any capitals, has been cut or renamed.
-fn is_spent(name: Str, cut_by: CutBy, now_called: NowCalled) -> Bool {
-  cut_by.has(without_capitals(name)) or now_called.has(without_capitals(name))
-}
-
-fn what_became_of(name: Str, board: Map<Text, Roll>, cut_by: CutBy, now_called: NowCalled) -> Text {
-  var fates = List<Text>()
-  if cut_by.get(without_capitals(name)) is some(users) {
-    fates.push("{name} has been cut for {report.named(users)}.")
-  }
-
-  for present in now_called.get(without_capitals(name)) else Set<Text>() {
-    if board.has(present) {
-      fates.push("{name} is now called {present}.")
-    } else if fates.is_empty() {
-      fates.push("{name} was renamed to {present}, which has been cut.")
-    }
-  }
-
-  fates.join(" ")
 }
 
 // Each map has the way that a name is spelled, under that name without its capitals.
@@ -221,13 +158,7 @@ pub fn read_new_name(typed: Str, current: Str, board: [Roll], cut_orders: [Order
     fail Unreadable { message: "Another roll is already called {other.name}." }
   }
 
-  users = cut_orders.filter(order => {
-    order.held.any(
-      piece => piece.roll != current
-        and piece.roll_names().any(used => without_capitals(used) == plain)
-    )
-  })
-
+  users = NameHistory(cut_orders, []).cut_for(name, except_roll: current)
   if not users.is_empty() {
     fail Unreadable {
       message: "Another roll called {name} has been cut for {report.named(users)}.",
@@ -237,9 +168,9 @@ pub fn read_new_name(typed: Str, current: Str, board: [Roll], cut_orders: [Order
   name
 }
 
-fn name_the_nameless(edit rolls: List<Roll>, board: [Roll], cut_by: CutBy, now_called: NowCalled) {
-  proved require every roll in rolls { roll.name == "" or is_allowed(roll.name, board, now_called) }
-  claim every roll in rolls { is_allowed(roll.name, board, now_called) }
+fn name_the_nameless(edit rolls: List<Roll>, board: [Roll], history: NameHistory) {
+  proved require every roll in rolls { roll.name == "" or is_allowed(roll.name, board, history) }
+  claim every roll in rolls { is_allowed(roll.name, board, history) }
 
   in_use = Set.of((board + rolls).map(roll => without_capitals(roll.name)))
   var number = 0
@@ -247,9 +178,7 @@ fn name_the_nameless(edit rolls: List<Roll>, board: [Roll], cut_by: CutBy, now_c
     while roll.name.is_empty() {
       number += 1
       name = "Roll {number}"
-      if not in_use.has(without_capitals(name)) and not is_spent(name, cut_by, now_called) {
-        roll.name = name
-      }
+      if not in_use.has(without_capitals(name)) and not history.is_spent(name) { roll.name = name }
     }
   }
 }

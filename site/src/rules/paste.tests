@@ -104,7 +104,10 @@ test "each line is read or reported, and no fabric is counted twice" (
   cut_orders = cut.map(line => {
     order = order_on([line.roll().name])
     if not is_renamed_since { return order }
-    Order { ..order, held: piece.renamed_after_cutting(order.held, line.roll().name, "renamed") }
+    Order {
+      ..order,
+      held: name_history.renamed_after_cutting(order.held, line.roll().name, "renamed"),
+    }
   })
 
   pasted = read(

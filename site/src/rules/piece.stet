@@ -4,11 +4,9 @@ import ./roll { Meters, Roll }
 // Marks count from the start of what's left of a roll.
 pub type Mark = Meters where 0 <= it <= 100_000
 
-// `cut_as` is the name that the roll had when this piece was cut, if it's been renamed since.
+// `cut_as` is the name that the roll had when this piece was cut, if it's been renamed since. Only
+// name_history.stet reads it or sets it.
 pub data Piece { roll: Text, from: Mark, to: Mark, cut_as: Text? = none } where from < to
-
-// The lab's sheet may know a cut piece's roll by either of these.
-pub fn Piece.roll_names(self) -> List<Text> { [@roll, @cut_as else @roll] }
 
 pub fn Piece.length(self) -> Meters { @to - @from }
 
@@ -50,19 +48,6 @@ pub fn renamed(pieces: [Piece], name: Str, new_name: Str) -> List<Piece> {
   claim are_renamed(result, pieces, name, new_name)
 
   pieces.map(piece => if piece.roll == name { Piece { ..piece, roll: new_name } } else { piece })
-}
-
-// As `renamed`, for pieces that have been cut. None forgets the name that it was cut under.
-pub fn renamed_after_cutting(pieces: [Piece], name: Str, new_name: Str) -> List<Piece> {
-  claim are_renamed(result, pieces, name, new_name)
-  claim every at, was in pieces {
-    (result[at].cut_as else result[at].roll) == (was.cut_as else was.roll)
-  }
-
-  pieces.map(piece => {
-    if piece.roll != name { return piece }
-    Piece { ..piece, roll: new_name, cut_as: piece.cut_as else piece.roll }
-  })
 }
 
 pub spec fn are_renamed(after: [Piece], before: [Piece], name: Str, new_name: Str) -> Bool {

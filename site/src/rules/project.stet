@@ -4,9 +4,10 @@ import extra/sortable/moves { Move }
 import ./band { Band }
 import ./board { Board }
 import ./cutting
+import ./name_history { EarlierName }
 import ./piece { Piece, are_apart, length_of, lie_within, share_fabric }
 import ./plan { Order, Outcome, hold_apart, hold_their_needs }
-import ./roll { EarlierName, Roll, all_match, is_named, latest }
+import ./roll { Roll, all_match, is_named, latest }
 import ./sample
 
 // Other files can't write these fields, so only the functions here have to keep the claims.
@@ -14,7 +15,7 @@ pub type Project {
   pub readonly board: Board,
   pub readonly orders: List<Order> = [],
   pub readonly cut_orders: List<Order> = [],  // Each has the pieces that it held when it was cut.
-  pub readonly earlier_names: List<EarlierName> = [],  // The lab's sheets may still have these.
+  pub readonly earlier_names: List<EarlierName> = [],  // See name_history.stet.
 }
   // A released order holds just what it needs, from rolls of one accepted band.
   claim every order in @orders {
@@ -219,15 +220,10 @@ fn Project.rename(edit self, name: Str, new_name: Str) {
 
   @cut_orders = @cut_orders.map(order => Order {
     ..order,
-    held: piece.renamed_after_cutting(order.held, name, new_name),
+    held: name_history.renamed_after_cutting(order.held, name, new_name),
   })
 
-  @earlier_names = @earlier_names.map(earlier => {
-    if earlier.roll == name { EarlierName { ..earlier, roll: new_name } } else { earlier }
-  })
-
-  given_up = EarlierName { name, roll: new_name }
-  if not @earlier_names.has(given_up) { @earlier_names.push(given_up) }
+  @earlier_names = name_history.after_rename(@earlier_names, name, new_name)
 }
 
 proof fn stays_held_when_renamed(

@@ -8,9 +8,6 @@ pub type Length = Meters where 0 < it <= 100_000, "A length runs from 0.01 to 10
 // A roll is known by its name, which no other roll on its board has.
 pub data Roll { key name: Text, length: Length, color: Lab }
 
-// The roll that's now called `roll` once had this name.
-pub data EarlierName { name: Text, roll: Text }
-
 // Two rolls, and how far apart their colors are.
 pub data Pair { one: Roll, other: Roll, distance: Distance }
 
