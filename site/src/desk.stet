@@ -44,7 +44,6 @@ pub live letters = @board.letters()
 pub live rolls = @board.rolls()
 pub live orders = @shown.orders
 pub live cut_orders = @shown.cut_orders
-pub live earlier_names = @shown.earlier_names
 pub live outcomes = @shown.outcomes()
 pub live longest_unheld = plan.longest_unheld(@board.bands(), @orders)
 pub live served = @outcomes.count(outcome => outcome.band is not none)

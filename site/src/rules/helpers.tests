@@ -4,6 +4,7 @@ import ./paste { Pasted }
 import ./piece { Piece }
 import ./report { meters }
 import ./roll { Length, Meters, Roll }
+import ./stock { Stock, no_stock }
 
 // Under this tolerance, two grays are as far apart as their L* readings are.
 pub const within_one = Tolerance { formula: :cie76, limit: 1 }
@@ -46,7 +47,10 @@ pub fn marks(pieces: [Piece]) -> Text {
 pub const a1 = Roll { name: "A1", length: 52.5, color: Lab { l: 41.2, a: -3.1, b: -20.4 } }
 
 // Reads a paste that starts a new board.
-pub fn read_afresh(text: Str) -> Pasted { paste.read(text, []) }
+pub fn read_afresh(text: Str) -> Pasted { paste.read(text, no_stock) }
+
+// These rolls, with no orders and no earlier names.
+pub fn stock_of(rolls: [Roll]) -> Stock { Stock { ..no_stock, rolls } }
 
 pub fn complaints(text: Str) -> List<Text> {
   read_afresh(text).problems.map(problem => "{problem.line}: {problem.message}")

@@ -1,14 +1,19 @@
 import ./fields { read_roll }
-import ./helpers { complaints, gray, names, read_afresh }
+import ./helpers { complaints, gray, names, read_afresh, stock_of }
+import ./name_history
+import ./new_names { read_new_name }
 import ./piece { Piece }
+import ./plan { Order }
+import ./stock { no_stock }
 
 test "a space after a spreadsheet's ' doesn't make a second roll of the same name" {
   expect complaints("a0,50,40,1,2\n' a0,50,40,1,2") == ["2: a0 is already listed above."]
 }
 
 test "rolls with no names are numbered, past the names that are taken" {
-  expect names(read("50 40 1 2\n60 41 1 2", [gray("Roll 1", 50)]).rolls) == "Roll 2 Roll 3"
-  expect names(read(",50,40,1,2", [gray("ROLL 1", 50)]).rolls) == "Roll 2"
+  expect names(read("50 40 1 2\n60 41 1 2", stock_of([gray("Roll 1", 50)])).rolls)
+    == "Roll 2 Roll 3"
+  expect names(read(",50,40,1,2", stock_of([gray("ROLL 1", 50)])).rolls) == "Roll 2"
 }
 
 test "no text makes the reader panic, or gives two rolls one name" (text: Text) {
@@ -18,7 +23,8 @@ test "no text makes the reader panic, or gives two rolls one name" (text: Text) 
 
 test "reading stops when the board is full, though a roll that's on it takes no more room" {
   taken = List.filled_by(999, i => gray("r{i}", 50))
-  pasted = read("r7 1 2 3 4\nfirst 1 2 3 4\nr8 1 2 3 4\nsecond 1 2 3 4\nthird 1 2 3 4", taken)
+  pasted =
+    read("r7 1 2 3 4\nfirst 1 2 3 4\nr8 1 2 3 4\nsecond 1 2 3 4\nthird 1 2 3 4", stock_of(taken))
   expect names(pasted.rolls) == "r7 first r8"
   expect pasted.problems
     == [Problem { line: 4, message: "A board holds 1,000 rolls, so reading stopped here." }]
@@ -110,12 +116,13 @@ test "each line is read or reported, and no fabric is counted twice" (
     }
   })
 
-  pasted = read(
-    text,
-    board.map(line => line.roll()),
+  pasted = read(text, Stock {
+    rolls: board.map(line => line.roll()),
     orders: held.map(line => order_on([line.roll().name])),
-    cut_orders: cut_orders,
-  )
+    cut_orders,
+    earlier_names: [],
+  })
+
   expect pasted.problems.map(problem => problem.line) == reported and pasted.rolls.size == kept.size
   for at, roll in pasted.rolls {
     if kept[at].name == :blank {
@@ -136,7 +143,7 @@ test "a nameless line is left out beside a roll with a name, even one that's lef
 }
 
 test "a name lets a line in, however many of the others have none" {
-  pasted = read("x 50 40 0 0\n50 41 0 0\n50 42 0 0", [gray("Roll 1", 40)])
+  pasted = read("x 50 40 0 0\n50 41 0 0\n50 42 0 0", stock_of([gray("Roll 1", 40)]))
   expect pasted.rolls == [gray("x", 40)] and pasted.problems.size == 2
 }
 
@@ -151,17 +158,18 @@ test "totals don't keep out the nameless rolls above them" {
 
 test "a line that's left out takes no room on the board" {
   board = List.filled_by(999, i => gray("r{i}", 50))
-  pasted = read("R7 1 2 3 4\nTotal 1 2 3 4\nlast 1 2 3 4", board)
+  pasted = read("R7 1 2 3 4\nTotal 1 2 3 4\nlast 1 2 3 4", stock_of(board))
   expect names(pasted.rolls) == "last" and pasted.problems.size == 2
 }
 
 test "a line about a roll that's been cut names each order that used it, and any that holds it" {
-  pasted = read(
-    "a 40 60 0 0\nc 20.01 60 0 0\nC 5 60 0 0",
-    [gray("c", 60, length: 20)],
+  pasted = read("a 40 60 0 0\nc 20.01 60 0 0\nC 5 60 0 0", Stock {
+    rolls: [gray("c", 60, length: 20)],
     orders: [order_on(["c"], name: "Caps")],
     cut_orders: [order_on(["a", "c", "c"]), order_on(["c"], name: "Ties")],
-  )
+    earlier_names: [],
+  })
+
   expect pasted.problems.map(problem => problem.message) == [
     "a has been cut for Coats.",
     "c has been cut for Coats and Ties, and has only 20\u{a0}m left. c is held for Caps, so it can't be changed.",
@@ -170,14 +178,16 @@ test "a line about a roll that's been cut names each order that used it, and any
 }
 
 test "a nameless roll isn't given the name of one that's been cut" {
-  pasted = read("50 40 1 2\n60 41 1 2", [], cut_orders: [order_on(["Roll 1", "ROLL 3"])])
+  stock = Stock { ..no_stock, cut_orders: [order_on(["Roll 1", "ROLL 3"])] }
+  pasted = read("50 40 1 2\n60 41 1 2", stock)
   expect names(pasted.rolls) == "Roll 2 Roll 4"
 }
 
 // Gives the name that's read, or why there's none. Coats was cut from c, and from all of gone.
 fn new_name(current: Str, typed: Str) -> Text {
   board = ["b", "c", "R-1", "r-1", "Sum", "'007"].map(name => gray(name, 50))
-  read_new_name(typed, current, board, [order_on(["gone", "c"])]) catch e { e.message }
+  stock = Stock { ..stock_of(board), cut_orders: [order_on(["gone", "c"])] }
+  read_new_name(typed, current, stock) catch e { e.message }
 }
 
 test "a new name is read as in a paste" {
@@ -220,11 +230,11 @@ test "a number that may only count the lines can add a roll, but can't change on
   board = read_afresh("No.,Length,L*,a*,b*\n1,50,40,1,2\n2,60,40.2,1,2").rolls
   expect names(board) == "1 2"
   message = "1 may only count the lines, and would change the roll of that name. If it's that roll, head the column Roll."
-  pasted = read("No.,Length,L*,a*,b*\n1,20,70,1,2\n2,60,40.2,1,2\n3,30,70.2,1,2", board)
+  pasted = read("No.,Length,L*,a*,b*\n1,20,70,1,2\n2,60,40.2,1,2\n3,30,70.2,1,2", stock_of(board))
   expect pasted.problems == [Problem { line: 2, message }] and names(pasted.rolls) == "2 3"
-  expect read("Item,Length,L*,a*,b*\n1,20,70,1,2", board)
+  expect read("Item,Length,L*,a*,b*\n1,20,70,1,2", stock_of(board))
     == Pasted { problems: [Problem { line: 2, message }] }
-  expect read("Roll,Length,L*,a*,b*\n1,20,70,1,2", board)
+  expect read("Roll,Length,L*,a*,b*\n1,20,70,1,2", stock_of(board))
     == Pasted { rolls: [read_roll("1", "20", "70", "1", "2")] }
 }
 
@@ -269,7 +279,7 @@ test "a roll on the board is changed only by a line that surely names it" (sheet
     }
   }
 
-  pasted = read(text, board)
+  pasted = read(text, stock_of(board))
   expect pasted.rolls == kept and pasted.problems.map(problem => problem.line) == reported
 }
 

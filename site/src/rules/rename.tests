@@ -3,11 +3,13 @@ import csv
 import json
 import ./fields { Unreadable }
 import ./helpers { Dyeing, banded, dyed, gray, marks, piled, sketch, within_one }
+import ./new_names { read_new_name }
 import ./paste
 import ./plan { Order }
 import ./project { InTheWay, Project }
 import ./roll { Roll }
 import ./sheets
+import ./stock { Stock }
 
 // Coats has been cut from a, b and c, which leaves 20 m of c. Caps holds 15 of those.
 fn partly_cut() -> Project {
@@ -27,15 +29,7 @@ fn rename(edit project: Project, name: Str, new_name: Str) {
   project.correct(name, Roll { ..roll, name: new_name })
 }
 
-fn read_onto(project: Project, text: Str) -> paste.Pasted {
-  paste.read(
-    text,
-    project.board.rolls(),
-    orders: project.orders,
-    cut_orders: project.cut_orders,
-    earlier_names: project.earlier_names,
-  )
-}
+fn read_onto(project: Project, text: Str) -> paste.Pasted { paste.read(text, Stock.of(project)) }
 
 test "what's held of a roll, and what's been cut from it, follow its name" {
   var project = partly_cut()
@@ -53,7 +47,7 @@ test "a roll's cut meters can't be pasted back by any of its names" {
   rename(edit project, "c", "slip")
   rename(edit project, "slip", "c2")
   project = json.decode<Project>(json.encode(project))
-  (rolls, cut_orders) = (project.board.rolls(), project.cut_orders)
+  stock = Stock.of(project)
   pasted = read_onto(project, "c 50 90 0 0\nc2 50 90 0 0\nslip 5 90 0 0")
   expect pasted.problems.map(problem => problem.message) == [
     "c has been cut for Coats. c is now called c2.",
@@ -62,11 +56,11 @@ test "a roll's cut meters can't be pasted back by any of its names" {
   ]
 
   // Only that roll can have its old name back.
-  expect paste.read_new_name("c", "c2", rolls, cut_orders) == "c"
-  expect paste.read_new_name("C", "d", rolls, cut_orders) fails Unreadable { .. }
+  expect read_new_name("c", "c2", stock) == "c"
+  expect read_new_name("C", "d", stock) fails Unreadable { .. }
 
   // No cut was made under the name in between, so another roll can have it, and be lengthened.
-  rename(edit project, "d", paste.read_new_name("slip", "d", rolls, cut_orders))
+  rename(edit project, "d", read_new_name("slip", "d", stock))
   expect read_onto(project, "slip 70 88 0 0").rolls == [gray("slip", 88, length: 70)]
 }
 
@@ -170,9 +164,7 @@ fn live_through(edit project: Project, edit bolts: List<Bolt>, event: Event) {
   match event {
     :rename(at, to) => if not rolls.is_empty() {
       name = rolls[at % rolls.size].name
-      new_name = paste.read_new_name(spellings[to], name, rolls, project.cut_orders) catch _ {
-        return
-      }
+      new_name = read_new_name(spellings[to], name, Stock.of(project)) catch _ { return }
 
       rename(edit project, name, new_name)
       for edit bolt in bolts {

@@ -5,10 +5,11 @@ import ./paste
 import ./plan { Order }
 import ./project { Project }
 import ./roll { Roll }
+import ./stock { no_stock }
 
 const readings: [u8] = embed "sample.csv"
 
-const rolls: List<Roll> = paste.read(readings.utf8_lossy(), []).rolls
+const rolls: List<Roll> = paste.read(readings.utf8_lossy(), no_stock).rolls
 
 pub const orders: List<Order> = [
   Order { id: 1, name: "Chore coats", garments: 160, each: 2.6 },

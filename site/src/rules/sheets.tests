@@ -1,4 +1,5 @@
-import ./helpers { Dyeing, dyed, gray, piled, read_afresh, within_one }
+import ./helpers { Dyeing, dyed, gray, piled, read_afresh, stock_of, within_one }
+import ./new_names { read_new_name }
 import ./paste
 import ./sample
 
@@ -62,7 +63,7 @@ test "any name that a roll can be given comes back from the list of bands" (
 ) {
   typed = parts.map(part => typed_parts[part]).join("")
   other = gray("x", 50)
-  name = paste.read_new_name(typed, "old", [other, gray("old", 60)], []) catch _ { return }
+  name = read_new_name(typed, "old", stock_of([other, gray("old", 60)])) catch _ { return }
   rolls: List<Roll> = [other, gray(name, 60)]
   expect read_afresh(bands(piled(rolls))) == paste.Pasted { rolls }
 }

@@ -9,6 +9,7 @@ import ../rules/lines { Problem }
 import ../rules/paste
 import ../rules/project { Intake }
 import ../rules/roll { Roll }
+import ../rules/stock { Stock, no_stock }
 import ./roll_rows { Chip, RollRow }
 
 const example =
@@ -32,19 +33,8 @@ live usual: Intake = if @is_blank or (desk.is_sample and desk.cut_orders.is_empt
 }
 
 live intake = @chosen else @usual
-live staying: List<Roll> = if @intake == :replace { [] } else { desk.rolls }
-
-live pasted = if @intake == :replace {
-  paste.read(@text, [])
-} else {
-  paste.read(
-    @text,
-    desk.rolls,
-    orders: desk.orders,
-    cut_orders: desk.cut_orders,
-    earlier_names: desk.earlier_names,
-  )
-}
+live stock = if @intake == :replace { no_stock } else { Stock.of(desk.shown) }
+live pasted = paste.read(@text, @stock)
 
 pub fn open() {
   @chosen = none
@@ -139,7 +129,7 @@ view Problems(problems: [Problem]) {
 }
 
 view Preview(rolls: List<Roll>) {
-  live taken = @staying.map(roll => roll.name)
+  live taken = @stock.rolls.map(roll => roll.name)
   live rows =
     rolls.map(roll => RollRow(roll, if @taken.has(roll.name) { "Measured again" } else { "New" }))
   live columns = roll_rows.columns(data_table.column("note", "On the board"))

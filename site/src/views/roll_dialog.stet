@@ -3,9 +3,10 @@ import widgets/dialog
 import ../desk
 import ../rules/columns { Place }
 import ../rules/fields
-import ../rules/paste
+import ../rules/new_names { read_new_name }
 import ../rules/report { Fit, meters }
 import ../rules/roll { Roll }
+import ../rules/stock { Stock }
 import ./shirt { Shirt }
 
 const max_bands_shown = 5
@@ -104,7 +105,7 @@ view Readings(roll: Roll) {
 
   fn save() {
     corrected = {
-      new_name = paste.read_new_name(@name, roll.name, desk.rolls, desk.cut_orders)
+      new_name = read_new_name(@name, roll.name, Stock.of(desk.shown))
       fields.read_roll(new_name, @length.trim(), @l.trim(), @a.trim(), @b.trim())
     } catch e {
       @problem = e.message
