@@ -2,6 +2,7 @@ import ./board { Board }
 import ./color { Lab, Lightness, Reading, Tolerance }
 import ./paste { Pasted }
 import ./piece { Piece }
+import ./plan { Order }
 import ./report { meters }
 import ./roll { Length, Meters, Roll }
 import ./stock { Stock, no_stock }
@@ -51,6 +52,12 @@ pub fn read_afresh(text: Str) -> Pasted { paste.read(text, no_stock) }
 
 // These rolls, with no orders and no earlier names.
 pub fn stock_of(rolls: [Roll]) -> Stock { Stock { ..no_stock, rolls } }
+
+// An order that has a meter of each of these rolls.
+pub fn order_on(rolls: [Text], name: Str = "Coats") -> Order {
+  held = rolls.map(roll => Piece { roll, from: 0, to: 1 })
+  Order { id: 1, name, garments: 1, each: 1, held }
+}
 
 pub fn complaints(text: Str) -> List<Text> {
   read_afresh(text).problems.map(problem => "{problem.line}: {problem.message}")
