@@ -22,7 +22,7 @@ data Fate { cuts: List<Cut> = [], now_called: Set<Text> = Set() }
 data Cut { order: Size, roll: Text }
 
 pub fn NameHistory.new(cut_orders: [Order], earlier_names: [EarlierName]) -> NameHistory {
-  claim every earlier in earlier_names { result.is_spent(earlier.name) }
+  claim every earlier in earlier_names { result.has(earlier.name) }
 
   var fates = Map<Text, Fate>()
   for earlier in earlier_names {
@@ -46,8 +46,14 @@ pub fn NameHistory.new(cut_orders: [Order], earlier_names: [EarlierName]) -> Nam
   NameHistory { cut_orders, fates }
 }
 
+pub spec fn NameHistory.has(self, name: Str) -> Bool { @fates.has(without_capitals(name)) }
+
 // Fabric that had this name, in any capitals, has been cut or renamed.
-pub fn NameHistory.is_spent(self, name: Str) -> Bool { @fates.has(without_capitals(name)) }
+pub fn NameHistory.is_spent(self, name: Str) -> Bool {
+  claim result == @has(name)
+
+  @fates.has(without_capitals(name))
+}
 
 // The orders that were cut from a roll that had this name then, or has it now, in any capitals.
 pub fn NameHistory.cut_for(self, name: Str, except_roll: Str? = none) -> List<Order> {

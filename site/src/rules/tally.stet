@@ -23,6 +23,8 @@ pub type Tally {
 type Spellings = Map<Text, Text>
 
 pub fn Tally.new(stock: read Stock, history: read NameHistory, paste: [Line]) -> Tally {
+  claim result.stock == stock and result.history == history
+
   Tally {
     stock,
     history,
@@ -36,11 +38,12 @@ pub fn Tally.is_on_board(self, name: Str) -> Bool { @on_board.has(name) }
 
 // A spent name is allowed only for the roll that has it now.
 pub spec fn is_allowed(name: Str, board: [Roll], history: NameHistory) -> Bool {
-  is_named(board, name) or not history.is_spent(name)
+  is_named(board, name) or not history.has(name)
 }
 
 // Reads the next line and counts its roll, or fails with the reason to leave it out.
 pub fn Tally.count(edit self, line: Line) -> Roll {
+  claim @stock == old @stock and @history == old @history
   claim fails or result.name == "" or is_allowed(result.name, @stock.rolls, @history)
 
   roll = line.roll(@listed)
