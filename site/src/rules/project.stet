@@ -1,4 +1,5 @@
-// Everything that's saved, and that Undo brings back.
+// Everything that's saved, and that Undo brings back, with the rules that every change has to keep.
+// Most of the changes are in this module's parts, in project/.
 import json { Json }
 import extra/sortable/moves { Move }
 import ./band { Band }
@@ -12,14 +13,16 @@ import ./sample
 
 part project/intake, project/order_steps, project/proofs, project/renaming
 
-// Other files can't write these fields, so only the functions here have to keep the claims.
+// Other modules can't write these fields, so only this one and its parts have to keep the claims.
 pub type Project {
   pub readonly board: Board,
   pub readonly orders: List<Order> = [],
   pub readonly cut_orders: List<Order> = [],  // Each has the pieces that it held when it was cut.
   pub readonly earlier_names: List<EarlierName> = [],  // See name_history.stet.
 }
-  // A released order holds just what it needs, from rolls of one accepted band.
+  // A released order holds just what it needs, from rolls of one accepted band. This is
+  // `hold_their_needs`, spelled out because it's also tested on each save that's read. That test
+  // mustn't panic on any numbers, and Stet only ensures that for arithmetic in this module.
   claim every order in @orders {
     not order.is_released()
       or (order.held.sum(piece => piece.to.units - piece.from.units)
@@ -99,18 +102,7 @@ pub fn Project.set_board(edit self, board: Board) {
     }
   }
 
-  prove every order in @orders {
-    every was in @board.bands() {
-      if order.is_released() and order.is_held_in(was) {
-        any band in board.bands() { order.is_held_in(band) }
-      }
-    }
-  } by {
-    if order.is_released() and order.is_held_in(was) {
-      stays_held(order, was, @board.bands(), board.bands())
-    }
-  }
-
+  proof still_hold_if_undisturbed(@orders, @board.bands(), board.bands())
   @board = board
   @earlier_names = @earlier_names.filter(earlier => @knows(earlier.roll))
 }

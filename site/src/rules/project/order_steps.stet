@@ -1,11 +1,11 @@
-// An order's steps: it's added and edited, released or taken back, and then cut.
+// An order's steps: it's added and edited, released or taken back, and then cut. Each step's first
+// claim names the fields that it may change, and so says that it leaves the rest alone.
 part of project
 
 // A new order goes last, under an id that no other has.
 pub fn Project.add_order(edit self, order: Order) {
   require not order.is_released()
-  claim @earlier_names == old @earlier_names
-  claim @board == old @board and @cut_orders == old @cut_orders
+  claim identical(self, Project { ..old self, orders: @orders })
   claim @orders.last() is some(added)
     and @orders == old @orders + [Order { ..order, id: added.id }]
     and every other in old @orders { other.id != added.id }
@@ -22,8 +22,8 @@ pub fn Project.add_order(edit self, order: Order) {
 
 pub fn Project.update_order(edit self, order: Order) {
   require not order.is_released()
-  claim @earlier_names == old @earlier_names
-  claim @board == old @board and @cut_orders == old @cut_orders and @keeps_holds_of(old self)
+  claim identical(self, Project { ..old self, orders: @orders })
+  claim @keeps_holds_of(old self)
   claim fails == (old @orders).any(other => other.id == order.id and other.is_released())
   claim if fails { identical(self, old self) }
 
@@ -32,8 +32,8 @@ pub fn Project.update_order(edit self, order: Order) {
 }
 
 pub fn Project.remove_order(edit self, id: Int) {
-  claim @earlier_names == old @earlier_names
-  claim @board == old @board and @cut_orders == old @cut_orders and @keeps_holds_of(old self)
+  claim identical(self, Project { ..old self, orders: @orders })
+  claim @keeps_holds_of(old self)
   claim fails == (old @orders).any(order => order.id == id and order.is_released())
   claim if fails { identical(self, old self) }
 
@@ -48,10 +48,8 @@ pub fn Project.refuse_if_released(self, id: Int) {
 }
 
 pub fn Project.move_order(edit self, move: Move<Int>) {
-  claim @earlier_names == old @earlier_names
-  claim @board == old @board
-    and @cut_orders == old @cut_orders
-    and is_permutation(@orders, old @orders)
+  claim identical(self, Project { ..old self, orders: @orders })
+  claim is_permutation(@orders, old @orders)
 
   move.apply(edit @orders, order => order.id)
 }
@@ -59,8 +57,8 @@ pub fn Project.move_order(edit self, move: Move<Int>) {
 // The order comes to hold what the plan gave it, and its band is accepted. One that has no fabric
 // stays planned.
 pub fn Project.release(edit self, id: Int) {
-  claim @earlier_names == old @earlier_names
-  claim @keeps_holds_of(old self) and @cut_orders == old @cut_orders
+  claim identical(self, Project { ..old self, orders: @orders, board: @board })
+  claim @keeps_holds_of(old self)
   claim every roll: Roll { @board.has(roll) == (old @board).has(roll) }
   claim if (old @orders).find_where(order => order.id == id) is some(at) {
     outcome = (old self).outcomes()[at]
@@ -77,8 +75,7 @@ pub fn Project.release(edit self, id: Int) {
 
 // The order is planned again, and its band stays accepted.
 pub fn Project.take_back(edit self, id: Int) {
-  claim @earlier_names == old @earlier_names
-  claim @board == old @board and @cut_orders == old @cut_orders
+  claim identical(self, Project { ..old self, orders: @orders })
   claim @orders
     == if (old @orders).find_where(order => order.id == id) is some(at) {
       (old @orders).with_item_at(at, Order { ..(old @orders)[at], held: [] })
@@ -91,7 +88,13 @@ pub fn Project.take_back(edit self, id: Int) {
 
 // A released order's meters come off its rolls, and it joins the record of cut orders.
 pub fn Project.mark_cut(edit self, id: Int) {
-  claim @earlier_names == old @earlier_names
+  claim identical(self, Project {
+    ..old self,
+    orders: @orders,
+    board: @board,
+    cut_orders: @cut_orders,
+  })
+
   claim if (old @orders).find_where(order => order.id == id and order.is_released()) is some(at) {
     cut = (old @orders)[at]
     @board.is_left_of(old @board, cut.held)
@@ -107,7 +110,7 @@ pub fn Project.mark_cut(edit self, id: Int) {
   @board.cut_out(cut.held)
   spec others = @orders
   @orders = @orders.map(order => Order { ..order, held: cutting.moved_down(order.held, cut.held) })
-  proof still_hold(others, @orders, before, @board, cut)
+  proof still_hold_when_cut(others, @orders, before, @board, cut)
   @cut_orders.push(cut)
 }
 

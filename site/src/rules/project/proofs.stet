@@ -1,9 +1,63 @@
 // Why released orders still hold what they need after each kind of change. None of this is run.
 part of project
 
+// A changed board still has all that's held, if no order's rolls were disturbed.
+proof fn still_hold_if_undisturbed(orders: [Order], before: [Band], after: [Band]) {
+  require every order in orders { not order.is_released() or keeps_rolls(order, before, after) }
+  claim every order in orders {
+    every was in before {
+      if order.is_released() and order.is_held_in(was) {
+        any band in after { order.is_held_in(band) }
+      }
+    }
+  } by {
+    if order.is_released() and order.is_held_in(was) { stays_held(order, was, before, after) }
+  }
+}
+
 proof fn stays_held(order: Order, was: Band, before: [Band], after: [Band]) {
   require before.has(was) and order.is_held_in(was) and keeps_rolls(order, before, after)
   claim any band in after { order.is_held_in(band) }
+}
+
+// Once a roll is renamed, the pieces that follow it are in the same bands, and still apart.
+proof fn still_hold_when_renamed(
+  orders: [Order],
+  renamed: [Order],
+  before: Board,
+  after: Board,
+  name: Str,
+  new_name: Str,
+) {
+  require hold_their_needs(orders, before.bands()) and hold_apart(orders)
+  require before.find(new_name) is none and after.is_renamed(before, name, new_name)
+  require follow_rename(renamed, orders, name, new_name)
+  claim hold_apart(renamed)
+  claim every i, order in renamed {
+    every index, band in after.bands() {
+      if orders[i].is_held_in(before.bands()[index]) { order.is_held_in(band) }
+    }
+  } by {
+    if orders[i].is_held_in(before.bands()[index]) {
+      stays_held_when_renamed(order, orders[i], band, before.bands()[index], name, new_name)
+    }
+  }
+
+  // No held piece had the new name, so none comes to overlap another.
+  prove every band in before.bands() { not is_named(band.rolls, new_name) }
+  prove every order in orders {
+    every piece in order.held { piece.roll != new_name }
+  }
+
+  prove every i, one in renamed {
+    every j, other in renamed {
+      every m, a in one.held {
+        every n, b in other.held {
+          not a.overlaps(b) or orders[i].held[m].overlaps(orders[j].held[n])
+        }
+      }
+    }
+  }
 }
 
 proof fn stays_held_when_renamed(
@@ -21,7 +75,13 @@ proof fn stays_held_when_renamed(
 }
 
 // Once an order is cut, the others' new marks are on what's left of their rolls, and still apart.
-proof fn still_hold(orders: [Order], moved: [Order], before: Board, after: Board, cut: Order) {
+proof fn still_hold_when_cut(
+  orders: [Order],
+  moved: [Order],
+  before: Board,
+  after: Board,
+  cut: Order,
+) {
   require hold_their_needs(orders, before.bands()) and hold_apart(orders)
   require are_apart(cut.held) and any band in before.bands() { cut.is_held_in(band) }
   require every order in orders { not share_fabric(order.held, cut.held) }

@@ -60,42 +60,10 @@ fn Project.rename(edit self, name: Str, new_name: Str) {
     not (old @board).has(Roll { ..roll, name }) or @board.has(Roll { ..roll, name: new_name })
   }
 
-  // No held piece has the new name yet, so none comes to overlap another.
-  prove every band in @board.bands() { not is_named(band.rolls, new_name) }
-  prove every order in @orders {
-    every piece in order.held { piece.roll != new_name }
-  }
-
   spec before = self
   @board.rename(name, new_name)
   @orders = @orders.map(order => Order { ..order, held: piece.renamed(order.held, name, new_name) })
-  prove every i, order in @orders {
-    every index, band in @board.bands() {
-      if before.orders[i].is_held_in(before.board.bands()[index]) { order.is_held_in(band) }
-    }
-  } by {
-    if before.orders[i].is_held_in(before.board.bands()[index]) {
-      stays_held_when_renamed(
-        order,
-        before.orders[i],
-        band,
-        before.board.bands()[index],
-        name,
-        new_name,
-      )
-    }
-  }
-
-  prove every i, one in @orders {
-    every j, other in @orders {
-      every m, a in one.held {
-        every n, b in other.held {
-          not a.overlaps(b) or before.orders[i].held[m].overlaps(before.orders[j].held[n])
-        }
-      }
-    }
-  }
-
+  proof still_hold_when_renamed(before.orders, @orders, before.board, @board, name, new_name)
   @cut_orders = @cut_orders.map(order => Order {
     ..order,
     held: name_history.renamed_after_cutting(order.held, name, new_name),
