@@ -10,10 +10,11 @@ import ./roll { Length, Meters }
 
 pub type Garments = Int where 1 <= it <= 1_000_000, "An order is for 1 to 1,000,000 garments."
 
-// A released order holds its pieces. A planned one holds none, and gets them afresh in each plan.
+// A released order holds its pieces. A planned one holds none, and gets them afresh in each plan. A
+// cut one still lists those that it had, but it's kept apart, and no plan is given it.
 pub data Order { key id: Int, name: Text, garments: Garments, each: Length, held: List<Piece> = [] }
 
-pub fn Order.is_released(self) -> Bool { not @held.is_empty() }
+pub fn Order.is_released_or_cut(self) -> Bool { not @held.is_empty() }
 
 pub fn Order.holds(self, roll: Str) -> Bool { @held.any(piece => piece.roll == roll) }
 
@@ -49,7 +50,7 @@ pub fn held_by(orders: [Order]) -> List<Piece> {
 // Each released order holds just what it needs, in one accepted band.
 pub spec fn hold_their_needs(orders: [Order], bands: [Band]) -> Bool {
   every order in orders {
-    not order.is_released()
+    not order.is_released_or_cut()
       or (length_of(order.held) == order.need() and any band in bands { order.is_held_in(band) })
   }
 }
@@ -72,7 +73,7 @@ pub fn plan(board: Board, orders: [Order]) -> List<Outcome> {
 
   // A released order gets what it holds, wherever it stands in the list.
   claim every outcome in result {
-    not outcome.order.is_released()
+    not outcome.order.is_released_or_cut()
       or (outcome.band is not none and outcome.pieces == outcome.order.held)
   }
 
@@ -103,7 +104,7 @@ pub fn plan(board: Board, orders: [Order]) -> List<Outcome> {
   proof board.names_differ()
   held = held_by(orders)
   var free = board.bands().map(band => around(band.rolls, held))
-  needs = orders.map(order => if order.is_released() { none } else { some(order.need()) })
+  needs = orders.map(order => if order.is_released_or_cut() { none } else { some(order.need()) })
   suggested = packing.suggest(free.map(total), needs)
   var outcomes = List<Outcome>()
   for i, order in orders {
@@ -111,7 +112,7 @@ pub fn plan(board: Board, orders: [Order]) -> List<Outcome> {
     invariant every at, outcome in outcomes {
       outcome.order == orders[at]
         and is_sound(outcome, board.bands())
-        and if outcome.order.is_released() {
+        and if outcome.order.is_released_or_cut() {
           outcome.band is not none and outcome.pieces == outcome.order.held
         } else {
           not share_fabric(outcome.pieces, held)
@@ -138,7 +139,7 @@ pub fn plan(board: Board, orders: [Order]) -> List<Outcome> {
           - outcomes.sum(other => planned_in(other, index))
     }
 
-    if order.is_released() {
+    if order.is_released_or_cut() {
       band = board.bands().find_where(band => order.is_held_in(band))
       outcomes.push(Outcome { order, band, pieces: order.held })
       continue
@@ -184,7 +185,7 @@ spec fn has_no_room(bands: [Band], held: [Piece], earlier: [Outcome], order: Ord
 }
 
 spec fn planned_in(outcome: Outcome, band: Size) -> Meters {
-  if outcome.order.is_released() { 0 } else { meters_in(outcome, band) }
+  if outcome.order.is_released_or_cut() { 0 } else { meters_in(outcome, band) }
 }
 
 spec fn unheld_length(band: Band, held: [Piece]) -> Meters {

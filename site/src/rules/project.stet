@@ -24,7 +24,7 @@ pub type Project {
   // `hold_their_needs`, spelled out because it's also tested on each save that's read. That test
   // mustn't panic on any numbers, and Stet only ensures that for arithmetic in this module.
   claim every order in @orders {
-    not order.is_released()
+    not order.is_released_or_cut()
       or (order.held.sum(piece => piece.to.units - piece.from.units)
           == order.garments * order.each.units
         and any band in @board.bands() { order.is_held_in(band) })
@@ -39,7 +39,7 @@ pub Project is Json
 pub data InTheWay { order: Order }
 
 pub fn Project.new(board: Board, orders: List<Order> = []) -> Project {
-  require orders.all(order => not order.is_released())
+  require orders.all(order => not order.is_released_or_cut())
 
   Project { board, orders }
 }
@@ -49,7 +49,7 @@ pub fn Project.outcomes(self) -> List<Outcome> { plan.plan(@board, @orders) }
 // Every order that was released still holds the same meters of the same rolls, under one letter.
 spec fn Project.keeps_holds_of(self, before: Project) -> Bool {
   every order in before.orders {
-    not order.is_released()
+    not order.is_released_or_cut()
       or (@orders.has(order) and keeps_rolls(order, before.board.bands(), @board.bands()))
   }
 }
@@ -92,12 +92,12 @@ pub fn Project.set_board(edit self, board: Board) {
   claim @keeps_earlier_names_of(old self)
   claim if fails InTheWay { order } {
     @orders.has(order)
-      and order.is_released()
+      and order.is_released_or_cut()
       and not keeps_rolls(order, @board.bands(), board.bands())
   }
 
   for order in @orders {
-    if order.is_released() and is_disturbed(order, @board.bands(), board.bands()) {
+    if order.is_released_or_cut() and is_disturbed(order, @board.bands(), board.bands()) {
       fail InTheWay { order }
     }
   }
@@ -114,7 +114,7 @@ fn Project.knows(self, name: Str) -> Bool {
 
 // Puts the sample, or an empty board, in the place of everything.
 pub fn Project.start_over(edit self, fresh: Project) {
-  claim fails == (old @orders).any(order => order.is_released())
+  claim fails == (old @orders).any(order => order.is_released_or_cut())
   claim if fails { identical(self, old self) } else { self == fresh }
 
   @refuse_if_any_released()
@@ -122,5 +122,7 @@ pub fn Project.start_over(edit self, fresh: Project) {
 }
 
 fn Project.refuse_if_any_released(self) {
-  if @orders.first_where(order => order.is_released()) is some(order) { fail InTheWay { order } }
+  if @orders.first_where(order => order.is_released_or_cut()) is some(order) {
+    fail InTheWay { order }
+  }
 }

@@ -263,7 +263,7 @@ test "whatever is done, a released order keeps its very meters, and no meter is 
       was_refused = true
       expect project == before
       expect why is InTheWay(InTheWay { order })
-        and order.is_released()
+        and order.is_released_or_cut()
         and before.orders.has(order)
     }
 
@@ -288,7 +288,7 @@ test "whatever is done, a released order keeps its very meters, and no meter is 
     cloth.follow(project.board)
     for at, was in before.orders {
       is_let_go = step is :take_back(which) | :cut(which) and id_at(before, which) == was.id
-      if not was.is_released() or is_let_go { continue }
+      if not was.is_released_or_cut() or is_let_go { continue }
       now = project.orders.first_where(order => order.id == was.id)
       expect now.map(order => cloth.slip(project.board, order)) == slips[at]
     }
@@ -297,7 +297,7 @@ test "whatever is done, a released order keeps its very meters, and no meter is 
     for outcome in plan.plan(project.board, project.orders) {
       meters = cloth.under(outcome.pieces)
       expect meters.size == if outcome.band is none { 0 } else { outcome.order.garments }
-      expect not outcome.order.is_released() or outcome.pieces == outcome.order.held
+      expect not outcome.order.is_released_or_cut() or outcome.pieces == outcome.order.held
       promised.extend(meters)
     }
 

@@ -187,7 +187,7 @@ fn live_through(edit project: Project, edit bolts: List<Bolt>, event: Event) {
       project.add_order(Order { id: 0, name: "Coats", garments: tens + 1, each: 10 })
       project.release(project.orders[project.orders.size - 1].id)
     }
-    :cut => if project.orders.first_where(order => order.is_released()) is some(order) {
+    :cut => if project.orders.first_where(order => order.is_released_or_cut()) is some(order) {
       for edit bolt in bolts { bolt.was_cut = bolt.was_cut or order.holds(bolt.name()) }
       project.mark_cut(order.id)
     }

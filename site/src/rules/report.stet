@@ -147,7 +147,7 @@ pub fn pile_cards(board: Board) -> List<Card> {
 // Says where an order is cut from, or why it can't be.
 pub fn verdict(bands: [Band], longest_unheld: Meters?, outcome: Outcome) -> Text {
   if outcome.band is some(band) {
-    state = if outcome.order.is_released() { "Released" } else { "Planned" }
+    state = if outcome.order.is_released_or_cut() { "Released" } else { "Planned" }
     return "{state} from band {letters(bands)[band]}"
   }
 

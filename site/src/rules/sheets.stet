@@ -144,7 +144,7 @@ fn cut_lines(board: Board, orders: [Order]) -> List<List<CutLine>> {
 
   // A released order's lines are just the pieces that it holds. A planned one's have no note.
   claim every i, order in orders {
-    if order.is_released() {
+    if order.is_released_or_cut() {
       result[i].size == order.held.size and every at, piece in order.held {
         line = result[i][at]
         line.roll == piece.roll
@@ -181,7 +181,7 @@ fn lines_of(bands: [Band], longest_unheld: Meters?, outcome: Outcome) -> List<Cu
     roll: piece.roll,
     from: piece.from,
     to: piece.to,
-    note: if outcome.order.is_released() { "Released" } else { "" },
+    note: if outcome.order.is_released_or_cut() { "Released" } else { "" },
   })
 }
 

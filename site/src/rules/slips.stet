@@ -14,20 +14,20 @@ pub fn outdated(earlier: [Outdated], before: [Order], after: [Order]) -> List<Ou
   claim every was in before {
     every order in after {
       was.id != order.id
-        or not was.is_released()
+        or not was.is_released_or_cut()
         or was.held == order.held
         or any slip in result { slip.order == order }
     }
   }
 
   still = earlier.filter(told => {
-    if told.order.is_released() { return after.has(told.order) }
-    not after.any(order => order.id == told.order.id and order.is_released())
+    if told.order.is_released_or_cut() { return after.has(told.order) }
+    not after.any(order => order.id == told.order.id and order.is_released_or_cut())
   })
 
   still + after.filter_map(order => {
     was = try before.first_where(
-      was => was.id == order.id and was.is_released() and was.held != order.held
+      was => was.id == order.id and was.is_released_or_cut() and was.held != order.held
     )
     Outdated { order, cause: cause_of(was, order, earlier) }
   })
@@ -35,7 +35,7 @@ pub fn outdated(earlier: [Outdated], before: [Order], after: [Order]) -> List<Ou
 
 // New marks matter more than a new name, so a later rename doesn't hide them.
 fn cause_of(was: Order, order: Order, earlier: [Outdated]) -> Cause {
-  if not order.is_released() { return :withdrawn }
+  if not order.is_released_or_cut() { return :withdrawn }
   had_moved = earlier.has(Outdated { order: was, cause: :new_marks })
   if had_moved or marks(was) != marks(order) { :new_marks } else { :renamed_roll }
 }

@@ -52,12 +52,12 @@ view Ribbon(index: Size, letter: Str, band: Band) {
 view Tape(outcome: Outcome, band: Band) {
   for stretch in report.stretches(band, outcome) key stretch.from {
     <div
-      class.released={outcome.order.is_released()}
+      class.released={outcome.order.is_released_or_cut()}
       style.left="{percent(stretch.from, @longest)}%"
       style.width="{percent(stretch.to - stretch.from, @longest)}%"
     >
       <span>
-        if outcome.order.is_released() { <Icon name={icons.lock}/> }
+        if outcome.order.is_released_or_cut() { <Icon name={icons.lock}/> }
         {outcome.order.name}
       </span>
     </div>
@@ -65,7 +65,7 @@ view Tape(outcome: Outcome, band: Band) {
 }
 
 view Cuts(outcome: Outcome, band: Band) {
-  <p class="cuts" class.released={outcome.order.is_released()}>
+  <p class="cuts" class.released={outcome.order.is_released_or_cut()}>
     <strong>"{outcome.order.name}: "</strong>
     {report.cut_list(band, outcome)}
   </p>

@@ -19,7 +19,7 @@ pub view OrderStrip(on.open) {
     </header>
     <ul>
       for outcome in desk.outcomes key outcome.order.id {
-        is_released = outcome.order.is_released()
+        is_released = outcome.order.is_released_or_cut()
         <li class.short={outcome.band is none} class.released={is_released}>
           if is_released {
             <Icon name={icons.lock}/>

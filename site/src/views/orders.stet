@@ -90,7 +90,11 @@ view Title(order: Order) {
 view OrderRow(outcome: Outcome, on.open) {
   live order = outcome.order
 
-  <div class="order" class.short={outcome.band is none} class.released={@order.is_released()}>
+  <div
+    class="order"
+    class.short={outcome.band is none}
+    class.released={@order.is_released_or_cut()}
+  >
     <div>
       <Title order={@order}/>
       <p class="outcome">{report.verdict(desk.board.bands(), desk.longest_unheld, outcome)}</p>
@@ -110,7 +114,7 @@ view OrderRow(outcome: Outcome, on.open) {
 }
 
 view Steps(order: Order) {
-  live is_released = order.is_released()
+  live is_released = order.is_released_or_cut()
 
   fn download_slip() {
     download("slip-{order.name}.csv", sheets.slip(desk.shown, order.id))

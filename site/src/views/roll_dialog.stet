@@ -41,7 +41,7 @@ pub view RollDialog() {
       </header>
       <Moves roll={roll}/>
       // The fields start over if another tab changes the roll.
-      <Readings key={(name, roll.length, roll.color)} roll={roll}/>
+      <RollForm key={(name, roll.length, roll.color)} roll={roll}/>
     </dialog.Dialog>
   }
 }
@@ -95,7 +95,7 @@ view Fitting(fit: Fit, is_home: Bool, on.move) {
   </li>
 }
 
-view Readings(roll: Roll) {
+view RollForm(roll: Roll) {
   var name = roll.name
   var length = "{roll.length}"
   var l = "{roll.color.l}"

@@ -11,10 +11,12 @@ pub table Intake | label: Str {
 pub fn Project.take_in(edit self, rolls: [Roll], intake: Intake) {
   claim @board.tolerance() == old @board.tolerance() and @keeps_holds_of(old self)
   claim if fails {
-    identical(self, old self) and @orders.any(order => order.is_released())
+    identical(self, old self) and @orders.any(order => order.is_released_or_cut())
   }
 
-  claim if intake == :replace { fails == (old @orders).any(order => order.is_released()) }
+  claim if intake == :replace {
+    fails == (old @orders).any(order => order.is_released_or_cut())
+  }
 
   // A new board has none of the sample's orders. Every other order stays, in its order.
   claim fails

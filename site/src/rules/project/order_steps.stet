@@ -4,7 +4,7 @@ part of project
 
 // A new order goes last, under an id that no other has.
 pub fn Project.add_order(edit self, order: Order) {
-  require not order.is_released()
+  require not order.is_released_or_cut()
   claim identical(self, Project { ..old self, orders: @orders })
   claim @orders.last() is some(added)
     and @orders == old @orders + [Order { ..order, id: added.id }]
@@ -21,10 +21,10 @@ pub fn Project.add_order(edit self, order: Order) {
 }
 
 pub fn Project.update_order(edit self, order: Order) {
-  require not order.is_released()
+  require not order.is_released_or_cut()
   claim identical(self, Project { ..old self, orders: @orders })
   claim @keeps_holds_of(old self)
-  claim fails == (old @orders).any(other => other.id == order.id and other.is_released())
+  claim fails == (old @orders).any(other => other.id == order.id and other.is_released_or_cut())
   claim if fails { identical(self, old self) }
 
   @refuse_if_released(order.id)
@@ -34,7 +34,7 @@ pub fn Project.update_order(edit self, order: Order) {
 pub fn Project.remove_order(edit self, id: Int) {
   claim identical(self, Project { ..old self, orders: @orders })
   claim @keeps_holds_of(old self)
-  claim fails == (old @orders).any(order => order.id == id and order.is_released())
+  claim fails == (old @orders).any(order => order.id == id and order.is_released_or_cut())
   claim if fails { identical(self, old self) }
 
   @refuse_if_released(id)
@@ -42,7 +42,7 @@ pub fn Project.remove_order(edit self, id: Int) {
 }
 
 pub fn Project.refuse_if_released(self, id: Int) {
-  if @orders.first_where(order => order.id == id and order.is_released()) is some(order) {
+  if @orders.first_where(order => order.id == id and order.is_released_or_cut()) is some(order) {
     fail InTheWay { order }
   }
 }
@@ -95,7 +95,8 @@ pub fn Project.mark_cut(edit self, id: Int) {
     cut_orders: @cut_orders,
   })
 
-  claim if (old @orders).find_where(order => order.id == id and order.is_released()) is some(at) {
+  claim if (old @orders).find_where(order => order.id == id and order.is_released_or_cut())
+      is some(at) {
     cut = (old @orders)[at]
     @board.is_left_of(old @board, cut.held)
       and @cut_orders == old @cut_orders + [cut]
@@ -104,7 +105,7 @@ pub fn Project.mark_cut(edit self, id: Int) {
     identical(self, old self)
   }
 
-  at = @orders.find_where(order => order.id == id and order.is_released()) else return
+  at = @orders.find_where(order => order.id == id and order.is_released_or_cut()) else return
   spec before = @board
   cut = @orders.remove(at)
   @board.cut_out(cut.held)

@@ -3,15 +3,20 @@ part of project
 
 // A changed board still has all that's held, if no order's rolls were disturbed.
 proof fn still_hold_if_undisturbed(orders: [Order], before: [Band], after: [Band]) {
-  require every order in orders { not order.is_released() or keeps_rolls(order, before, after) }
+  require every order in orders {
+    not order.is_released_or_cut() or keeps_rolls(order, before, after)
+  }
+
   claim every order in orders {
     every was in before {
-      if order.is_released() and order.is_held_in(was) {
+      if order.is_released_or_cut() and order.is_held_in(was) {
         any band in after { order.is_held_in(band) }
       }
     }
   } by {
-    if order.is_released() and order.is_held_in(was) { stays_held(order, was, before, after) }
+    if order.is_released_or_cut() and order.is_held_in(was) {
+      stays_held(order, was, before, after)
+    }
   }
 }
 
@@ -107,12 +112,12 @@ proof fn still_hold_when_cut(
 
   prove every i, order in orders {
     every was in before.bands() {
-      if order.is_released() and order.is_held_in(was) {
+      if order.is_released_or_cut() and order.is_held_in(was) {
         any band in after.bands() { moved[i].is_held_in(band) }
       }
     }
   } by {
-    if order.is_released() and order.is_held_in(was) {
+    if order.is_released_or_cut() and order.is_held_in(was) {
       if after.bands().first_where(band => band.is_left_of(was, cut.held)) is some(band) {
         cutting.stay_on(order.held, moved[i].held, was.rolls, band.rolls, cut.held)
         prove moved[i].is_held_in(band)
