@@ -107,7 +107,7 @@ header p {
   color: var(--muted-foreground);
 }
 
-/* Its borders are clear, since they only stretch it toward a held card (stretch.stet). */
+/* Its borders are clear, since they only extend it toward a dragged card (drag_aim.stet). */
 .cards {
   position: relative;
   box-sizing: content-box;

@@ -1,81 +1,43 @@
 // The board: a column for each band, a place to start another, and the unmatched pile.
-import browser
 import icons { Icon }
 import extra/sortable
 import widgets/toasts
 import ../desk
 import ../rules/band { Band }
-import ../rules/columns { Place }
-import ../rules/report { Card, meters }
+import ../rules/report { meters }
 import ../rules/roll { widest_pair }
 import ./card { RollCard }
-import ./stretch
-
-// The bands come first, then an empty list that stands for a new band, and then the pile.
-live lists = report.band_cards(desk.board) + [List<Card>(), report.pile_cards(desk.board)]
-live band_count = desk.board.bands().size
-
-live dragging =
-  sortable.board(@lists, card => card.roll.name, card => card.roll.name, on.move: drop(value))
+import ./card_drag
+import ./drag_aim
 
 // While a card is in the air, each band says whether it would take it.
-live held = desk.board.find(@dragging.planned?.id else "")
-live verdicts = if @held is some(roll) { report.fits_of(desk.board, roll) } else { [] }
+live verdicts = if card_drag.dragged is some(roll) { report.fits_of(desk.board, roll) } else { [] }
 
-// The rolls that are in a held card's way, or else the two that the last refusal named.
-live flagged: List<Text> = if @held is none and desk.refusal is some(refusal) {
+// The rolls that are in a dragged card's way, or else the two that the last refusal named.
+live flagged: List<Text> = if card_drag.dragged is none and desk.refusal is some(refusal) {
   [refusal.pair.one.name, refusal.pair.other.name]
 } else {
   @verdicts.filter(fit => not fit.is_within).map(fit => fit.worst.other.name)
 }
 
-// This listener is there before a drag adds its own, so it hears of each move first.
-fn follow_pointer() {
-  window.on_pointermove(
-    event => if @dragging.is_pressed { stretch.point_at(event.client_x, event.client_y) },
-    capture: true,
-  )
-}
-
-// The columns also move under a pointer that's still, as the gap opens or the page scrolls.
-task keep_stretching {
-  restart on @dragging.is_pressed
-
-  while @dragging.is_pressed {
-    stretch.reach_pointer()
-    _ = await Window.next_frame()
-  }
-
-  stretch.forget_pointer()
-}
-
-fn drop(move: sortable.Move<Text>) {
-  list = move.to.list
-  place: Place = if list < @band_count {
-    :band(list)
-  } else if list == @band_count {
-    :new_band
-  } else {
-    :pile
-  }
-
-  desk.move(move.id, place, move.to.index)
-}
-
 pub view ShadeBoard() {
-  <div class="shade-board" class.dragging={@held is not none} on.mount={follow_pointer()}>
+  <div
+    class="shade-board"
+    class.dragging={card_drag.dragged is not none}
+    on.mount={drag_aim.follow_pointer()}
+  >
     <div class="bands">
       for index, band in desk.board.bands() key index {
         <BandColumn index={index} letter={desk.letters[index]} band={band}/>
       }
-      if @band_count == 0 {
+      if desk.board.bands().is_empty() {
         <p class="empty">"There are no bands. Widen the tolerance, or drag a roll to New band."</p>
       }
     </div>
     <aside>
       <section class="new-band">
         <h2>"New band"</h2>
-        <Cards index={@band_count} label="New band"/>
+        <Cards index={card_drag.new_band_list} label="New band"/>
       </section>
       <Pile/>
     </aside>
@@ -164,12 +126,12 @@ view Pile() {
         "{@pile.size.with_noun("roll", "rolls")} · {meters(@pile.sum(roll => roll.length))}"
       </p>
     </header>
-    <Cards index={@band_count + 1} label="Unmatched"/>
+    <Cards index={card_drag.pile_list} label="Unmatched"/>
   </section>
 }
 
 view Cards(index: Size, label: Str) {
-  <sortable.Column board={@dragging} index={index} label={label} class="cards">
+  <sortable.Column board={card_drag.board} index={index} label={label} class="cards">
     view row(card) {
       <RollCard card={card} is_flagged={@flagged.has(card.roll.name)}/>
     }

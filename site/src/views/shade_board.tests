@@ -66,7 +66,7 @@ test "a card can be moved by the keyboard" {
   expect cards(tab, "#band-1").contains("R-123")
 }
 
-test "while a card is held, each band says whether it fits" {
+test "while a card is dragged, each band says whether it fits" {
   tab = open_tab("/")
   carry(tab, "R-123", "#band-1 .cards")
   expect texts_of(tab, ".verdict") == [
@@ -236,7 +236,7 @@ test "a card that's carried onto a heading by a finger lands there" {
   expect cards(tab, ".pile") == "b x"
 }
 
-test "a long band scrolls for a card that's held at the top of its cards, or on its heading" {
+test "a long band scrolls for a card that's dragged to the top of its cards, or to its heading" {
   set_time_limit(120s)
   tab = open_tab("/")
   add_rolls(tab, List.filled_by(20, i => "b{i} 50 50 0 0").join("\n"))
