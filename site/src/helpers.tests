@@ -4,7 +4,7 @@ import test_tabs { BrowserTab, css, open_tab, wait }
 // The names in a column, such as "#band-0" or ".pile".
 pub fn cards(tab: BrowserTab, column: Str) -> Text { tab.texts(css("{column} .name")).join(" ") }
 
-// The small lot's columns in a line, such as "a b c | d e / x".
+// Two bands and the pile in a line, such as "a b c | d e / x".
 pub fn places(tab: BrowserTab) -> Text {
   "{cards(tab, "#band-0")} | {cards(tab, "#band-1")} / {cards(tab, ".pile")}"
 }
