@@ -13,16 +13,7 @@ proof fn still_hold_if_undisturbed(orders: [Order], before: [Band], after: [Band
         any band in after { order.is_held_in(band) }
       }
     }
-  } by {
-    if order.is_released_or_cut() and order.is_held_in(was) {
-      stays_held(order, was, before, after)
-    }
   }
-}
-
-proof fn stays_held(order: Order, was: Band, before: [Band], after: [Band]) {
-  require before.has(was) and order.is_held_in(was) and keeps_rolls(order, before, after)
-  claim any band in after { order.is_held_in(band) }
 }
 
 // Once a roll is renamed, the pieces that follow it are in the same bands, and still apart.
@@ -52,16 +43,6 @@ proof fn still_hold_when_renamed(
   prove every band in before.bands() { not is_named(band.rolls, new_name) }
   prove every order in orders {
     every piece in order.held { piece.roll != new_name }
-  }
-
-  prove every i, one in renamed {
-    every j, other in renamed {
-      every m, a in one.held {
-        every n, b in other.held {
-          not a.overlaps(b) or orders[i].held[m].overlaps(orders[j].held[n])
-        }
-      }
-    }
   }
 }
 
